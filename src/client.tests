@@ -1,0 +1,28 @@
+// Helpers for tests that run the real main on a simulated network, disk and clock.
+import server/scenarios { write_bytes_until }
+import ./main
+
+pub fn with_server(scenario: fn()) {
+  scenarios.run(main.main, settings: ["--port", "8090"], scenario)
+}
+
+// Sends a request on the named connection, which stays open. Returns the reply, which is empty if
+// there wasn't one.
+pub fn send(connection: Str, request: Str) -> Text {
+  reply = write_bytes_until(connection, "{request}\n", 10s, reply => is_whole(reply.bytes()))
+  reply.bytes().utf8_lossy().trim_end()
+}
+
+fn is_whole(reply: [u8]) -> Bool {
+  lines = reply.strip_suffix("\n") else return false
+  last = lines.split('\n').last() else return false
+  last.starts_with("OK") or last.starts_with("ERR")
+}
+
+// Plays a conversation, in which each request begins with "> " and is followed by its exact reply.
+pub fn converse(connection: Str, transcript: Str) {
+  for exchange in transcript.trim_prefix("> ").split_text("\n> ") {
+    (request, reply) = exchange.cut('\n')
+    expect (request, send(connection, request)) == (request, reply else "")
+  }
+}

@@ -1,0 +1,11 @@
+// Why a request was rejected. The client gets "ERR", the code's name and the detail.
+pub data Rejection { code: Code, detail: Text }
+
+pub type Code =
+  | unknown  // There's no such command.
+  | syntax   // The command is malformed.
+  | missing  // What the command names doesn't exist.
+  | exists   // A table already has that name.
+  | limit    // Something is over one of the server's limits.
+
+pub fn Rejection.new(code: Code, take detail: Text) -> Rejection { Rejection { code, detail } }
