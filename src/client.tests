@@ -26,3 +26,19 @@ pub fn converse(connection: Str, transcript: Str) {
     expect (request, send(connection, request)) == (request, reply else "")
   }
 }
+
+// Starts a server with a table of three users.
+pub fn with_users(scenario: fn()) {
+  with_server(() => {
+    converse(
+      "setup",
+      """
+        > CREATE TABLE users (id INT KEY, email TEXT UNIQUE, plan TEXT, credit INT)
+        OK
+        > INSERT INTO users VALUES (1, "ann@x", "free", 10), (2, "bo@x", "free", 20), (3, "cy@x", "pro", NULL)
+        OK
+        """,
+    )
+    scenario()
+  })
+}

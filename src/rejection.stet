@@ -2,10 +2,12 @@
 pub data Rejection { code: Code, detail: Text }
 
 pub type Code =
-  | unknown  // There's no such command.
-  | syntax   // The command is malformed.
-  | missing  // What the command names doesn't exist.
-  | exists   // A table already has that name.
-  | limit    // Something is over one of the server's limits.
+  | unknown    // There's no such command.
+  | syntax     // The command is malformed.
+  | missing    // What the command names doesn't exist.
+  | exists     // A table already has that name.
+  | kind       // A value is of the wrong kind for its column.
+  | duplicate  // Two rows would have the same key.
+  | limit      // Something is over one of the server's limits.
 
 pub fn Rejection.new(code: Code, take detail: Text) -> Rejection { Rejection { code, detail } }

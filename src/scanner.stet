@@ -1,6 +1,8 @@
-// Reads the words and symbols of one request, from left to right.
+// Reads the words, symbols and values of one request, from left to right.
+import json
 import ./rejection { Rejection }
 import ./schema { max_name_size, Name }
+import ./values { max_text_size, Value }
 
 const word_bytes = ascii_set_where(c => c is 'a'..='z' | 'A'..='Z' | '0'..='9' | '_')
 
@@ -52,4 +54,37 @@ pub fn Scanner.name(edit self) -> Name {
     Name.of(@peek_word().lower_ascii()) else fail @expected("a name of up to {max_name_size} bytes")
   @advance(name.size)
   name
+}
+
+pub fn Scanner.integer(edit self) -> Int {
+  end = @rest.skip(if @rest.starts_with("-") { 1 } else { 0 }, word_bytes)
+  number = @rest[..end].to_int() else fail @expected("a 64-bit integer")
+  @advance(end)
+  number
+}
+
+pub fn Scanner.value(edit self) -> Value {
+  if @accept("NULL") { return :null }
+  match @rest.get(0) {
+    some('"') => :text(@quoted_text())
+    some('-' | '0'..='9') => :int(@integer())
+    else => fail @expected("an integer, a text in double quotes or NULL")
+  }
+}
+
+// Reads a JSON string.
+pub fn Scanner.quoted_text(edit self) -> Text {
+  var end = 1
+  while end < @rest.size and @rest[end] != '"' {
+    end += if @rest[end] == '\\' { 2 } else { 1 }
+  }
+
+  if not @rest.starts_with("\"") or end >= @rest.size { fail @expected("a text in double quotes") }
+  text = json.try_decode<Text>(@rest[..end + 1]) else fail @expected("a text with JSON's escapes")
+  if text.size > max_text_size {
+    fail Rejection(:limit, "a text can have {max_text_size} bytes")
+  }
+
+  @advance(end + 1)
+  text
 }

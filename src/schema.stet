@@ -1,5 +1,6 @@
 // A table's name and columns, which never change once it has been created.
 import ./rejection { Rejection }
+import ./values { Kind }
 
 pub const max_name_size = 64
 const max_columns = 32
@@ -12,8 +13,6 @@ fn is_name(text: Str) -> Bool {
     and not text[0].is_digit()
     and text != "null"
 }
-
-pub type Kind = int | text
 
 // No two rows may have the same value in a key column, apart from NULL.
 pub data Column { name: Name, kind: Kind, is_key: Bool }

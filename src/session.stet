@@ -1,7 +1,10 @@
 // Carries out one client's requests. A write gets its reply only once it's on disk.
 import server/rules
+import ./edits
 import ./protocol
-import ./state { database }
+import ./queries
+import ./rejection { Rejection }
+import ./state { database, State }
 
 pub type Session {}
 
@@ -9,20 +12,16 @@ pub fn Session.new() -> Session { Session {} }
 
 // Returns the reply, whose last line begins with OK.
 pub fn Session.respond(edit self, line: [u8]) -> Text {
-  match protocol.parse(line) {
-    :create_table(schema) => {
-      database.change(rules.no_caller(), (state, _) => state.create_table(schema))
-      "OK"
-    }
-    :list_tables => {
-      lines = database.state().schemas.all().map(row => row.value().definition())
-      listing(lines, "tables={lines.size}")
-    }
+  match protocol.parse(line, database.state()) {
+    :create_table(schema) => write(state => state.create_table(schema))
+    :list_tables => queries.list_tables(database.state())
+    :insert(schema, new_rows) => write(state => edits.insert(edit state, schema, new_rows))
+    :select(selection) => queries.select(database.state(), selection)
   }
 }
 
-fn listing(lines: [Text], summary: Str) -> Text {
-  var reply = ""
-  for line in lines { reply.add("{line}\n") }
-  reply + "OK {summary}"
+// Runs `change` on a draft of the State, which is discarded if it fails.
+fn write(change: pure fn(edit State) fails Rejection uses nothing) -> Text {
+  database.change(rules.no_caller(), (state, _) => change(edit state))
+  "OK"
 }

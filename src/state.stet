@@ -2,11 +2,28 @@
 import server/saved_state
 import server/store
 import ./rejection { Rejection }
+import ./rows { Change, Key, key_of, RowId, Version }
 import ./schema { Name, Schema }
+import ./values { Value }
 
 const max_tables = 1_000
 
-pub type State { pub readonly schemas: store.Table<Name, Schema> = store.Table() }
+pub data RowIndexes { keys: store.Index<Key> }
+
+pub RowIndexes is store.Indexes<RowId, Version> {
+  // The store refuses to save two rows with the same key, whatever the rest of the code does.
+  fn add_keys(edit self, id: RowId, version: Version) {
+    for column in 0..version.cells().size {
+      if version.key(id.0, column) is some(key) { @keys.add_unique(key) }
+    }
+  }
+}
+
+pub type State {
+  pub readonly schemas: store.Table<Name, Schema> = store.Table(),
+  pub readonly rows: store.Table<RowId, Version, store.InMemory, RowIndexes> = store.Table(),
+  last_write_number: Int = 0,
+}
 
 pub State is store.Tables
 
@@ -30,4 +47,71 @@ pub fn State.create_table(edit self, schema: Schema) {
 
   if @schemas.size() >= max_tables { fail Rejection(:limit, "there can be {max_tables} tables") }
   @schemas.insert(schema.name, schema)
+}
+
+pub fn State.schema(self, name: Name) -> Schema {
+  @schemas.get(name) else fail Rejection(:missing, "there's no table {name}")
+}
+
+// ## Reading rows
+
+pub fn State.version(self, id: RowId) -> Version { @rows.get(id) else :absent }
+
+pub fn State.holder_of(self, key: Key) -> RowId? { (try @rows.find(it => it.keys, key)).0 }
+
+// Walks a table's live rows, from the first or from after a primary key.
+pub fn State.rows_by_primary_key(
+  self,
+  table_name: Name,
+  after: Value?,
+) -> store.Iter<RowId, Version, store.InMemory, store.ByIndex<Key>> {
+  walk = @rows.all_by(it => it.keys).under((table_name, 0))
+  if after is some(value) and key_of(table_name, 0, value) is some(key) { return walk.after(key) }
+
+  walk
+}
+
+// ## Writing rows
+
+pub fn State.next_write_number(edit self) -> Int {
+  @last_write_number += 1
+  @last_write_number
+}
+
+// Fails if these changes would leave a row with no primary key, or two rows with the same key. Only
+// the outcome counts, so rows may trade keys.
+pub fn State.check_keys(self, changes: [Change]) {
+  changed_ids = Set.of(changes.map(change => change.id))
+  var new_keys = Set<Key>()
+  for change in changes {
+    table_name = change.id.0
+    for column, cell in change.after.cells() {
+      if column == 0 and cell.value is :null {
+        fail Rejection(:kind, "a primary key can't be NULL")
+      }
+
+      key = change.after.key(table_name, column) else continue
+      is_kept_by_another = @holder_of(key) is some(holder) and not changed_ids.has(holder)
+      if is_kept_by_another or not new_keys.add(key) {
+        column_name = @schema(table_name).columns[column].name
+        fail Rejection(
+          :duplicate,
+          "two rows of {table_name} would have {column_name} {cell.value.literal()}",
+        )
+      }
+    }
+  }
+}
+
+// Every write to a row goes through here.
+pub fn State.apply(edit self, changes: [Change]) {
+  @check_keys(changes)
+  for change in changes {
+    if @version(change.id) != change.before { panic("a change was made from an outdated row") }
+    if change.after is :absent {
+      @rows.remove(change.id)
+    } else {
+      @rows.put(change.id, change.after)
+    }
+  }
 }

@@ -1,0 +1,21 @@
+// The requests that only read. Each returns its reply.
+import ./protocol { Selection }
+import ./replies { listing, row_literal }
+import ./state { State }
+
+const rows_per_select = 100
+
+pub fn list_tables(state: State) -> Text {
+  lines = state.schemas.all().map(row => row.value().definition())
+  listing(lines, "tables={lines.size}")
+}
+
+pub fn select(state: State, selection: Selection) -> Text {
+  var lines = List<Text>()
+  for row in state.rows_by_primary_key(selection.table_name, selection.after) {
+    if lines.size == rows_per_select { return listing(lines, "rows={lines.size} more") }
+    lines.push(row_literal(row.value().cells()))
+  }
+
+  listing(lines, "rows={lines.size}")
+}

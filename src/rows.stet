@@ -1,0 +1,42 @@
+// Rows, and changes to them. Each field remembers which write gave it its value, so that a later
+// edit can be recognized whatever value it wrote.
+import ./schema { Name }
+import ./values { Value }
+
+// A table's name and a number that's never used again. A row keeps its id when its primary key
+// changes, and a new row with an old key gets a new one.
+pub type RowId = (Name, Int)
+
+// The number makes each write different from every other.
+pub type Writer = inserted(Int)
+
+// `is_key` repeats the column's setting, since the store's index can only see the row.
+pub data Cell { value: Value, writer: Writer, is_key: Bool }
+
+// What a row is at one time.
+pub type Version = absent | live(List<Cell>)
+
+pub data Change { id: RowId, before: Version, after: Version }
+
+// A table, a column and a value in it, which only one row may have. The value is an integer and
+// "", or 0 and a text, so that a column's keys sort as its values do.
+pub type Key = (Name, Int, Int, Text)
+
+pub fn key_of(table_name: Name, column: Size, value: Value) -> Key? {
+  match value {
+    :null => none
+    :int(number) => (table_name, column, number, "")
+    :text(text) => (table_name, column, 0, text)
+  }
+}
+
+// Returns the key that the row has in this column, if it has one.
+pub fn Version.key(self, table_name: Name, column: Size) -> Key? {
+  cell = try @cells().get(column)
+  if cell.is_key { key_of(table_name, column, cell.value) } else { none }
+}
+
+// A row that isn't live has no cells.
+pub fn Version.cells(self) -> [Cell] {
+  if self is :live(cells) { cells[..] } else { [] }
+}
