@@ -1,10 +1,13 @@
 // Parses a line into a request. README.md has the grammar. Tables and columns are looked up as
 // they're read, so a request only has ones that exist, and values of the right kinds.
+import ./conditions { Comparison, Condition, Test }
 import ./rejection { Rejection }
 import ./scanner { Scanner }
 import ./schema { Column, Name, Schema }
 import ./state { State }
 import ./values { Kind, Value }
+
+const max_conditions = 16
 
 pub type Request =
   | create_table(Schema)
@@ -13,7 +16,7 @@ pub type Request =
   | select(Selection)
 
 // `after` is a primary key.
-pub data Selection { table_name: Name, after: Value? }
+pub data Selection { table_name: Name, conditions: List<Condition>, after: Value? }
 
 pub fn parse(line: [u8], state: State) -> Request {
   var input = Scanner(line.utf8() else fail Rejection(:unknown, "a request has to be UTF-8"))
@@ -79,9 +82,49 @@ fn parse_row(edit input: Scanner, schema: Schema) -> List<Value> {
 fn parse_selection(edit input: Scanner, state: State) -> Selection {
   for word in ["*", "FROM"] { input.demand(word) }
   schema = state.schema(input.name())
+  conditions = parse_where(edit input, schema)
   var after: Value? = none
   if input.accept("AFTER") { after = parse_non_null(edit input, schema.columns[0]) }
-  Selection { table_name: schema.name, after }
+  Selection { table_name: schema.name, conditions, after }
+}
+
+// Without a WHERE there are no conditions, so every row matches.
+fn parse_where(edit input: Scanner, schema: Schema) -> List<Condition> {
+  var conditions = List<Condition>()
+  while input.accept(if conditions.is_empty() { "WHERE" } else { "AND" }) {
+    if conditions.size == max_conditions {
+      fail Rejection(:limit, "a WHERE can have {max_conditions} conditions")
+    }
+
+    column = schema.position_of(input.name())
+    conditions.push(Condition { column, test: parse_test(edit input, schema.columns[column]) })
+  }
+
+  conditions
+}
+
+fn parse_test(edit input: Scanner, column: Column) -> Test {
+  if input.accept("IS") {
+    is_negated = input.accept("NOT")
+    input.demand("NULL")
+    return if is_negated { :is_not_null } else { :is_null }
+  }
+
+  if input.accept("IN") {
+    input.demand("(")
+    var choices = Set.of([parse_non_null(edit input, column)])
+    while input.accept(",") { choices.add(parse_non_null(edit input, column)) }
+    input.demand(")")
+    return :one_of(choices)
+  }
+
+  for comparison in Comparison.all {
+    if input.accept(comparison.symbol) {
+      return :compare(comparison, parse_non_null(edit input, column))
+    }
+  }
+
+  fail input.expected("a comparison, IN or IS")
 }
 
 fn parse_value(edit input: Scanner, column: Column) -> Value {

@@ -1,4 +1,5 @@
 // The requests that only read. Each returns its reply.
+import ./conditions
 import ./protocol { Selection }
 import ./replies { listing, row_literal }
 import ./state { State }
@@ -13,8 +14,10 @@ pub fn list_tables(state: State) -> Text {
 pub fn select(state: State, selection: Selection) -> Text {
   var lines = List<Text>()
   for row in state.rows_by_primary_key(selection.table_name, selection.after) {
+    version = row.value()
+    if not conditions.all_hold(selection.conditions, version.cells()) { continue }
     if lines.size == rows_per_select { return listing(lines, "rows={lines.size} more") }
-    lines.push(row_literal(row.value().cells()))
+    lines.push(row_literal(version.cells()))
   }
 
   listing(lines, "rows={lines.size}")

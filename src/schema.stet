@@ -34,6 +34,11 @@ pub fn Schema.new(name: Name, take columns: List<Column>) -> Schema {
   Schema { name, columns }
 }
 
+pub fn Schema.position_of(self, name: Name) -> Size {
+  @columns.find_where(column => column.name == name)
+    else fail Rejection(:missing, "{@name} has no column {name}")
+}
+
 // Returns the table as CREATE TABLE takes it.
 pub fn Schema.definition(self) -> Text {
   var parts = List<Text>()
