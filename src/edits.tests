@@ -31,3 +31,54 @@ test "an insert adds all of its rows or none, and keys are unique apart from NUL
     )
   )
 }
+
+test "an edit works from the row as it was, and a removal frees its keys" {
+  with_users(() => {
+    converse(
+      "a",
+      """
+        > EDIT users 1 SET email = plan, plan = email, credit = credit -15
+        OK
+        > EDIT users 3 SET id = id + 4, credit = credit + 1, plan = NULL
+        OK
+        > REMOVE users 2
+        OK
+        > REMOVE users 2
+        ERR missing users has no row 2
+        > EDIT users 7 SET email = "bo@x"
+        OK
+        > SELECT * FROM users
+        (1, "free", "ann@x", -5)
+        (7, "bo@x", NULL, NULL)
+        OK rows=2
+        """,
+    )
+  })
+}
+
+test "a bad edit changes nothing" {
+  with_users(() => {
+    converse(
+      "a",
+      """
+        > EDIT users 1 SET plan = "pro", email = "bo@x"
+        ERR duplicate two rows of users would have email "bo@x"
+        > EDIT users 3 SET id = credit
+        ERR kind a primary key can't be NULL
+        > EDIT users 1 SET plan = "pro", credit = credit + 9223372036854775798
+        ERR range a sum overflows in row 1
+        > EDIT users 1 SET credit = credit - -9223372036854775808
+        ERR range a sum overflows in row 1
+        > EDIT users 1 SET plan = credit
+        ERR kind plan is TEXT
+        > EDIT users 1 SET plan = plan + 1
+        ERR kind plan is TEXT
+        > EDIT users 1 SET plan = "a", plan = "b"
+        ERR syntax plan is set twice
+        > SELECT * FROM users WHERE id = 1
+        (1, "ann@x", "free", 10)
+        OK rows=1
+        """,
+    )
+  })
+}

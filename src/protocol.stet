@@ -1,5 +1,6 @@
 // Parses a line into a request. README.md has the grammar. Tables and columns are looked up as
 // they're read, so a request only has ones that exist, and values of the right kinds.
+import ./assignments { Assignment, Formula }
 import ./conditions { Comparison, Condition, Test }
 import ./rejection { Rejection }
 import ./scanner { Scanner }
@@ -13,7 +14,11 @@ pub type Request =
   | create_table(Schema)
   | list_tables
   | insert(schema: Schema, new_rows: List<List<Value>>)
+  | edit_row(RowName, List<Assignment>)
+  | remove_row(RowName)
   | select(Selection)
+
+pub data RowName { table_name: Name, primary_key: Value }
 
 // `after` is a primary key.
 pub data Selection { table_name: Name, conditions: List<Condition>, after: Value? }
@@ -24,6 +29,15 @@ pub fn parse(line: [u8], state: State) -> Request {
     "CREATE" => :create_table(parse_schema(edit input))
     "TABLES" => :list_tables
     "INSERT" => parse_insert(edit input, state)
+    "EDIT" => {
+      schema = state.schema(input.name())
+      row_name = parse_row_name(edit input, schema)
+      :edit_row(row_name, parse_set(edit input, schema))
+    }
+    "REMOVE" => {
+      schema = state.schema(input.name())
+      :remove_row(parse_row_name(edit input, schema))
+    }
     "SELECT" => :select(parse_selection(edit input, state))
     else => fail Rejection(:unknown, "there's no such command")
   }
@@ -77,6 +91,44 @@ fn parse_row(edit input: Scanner, schema: Schema) -> List<Value> {
 
   input.demand(")")
   values
+}
+
+fn parse_row_name(edit input: Scanner, schema: Schema) -> RowName {
+  RowName { table_name: schema.name, primary_key: parse_non_null(edit input, schema.columns[0]) }
+}
+
+fn parse_set(edit input: Scanner, schema: Schema) -> List<Assignment> {
+  input.demand("SET")
+  var assignments = List<Assignment>()
+  loop {
+    name = input.name()
+    column = schema.position_of(name)
+    if assignments.any(earlier => earlier.column == column) {
+      fail Rejection(:syntax, "{name} is set twice")
+    }
+
+    input.demand("=")
+    formula = parse_formula(edit input, schema, schema.columns[column])
+    assignments.push(Assignment { column, formula })
+    if not input.accept(",") { return assignments }
+  }
+}
+
+fn parse_formula(edit input: Scanner, schema: Schema, target: Column) -> Formula {
+  if not input.is_at_name() { return :constant(parse_value(edit input, target)) }
+
+  source = schema.position_of(input.name())
+  if schema.columns[source].kind != target.kind { fail wrong_kind(target) }
+  sign: i128 = if input.accept("+") {
+    1
+  } else if input.accept("-") {
+    -1
+  } else {
+    return :field(source)
+  }
+
+  if target.kind is not :int { fail wrong_kind(target) }
+  :sum(source, sign * input.integer())
 }
 
 fn parse_selection(edit input: Scanner, state: State) -> Selection {

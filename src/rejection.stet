@@ -7,6 +7,7 @@ pub type Code =
   | missing    // What the command names doesn't exist.
   | exists     // A table already has that name.
   | kind       // A value is of the wrong kind for its column.
+  | range      // A sum doesn't fit in 64 bits.
   | duplicate  // Two rows would have the same key.
   | limit      // Something is over one of the server's limits.
 

@@ -8,7 +8,7 @@ import ./values { Value }
 pub type RowId = (Name, Int)
 
 // The number makes each write different from every other.
-pub type Writer = inserted(Int)
+pub type Writer = inserted(Int) | edited(Int)
 
 // `is_key` repeats the column's setting, since the store's index can only see the row.
 pub data Cell { value: Value, writer: Writer, is_key: Bool }

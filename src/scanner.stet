@@ -49,6 +49,8 @@ pub fn Scanner.keyword(edit self) -> Text {
   word
 }
 
+pub fn Scanner.is_at_name(self) -> Bool { Name.of(@peek_word().lower_ascii()) is not none }
+
 pub fn Scanner.name(edit self) -> Name {
   name =
     Name.of(@peek_word().lower_ascii()) else fail @expected("a name of up to {max_name_size} bytes")

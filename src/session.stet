@@ -16,6 +16,9 @@ pub fn Session.respond(edit self, line: [u8]) -> Text {
     :create_table(schema) => write(state => state.create_table(schema))
     :list_tables => queries.list_tables(database.state())
     :insert(schema, new_rows) => write(state => edits.insert(edit state, schema, new_rows))
+    :edit_row(row_name, assignments) =>
+      write(state => edits.edit_row(edit state, row_name, assignments))
+    :remove_row(row_name) => write(state => edits.remove_row(edit state, row_name))
     :select(selection) => queries.select(database.state(), selection)
   }
 }

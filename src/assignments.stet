@@ -1,0 +1,37 @@
+// The SET part of a request, which gives fields new values.
+import ./rejection { Rejection }
+import ./rows { Cell, Writer }
+import ./values { Value }
+
+pub type Formula = constant(Value) | field(column: Size) | sum(column: Size, amount: i128)
+
+pub data Assignment { column: Size, formula: Formula }
+
+// Every formula reads the row as it was, so `SET a = b, b = a` swaps two fields. A field gets the
+// new writer even if its value stays the same.
+pub fn assign(assignments: [Assignment], cells: [Cell], writer: Writer) -> List<Cell> {
+  var assigned = copy cells
+  for assignment in assignments {
+    edit cell = assigned[assignment.column]
+    cell.value = assignment.formula.value_in(cells)
+    cell.writer = writer
+  }
+
+  assigned
+}
+
+fn Formula.value_in(self, cells: [Cell]) -> Value {
+  match self {
+    :constant(value) => value
+    :field(column) => cells[column].value
+    :sum(column, amount) => match cells[column].value {
+      :null => :null
+      :int(number) => {
+        total = Int.of(amount + number)
+          else fail Rejection(:range, "a sum overflows in row {cells[0].value.literal()}")
+        :int(total)
+      }
+      :text(_) => panic("the parser only adds to an INT column")
+    }
+  }
+}
