@@ -2,6 +2,7 @@
 // they're read, so a request only has ones that exist, and values of the right kinds.
 import ./assignments { Assignment, Formula }
 import ./conditions { Comparison, Condition, Test }
+import ./fixes { Action, Statement }
 import ./rejection { Rejection }
 import ./scanner { Scanner }
 import ./schema { Column, Name, Schema }
@@ -17,6 +18,10 @@ pub type Request =
   | edit_row(RowName, List<Assignment>)
   | remove_row(RowName)
   | select(Selection)
+  | add_statement(Statement)
+  | preview
+  | page(Int)
+  | discard
 
 pub data RowName { table_name: Name, primary_key: Value }
 
@@ -39,6 +44,27 @@ pub fn parse(line: [u8], state: State) -> Request {
       :remove_row(parse_row_name(edit input, schema))
     }
     "SELECT" => :select(parse_selection(edit input, state))
+    "UPDATE" => {
+      schema = state.schema(input.name())
+      action: Action = :update(parse_set(edit input, schema))
+      :add_statement(Statement {
+        table_name: schema.name,
+        conditions: parse_where(edit input, schema),
+        action,
+      })
+    }
+    "DELETE" => {
+      input.demand("FROM")
+      schema = state.schema(input.name())
+      :add_statement(Statement {
+        table_name: schema.name,
+        conditions: parse_where(edit input, schema),
+        action: :delete,
+      })
+    }
+    "PREVIEW" => :preview
+    "PAGE" => :page(input.integer())
+    "DISCARD" => :discard
     else => fail Rejection(:unknown, "there's no such command")
   }
 

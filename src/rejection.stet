@@ -9,6 +9,7 @@ pub type Code =
   | kind       // A value is of the wrong kind for its column.
   | range      // A sum doesn't fit in 64 bits.
   | duplicate  // Two rows would have the same key.
+  | order      // The session has to do something else first.
   | limit      // Something is over one of the server's limits.
 
 pub fn Rejection.new(code: Code, take detail: Text) -> Rejection { Rejection { code, detail } }

@@ -7,14 +7,18 @@ import ./values { Value }
 // changes, and a new row with an old key gets a new one.
 pub type RowId = (Name, Int)
 
+// A preview is given a number, which names the fix if it's committed.
+pub type FixNumber = distinct Int
+
 // The number makes each write different from every other.
-pub type Writer = inserted(Int) | edited(Int)
+pub type Writer = inserted(Int) | edited(Int) | fix(FixNumber)
 
 // `is_key` repeats the column's setting, since the store's index can only see the row.
 pub data Cell { value: Value, writer: Writer, is_key: Bool }
 
-// What a row is at one time.
-pub type Version = absent | live(List<Cell>)
+// What a row is at one time. A fix that deletes a row leaves its number behind, so that it isn't
+// mistaken for a later deletion of the same row.
+pub type Version = absent | live(List<Cell>) | deleted(FixNumber)
 
 pub data Change { id: RowId, before: Version, after: Version }
 
@@ -39,4 +43,8 @@ pub fn Version.key(self, table_name: Name, column: Size) -> Key? {
 // A row that isn't live has no cells.
 pub fn Version.cells(self) -> [Cell] {
   if self is :live(cells) { cells[..] } else { [] }
+}
+
+pub fn Version.text_size(self) -> Int {
+  @cells().sum(cell => if cell.value is :text(text) { text.size } else { 0 })
 }

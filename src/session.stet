@@ -1,12 +1,20 @@
 // Carries out one client's requests. A write gets its reply only once it's on disk.
 import server/rules
+import server/store
 import ./edits
+import ./fixes { Statement }
+import ./pages
+import ./previews { Preview }
 import ./protocol
 import ./queries
 import ./rejection { Rejection }
+import ./rows { FixNumber }
 import ./state { database, State }
 
-pub type Session {}
+const max_statements = 100
+
+// The fix that this client is preparing. It holds no lock, and ends with the connection.
+pub type Session { statements: List<Statement> = [], preview: Preview? = none }
 
 pub fn Session.new() -> Session { Session {} }
 
@@ -19,8 +27,51 @@ pub fn Session.respond(edit self, line: [u8]) -> Text {
     :edit_row(row_name, assignments) =>
       write(state => edits.edit_row(edit state, row_name, assignments))
     :remove_row(row_name) => write(state => edits.remove_row(edit state, row_name))
-    :select(selection) => queries.select(database.state(), selection)
+    :select(selection) => read(state => queries.select(state, selection))
+    :add_statement(statement) => @add_statement(statement)
+    :preview => @preview_fix()
+    :page(page) => {
+      preview = @preview else fail Rejection(:order, "there's no preview")
+      pages.of_preview(database.state(), preview, page)
+    }
+    :discard => {
+      self = Session()
+      "OK"
+    }
   }
+}
+
+fn Session.add_statement(edit self, take statement: Statement) -> Text {
+  if @statements.size == max_statements {
+    fail Rejection(:limit, "a fix can have {max_statements} statements")
+  }
+
+  @statements.push(statement)
+  @preview = none
+  "OK statements={@statements.size}"
+}
+
+fn Session.preview_fix(edit self) -> Text {
+  if @statements.is_empty() {
+    fail Rejection(:order, "there's no UPDATE or DELETE to preview")
+  }
+
+  @preview = none
+  number = reserve_fix_number()
+  preview = read(state => previews.of_fix(state, @statements, number))
+  reply = pages.summary(preview)
+  @preview = preview
+  reply
+}
+
+// The number is saved before a client sees it, so it never names two previews, even after a crash.
+fn reserve_fix_number() -> FixNumber {
+  database.change(rules.no_caller(), (state, _) => state.next_fix_number())
+}
+
+// Runs `query` on the State at one moment, while other clients carry on.
+fn read<T: Copy + Owned>(query: pure fn(State) -> T fails Rejection uses nothing) -> T {
+  store.read_state(database.state(), state => query(state))
 }
 
 // Runs `change` on a draft of the State, which is discarded if it fails.

@@ -2,7 +2,7 @@
 import server/saved_state
 import server/store
 import ./rejection { Rejection }
-import ./rows { Change, Key, key_of, RowId, Version }
+import ./rows { Change, FixNumber, Key, key_of, RowId, Version }
 import ./schema { Name, Schema }
 import ./values { Value }
 
@@ -23,6 +23,7 @@ pub type State {
   pub readonly schemas: store.Table<Name, Schema> = store.Table(),
   pub readonly rows: store.Table<RowId, Version, store.InMemory, RowIndexes> = store.Table(),
   last_write_number: Int = 0,
+  last_fix_number: Int = 0,
 }
 
 pub State is store.Tables
@@ -114,4 +115,11 @@ pub fn State.apply(edit self, changes: [Change]) {
       @rows.put(change.id, change.after)
     }
   }
+}
+
+// ## Fixes
+
+pub fn State.next_fix_number(edit self) -> FixNumber {
+  @last_fix_number += 1
+  FixNumber(@last_fix_number)
 }
