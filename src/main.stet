@@ -8,6 +8,7 @@ import system
 import tasks
 import server/listener
 import server/saved_state
+import server/saved_state_disk
 import ./state { database }
 import ./talk
 
@@ -15,6 +16,9 @@ data Options is cli.Cli {
   port: net.Port,   // where to listen, on this machine
   data: cli.File?,  // the folder that holds the tables (data by default)
 }
+
+// A fix's size is limited when it's previewed, so that what was reviewed can be committed.
+const store_options: saved_state.Options = saved_state.Options { max_change_bytes: system.no_limit }
 
 fn run_listener(port: net.Port) {
   has_listened = listener.serve(
@@ -34,7 +38,7 @@ fn main() {
   system.private_file_modes()  // so that this machine's other users can't read what it saves
   options = cli.read<Options>("bulkfix")
   data: Path = options.data?.path() else "data"
-  with saved_state.Store = database.open_in(data, saved_state.Options {}) {
+  with saved_state.Store = saved_state_disk.open_in(database, data, store_options) {
     database.upkeep().run(() => run_listener(options.port))
   }
 }

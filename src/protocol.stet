@@ -4,6 +4,7 @@ import ./assignments { Assignment, Formula }
 import ./conditions { Comparison, Condition, Test }
 import ./fixes { Action, Statement }
 import ./rejection { Rejection }
+import ./rows { FixNumber }
 import ./scanner { Scanner }
 import ./schema { Column, Name, Schema }
 import ./state { State }
@@ -21,6 +22,7 @@ pub type Request =
   | add_statement(Statement)
   | preview
   | page(Int)
+  | commit(number: FixNumber, note: Text)
   | discard
 
 pub data RowName { table_name: Name, primary_key: Value }
@@ -64,6 +66,10 @@ pub fn parse(line: [u8], state: State) -> Request {
     }
     "PREVIEW" => :preview
     "PAGE" => :page(input.integer())
+    "COMMIT" => {
+      number = FixNumber(input.integer())
+      :commit(number, if input.accept("NOTE") { input.quoted_text() } else { "" })
+    }
     "DISCARD" => :discard
     else => fail Rejection(:unknown, "there's no such command")
   }

@@ -10,6 +10,9 @@ pub type Code =
   | range      // A sum doesn't fit in 64 bits.
   | duplicate  // Two rows would have the same key.
   | order      // The session has to do something else first.
+  | stale      // The rows have changed since the preview.
+  | empty      // The preview has no changes to commit.
+  | committed  // The preview has been committed already.
   | limit      // Something is over one of the server's limits.
 
 pub fn Rejection.new(code: Code, take detail: Text) -> Rejection { Rejection { code, detail } }

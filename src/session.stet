@@ -34,6 +34,7 @@ pub fn Session.respond(edit self, line: [u8]) -> Text {
       preview = @preview else fail Rejection(:order, "there's no preview")
       pages.of_preview(database.state(), preview, page)
     }
+    :commit(number, note) => @commit(number, note)
     :discard => {
       self = Session()
       "OK"
@@ -62,6 +63,28 @@ fn Session.preview_fix(edit self) -> Text {
   reply = pages.summary(preview)
   @preview = preview
   reply
+}
+
+fn Session.commit(edit self, number: FixNumber, note: Str) -> Text {
+  // The checks and the writes are one change, so no other client's write can come between them.
+  row_count = database.change(rules.no_caller(), (state, tx) => {
+    // This tells a client that lost its reply what happened.
+    if state.fixes.has(number) {
+      fail Rejection(:committed, "fix {number} was committed earlier")
+    }
+
+    preview =
+      @preview_numbered(number) else fail Rejection(:order, "this session has no preview {number}")
+    preview.commit(edit state, tx.now, note)
+    preview.changes.size
+  })
+
+  self = Session()
+  "OK fix={number} rows={row_count}"
+}
+
+fn Session.preview_numbered(self, number: FixNumber) -> read Preview? {
+  if @preview is some(preview) and preview.number == number { preview } else { none }
 }
 
 // The number is saved before a client sees it, so it never names two previews, even after a crash.

@@ -19,9 +19,14 @@ pub RowIndexes is store.Indexes<RowId, Version> {
   }
 }
 
+// A fix that was committed. Its changes are in `State.history`, numbered from 0.
+pub data Fix { committed_at: Moment, row_count: Size, note: Text }
+
 pub type State {
   pub readonly schemas: store.Table<Name, Schema> = store.Table(),
   pub readonly rows: store.Table<RowId, Version, store.InMemory, RowIndexes> = store.Table(),
+  pub readonly fixes: store.Table<FixNumber, Fix> = store.Table(),
+  history: store.Table<(FixNumber, Int), Change, store.OnDisk> = store.Table(),
   last_write_number: Int = 0,
   last_fix_number: Int = 0,
 }
@@ -36,6 +41,10 @@ pub State is saved_state.Stored {
     // Requests and previews refer to columns by their positions.
     schemas_are_fixed = after.schemas.all_old_rows(before.schemas, _ => false)
     tx.guard_rule("a table's columns never change", schemas_are_fixed)
+
+    history_is_fixed = after.fixes.all_old_rows(before.fixes, _ => false)
+      and after.history.all_old_rows(before.history, _ => false)
+    tx.guard_rule("the record of a fix is never changed or removed", history_is_fixed)
   }
 }
 
@@ -122,4 +131,10 @@ pub fn State.apply(edit self, changes: [Change]) {
 pub fn State.next_fix_number(edit self) -> FixNumber {
   @last_fix_number += 1
   FixNumber(@last_fix_number)
+}
+
+pub fn State.apply_fix(edit self, number: FixNumber, changes: [Change], now: Moment, note: Str) {
+  @apply(changes)
+  @fixes.insert(number, Fix { committed_at: now, row_count: changes.size, note })
+  for position, change in changes { @history.insert((number, position), change) }
 }
