@@ -42,3 +42,15 @@ pub fn with_users(scenario: fn()) {
     scenario()
   })
 }
+
+// Submits the statements as one fix, previews it and commits it. Returns its number.
+pub fn commit_fix(statements: [Str]) -> Int {
+  for at, statement in statements { expect send("fixer", statement) == "OK statements={at + 1}" }
+  number = fix_number_in(send("fixer", "PREVIEW"))
+  expect send("fixer", "COMMIT {number}").starts_with("OK fix={number} ")
+  number
+}
+
+pub fn fix_number_in(reply: Str) -> Int {
+  reply.strip_prefix("OK fix=")?.cut(' ').0.to_int() else panic("no fix number in {reply}")
+}

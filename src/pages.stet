@@ -2,7 +2,7 @@
 import ./previews { Preview }
 import ./rejection { Rejection }
 import ./replies { listing, row_literal }
-import ./rows { Change }
+import ./rows { Change, FixNumber }
 import ./schema { Schema }
 import ./state { State }
 
@@ -29,6 +29,14 @@ pub fn of_preview(state: State, preview: Preview, page: Int) -> Text {
   lines =
     preview.changes[from..to].flat_map(change => change_lines(state.schema(change.id.0), change))
   listing(lines, "page={page} pages={page_count(preview.changes.size)}")
+}
+
+pub fn of_fix(state: State, number: FixNumber, page: Int) -> Text {
+  row_count = state.fix(number).row_count
+  (from, to) = page_range(row_count, page)
+  lines = state.changes_of(number, from, to)
+    .flat_map(change => change_lines(state.schema(change.id.0), change))
+  listing(lines, "page={page} pages={page_count(row_count)}")
 }
 
 // Names a row by its table and the primary key that it had before the change.

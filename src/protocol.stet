@@ -24,6 +24,8 @@ pub type Request =
   | page(Int)
   | commit(number: FixNumber, note: Text)
   | discard
+  | list_fixes(before: FixNumber?)
+  | show(number: FixNumber, page: Int)
 
 pub data RowName { table_name: Name, primary_key: Value }
 
@@ -71,6 +73,11 @@ pub fn parse(line: [u8], state: State) -> Request {
       :commit(number, if input.accept("NOTE") { input.quoted_text() } else { "" })
     }
     "DISCARD" => :discard
+    "FIXES" => :list_fixes(if input.accept("BEFORE") { FixNumber(input.integer()) } else { none })
+    "SHOW" => {
+      number = FixNumber(input.integer())
+      :show(number, if input.accept("PAGE") { input.integer() } else { 1 })
+    }
     else => fail Rejection(:unknown, "there's no such command")
   }
 

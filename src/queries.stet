@@ -1,10 +1,13 @@
 // The requests that only read. Each returns its reply.
+import json
 import ./conditions
 import ./protocol { Selection }
 import ./replies { listing, row_literal }
+import ./rows { FixNumber }
 import ./state { State }
 
 const rows_per_select = 100
+const fixes_per_listing = 100
 
 pub fn list_tables(state: State) -> Text {
   lines = state.schemas.all().map(row => row.value().definition())
@@ -21,4 +24,17 @@ pub fn select(state: State, selection: Selection) -> Text {
   }
 
   listing(lines, "rows={lines.size}")
+}
+
+pub fn list_fixes(state: State, before: FixNumber?) -> Text {
+  var lines = List<Text>()
+  for row in state.fixes.all().before(before).reversed() {
+    if lines.size == fixes_per_listing { return listing(lines, "fixes={lines.size} more") }
+    fix = row.value()
+    lines.push(
+      "fix={row.key()} at={fix.committed_at} rows={fix.row_count} note={json.quote(fix.note)}"
+    )
+  }
+
+  listing(lines, "fixes={lines.size}")
 }

@@ -1,5 +1,5 @@
-import server/scenarios
-import ./client { converse, send, with_users }
+import server/scenarios { power_loss, start }
+import ./client { commit_fix, converse, send, with_users }
 
 with scenarios
 
@@ -34,4 +34,36 @@ test "a primary key can be a text" {
         """,
     )
   )
+}
+
+test "a later session finds a fix, and sees the pages that were reviewed" {
+  with_users(() => {
+    expect send("a", "CREATE TABLE t (id INT KEY)") == "OK"
+    expect send("a", "INSERT INTO t VALUES {List.filled_by(60, i => "({i})").join(", ")}") == "OK"
+    _ = commit_fix(["DELETE FROM users"])
+    expect send("a", "UPDATE t SET id = id + 1") == "OK statements=1"
+    expect send("a", "PREVIEW") == "OK fix=2 pages=2 updated=60 deleted=0"
+    reviewed = [send("a", "PAGE 1"), send("a", "PAGE 2")]
+    expect send("a", `COMMIT 2 NOTE "ticket 7"`) == "OK fix=2 rows=60"
+
+    power_loss()
+    start([])
+    expect [send("b", "SHOW 2"), send("b", "SHOW 2 PAGE 2")] == reviewed
+    expect send("b", "SHOW 2 PAGE 3") == "ERR missing the pages go from 1 to 2"
+    expect send("b", "SHOW 3") == "ERR missing there's no fix 3"
+
+    lines = send("b", "FIXES").lines().map(line => copy line)
+    expect lines[0].starts_with("fix=2 at=20") and lines[0].ends_with(`Z rows=60 note="ticket 7"`)
+    expect lines[1].starts_with("fix=1 ") and lines[2] == "OK fixes=2"
+  })
+}
+
+test "fixes are listed from the highest number, 100 at a time" {
+  with_users(() => {
+    for _ in 0..101 { _ = commit_fix(["UPDATE users SET credit = 0"]) }
+    first_page = send("a", "FIXES")
+    expect first_page.starts_with("fix=101 ") and first_page.ends_with("\nOK fixes=100 more")
+    last_page = send("a", "FIXES BEFORE 2")
+    expect last_page.starts_with("fix=1 ") and last_page.ends_with("\nOK fixes=1")
+  })
 }

@@ -1,4 +1,5 @@
 // Carries out one client's requests. A write gets its reply only once it's on disk.
+import server/marks
 import server/rules
 import server/store
 import ./edits
@@ -39,6 +40,8 @@ pub fn Session.respond(edit self, line: [u8]) -> Text {
       self = Session()
       "OK"
     }
+    :list_fixes(before) => queries.list_fixes(database.state(), before)
+    :show(number, page) => read(state => pages.of_fix(state, number, page))
   }
 }
 
@@ -93,7 +96,7 @@ fn reserve_fix_number() -> FixNumber {
 }
 
 // Runs `query` on the State at one moment, while other clients carry on.
-fn read<T: Copy + Owned>(query: pure fn(State) -> T fails Rejection uses nothing) -> T {
+fn read<T: Copy + Owned>(query: pure fn(State) -> T fails Rejection allowing marks.Rows) -> T {
   store.read_state(database.state(), state => query(state))
 }
 

@@ -138,3 +138,12 @@ pub fn State.apply_fix(edit self, number: FixNumber, changes: [Change], now: Mom
   @fixes.insert(number, Fix { committed_at: now, row_count: changes.size, note })
   for position, change in changes { @history.insert((number, position), change) }
 }
+
+pub fn State.fix(self, number: FixNumber) -> Fix {
+  @fixes.get(number) else fail Rejection(:missing, "there's no fix {number}")
+}
+
+// Returns a fix's changes from position `from` up to, but not including, `to`.
+pub fn State.changes_of(self, number: FixNumber, from: Size, to: Size) -> List<Change> {
+  @history.all().from((number, from)).before((number, to)).values()
+}
