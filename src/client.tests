@@ -54,3 +54,11 @@ pub fn commit_fix(statements: [Str]) -> Int {
 pub fn fix_number_in(reply: Str) -> Int {
   reply.strip_prefix("OK fix=")?.cut(' ').0.to_int() else panic("no fix number in {reply}")
 }
+
+// Previews the undo of a fix, commits it and returns the lines of its first page.
+pub fn commit_undo(undone: Int) -> Text {
+  number = fix_number_in(send("fixer", "UNDO {undone}"))
+  page = send("fixer", "PAGE 1")
+  expect send("fixer", "COMMIT {number}").starts_with("OK fix={number} ")
+  page.cut_last('\n').0
+}

@@ -2,7 +2,8 @@
 import ./previews { Preview }
 import ./rejection { Rejection }
 import ./replies { listing, row_literal }
-import ./rows { Change, FixNumber }
+import ./reversals { Finding, Reversal, Verdict }
+import ./rows { Change, FixNumber, Version, Writer }
 import ./schema { Schema }
 import ./state { State }
 
@@ -11,40 +12,63 @@ const rows_per_page = 50
 // Even a preview with no rows has a page.
 fn page_count(row_count: Size) -> Int { max(row_count.ceil_div(rows_per_page), 1) }
 
-// Returns the position of the page's first row, and of the row after its last.
-fn page_range(row_count: Size, page: Int) -> (Size, Size) {
+// `lines_of` gives the lines for the rows from one position up to, but not including, another.
+fn show_page(row_count: Size, page: Int, lines_of: fn(Size, Size) -> List<Text>) -> Text {
   count = page_count(row_count)
   if not 1 <= page <= count { fail Rejection(:missing, "the pages go from 1 to {count}") }
-  ((page - 1) * rows_per_page, min(page * rows_per_page, row_count))
+  lines = lines_of((page - 1) * rows_per_page, min(page * rows_per_page, row_count))
+  listing(lines, "page={page} pages={count}")
 }
 
 pub fn summary(preview: Preview) -> Text {
-  changes = preview.changes
-  deletions = changes.count(change => change.after is not :live(_))
-  "OK fix={preview.number} pages={page_count(changes.size)} updated={changes.size - deletions} deleted={deletions}"
+  match preview.source {
+    :fix(_) => {
+      changes = preview.changes
+      updated = changes.count(change => change.after.is_live())
+      "OK fix={preview.number} pages={page_count(changes.size)} updated={updated} deleted={changes.size - updated}"
+    }
+    :undo(_, reversals) => {
+      findings = reversals.flat_map(reversal => reversal.findings())
+      counts =
+        Verdict.all.map(verdict => "{verdict.name}={findings.count(it => it.verdict == verdict)}")
+      "OK fix={preview.number} pages={page_count(reversals.size)} {counts.join(" ")}"
+    }
+  }
 }
 
 pub fn of_preview(state: State, preview: Preview, page: Int) -> Text {
-  (from, to) = page_range(preview.changes.size, page)
-  lines =
-    preview.changes[from..to].flat_map(change => change_lines(state.schema(change.id.0), change))
-  listing(lines, "page={page} pages={page_count(preview.changes.size)}")
+  match preview.source {
+    :fix(_) => show_page(preview.changes.size, page, (from, to) => {
+      preview.changes[from..to].flat_map(change => change_lines(state, change))
+    })
+    :undo(_, reversals) => show_page(reversals.size, page, (from, to) => {
+      reversals[from..to].flat_map(reversal => reversal_lines(state, reversal))
+    })
+  }
 }
 
 pub fn of_fix(state: State, number: FixNumber, page: Int) -> Text {
-  row_count = state.fix(number).row_count
-  (from, to) = page_range(row_count, page)
-  lines = state.changes_of(number, from, to)
-    .flat_map(change => change_lines(state.schema(change.id.0), change))
-  listing(lines, "page={page} pages={page_count(row_count)}")
+  show_page(state.fix(number).row_count, page, (from, to) => {
+    state.changes_of(number, from, to).flat_map(change => change_lines(state, change))
+  })
 }
 
-// Names a row by its table and the primary key that it had before the change.
-fn row_label(change: Change) -> Text { "{change.id.0} {change.before.cells()[0].value.literal()}" }
+fn schema_of(state: State, change: Change) -> Schema {
+  state.schemas.get(change.id.0) else panic("a table is never dropped")
+}
 
-fn change_lines(schema: Schema, change: Change) -> List<Text> {
-  label = row_label(change)
-  before = change.before.cells()
+// Names a row by its table and its primary key, in the first of these versions that's live.
+fn row_label(schema: Schema, versions: [Version]) -> Text {
+  version = versions.first_where(it => it.is_live()) else panic("a change has a live version")
+  "{schema.name} {version.cells()[0].value.literal()}"
+}
+
+// ## A fix
+
+fn change_lines(state: State, change: Change) -> List<Text> {
+  schema = schema_of(state, change)
+  label = row_label(schema, [change.before, change.after])
+  :live(before) = change.before else return ["insert {label} {row_literal(change.after.cells())}"]
   :live(after) = change.after else return ["delete {label} {row_literal(before)}"]
 
   var lines = List<Text>()
@@ -56,4 +80,48 @@ fn change_lines(schema: Schema, change: Change) -> List<Text> {
   }
 
   lines
+}
+
+// ## An undo
+
+fn reversal_lines(state: State, reversal: Reversal) -> List<Text> {
+  change = reversal.change
+  schema = schema_of(state, change)
+  label = row_label(schema, [reversal.current, change.after, change.before])
+  reversal.findings().map(finding => {
+    column_name = if finding.column is some(at) { schema.columns[at].name[..] } else { "*" }
+    step = "{part_of(change.after, finding.column)} -> {part_of(change.before, finding.column)}"
+    "{finding.verdict.name} {label} {column_name} {step}{reason(reversal, finding)}"
+  })
+}
+
+// Shows one field, or the whole row.
+fn part_of(version: Version, column: Size?) -> Text {
+  :live(cells) = version else return "deleted"
+  if column is some(at) { cells[at].value.literal() } else { row_literal(cells) }
+}
+
+fn reason(reversal: Reversal, finding: Finding) -> Text {
+  current = reversal.current
+  match finding.verdict {
+    :restore | :already => ""
+    :overwritten => {
+      origin = if finding.column is some(at) {
+        " from {describe(current.cells()[at].writer)}"
+      } else {
+        ""
+      }
+
+      "; now {part_of(current, finding.column)}{origin}"
+    }
+    :gone => if current is :deleted(number) { "; deleted by fix {number}" } else { "; removed" }
+  }
+}
+
+fn describe(writer: Writer) -> Text {
+  match writer {
+    :inserted(_) => "an insert"
+    :edited(_) => "an edit"
+    :fix(number) => "fix {number}"
+  }
 }

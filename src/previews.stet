@@ -1,19 +1,31 @@
 // A preview holds the changes that a session reviews. Only this module can make or alter one.
 import ./fixes { Statement }
 import ./rejection { Rejection }
+import ./reversals { Reversal }
 import ./rows { Change, FixNumber }
-import ./state { State }
+import ./state { Fix, State }
+import ./undos
+
+// What the changes were worked out from.
+pub type Source = fix(List<Statement>) | undo(of: FixNumber, reversals: List<Reversal>)
 
 pub type Preview {
   pub readonly number: FixNumber,
-  pub readonly statements: List<Statement>,
+  pub readonly source: Source,
   pub readonly changes: List<Change>,
 }
 
 pub fn of_fix(state: State, statements: [Statement], number: FixNumber) -> Preview {
   changes = fixes.plan(state, statements, number)
   state.check_keys(changes)
-  Preview { number, statements, changes }
+  Preview { number, source: :fix(statements), changes }
+}
+
+pub fn of_undo(state: State, undone: FixNumber, number: FixNumber) -> Preview {
+  reversals = undos.plan(state, undone)
+  changes = undos.changes_for(reversals)
+  state.check_keys(changes)
+  Preview { number, source: :undo(undone, reversals), changes }
 }
 
 // Writes the preview's changes, if working them out again would give the same ones.
@@ -23,11 +35,21 @@ pub fn Preview.commit(self, edit state: State, now: Moment, note: Str) {
   }
 
   if @changes.is_empty() { fail Rejection(:empty, "there's nothing to change") }
-  state.apply_fix(@number, @changes, now, note)
+  undoes = if @source is :undo(undone, _) { some(undone) } else { none }
+  state.apply_fix(
+    @number,
+    Fix { committed_at: now, row_count: @changes.size, undoes, note },
+    @changes,
+  )
 }
 
 fn Preview.is_current(self, state: State) -> Bool {
-  // The statements worked on the previewed rows, so they can only fail on different ones.
-  changes = fixes.plan(state, @statements, @number) catch Rejection(_) { return false }
-  changes == @changes
+  match @source {
+    :fix(statements) => {
+      // The statements worked on the previewed rows, so they can only fail on different ones.
+      changes = fixes.plan(state, statements, @number) catch Rejection(_) { return false }
+      changes == @changes
+    }
+    :undo(undone, reversals) => undos.plan(state, undone) == reversals
+  }
 }

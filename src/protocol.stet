@@ -21,6 +21,7 @@ pub type Request =
   | select(Selection)
   | add_statement(Statement)
   | preview
+  | undo(FixNumber)
   | page(Int)
   | commit(number: FixNumber, note: Text)
   | discard
@@ -67,6 +68,7 @@ pub fn parse(line: [u8], state: State) -> Request {
       })
     }
     "PREVIEW" => :preview
+    "UNDO" => :undo(FixNumber(input.integer()))
     "PAGE" => :page(input.integer())
     "COMMIT" => {
       number = FixNumber(input.integer())

@@ -31,8 +31,9 @@ pub fn list_fixes(state: State, before: FixNumber?) -> Text {
   for row in state.fixes.all().before(before).reversed() {
     if lines.size == fixes_per_listing { return listing(lines, "fixes={lines.size} more") }
     fix = row.value()
+    undoes = if fix.undoes is some(number) { " undoes={number}" } else { "" }
     lines.push(
-      "fix={row.key()} at={fix.committed_at} rows={fix.row_count} note={json.quote(fix.note)}"
+      "fix={row.key()} at={fix.committed_at} rows={fix.row_count}{undoes} note={json.quote(fix.note)}"
     )
   }
 

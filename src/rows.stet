@@ -40,6 +40,8 @@ pub fn Version.key(self, table_name: Name, column: Size) -> Key? {
   if cell.is_key { key_of(table_name, column, cell.value) } else { none }
 }
 
+pub fn Version.is_live(self) -> Bool { self is :live(_) }
+
 // A row that isn't live has no cells.
 pub fn Version.cells(self) -> [Cell] {
   if self is :live(cells) { cells[..] } else { [] }

@@ -31,6 +31,7 @@ pub fn Session.respond(edit self, line: [u8]) -> Text {
     :select(selection) => read(state => queries.select(state, selection))
     :add_statement(statement) => @add_statement(statement)
     :preview => @preview_fix()
+    :undo(undone) => @preview_undo(undone)
     :page(page) => {
       preview = @preview else fail Rejection(:order, "there's no preview")
       pages.of_preview(database.state(), preview, page)
@@ -62,7 +63,21 @@ fn Session.preview_fix(edit self) -> Text {
 
   @preview = none
   number = reserve_fix_number()
-  preview = read(state => previews.of_fix(state, @statements, number))
+  @review(read(state => previews.of_fix(state, @statements, number)))
+}
+
+fn Session.preview_undo(edit self, undone: FixNumber) -> Text {
+  if not @statements.is_empty() {
+    fail Rejection(:order, "commit or discard your statements first")
+  }
+
+  _ = database.state().fix(undone)  // A mistyped request shouldn't use up a number.
+  @preview = none
+  number = reserve_fix_number()
+  @review(read(state => previews.of_undo(state, undone, number)))
+}
+
+fn Session.review(edit self, take preview: Preview) -> Text {
   reply = pages.summary(preview)
   @preview = preview
   reply

@@ -20,7 +20,7 @@ pub RowIndexes is store.Indexes<RowId, Version> {
 }
 
 // A fix that was committed. Its changes are in `State.history`, numbered from 0.
-pub data Fix { committed_at: Moment, row_count: Size, note: Text }
+pub data Fix { committed_at: Moment, row_count: Size, undoes: FixNumber?, note: Text }
 
 pub type State {
   pub readonly schemas: store.Table<Name, Schema> = store.Table(),
@@ -133,9 +133,9 @@ pub fn State.next_fix_number(edit self) -> FixNumber {
   FixNumber(@last_fix_number)
 }
 
-pub fn State.apply_fix(edit self, number: FixNumber, changes: [Change], now: Moment, note: Str) {
+pub fn State.apply_fix(edit self, number: FixNumber, fix: Fix, changes: [Change]) {
   @apply(changes)
-  @fixes.insert(number, Fix { committed_at: now, row_count: changes.size, note })
+  @fixes.insert(number, fix)
   for position, change in changes { @history.insert((number, position), change) }
 }
 

@@ -1,0 +1,58 @@
+// Decides, field by field, how much of one row's change can be taken back.
+import ./rows { Cell, Change, Version }
+
+// An old change to a row, and what that row is now.
+pub data Reversal { change: Change, current: Version }
+
+// Returns what the undo leaves in the row. A field gets back its old writer along with its old
+// value, so the fix before this one can then be undone too.
+pub fn Reversal.restored(self) -> Version {
+  if @change.before is :live(before) and @change.after is :live(after) and @current is :live(now) {
+    return :live(List.filled_by(now.size, at => if now[at] == after[at] {
+      before[at]
+    } else {
+      now[at]
+    }))
+  }
+
+  // A row is brought back, or deleted again, only as a whole.
+  if @current == @change.after { @change.before } else { @current }
+}
+
+pub type Verdict =
+  | restore      // The undo puts it back.
+  | overwritten  // It has been written since.
+  | gone         // Its row has been deleted since.
+  | already      // An earlier undo put it back.
+
+// A column of none stands for the whole row.
+pub data Finding { column: Size?, verdict: Verdict }
+
+// Explains `restored`, with a finding for each field that the change wrote. If the change deleted
+// the row or brought it back, there's just one.
+pub fn Reversal.findings(self) -> List<Finding> {
+  restored = @restored()
+  if @change.before is :live(before) and @change.after is :live(after) {
+    var findings = List<Finding>()
+    for at in 0..before.size {
+      if before[at] == after[at] { continue }
+      findings.push(Finding { column: at, verdict: @field_verdict(at, before[at], restored) })
+    }
+
+    return findings
+  }
+
+  [Finding { column: none, verdict: @row_verdict(restored) }]
+}
+
+fn Reversal.field_verdict(self, column: Size, before: Cell, restored: Version) -> Verdict {
+  :live(now) = @current else return :gone
+  if restored.cells()[column] != now[column] { return :restore }
+  if now[column] == before { :already } else { :overwritten }
+}
+
+fn Reversal.row_verdict(self, restored: Version) -> Verdict {
+  if restored != @current { return :restore }
+  if @current.is_live() == @change.before.is_live() { return :already }
+  if @current.is_live() { :overwritten } else { :gone }
+}
