@@ -91,7 +91,7 @@ fn reversal_lines(state: State, reversal: Reversal) -> List<Text> {
   reversal.findings().map(finding => {
     column_name = if finding.column is some(at) { schema.columns[at].name[..] } else { "*" }
     step = "{part_of(change.after, finding.column)} -> {part_of(change.before, finding.column)}"
-    "{finding.verdict.name} {label} {column_name} {step}{reason(reversal, finding)}"
+    "{finding.verdict.name} {label} {column_name} {step}{reason(schema, reversal, finding)}"
   })
 }
 
@@ -101,7 +101,7 @@ fn part_of(version: Version, column: Size?) -> Text {
   if column is some(at) { cells[at].value.literal() } else { row_literal(cells) }
 }
 
-fn reason(reversal: Reversal, finding: Finding) -> Text {
+fn reason(schema: Schema, reversal: Reversal, finding: Finding) -> Text {
   current = reversal.current
   match finding.verdict {
     :restore | :already => ""
@@ -114,6 +114,13 @@ fn reason(reversal: Reversal, finding: Finding) -> Text {
 
       "; now {part_of(current, finding.column)}{origin}"
     }
+    :blocked => reversal.obstacles
+      .filter(obstacle => finding.column is none or finding.column == obstacle.column)
+      .sorted_by(obstacle => obstacle.column)
+      .map(
+        obstacle => "; row {obstacle.holder.literal()} has that {schema.columns[obstacle.column].name} from {describe(obstacle.writer)}"
+      )
+      .join("")
     :gone => if current is :deleted(number) { "; deleted by fix {number}" } else { "; removed" }
   }
 }

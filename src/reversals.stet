@@ -1,14 +1,23 @@
 // Decides, field by field, how much of one row's change can be taken back.
-import ./rows { Cell, Change, Version }
+import ./rows { Cell, Change, Version, Writer }
+import ./values { Value }
 
 // An old change to a row, and what that row is now.
-pub data Reversal { change: Change, current: Version }
+pub data Reversal { change: Change, current: Version, obstacles: List<Obstacle> = [] }
+
+// Another row has the key that this one had in `column`, and is going to keep it. `holder` is that
+// row's primary key, and `writer` gave it the key.
+pub data Obstacle { column: Size, holder: Value, writer: Writer }
+
+fn Reversal.is_blocked_at(self, column: Size) -> Bool {
+  @obstacles.any(obstacle => obstacle.column == column)
+}
 
 // Returns what the undo leaves in the row. A field gets back its old writer along with its old
 // value, so the fix before this one can then be undone too.
 pub fn Reversal.restored(self) -> Version {
   if @change.before is :live(before) and @change.after is :live(after) and @current is :live(now) {
-    return :live(List.filled_by(now.size, at => if now[at] == after[at] {
+    return :live(List.filled_by(now.size, at => if now[at] == after[at] and not @is_blocked_at(at) {
       before[at]
     } else {
       now[at]
@@ -16,12 +25,13 @@ pub fn Reversal.restored(self) -> Version {
   }
 
   // A row is brought back, or deleted again, only as a whole.
-  if @current == @change.after { @change.before } else { @current }
+  if @current == @change.after and @obstacles.is_empty() { @change.before } else { @current }
 }
 
 pub type Verdict =
   | restore      // The undo puts it back.
   | overwritten  // It has been written since.
+  | blocked      // Putting it back would repeat another row's key.
   | gone         // Its row has been deleted since.
   | already      // An earlier undo put it back.
 
@@ -48,11 +58,13 @@ pub fn Reversal.findings(self) -> List<Finding> {
 fn Reversal.field_verdict(self, column: Size, before: Cell, restored: Version) -> Verdict {
   :live(now) = @current else return :gone
   if restored.cells()[column] != now[column] { return :restore }
+  if @is_blocked_at(column) { return :blocked }
   if now[column] == before { :already } else { :overwritten }
 }
 
 fn Reversal.row_verdict(self, restored: Version) -> Verdict {
   if restored != @current { return :restore }
+  if not @obstacles.is_empty() { return :blocked }
   if @current.is_live() == @change.before.is_live() { return :already }
   if @current.is_live() { :overwritten } else { :gone }
 }

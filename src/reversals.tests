@@ -22,7 +22,7 @@ test "days later, another session restores every row exactly" {
         > UNDO 9
         ERR missing there's no fix 9
         > UNDO 1
-        OK fix=2 pages=1 restore=5 overwritten=0 gone=0 already=0
+        OK fix=2 pages=1 restore=5 overwritten=0 blocked=0 gone=0 already=0
         > PAGE 1
         restore users 2 id 2 -> 1
         restore users 2 plan "pro" -> "free"
@@ -33,7 +33,7 @@ test "days later, another session restores every row exactly" {
         > COMMIT 2
         OK fix=2 rows=3
         > UNDO 1
-        OK fix=3 pages=1 restore=0 overwritten=0 gone=0 already=5
+        OK fix=3 pages=1 restore=0 overwritten=0 blocked=0 gone=0 already=5
         > COMMIT 3
         ERR empty there's nothing to change
         """,
@@ -97,7 +97,8 @@ test "a second undo doesn't bring back a row that was deleted after the first" {
     _ = commit_undo(fix)
     expect send("app", "REMOVE users 1") == "OK"
     _ = commit_fix(["DELETE FROM users WHERE id = 2"])
-    expect send("a", "UNDO {fix}") == "OK fix=4 pages=1 restore=0 overwritten=0 gone=2 already=1"
+    expect send("a", "UNDO {fix}")
+      == "OK fix=4 pages=1 restore=0 overwritten=0 blocked=0 gone=2 already=1"
   })
 }
 

@@ -1,12 +1,47 @@
 // Works out what undoing a fix would do to the rows as they are now.
-import ./reversals { Reversal }
-import ./rows { Change, FixNumber }
+import ./reversals { Obstacle, Reversal }
+import ./rows { Change, FixNumber, Key }
 import ./state { State }
 
 // Returns a reversal for each row that the fix changed.
 pub fn plan(state: State, number: FixNumber) -> List<Reversal> {
-  state.changes_of(number, 0, state.fix(number).row_count)
+  var reversals = state.changes_of(number, 0, state.fix(number).row_count)
     .map(change => Reversal { change, current: state.version(change.id) })
+  add_obstacles(state, edit reversals)
+  reversals
+}
+
+// Starts by assuming that every key can be restored, so that rows can trade their keys back, and
+// then blocks only those that can't. A field that's blocked keeps the key that it has, which may
+// block another in turn.
+fn add_obstacles(state: State, edit reversals: List<Reversal>) {
+  // No two rows want the same key, since they had these keys at the same time, before the fix.
+  var wanted_by = Map<Key, Size>(), released = Set<Key>()
+  for position, reversal in reversals {
+    table_name = reversal.change.id.0
+    restored = reversal.restored()
+    for column in 0..max(restored.cells().size, reversal.current.cells().size) {
+      current_key = reversal.current.key(table_name, column)
+      restored_key = restored.key(table_name, column)
+      if restored_key == current_key { continue }
+      if restored_key is some(key) { wanted_by[key] = position }
+      if current_key is some(key) { released.add(key) }
+    }
+  }
+
+  var kept = wanted_by.keys().filter(key => not released.has(key))
+  while kept.pop() is some(key) {
+    holder = state.version(state.holder_of(key) else continue).cells()
+    edit reversal = reversals[wanted_by.swap_remove(key) else continue]
+    (table_name, column, _, _) = key
+    reversal.obstacles.push(Obstacle {
+      column,
+      holder: holder[0].value,
+      writer: holder[column].writer,
+    })
+
+    if reversal.current.key(table_name, column) is some(own_key) { kept.push(own_key) }
+  }
 }
 
 // Leaves out the rows in which nothing can be restored.
