@@ -1,6 +1,9 @@
 // Tests of the server as a whole: its connections, and what it does when something fails.
-import server/scenarios { checkpoint, power_loss, send_sigterm, start, write_bytes }
-import ./client { converse, send, with_server }
+import tasks
+import server/scenarios {
+  checkpoint, close, power_loss, send_sigterm, set_disk_fault, start, write_bytes,
+}
+import ./client { commit_fix, commit_undo, converse, fix_number_in, send, with_server, with_users }
 
 with scenarios
 
@@ -48,5 +51,98 @@ test "a shutdown doesn't wait for an idle client" {
     expect since.exit_codes() == [0]
     elapsed_ms = checkpoint().at - since.at
     expect elapsed_ms < 1000
+  })
+}
+
+// Returns the request that commits the preview.
+fn prepare(connection: Str, statement: Str) -> Text {
+  expect send(connection, statement) == "OK statements=1"
+  "COMMIT {fix_number_in(send(connection, "PREVIEW"))}"
+}
+
+test "a preview ends with its connection" {
+  with_users(() => {
+    commit = prepare("a", "DELETE FROM users")
+    close("a")
+    expect send("a", commit) == "ERR order this session has no preview 1"
+    expect send("a", "SELECT * FROM users").ends_with("OK rows=3")
+  })
+}
+
+// ## Races
+
+test "of three fixes to the same row that are committed at once, just one succeeds" {
+  with_users(() => {
+    commits = List.filled_by(3, i => prepare("client-{i}", "UPDATE users SET credit = credit + 1"))
+    replies = simulate(only: [], () => tasks.map_index(3, i => send("client-{i}", commits[i])))
+    expect replies.count(reply => reply.starts_with("OK")) == 1
+    expect replies.count(reply => reply.starts_with("ERR stale")) == 2
+    expect send("a", "SELECT * FROM users WHERE id = 1")
+      == "(1, \"ann@x\", \"free\", 11)\nOK rows=1"
+  })
+}
+
+test "an undo that races with an edit and an insert loses no edit and repeats no key" {
+  with_users(() => {
+    fix = commit_fix(["UPDATE users SET credit = 0 WHERE id = 1", "DELETE FROM users WHERE id = 2"])
+    requests: List<Text> = [
+      "COMMIT {fix_number_in(send("client-0", "UNDO {fix}"))}",
+      "EDIT users 1 SET credit = 7",
+      `INSERT INTO users VALUES (9, "bo@x", NULL, NULL)`,
+    ]
+    replies = simulate(only: [], () => tasks.map_index(3, i => send("client-{i}", requests[i])))
+
+    expect replies[1] == "OK"
+    expect send("a", "SELECT * FROM users WHERE credit = 7").ends_with("OK rows=1")
+    holder = send("a", `SELECT * FROM users WHERE email = "bo@x"`)
+    if replies[0].starts_with("OK") {
+      expect replies[2].starts_with("ERR duplicate")
+      expect holder == "(2, \"bo@x\", \"free\", 20)\nOK rows=1"
+    } else {
+      expect replies[0].starts_with("ERR stale") and replies[2] == "OK"
+      expect holder == "(9, \"bo@x\", NULL, NULL)\nOK rows=1"
+    }
+  })
+}
+
+// ## Failures
+
+test "a commit that can't be saved changes nothing, and can be sent again" {
+  with_users(() => {
+    commit = prepare("a", "DELETE FROM users")
+    set_disk_fault(:full)
+    expect send("a", commit) == "ERR unavailable nothing was saved"
+    expect send("b", "SELECT * FROM users").ends_with("OK rows=3")
+
+    set_disk_fault(:ok)
+    expect send("a", commit) == "OK fix=1 rows=3"
+  })
+}
+
+// This runs many times, with a crash, a power loss, a full disk or a failed sync at each step.
+test "whatever fails, a fix is saved whole or not at all, and a saved one can be undone" {
+  with_users(() => {
+    original = send("a", "SELECT * FROM users")
+    expect send("a", "DELETE FROM users WHERE id = 3") == "OK statements=1"
+    expect send("a", "UPDATE users SET id = id + 1") == "OK statements=2"
+    expect send("a", "PREVIEW").starts_with("OK fix=1 ")
+    reply = simulate(() => send("a", "COMMIT 1"))
+
+    // A client that isn't sure asks again on a new connection.
+    match send("b", "COMMIT 1") {
+      "ERR committed fix 1 was committed earlier" => {
+        expect not reply.starts_with("ERR unavailable")
+        expect send("b", "SELECT * FROM users") == """
+          (2, "ann@x", "free", 10)
+          (3, "bo@x", "free", 20)
+          OK rows=2
+          """
+        _ = commit_undo(1)
+      }
+      other =>
+        expect other == "ERR order this session has no preview 1" and not reply.starts_with("OK")
+    }
+
+    expect send("b", "SELECT * FROM users") == original
   })
 }
