@@ -3,7 +3,7 @@ import ./fixes { Statement }
 import ./rejection { Rejection }
 import ./reversals { Reversal }
 import ./rows { Change, FixNumber }
-import ./state { Fix, State }
+import ./state { differ_by, Fix, State }
 import ./undos
 
 // What the changes were worked out from.
@@ -30,6 +30,10 @@ pub fn of_undo(state: State, undone: FixNumber, number: FixNumber) -> Preview {
 
 // Writes the preview's changes, if working them out again would give the same ones.
 pub fn Preview.commit(self, edit state: State, now: Moment, note: Str) {
+  // A commit writes the previewed changes and no others. If it's refused, it writes nothing.
+  claim if succeeds { differ_by(old state, state, @changes) }
+  claim if fails { identical(state, old state) }
+
   if not @is_current(state) {
     fail Rejection(:stale, "the rows differ from those that were previewed")
   }

@@ -13,9 +13,37 @@ fn Reversal.is_blocked_at(self, column: Size) -> Bool {
   @obstacles.any(obstacle => obstacle.column == column)
 }
 
+// Whether replacing `current` with `next` leaves alone all that was written after `change`. A field
+// may only be altered if it still has the change's own value and writer, and a row may only be
+// deleted or brought back if it's wholly as the change left it.
+pub spec fn keeps_later_edits(change: Change, current: Version, next: Version) -> Bool {
+  if current is :live(now) and next is :live(cells) and change.after is :live(after) {
+    cells.size == now.size
+      and every at in 0..now.size { cells[at] == now[at] or after.get(at) == some(now[at]) }
+  } else {
+    next == current or current == change.after
+  }
+}
+
 // Returns what the undo leaves in the row. A field gets back its old writer along with its old
 // value, so the fix before this one can then be undone too.
 pub fn Reversal.restored(self) -> Version {
+  claim keeps_later_edits(@change, @current, result)
+
+  // A row that nobody has touched is restored exactly, unless one of its keys is taken.
+  claim if @current == @change.after and @obstacles.is_empty() { result == @change.before }
+
+  // In a row that has been edited, each field that's untouched and isn't blocked is still restored.
+  claim if @change.before is :live(before)
+      and @change.after is :live(after)
+      and @current is :live(now) {
+    result is :live(cells) and every at in 0..now.size {
+      if now[at] == after[at] and every obstacle in @obstacles { obstacle.column != at } {
+        cells[at] == before[at]
+      }
+    }
+  }
+
   if @change.before is :live(before) and @change.after is :live(after) and @current is :live(now) {
     return :live(List.filled_by(now.size, at => if now[at] == after[at] and not @is_blocked_at(at) {
       before[at]

@@ -21,6 +21,9 @@ pub data Cell { value: Value, writer: Writer, is_key: Bool }
 pub type Version = absent | live(List<Cell>) | deleted(FixNumber)
 
 pub data Change { id: RowId, before: Version, after: Version }
+  where not (before is :live(old_cells)
+    and after is :live(new_cells)
+    and old_cells.size != new_cells.size)
 
 // A table, a column and a value in it, which only one row may have. The value is an integer and
 // "", or 0 and a text, so that a column's keys sort as its values do.

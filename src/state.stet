@@ -65,7 +65,13 @@ pub fn State.schema(self, name: Name) -> Schema {
 
 // ## Reading rows
 
-pub fn State.version(self, id: RowId) -> Version { @rows.get(id) else :absent }
+pub spec fn State.stored(self, id: RowId) -> Version { @rows.row(id) else :absent }
+
+pub fn State.version(self, id: RowId) -> Version {
+  claim result == @stored(id)
+
+  @rows.get(id) else :absent
+}
 
 pub fn State.holder_of(self, key: Key) -> RowId? { (try @rows.find(it => it.keys, key)).0 }
 
@@ -113,10 +119,23 @@ pub fn State.check_keys(self, changes: [Change]) {
   }
 }
 
+// Whether these changes, and no others, lead from one State's rows to the other's.
+pub spec fn differ_by(before: State, after: State, changes: [Change]) -> Bool {
+  (every change in changes { after.stored(change.id) == change.after }) and every id: RowId {
+    after.stored(id) == before.stored(id) or any change in changes { change.id == id }
+  }
+}
+
 // Every write to a row goes through here.
 pub fn State.apply(edit self, changes: [Change]) {
+  claim if succeeds { differ_by(old self, self, changes) }
+  claim if fails { identical(self, old self) }
+
+  if Set.of(changes.map(change => change.id)).size < changes.size { panic("a row has two changes") }
   @check_keys(changes)
-  for change in changes {
+  for done, change in changes {
+    invariant differ_by(old self, self, changes[..done])
+
     if @version(change.id) != change.before { panic("a change was made from an outdated row") }
     if change.after is :absent {
       @rows.remove(change.id)
