@@ -16,7 +16,32 @@ pub type Test = compare(Comparison, Value) | one_of(Set<Value>) | is_null | is_n
 
 pub data Condition { column: Size, test: Test }
 
+// What it means for a row to meet a condition.
+pub spec fn Condition.is_met_by(self, cells: [Cell]) -> Bool {
+  cell = cells.get(@column) else return false
+  match (@test, cell.value) {
+    (:is_null, value) => value is :null
+    (_, :null) => false
+    (:is_not_null, _) => true
+    (:one_of(choices), value) => choices.has(value)
+    (:compare(comparison, :int(b)), :int(a)) => comparison.allows(a < b, a == b)
+    (:compare(comparison, :text(b)), :text(a)) => comparison.allows(a < b, a == b)
+    else => false
+  }
+}
+
+spec fn Comparison.allows(self, is_less: Bool, is_equal: Bool) -> Bool {
+  if is_equal { return self is :equal | :at_most | :at_least }
+  if is_less {
+    self is :unequal | :at_most | :less
+  } else {
+    self is :unequal | :at_least | :greater
+  }
+}
+
 pub fn all_hold(conditions: [Condition], cells: [Cell]) -> Bool {
+  claim result == every condition in conditions { condition.is_met_by(cells) }
+
   conditions.all(condition => condition.test.passes(cells[condition.column].value))
 }
 

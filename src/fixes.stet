@@ -2,7 +2,7 @@
 import ./assignments { assign, Assignment }
 import ./conditions { all_hold, Condition }
 import ./rejection { Rejection }
-import ./rows { Cell, Change, FixNumber, Version }
+import ./rows { Cell, Change, FixNumber, RowId, Version }
 import ./schema { Name }
 import ./state { State }
 
@@ -14,11 +14,54 @@ pub type Action = update(List<Assignment>) | delete
 
 pub data Statement { table_name: Name, conditions: List<Condition>, action: Action }
 
+spec fn any_matches(statements: [Statement], table_name: Name, cells: [Cell]) -> Bool {
+  any statement in statements {
+    statement.table_name == table_name
+      and every condition in statement.conditions { condition.is_met_by(cells) }
+  }
+}
+
+spec fn is_matched(state: State, statements: [Statement], id: RowId) -> Bool {
+  state.stored(id) is :live(cells) and any_matches(statements, id.0, cells)
+}
+
+spec fn starts_from_match(state: State, statements: [Statement], change: Change) -> Bool {
+  is_matched(state, statements, change.id) and change.before == state.stored(change.id)
+}
+
+spec fn includes(changes: [Change], id: RowId) -> Bool {
+  any change in changes { change.id == id }
+}
+
+// Whether the changes start from just the rows that match the statements, exactly as those are.
+pub spec fn start_from_matches(state: State, statements: [Statement], changes: [Change]) -> Bool {
+  every change in changes { starts_from_match(state, statements, change) } and every id: RowId {
+    not is_matched(state, statements, id) or includes(changes, id)
+  }
+}
+
 // Returns a change for each row that a statement matches, even if its values stay the same.
 pub fn plan(state: State, statements: [Statement], number: FixNumber) -> List<Change> {
+  claim if succeeds { start_from_matches(state, statements, result) }
+
   var changes = List<Change>(), text_bytes = 0
-  for table_name in Set.of(statements.map(statement => statement.table_name)) {
+  table_names = Set.of(statements.map(statement => statement.table_name)).keys()
+  for done, table_name in table_names {
+    invariant every change in changes { starts_from_match(state, statements, change) }
+    invariant every id: RowId {
+      if is_matched(state, statements, id) {
+        includes(changes, id) or table_names[done..].has(id.0)
+      }
+    }
+
     for row in state.rows.all().under(table_name) {
+      invariant every change in changes { starts_from_match(state, statements, change) }
+      invariant every id: RowId {
+        if is_matched(state, statements, id) {
+          includes(changes, id) or _rest.rows_left().has(id) or table_names[done + 1..].has(id.0)
+        }
+      }
+
       before = row.value()
       :live(cells) = before else continue
       after = outcome(statements, table_name, cells, number) else continue
@@ -42,6 +85,10 @@ fn outcome(
   cells: [Cell],
   number: FixNumber,
 ) -> Version? {
+  claim if succeeds {
+    (result is not none) == any_matches(statements, table_name, cells)
+  }
+
   var updated: List<Cell>? = none
   for statement in statements {
     latest = if updated is some(new_cells) { new_cells[..] } else { cells }

@@ -34,6 +34,11 @@ pub fn Preview.commit(self, edit state: State, now: Moment, note: Str) {
   claim if succeeds { differ_by(old state, state, @changes) }
   claim if fails { identical(state, old state) }
 
+  // A fix only goes through if the rows that match it now are the ones that were previewed.
+  claim if succeeds and @source is :fix(statements) {
+    fixes.start_from_matches(old state, statements, @changes)
+  }
+
   if not @is_current(state) {
     fail Rejection(:stale, "the rows differ from those that were previewed")
   }
