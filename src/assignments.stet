@@ -10,6 +10,17 @@ pub data Assignment { column: Size, formula: Formula }
 // Every formula reads the row as it was, so `SET a = b, b = a` swaps two fields. A field gets the
 // new writer even if its value stays the same.
 pub fn assign(assignments: [Assignment], cells: [Cell], writer: Writer) -> List<Cell> {
+  // An undo relies on this to tell which fields were edited.
+  claim if succeeds {
+    result.size == cells.size and every at in 0..cells.size {
+      if any assignment in assignments { assignment.column == at } {
+        result[at].writer == writer
+      } else {
+        result[at] == cells[at]
+      }
+    }
+  }
+
   var assigned = copy cells
   for assignment in assignments {
     edit cell = assigned[assignment.column]

@@ -1,8 +1,8 @@
 // A preview holds the changes that a session reviews. Only this module can make or alter one.
 import ./fixes { Statement }
 import ./rejection { Rejection }
-import ./reversals { Reversal }
-import ./rows { Change, FixNumber }
+import ./reversals { keeps_later_edits, Reversal }
+import ./rows { Change, FixNumber, RowId }
 import ./state { differ_by, Fix, State }
 import ./undos
 
@@ -14,6 +14,7 @@ pub type Preview {
   pub readonly source: Source,
   pub readonly changes: List<Change>,
 }
+  claim if @source is :undo(_, reversals) { undos.come_from(@changes, reversals) }
 
 pub fn of_fix(state: State, statements: [Statement], number: FixNumber) -> Preview {
   changes = fixes.plan(state, statements, number)
@@ -37,6 +38,17 @@ pub fn Preview.commit(self, edit state: State, now: Moment, note: Str) {
   // A fix only goes through if the rows that match it now are the ones that were previewed.
   claim if succeeds and @source is :fix(statements) {
     fixes.start_from_matches(old state, statements, @changes)
+  }
+
+  // An undo alters only rows that its fix changed, and keeps what has been written to them since.
+  claim if succeeds and @source is :undo(undone, _) {
+    every id: RowId {
+      state.stored(id) == (old state).stored(id) or any original: Change {
+        (old state).is_recorded(undone, original)
+          and original.id == id
+          and keeps_later_edits(original, (old state).stored(id), state.stored(id))
+      }
+    }
   }
 
   if not @is_current(state) {

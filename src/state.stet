@@ -162,7 +162,20 @@ pub fn State.fix(self, number: FixNumber) -> Fix {
   @fixes.get(number) else fail Rejection(:missing, "there's no fix {number}")
 }
 
+pub spec fn State.is_recorded(self, number: FixNumber, change: Change) -> Bool {
+  any position: Int { @history.row((number, position)) == some(change) }
+}
+
 // Returns a fix's changes from position `from` up to, but not including, `to`.
 pub fn State.changes_of(self, number: FixNumber, from: Size, to: Size) -> List<Change> {
-  @history.all().from((number, from)).before((number, to)).values()
+  claim every change in result { @is_recorded(number, change) }
+
+  var changes = List<Change>()
+  for position in from..to {
+    changes.push(
+      @history.get((number, position)) else panic("a fix is saved with all of its changes")
+    )
+  }
+
+  changes
 }

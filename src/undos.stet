@@ -1,10 +1,17 @@
 // Works out what undoing a fix would do to the rows as they are now.
-import ./reversals { Obstacle, Reversal }
+import ./reversals { keeps_later_edits, Obstacle, Reversal }
 import ./rows { Change, FixNumber, Key }
 import ./state { State }
 
 // Returns a reversal for each row that the fix changed.
 pub fn plan(state: State, number: FixNumber) -> List<Reversal> {
+  claim if succeeds {
+    every reversal in result {
+      state.is_recorded(number, reversal.change)
+        and reversal.current == state.stored(reversal.change.id)
+    }
+  }
+
   var reversals = state.changes_of(number, 0, state.fix(number).row_count)
     .map(change => Reversal { change, current: state.version(change.id) })
   add_obstacles(state, edit reversals)
@@ -15,6 +22,12 @@ pub fn plan(state: State, number: FixNumber) -> List<Reversal> {
 // then blocks only those that can't. A field that's blocked keeps the key that it has, which may
 // block another in turn.
 fn add_obstacles(state: State, edit reversals: List<Reversal>) {
+  claim reversals.size == old reversals.size
+  claim every at, reversal in reversals {
+    reversal.change == (old reversals)[at].change
+      and reversal.current == (old reversals)[at].current
+  }
+
   // No two rows want the same key, since they had these keys at the same time, before the fix.
   var wanted_by = Map<Key, Size>(), released = Set<Key>()
   for position, reversal in reversals {
@@ -44,8 +57,19 @@ fn add_obstacles(state: State, edit reversals: List<Reversal>) {
   }
 }
 
+pub spec fn come_from(changes: [Change], reversals: [Reversal]) -> Bool {
+  every change in changes {
+    any reversal in reversals {
+      reversal.change.id == change.id
+        and keeps_later_edits(reversal.change, reversal.current, change.after)
+    }
+  }
+}
+
 // Leaves out the rows in which nothing can be restored.
 pub fn changes_for(reversals: [Reversal]) -> List<Change> {
+  claim come_from(result, reversals)
+
   reversals
     .map(reversal => Change {
       id: reversal.change.id,
