@@ -189,3 +189,32 @@ test "among undos of undos, each commit can be taken back exactly" (seed: u64) {
     }
   }
 }
+
+test "the number of tables and of columns is limited" {
+  var state = State {}
+  columns = List.filled_by(31, i => ", c{i} INT").join("")
+  expect not write(edit state, "CREATE TABLE t (id INT KEY{columns}, extra INT)")
+  for i in 0..1_000 {
+    expect write(edit state, "CREATE TABLE t{i} (id INT KEY{columns})")
+  }
+
+  expect not write(edit state, "CREATE TABLE t (id INT KEY)")
+}
+
+test "the store's rules refuse to lose a table or the record of a fix" {
+  var before = new_state()
+  expect write(edit before, "INSERT INTO t VALUES (1, 1, 1)")
+  preview = preview_fix(edit before, [Statement { tested: 0, low: 1, high: 1, effect: :delete }])
+    else panic("it's valid")
+  expect commit(edit before, preview) == "OK"
+
+  var after = copy before, tx = saved_state.fake_tx("", Moment.epoch())
+  match each(0..3) {
+    0 => after.schemas.remove("t")
+    1 => after.fixes.remove(preview.number)
+    else => after.history.remove((preview.number, 0))
+  }
+
+  saved_state.run_rules(before, after, edit tx)
+  expect tx.broken_rule is not none
+}

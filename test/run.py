@@ -13,6 +13,7 @@ import time
 PORT = int(os.environ["PORT"])
 USERS = int(os.environ.get("USERS", 60_000))
 MAX_ROWS = 50_000
+MAX_LINE = 1 << 20
 
 
 def start_server():
@@ -117,6 +118,15 @@ def fix_widest_rows(client):
     assert client.all_rows("wide") == original
 
 
+def use_longest_lines(client):
+    client.expect("CREATE TABLE ids (id INT KEY)")
+    insert = "INSERT INTO ids VALUES " + ",".join(f"({i})" for i in range(128_000))
+    client.expect(insert.ljust(MAX_LINE))
+    client.expect(f"DELETE FROM ids WHERE id IN ({','.join(str(i) for i in range(-140_000, 9))})")
+    client.preview("PREVIEW", "pages=1 updated=0 deleted=9")
+    client.expect("TABLES".ljust(MAX_LINE + 1), "ERR limit")
+
+
 def count_from_many_clients(client):
     client.expect("CREATE TABLE counter (id INT KEY, count INT)")
     client.expect("INSERT INTO counter VALUES (1, 0)")
@@ -124,8 +134,10 @@ def count_from_many_clients(client):
     def add_one():
         own = Client()
         own.expect("UPDATE counter SET count = count + 1")
-        while own.send(f"COMMIT {own.preview('PREVIEW', 'pages=1 updated=1 deleted=0')}")[1].startswith("ERR stale"):
-            pass
+        while True:
+            fix = own.preview("PREVIEW", "pages=1 updated=1 deleted=0")
+            if not own.send(f"COMMIT {fix}")[1].startswith("ERR stale"):
+                return
 
     threads = [threading.Thread(target=add_one) for _ in range(30)]
     for thread in threads:
@@ -152,7 +164,7 @@ def main():
 
         fix_widest_rows(client)
         count_from_many_clients(client)
-        client.expect("TABLES" + " " * (1 << 20), "ERR limit")
+        use_longest_lines(client)
 
         server.terminate()
         assert server.wait(60) == 0, "the server didn't stop cleanly"
