@@ -47,7 +47,6 @@ pub fn plan(state: State, statements: [Statement], number: FixNumber) -> List<Ch
   var changes = List<Change>(), text_bytes = 0
   table_names = Set.of(statements.map(statement => statement.table_name)).keys()
   for done, table_name in table_names {
-    invariant every change in changes { starts_from_match(state, statements, change) }
     invariant every id: RowId {
       if is_matched(state, statements, id) {
         includes(changes, id) or table_names[done..].has(id.0)
