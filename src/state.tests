@@ -1,14 +1,18 @@
-// Runs random histories on the real State, without a disk. Keys come from a small range, so that
-// they often collide.
+// Runs random histories on the real State, without a disk.
 import random
 import ./edits
-import ./model { column_names, Model, Statement, Values }
+import ./model { Model, Statement, Table }
 import ./previews { Preview }
 import ./protocol
+import ./replies
+import ./requests { random_fix, random_write, request_for }
 
 fn new_state() -> State {
   var state = State {}
-  expect write(edit state, "CREATE TABLE t (id INT KEY, code INT UNIQUE, amount INT)")
+  for home in Table.all {
+    expect write(edit state, "CREATE TABLE {home.name} {home.definition}")
+  }
+
   state
 }
 
@@ -31,48 +35,21 @@ fn write(edit state: State, line: Str) -> Bool {
   true
 }
 
-fn listing(state: State) -> List<Values> {
-  state.rows_by_primary_key("t", none).values().map(version => {
-    version.cells().map(cell => if cell.value is :int(n) { some(n) } else { none })
-  })
-}
-
-fn random_statement(edit rng: random.Rng) -> Statement {
-  low = rng.below(6)
-  effect: model.Effect = match rng.below(4) {
-    0 => :delete
-    1 => :set(rng.below(3), rng.below(6))
-    else => :add(rng.below(3), rng.below(3) - 1)
-  }
-
-  Statement { tested: rng.below(3), low, high: low + rng.below(4), effect }
-}
-
-fn set_clause(effect: model.Effect) -> Text? {
-  match effect {
-    :set(column, value) => "SET {column_names[column]} = {value}"
-    :add(column, amount) => "SET {column_names[column]} = {column_names[column]} + {amount}"
-    :delete => none
-  }
+fn listing(state: State, home: Table) -> List<Text> {
+  state.rows_by_primary_key(Name(home.name), none)
+    .values()
+    .map(row => replies.row_literal(row.cells()))
 }
 
 // Returns none if the preview is refused.
-fn preview_fix(edit state: State, statements: [Statement]) -> Preview? {
-  parsed = statements.map(statement => {
-    start = if set_clause(statement.effect) is some(set) {
-      "UPDATE t {set}"
-    } else {
-      "DELETE FROM t"
-    }
-
-    tested = column_names[statement.tested]
-    line = "{start} WHERE {tested} >= {statement.low} AND {tested} <= {statement.high}"
-    :add_statement(real) = protocol.parse(line, state) else panic("it's a statement")
-    real
+fn preview_fix(edit state: State, lines: [Text]) -> Preview? {
+  statements = lines.map(line => {
+    :add_statement(statement) = protocol.parse(line, state) else panic("it's a statement")
+    statement
   })
 
   number = state.next_fix_number()
-  previews.of_fix(state, parsed, number) catch _ { none }
+  previews.of_fix(state, statements, number) catch _ { none }
 }
 
 // Returns "OK", or the code of the rejection.
@@ -91,89 +68,68 @@ fn undo(edit state: State, undone: FixNumber) -> Preview {
   preview
 }
 
-// Returns an everyday write, and makes it on the model. The flag is false if it names no row.
-fn random_write(edit rng: random.Rng, edit expected: Model, author: Int) -> (Text, Bool) {
-  id = rng.below(6)
-  if rng.below(2) == 0 {
-    (code, amount) = (Size.of(rng.below(7) - 1).map(n => Int(n)), rng.below(6))
-    expected.insert(author, [id, code, amount])
-    return ("INSERT INTO t VALUES ({id}, {code.map(n => "{n}") else "NULL"}, {amount})", true)
-  }
-
-  effect = random_statement(edit rng).effect
-  matched = expected.run(author, [Statement { tested: 0, low: id, high: id, effect }])
-  line = if set_clause(effect) is some(set) { "EDIT t {id} {set}" } else { "REMOVE t {id}" }
-  (line, not matched.is_empty())
-}
-
-// A fix that's been previewed. `matched` is the model's rows that it matched then.
-type Pending { preview: Preview, statements: List<Statement>, matched: List<(Size, model.Row)> }
+// A fix that's been previewed, and the model's changes for it then.
+type Pending { preview: Preview, statements: List<Statement>, changes: List<model.Change> }
 
 test "the server agrees with the model" (seed: u64) {
-  var rng = random.new(seed), state = new_state(), expected = Model()
-  var pending = List<Pending>(), committed = List<FixNumber>()
-  for step in 1..=200 {
+  var rng = random.new(seed), state = new_state(), expected = Model {}
+  var pending = List<Pending>(), committed = List<(FixNumber, List<model.Change>)>()
+  for step in 1..=300 {
     var next = copy expected
     match rng.below(8) {
       0..=2 => {
-        (line, names_a_row) = random_write(edit rng, edit next, -step)
-        is_valid = names_a_row and not next.has_duplicate()
-        expect write(edit state, line) == is_valid
-        if is_valid { expected = next }
+        (line, codes) = random_write(edit rng, edit expected, step)
+        expect write(edit state, line) == codes.is_empty()
       }
       3 | 4 => {
-        statements = List.filled_by(1 + rng.below(3), _ => random_statement(edit rng))
-        matched = next.run(0, statements)
-        preview = preview_fix(edit state, statements)
-        expect (preview is none) == next.has_duplicate()
+        statements = random_fix(edit rng)
+        preview = preview_fix(edit state, statements.map(request_for))
+        changes = next.run(:fix(state.last_fix_number), statements)
+        expect (preview is not none) == next.violations().is_empty()
         if preview is some(shown) {
-          pending.push(Pending { preview: shown, statements, matched })
+          pending.push(Pending { preview: shown, statements, changes })
         }
       }
       5 | 6 => if pending.pop() is some(fix) {
-        matched = next.run(Int(fix.preview.number), fix.statements)
+        changes = next.run(:fix(Int(fix.preview.number)), fix.statements)
         outcome = commit(edit state, fix.preview)
         expect outcome
-          == if matched != fix.matched {
+          == if changes != fix.changes {
             "stale"
-          } else if matched.is_empty() {
+          } else if changes.is_empty() {
             "empty"
-          } else if next.has_duplicate() {
-            "duplicate"
           } else {
-            "OK"
+            next.violations().first() else "OK"
           }
 
         if outcome == "OK" {
           expected = next
-          committed.push(fix.preview.number)
+          committed.push((fix.preview.number, changes))
         }
       }
-      else => if rng.choice(committed.last_items(4)) is some(undone) {
+      else => if rng.choice(committed.last_items(6)) is some((undone, record)) {
         preview = undo(edit state, undone)
         :undo(_, reversals) = preview.source else panic("it's an undo")
         findings = reversals.flat_map(reversal => reversal.findings())
-        counts = (
-          findings.count(it => it.verdict is :restore),
-          findings.count(it => it.verdict is :blocked),
-        )
-        expect counts == expected.undo(Int(undone))
+        (changes, restored, blocked) = expected.undo(record)
+        expect findings.count(it => it.verdict is :restore) == restored
+        expect findings.count(it => it.verdict is :blocked) == blocked
+        if not changes.is_empty() { committed.push((preview.number, changes)) }
       }
     }
 
-    expect listing(state) == expected.listing()
+    for home in Table.all { expect listing(state, home) == expected.listing(home) }
   }
 }
 
-// The model doesn't cover undoing an undo.
 test "among undos of undos, each commit can be taken back exactly" (seed: u64) {
-  var rng = random.new(seed), state = new_state(), unused = Model()
+  var rng = random.new(seed), state = new_state(), unused = Model {}
   for step in 1..=200 {
     before = state.rows.all().to_list()
     var preview: Preview? = none
     match rng.below(3) {
-      0 => _ = write(edit state, random_write(edit rng, edit unused, -step).0)
-      1 => if preview_fix(edit state, [random_statement(edit rng)]) is some(shown) {
+      0 => _ = write(edit state, random_write(edit rng, edit unused, step).0)
+      1 => if preview_fix(edit state, random_fix(edit rng).map(request_for)) is some(shown) {
         _ = commit(edit state, shown)
         preview = shown
       }
@@ -204,8 +160,7 @@ test "the number of tables and of columns is limited" {
 test "the store's rules refuse to lose a table or the record of a fix" {
   var before = new_state()
   expect write(edit before, "INSERT INTO t VALUES (1, 1, 1)")
-  preview = preview_fix(edit before, [Statement { tested: 0, low: 1, high: 1, effect: :delete }])
-    else panic("it's valid")
+  preview = preview_fix(edit before, ["DELETE FROM t"]) else panic("it's valid")
   expect commit(edit before, preview) == "OK"
 
   var after = copy before, tx = saved_state.fake_tx("", Moment.epoch())
