@@ -1,0 +1,214 @@
+// Runs random histories through the real server, from several sessions whose previews overlap. The
+// model says what every page has to show, and what every commit has to do.
+import random
+import server/scenarios { close, power_loss, start }
+import ./client { send, with_server }
+import ./model { Change, has_same_part, Model, Table }
+import ./model_pages { change_lines, Holder, holders, undo_lines }
+import ./requests { random_fix, random_write, request_for }
+
+with scenarios
+
+type Work = fix(List<model.Statement>) | undo(of: Int)
+
+// What some work would do now. `lines` has each row's part of the pages, and `rows` and `obstacles`
+// are what mustn't change between its preview and its commit.
+data Plan {
+  outcome: Model,
+  changes: List<Change>,
+  lines: List<List<Text>>,
+  counts: Text,
+  rows: List<model.Row>,
+  obstacles: List<List<Holder>> = [],
+}
+
+data Pending { number: Int, work: Work, plan: Plan }
+
+// What the server should have. Previews are kept under their connections' names.
+data Expected {
+  model: Model = Model {},
+  fixes: Map<Int, List<Change>> = Map(),
+  last_number: Int = 0,
+  previews: Map<Text, Pending> = Map(),
+}
+
+fn Expected.plan(self, work: Work, number: Int) -> Plan {
+  var outcome = copy @model
+  match work {
+    :fix(statements) => {
+      changes = outcome.run(:fix(number), statements)
+      deleted = changes.count(change => not change.after.exists())
+      Plan {
+        outcome,
+        changes,
+        lines: changes.map(change_lines),
+        counts: "updated={changes.size - deleted} deleted={deleted}",
+        rows: changes.map(change => change.before),
+      }
+    }
+    :undo(undone) => {
+      fix = @fixes[undone]
+      (changes, _, _) = outcome.undo(fix)
+      lines = fix.map(change => undo_lines(change, @model, outcome))
+      counts = ["restore", "overwritten", "blocked", "gone", "already"].map(verdict => {
+        "{verdict}={lines.sum(row => row.count(line => line.starts_with(verdict)))}"
+      })
+
+      obstacles = fix.map(
+        change => change.parts()
+          .filter(part => has_same_part(outcome.rows[change.at], change.after, part))
+          .filter(part => part is none or outcome.rows[change.at].exists())
+          .flat_map(part => holders(change, part, @model, outcome))
+      )
+      rows = fix.map(change => @model.rows[change.at])
+      Plan { outcome, changes, lines, counts: counts.join(" "), rows, obstacles }
+    }
+  }
+}
+
+fn page_count(lines: [List<Text>]) -> Int { max((lines.size + 49) / 50, 1) }
+
+// `request` only needs a page's number.
+fn expect_pages(connection: Str, request: Str, lines: [List<Text>]) {
+  count = page_count(lines)
+  for page in 1..=count {
+    shown = lines[(page - 1) * 50..].first_items(50).flat_map(row => row)
+    expect send(connection, "{request} {page}")
+      == (shown + ["OK page={page} pages={count}"]).join("\n")
+  }
+
+  expect send(connection, "{request} {count + 1}").starts_with("ERR missing ")
+}
+
+// A request that breaks two rules may be refused for either.
+fn expect_refusal(reply: Str, codes: [Text]) {
+  expect codes.any(code => reply.starts_with("ERR {code} "))
+}
+
+fn Expected.preview(edit self, connection: Str, work: Work) {
+  _ = @previews.swap_remove(connection)
+  expect send(connection, "DISCARD") == "OK"
+  if work is :fix(statements) {
+    for at, statement in statements {
+      expect send(connection, request_for(statement)) == "OK statements={at + 1}"
+    }
+  }
+
+  reply = send(connection, if work is :undo(undone) { "UNDO {undone}" } else { "PREVIEW" })
+  @last_number += 1
+  plan = @plan(work, @last_number)
+  codes = plan.outcome.violations()
+  if not codes.is_empty() { return expect_refusal(reply, codes) }
+
+  expect reply == "OK fix={@last_number} pages={page_count(plan.lines)} {plan.counts}"
+  @previews[connection] = Pending { number: @last_number, work, plan }
+}
+
+fn Expected.commit(edit self, connection: Str) {
+  Pending { number, work, plan } = @previews.swap_remove(connection) else return
+
+  // Whatever has been written since, the pages are still those of the preview.
+  expect_pages(connection, "PAGE", plan.lines)
+  reply = send(connection, "COMMIT {number}")
+  fresh = @plan(work, number)
+  codes: List<Text> = if fresh.rows != plan.rows or fresh.obstacles != plan.obstacles {
+    ["stale"]
+  } else if plan.changes.is_empty() {
+    ["empty"]
+  } else {
+    fresh.outcome.violations()
+  }
+
+  if not codes.is_empty() { return expect_refusal(reply, codes) }
+  expect reply == "OK fix={number} rows={plan.changes.size}"
+  for change in plan.changes { @model.rows[change.at] = change.after }
+  @fixes[number] = plan.changes
+}
+
+fn Expected.write(edit self, edit rng: random.Rng, step: Int) {
+  (request, codes) = random_write(edit rng, edit @model, step)
+  reply = send("app", request)
+  if codes.is_empty() { expect reply == "OK" } else { expect_refusal(reply, codes) }
+}
+
+fn Expected.check_rows(self) {
+  for home in Table.all {
+    var shown = List<Text>(), after = ""
+    loop {
+      var lines = send("app", "SELECT * FROM {home.name}{after}").lines().map(line => Text(line))
+      has_more = lines.pop() == "OK rows=100 more"
+      shown.append(lines)
+      if not has_more { break }
+      after = " AFTER {shown[shown.size - 1][1..].cut(',').0}"
+    }
+
+    expect shown == @model.listing(home)
+  }
+}
+
+fn Expected.check_records(self) {
+  for number, changes in @fixes {
+    expect_pages("app", "SHOW {number} PAGE", changes.map(change_lines))
+  }
+}
+
+fn create_tables() {
+  for home in Table.all {
+    expect send("app", "CREATE TABLE {home.name} {home.definition}") == "OK"
+  }
+}
+
+test "every page, commit and record is as the model says" (seed: u64) {
+  with_server(() => {
+    var rng = random.new(seed), expected = Expected {}
+    create_tables()
+    for step in 1..=150 {
+      connection = "engineer-{rng.below(2)}"
+      match rng.below(50) {
+        0 => {
+          names = ["app", "engineer-0", "engineer-1"]
+          for name in names { _ = send(name, "TABLES") }  // Only an open one can be closed.
+          power_loss()
+          for name in names { close(name) }
+          start([])
+          expected.previews.clear()
+        }
+        _ if step <= 15 or rng.below(3) == 0 => expected.write(edit rng, step)
+        _ if expected.previews.has(connection) => expected.commit(connection)
+        _
+          if rng.below(2) == 0
+            and rng.choice(expected.fixes.keys().last_items(4)) is some(undone) =>
+              expected.preview(connection, :undo(undone))
+        else => expected.preview(connection, :fix(random_fix(edit rng)))
+      }
+
+      expected.check_rows()
+    }
+
+    expected.check_records()
+  })
+}
+
+test "no row is lost at the end of a page of a fix, an undo or a record" {
+  size = each(49, 50, 51, 100, 101)
+  with_server(() => {
+    var expected = Expected {}
+    create_tables()
+    for id in 0..size {
+      expect send("app", "INSERT INTO t VALUES ({id}, NULL, {id % 2})") == "OK"
+      expected.model.insert(:insert(id), :t, [:int(id), :null, :int(id % 2)])
+    }
+
+    setting = model.Setting { column: 2, formula: :sum(2, 5) }
+    deletion = model.Statement { target: :t, tested: 2, choices: [:int(0)], settings: [] }
+    update = model.Statement { ..deletion, choices: [:int(1)], settings: [setting] }
+    for work in [Work.fix([deletion, update]), :undo(1), :undo(2)] {
+      expected.preview("engineer", work)
+      expected.commit("engineer")
+      expected.check_rows()
+    }
+
+    expect expected.fixes.values().map(changes => changes.size) == [size, size, size]
+    expected.check_records()
+  })
+}
