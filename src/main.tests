@@ -146,3 +146,56 @@ test "whatever fails, a fix is saved whole or not at all, and a saved one can be
     expect send("b", "SELECT * FROM users") == original
   })
 }
+
+test "whatever fails, an undo is saved whole or not at all, and keeps a confirmed edit" {
+  with_users(() => {
+    _ = commit_fix(["DELETE FROM users WHERE id = 3", "UPDATE users SET id = id + 1, credit = 0"])
+    expect send("app", "EDIT users 2 SET credit = 7") == "OK"
+    fixed = send("app", "SELECT * FROM users")
+    expect send("a", "UNDO 1").starts_with("OK fix=2 ")
+    reply = simulate(() => send("a", "COMMIT 2"))
+
+    if send("b", "COMMIT 2").starts_with("ERR committed ") {
+      expect not reply.starts_with("ERR unavailable")
+      expect send("b", "SHOW 2").lines().size == 5
+    } else {
+      expect not reply.starts_with("OK") and send("b", "SELECT * FROM users") == fixed
+      expect send("b", "UNDO 1").starts_with("OK fix=3 ")
+      expect send("b", "COMMIT 3") == "OK fix=3 rows=3"
+    }
+
+    expect send("b", "SELECT * FROM users") == """
+      (1, "ann@x", "free", 7)
+      (2, "bo@x", "free", 20)
+      (3, "cy@x", "pro", NULL)
+      OK rows=3
+      """
+  })
+}
+
+test "a commit that's still being saved isn't confirmed to a client that asks again" {
+  with_users(() => {
+    commit = prepare("a", "DELETE FROM users")
+    set_disk_fault(:slow(5s))
+    expect write_bytes("a", "{commit}\n", 1s).bytes().is_empty()
+    expect write_bytes("b", "{commit}\n", 1s).bytes().is_empty()
+    expect write_bytes("b", "", 20s).bytes() == "ERR committed fix 1 was committed earlier\n"
+
+    power_loss()
+    set_disk_fault(:ok)
+    start([])
+    expect send("c", "SELECT * FROM users") == "OK rows=0"
+  })
+}
+
+test "whatever fails, a number that a client has seen never names another preview" {
+  with_users(() => {
+    expect send("a", "DELETE FROM users") == "OK statements=1"
+    reply = simulate(() => send("a", "PREVIEW"))
+    power_loss()
+    start([])
+
+    commit = prepare("b", "DELETE FROM users WHERE id = 1")
+    if reply.starts_with("OK") { expect commit != "COMMIT {fix_number_in(reply)}" }
+  })
+}
