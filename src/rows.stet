@@ -1,6 +1,6 @@
 // Rows, and changes to them. Each field remembers which write gave it its value, so that a later
 // edit can be recognized whatever value it wrote.
-import ./schema { Name }
+import ./schema { Name, Schema }
 import ./values { Value }
 
 // A table's name and a number that's never used again. A row keeps its id when its primary key
@@ -48,6 +48,14 @@ pub fn Version.is_live(self) -> Bool { self is :live(_) }
 // A row that isn't live has no cells.
 pub fn Version.cells(self) -> [Cell] {
   if self is :live(cells) { cells[..] } else { [] }
+}
+
+// Whether the row has a primary key, and a cell for each column that agrees with that column.
+pub fn Version.fits(self, schema: Schema) -> Bool {
+  :live(cells) = self else return true
+  cells.size == schema.columns.size and cells[0].value is not :null and every at, cell in cells {
+    cell.is_key == schema.columns[at].is_key and cell.value.fits(schema.columns[at].kind)
+  }
 }
 
 pub fn Version.text_size(self) -> Int {

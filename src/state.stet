@@ -45,6 +45,14 @@ pub State is saved_state.Stored {
     history_is_fixed = after.fixes.all_old_rows(before.fixes, _ => false)
       and after.history.all_old_rows(before.history, _ => false)
     tx.guard_rule("the record of a fix is never changed or removed", history_is_fixed)
+
+    // The index goes by a cell's `is_key`, and can't tell an integer 0 from an empty text.
+    rows_fit = after.rows.all_changes(before.rows, (id, _, row) => {
+      version = row else return true
+      after.schemas.read(id.0, schema => version.fits(schema)) == true
+    })
+
+    tx.guard_rule("a row fits its table's columns", rows_fit)
   }
 }
 

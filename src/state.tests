@@ -173,3 +173,27 @@ test "the store's rules refuse to lose a table or the record of a fix" {
   saved_state.run_rules(before, after, edit tx)
   expect tx.broken_rule is not none
 }
+
+test "the store's rules refuse a row that doesn't fit its table's columns" {
+  before = new_state()
+  var table_name: Name = "t"
+  var cells =
+    List.filled_by(3, at => rows.Cell { value: :int(1), writer: :inserted(1), is_key: at < 2 })
+
+  fault = each(0..=7)
+  match fault {
+    0 => {}
+    1 => cells[1].is_key = false
+    2 => cells[2].is_key = true
+    3 => cells[1].value = :text("")
+    4 => cells[0].value = :null
+    5 => cells.truncate(2)
+    6 => cells.push(cells[2])
+    else => table_name = "other"
+  }
+
+  var after = copy before, tx = saved_state.fake_tx("", Moment.epoch())
+  after.rows.put((table_name, 1), :live(cells))
+  saved_state.run_rules(before, after, edit tx)
+  expect (tx.broken_rule is none) == (fault == 0)
+}
