@@ -3,7 +3,7 @@ import ./fixes { Statement }
 import ./rejection { Rejection }
 import ./reversals { keeps_later_edits, Reversal }
 import ./rows { Change, FixNumber, RowId }
-import ./state { differ_by, Fix, State }
+import ./state { differ_by, Fix, share_other_records, State }
 import ./undos
 
 // What the changes were worked out from.
@@ -34,6 +34,11 @@ pub fn Preview.commit(self, edit state: State, now: Moment, note: Str) {
   // A commit writes the previewed changes and no others. If it's refused, it writes nothing.
   claim if succeeds { differ_by(old state, state, @changes) }
   claim if fails { identical(state, old state) }
+
+  // Those same changes are what's recorded, for an undo and for SHOW.
+  claim if succeeds {
+    state.has_record(@number, @changes) and share_other_records(old state, state, @number)
+  }
 
   // A fix only goes through if the rows that match it now are the ones that were previewed.
   claim if succeeds and @source is :fix(statements) {

@@ -40,11 +40,14 @@ pub State is saved_state.Stored {
   fn rules(before: State, after: State, edit tx: saved_state.Tx) {
     // Requests and previews refer to columns by their positions.
     schemas_are_fixed = after.schemas.all_old_rows(before.schemas, _ => false)
-    tx.guard_rule("a table's columns never change", schemas_are_fixed)
+    kept_schemas = tx.keeps_rule("a table's columns never change", schemas_are_fixed)
+    proved require kept_schemas
 
     history_is_fixed = after.fixes.all_old_rows(before.fixes, _ => false)
       and after.history.all_old_rows(before.history, _ => false)
-    tx.guard_rule("the record of a fix is never changed or removed", history_is_fixed)
+    kept_history =
+      tx.keeps_rule("the record of a fix is never changed or removed", history_is_fixed)
+    proved require kept_history
 
     // The index goes by a cell's `is_key`, and can't tell an integer 0 from an empty text.
     rows_fit = after.rows.all_changes(before.rows, (id, _, row) => {
@@ -129,9 +132,12 @@ pub fn State.check_keys(self, changes: [Change]) {
 
 // Whether these changes, and no others, lead from one State's rows to the other's.
 pub spec fn differ_by(before: State, after: State, changes: [Change]) -> Bool {
-  (every change in changes { after.stored(change.id) == change.after }) and every id: RowId {
-    after.stored(id) == before.stored(id) or any change in changes { change.id == id }
+  every change in changes {
+    before.stored(change.id) == change.before and after.stored(change.id) == change.after
   }
+    and every id: RowId {
+      after.stored(id) == before.stored(id) or any change in changes { change.id == id }
+    }
 }
 
 // Every write to a row goes through here.
@@ -160,7 +166,44 @@ pub fn State.next_fix_number(edit self) -> FixNumber {
   FixNumber(@last_fix_number)
 }
 
+// The change that an undo or SHOW finds at this position in a fix's record.
+pub spec fn State.recorded(self, number: FixNumber, position: Int) -> Change? {
+  fix = try @fixes.row(number)
+  if 0 <= position < fix.row_count { @history.row((number, position)) } else { none }
+}
+
+pub spec fn State.is_recorded(self, number: FixNumber, change: Change) -> Bool {
+  any position: Int { @recorded(number, position) == some(change) }
+}
+
+// Whether a fix's record has these changes and no others.
+pub spec fn State.has_record(self, number: FixNumber, changes: [Change]) -> Bool {
+  @fixes.row(number) is some(fix)
+    and fix.row_count == changes.size
+    and every position, change in changes { @recorded(number, position) == some(change) }
+}
+
+// Whether no record differs, apart from that of this fix.
+pub spec fn share_other_records(before: State, after: State, number: FixNumber) -> Bool {
+  every other: FixNumber {
+    other == number or every position: Int {
+      after.recorded(other, position) == before.recorded(other, position)
+    }
+  }
+}
+
 pub fn State.apply_fix(edit self, number: FixNumber, fix: Fix, changes: [Change]) {
+  proved require fix.row_count == changes.size
+  claim if succeeds {
+    differ_by(old self, self, changes) and @has_record(number, changes)
+  }
+
+  claim if succeeds {
+    (old self).fixes.row(number) is none and share_other_records(old self, self, number)
+  }
+
+  claim if fails { identical(self, old self) }
+
   @apply(changes)
   @fixes.insert(number, fix)
   for position, change in changes { @history.insert((number, position), change) }
@@ -170,13 +213,10 @@ pub fn State.fix(self, number: FixNumber) -> Fix {
   @fixes.get(number) else fail Rejection(:missing, "there's no fix {number}")
 }
 
-pub spec fn State.is_recorded(self, number: FixNumber, change: Change) -> Bool {
-  any position: Int { @history.row((number, position)) == some(change) }
-}
-
 // Returns a fix's changes from position `from` up to, but not including, `to`.
 pub fn State.changes_of(self, number: FixNumber, from: Size, to: Size) -> List<Change> {
-  claim every change in result { @is_recorded(number, change) }
+  claim result.size == max(to - from, 0)
+  claim every at, change in result { @history.row((number, from + at)) == some(change) }
 
   var changes = List<Change>()
   for position in from..to {

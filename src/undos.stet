@@ -3,14 +3,20 @@ import ./reversals { keeps_later_edits, Obstacle, Reversal }
 import ./rows { Change, FixNumber, Key }
 import ./state { State }
 
-// Returns a reversal for each row that the fix changed.
-pub fn plan(state: State, number: FixNumber) -> List<Reversal> {
-  claim if succeeds {
-    every reversal in result {
-      state.is_recorded(number, reversal.change)
+// Whether there's a reversal for each change in the fix's record, which starts from its row as it
+// is.
+pub spec fn cover_record(state: State, number: FixNumber, reversals: [Reversal]) -> Bool {
+  state.fixes.row(number) is some(fix)
+    and fix.row_count == reversals.size
+    and every position, reversal in reversals {
+      state.recorded(number, position) == some(reversal.change)
         and reversal.current == state.stored(reversal.change.id)
     }
-  }
+}
+
+// Returns a reversal for each row that the fix changed.
+pub fn plan(state: State, number: FixNumber) -> List<Reversal> {
+  claim if succeeds { cover_record(state, number, result) }
 
   var reversals = state.changes_of(number, 0, state.fix(number).row_count)
     .map(change => Reversal { change, current: state.version(change.id) })
