@@ -7,6 +7,17 @@ pub type Formula = constant(Value) | field(column: Size) | sum(column: Size, amo
 
 pub data Assignment { column: Size, formula: Formula }
 
+spec fn Formula.gives(self, cells: [Cell], value: Value) -> Bool {
+  match self {
+    :constant(constant) => value == constant
+    :field(column) => cells.get(column) is some(cell) and value == cell.value
+    :sum(column, amount) => cells.get(column) is some(cell) and match cell.value {
+      :int(number) => value is :int(total) and total == number + amount
+      else => value is :null
+    }
+  }
+}
+
 // Every formula reads the row as it was, so `SET a = b, b = a` swaps two fields. A field gets the
 // new writer even if its value stays the same.
 pub fn assign(assignments: [Assignment], cells: [Cell], writer: Writer) -> List<Cell> {
@@ -18,6 +29,14 @@ pub fn assign(assignments: [Assignment], cells: [Cell], writer: Writer) -> List<
       } else {
         result[at] == cells[at]
       }
+    }
+  }
+
+  // Each field gets the value of the last formula for it.
+  claim if succeeds {
+    every at, assignment in assignments {
+      assignment.formula.gives(cells, result[assignment.column].value)
+        or any later in assignments[at + 1..] { later.column == assignment.column }
     }
   }
 

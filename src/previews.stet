@@ -1,8 +1,8 @@
 // A preview holds the changes that a session reviews. Only this module can make or alter one.
 import ./fixes { Statement }
 import ./rejection { Rejection }
-import ./reversals { keeps_later_edits, Reversal }
-import ./rows { Change, FixNumber, RowId }
+import ./reversals { Reversal }
+import ./rows { Change, FixNumber }
 import ./state { differ_by, Fix, share_other_records, State }
 import ./undos
 
@@ -45,16 +45,8 @@ pub fn Preview.commit(self, edit state: State, now: Moment, note: Str) {
     fixes.start_from_matches(old state, statements, @changes)
   }
 
-  // An undo alters only rows that its fix changed, and keeps what has been written to them since.
-  claim if succeeds and @source is :undo(undone, _) {
-    every id: RowId {
-      state.stored(id) == (old state).stored(id) or any original: Change {
-        (old state).is_recorded(undone, original)
-          and original.id == id
-          and keeps_later_edits(original, (old state).stored(id), state.stored(id))
-      }
-    }
-  }
+  // An undo only puts back what its fix replaced, and keeps what has been written since.
+  claim if succeeds and @source is :undo(undone, _) { undos.only_undoes(old state, undone, state) }
 
   if not @is_current(state) {
     fail Rejection(:stale, "the rows differ from those that were previewed")

@@ -13,22 +13,23 @@ fn Reversal.is_blocked_at(self, column: Size) -> Bool {
   @obstacles.any(obstacle => obstacle.column == column)
 }
 
-// Whether replacing `current` with `next` leaves alone all that was written after `change`. A field
-// may only be altered if it still has the change's own value and writer, and a row may only be
-// deleted or brought back if it's wholly as the change left it.
-pub spec fn keeps_later_edits(change: Change, current: Version, next: Version) -> Bool {
-  if current is :live(now) and next is :live(cells) and change.after is :live(after) {
-    cells.size == now.size
-      and every at in 0..now.size { cells[at] == now[at] or after.get(at) == some(now[at]) }
+// Whether going from `current` to `next` does nothing but take back some of `change`. A field may
+// only be altered if it still has the change's own value and writer, and only to what it was
+// before. A row may only be deleted or brought back if it's wholly as the change left it.
+pub spec fn only_takes_back(change: Change, current: Version, next: Version) -> Bool {
+  if change.before is :live(before) and change.after is :live(after) and current is :live(now) {
+    next is :live(cells) and cells.size == now.size and every at in 0..now.size {
+      cells[at] == now[at] or (after.get(at) == some(now[at]) and before.get(at) == some(cells[at]))
+    }
   } else {
-    next == current or current == change.after
+    next == current or (current == change.after and next == change.before)
   }
 }
 
 // Returns what the undo leaves in the row. A field gets back its old writer along with its old
 // value, so the fix before this one can then be undone too.
 pub fn Reversal.restored(self) -> Version {
-  claim keeps_later_edits(@change, @current, result)
+  claim only_takes_back(@change, @current, result)
 
   // A row that nobody has touched is restored exactly, unless one of its keys is taken.
   claim if @current == @change.after and @obstacles.is_empty() { result == @change.before }

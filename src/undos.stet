@@ -1,7 +1,18 @@
 // Works out what undoing a fix would do to the rows as they are now.
-import ./reversals { keeps_later_edits, Obstacle, Reversal }
-import ./rows { Change, FixNumber, Key }
+import ./reversals { Obstacle, only_takes_back, Reversal }
+import ./rows { Change, FixNumber, Key, RowId }
 import ./state { State }
+
+// Whether going from `now` to `next` does nothing but take back some of what the fix did.
+pub spec fn only_undoes(now: State, number: FixNumber, next: State) -> Bool {
+  every id: RowId {
+    next.stored(id) == now.stored(id) or any change: Change {
+      now.is_recorded(number, change)
+        and change.id == id
+        and only_takes_back(change, now.stored(id), next.stored(id))
+    }
+  }
+}
 
 // Whether there's a reversal for each change in the fix's record, which starts from its row as it
 // is.
@@ -67,7 +78,7 @@ pub spec fn come_from(changes: [Change], reversals: [Reversal]) -> Bool {
   every change in changes {
     any reversal in reversals {
       reversal.change.id == change.id
-        and keeps_later_edits(reversal.change, reversal.current, change.after)
+        and only_takes_back(reversal.change, reversal.current, change.after)
     }
   }
 }
