@@ -35,8 +35,9 @@ pub fn assign(assignments: [Assignment], cells: [Cell], writer: Writer) -> List<
   // Each field gets the value of the last formula for it.
   claim if succeeds {
     every at, assignment in assignments {
-      assignment.formula.gives(cells, result[assignment.column].value)
-        or any later in assignments[at + 1..] { later.column == assignment.column }
+      assignment.column < cells.size
+        and (assignment.formula.gives(cells, result[assignment.column].value)
+          or any later in assignments[at + 1..] { later.column == assignment.column })
     }
   }
 

@@ -2,7 +2,7 @@
 import ./assignments { assign, Assignment }
 import ./conditions { all_hold, Condition }
 import ./rejection { Rejection }
-import ./rows { Cell, Change, FixNumber, RowId, Version }
+import ./rows { Cell, Change, FixNumber, is_marked, RowId, Version }
 import ./schema { Name }
 import ./state { State }
 
@@ -43,6 +43,9 @@ pub spec fn start_from_matches(state: State, statements: [Statement], changes: [
 // Returns a change for each row that a statement matches, even if its values stay the same.
 pub fn plan(state: State, statements: [Statement], number: FixNumber) -> List<Change> {
   claim if succeeds { start_from_matches(state, statements, result) }
+  claim if succeeds {
+    every change in result { is_marked(change.before.cells(), change.after, number) }
+  }
 
   var changes = List<Change>(), text_bytes = 0
   table_names = Set.of(statements.map(statement => statement.table_name)).keys()
@@ -88,8 +91,12 @@ fn outcome(
     (result is not none) == any_matches(statements, table_name, cells)
   }
 
+  claim if succeeds and result is some(after) { is_marked(cells, after, number) }
+
   var updated: List<Cell>? = none
   for statement in statements {
+    invariant if updated is some(new_cells) { is_marked(cells, :live(new_cells), number) }
+
     latest = if updated is some(new_cells) { new_cells[..] } else { cells }
     if statement.table_name != table_name or not all_hold(statement.conditions, latest) { continue }
     match statement.action {

@@ -2,7 +2,7 @@
 import ./fixes { Statement }
 import ./rejection { Rejection }
 import ./reversals { Reversal }
-import ./rows { Change, FixNumber }
+import ./rows { Change, FixNumber, is_marked }
 import ./state { differ_by, Fix, share_other_records, State }
 import ./undos
 
@@ -45,8 +45,16 @@ pub fn Preview.commit(self, edit state: State, now: Moment, note: Str) {
     fixes.start_from_matches(old state, statements, @changes)
   }
 
+  // No earlier fix left the mark that this one leaves on what it writes.
+  claim if succeeds and (old state).is_valid() and @source is :fix(_) {
+    (old state).is_new_mark(:fix(@number))
+      and every change in @changes { is_marked(change.before.cells(), change.after, @number) }
+  }
+
   // An undo only puts back what its fix replaced, and keeps what has been written since.
   claim if succeeds and @source is :undo(undone, _) { undos.only_undoes(old state, undone, state) }
+
+  claim if (old state).is_valid() { state.is_valid() }
 
   if not @is_current(state) {
     fail Rejection(:stale, "the rows differ from those that were previewed")
@@ -62,6 +70,19 @@ pub fn Preview.commit(self, edit state: State, now: Moment, note: Str) {
 }
 
 fn Preview.is_current(self, state: State) -> Bool {
+  claim if succeeds and result and @source is :fix(statements) {
+    fixes.start_from_matches(state, statements, @changes)
+      and every change in @changes { is_marked(change.before.cells(), change.after, @number) }
+  }
+
+  claim if succeeds and result and @source is :undo(undone, reversals) {
+    undos.cover_record(state, undone, reversals)
+  }
+
+  claim if succeeds and result and state.is_valid() {
+    every change in @changes { state.could_record(@number, change) }
+  }
+
   match @source {
     :fix(statements) => {
       // The statements worked on the previewed rows, so they can only fail on different ones.

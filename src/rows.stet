@@ -43,6 +43,18 @@ pub fn Version.key(self, table_name: Name, column: Size) -> Key? {
   if cell.is_key { key_of(table_name, column, cell.value) } else { none }
 }
 
+pub spec fn Version.holds(self, table_name: Name, key: Key) -> Bool {
+  0 <= key.1 < @cells().size and @key(table_name, key.1) == some(key)
+}
+
+pub spec fn Version.has_mark(self, writer: Writer) -> Bool {
+  match self {
+    :absent => false
+    :live(cells) => any cell in cells { cell.writer == writer }
+    :deleted(number) => writer == :fix(number)
+  }
+}
+
 pub fn Version.is_live(self) -> Bool { self is :live(_) }
 
 // A row that isn't live has no cells.
@@ -60,4 +72,11 @@ pub fn Version.fits(self, schema: Schema) -> Bool {
 
 pub fn Version.text_size(self) -> Int {
   @cells().sum(cell => if cell.value is :text(text) { text.size } else { 0 })
+}
+
+// Whether all that differs in `after` has this fix's mark.
+pub spec fn is_marked(before: [Cell], after: Version, number: FixNumber) -> Bool {
+  :live(cells) = after else return after == :deleted(number)
+  cells.size == before.size
+    and every at, cell in cells { cell.writer == :fix(number) or cell == before[at] }
 }

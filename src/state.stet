@@ -1,8 +1,10 @@
 // The stored data, and the only ways to change it.
+part validity
+
 import server/saved_state
 import server/store
 import ./rejection { Rejection }
-import ./rows { Change, FixNumber, Key, key_of, RowId, Version }
+import ./rows { Change, FixNumber, is_marked, Key, key_of, RowId, Version, Writer }
 import ./schema { Name, Schema }
 import ./values { Value }
 
@@ -13,7 +15,15 @@ pub data RowIndexes { keys: store.Index<Key> }
 pub RowIndexes is store.Indexes<RowId, Version> {
   // The store refuses to save two rows with the same key, whatever the rest of the code does.
   fn add_keys(edit self, id: RowId, version: Version) {
+    claim every key: Key {
+      @keys.has(key) == ((old @keys).has(key) or version.holds(id.0, key))
+    }
+
     for column in 0..version.cells().size {
+      invariant every key: Key {
+        @keys.has(key) == ((old @keys).has(key) or (key.1 < column and version.holds(id.0, key)))
+      }
+
       if version.key(id.0, column) is some(key) { @keys.add_unique(key) }
     }
   }
@@ -56,12 +66,19 @@ pub State is saved_state.Stored {
     })
 
     tx.guard_rule("a row fits its table's columns", rows_fit)
+
+    // Only tests skip this, to break a rule on purpose.
+    if not tx.skips_proof {
+      proved require if before.is_valid() { after.is_valid() }
+    }
   }
 }
 
 // ## Tables
 
 pub fn State.create_table(edit self, schema: Schema) {
+  claim if (old self).is_valid() { @is_valid() }
+
   if @schemas.has(schema.name) {
     fail Rejection(:exists, "there's already a table {schema.name}")
   }
@@ -84,7 +101,13 @@ pub fn State.version(self, id: RowId) -> Version {
   @rows.get(id) else :absent
 }
 
-pub fn State.holder_of(self, key: Key) -> RowId? { (try @rows.find(it => it.keys, key)).0 }
+pub spec fn State.holds(self, id: RowId, key: Key) -> Bool { @stored(id).holds(id.0, key) }
+
+pub fn State.holder_of(self, key: Key) -> RowId? {
+  claim every id: RowId { @holds(id, key) == (result == some(id)) }
+
+  (try @rows.find(it => it.keys, key)).0
+}
 
 // Walks a table's live rows, from the first or from after a primary key.
 pub fn State.rows_by_primary_key(
@@ -203,10 +226,15 @@ pub fn State.apply_fix(edit self, number: FixNumber, fix: Fix, changes: [Change]
   }
 
   claim if fails { identical(self, old self) }
+  claim if (old self).is_valid()
+      and every change in changes { (old self).could_record(number, change) } {
+    @is_valid()
+  }
 
   @apply(changes)
   @fixes.insert(number, fix)
   for position, change in changes { @history.insert((number, position), change) }
+  proof fix_keeps_valid(old self, self, number, changes)
 }
 
 pub fn State.fix(self, number: FixNumber) -> Fix {

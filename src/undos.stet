@@ -14,6 +14,31 @@ pub spec fn only_undoes(now: State, number: FixNumber, next: State) -> Bool {
   }
 }
 
+// A write whose mark is new at `earlier` outlasts the undo of any fix that had been committed by
+// then. So does a removal.
+pub proof fn later_writes_are_kept(
+  earlier: State,
+  number: FixNumber,
+  now: State,
+  next: State,
+  id: RowId,
+) {
+  require earlier.is_valid(), only_undoes(now, number, next)
+  require every position: Int {
+    now.recorded(number, position) == earlier.recorded(number, position)
+  }
+
+  claim every at, cell in now.stored(id).cells() {
+    if earlier.is_new_mark(cell.writer) { next.stored(id).cells().get(at) == some(cell) }
+  }
+
+  claim if now.stored(id) is :deleted(by) and earlier.is_new_mark(:fix(by)) {
+    next.stored(id) == now.stored(id)
+  }
+
+  claim if now.stored(id) is :absent { next.stored(id) is :absent }
+}
+
 // Whether there's a reversal for each change in the fix's record, which starts from its row as it
 // is.
 pub spec fn cover_record(state: State, number: FixNumber, reversals: [Reversal]) -> Bool {
@@ -78,6 +103,7 @@ pub spec fn come_from(changes: [Change], reversals: [Reversal]) -> Bool {
   every change in changes {
     any reversal in reversals {
       reversal.change.id == change.id
+        and change.after != reversal.current
         and only_takes_back(reversal.change, reversal.current, change.after)
     }
   }
