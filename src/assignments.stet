@@ -25,7 +25,7 @@ pub fn assign(assignments: [Assignment], cells: [Cell], writer: Writer) -> List<
   claim if succeeds {
     result.size == cells.size and every at in 0..cells.size {
       if any assignment in assignments { assignment.column == at } {
-        result[at].writer == writer
+        result[at].writer == writer and result[at].is_key == cells[at].is_key
       } else {
         result[at] == cells[at]
       }

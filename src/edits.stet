@@ -3,11 +3,11 @@ import ./assignments { assign, Assignment }
 import ./protocol { RowName }
 import ./rejection { Rejection }
 import ./rows { Cell, Change, key_of, RowId }
-import ./schema { Schema }
+import ./schema { Name }
 import ./state { State }
 import ./values { Value }
 
-pub fn insert(edit state: State, schema: Schema, new_rows: [List<Value>]) {
+pub fn insert(edit state: State, table_name: Name, new_rows: [List<Value>]) {
   // An insert only adds rows, which no fix has had, and no fix has left their marks.
   claim if succeeds and (old state).is_valid() {
     state.is_valid() and every id: RowId {
@@ -17,6 +17,7 @@ pub fn insert(edit state: State, schema: Schema, new_rows: [List<Value>]) {
     }
   }
 
+  columns = state.schema(table_name).columns
   var changes = List<Change>()
   for values in new_rows {
     invariant every change in changes {
@@ -26,13 +27,13 @@ pub fn insert(edit state: State, schema: Schema, new_rows: [List<Value>]) {
     }
 
     number = state.next_write_number()
-    cells = List.filled_by(values.size, column => Cell {
+    cells = List.filled_by(columns.size, column => Cell {
       value: values[column],
       writer: :inserted(number),
-      is_key: schema.columns[column].is_key,
+      is_key: columns[column].is_key,
     })
 
-    changes.push(Change { id: (schema.name, number), before: :absent, after: :live(cells) })
+    changes.push(Change { id: (table_name, number), before: :absent, after: :live(cells) })
   }
 
   state.apply(changes)

@@ -15,7 +15,7 @@ const max_conditions = 16
 pub type Request =
   | create_table(Schema)
   | list_tables
-  | insert(schema: Schema, new_rows: List<List<Value>>)
+  | insert(table_name: Name, new_rows: List<List<Value>>)
   | edit_row(RowName, List<Assignment>)
   | remove_row(RowName)
   | select(Selection)
@@ -120,7 +120,7 @@ fn parse_insert(edit input: Scanner, state: State) -> Request {
   var new_rows: List<List<Value>> = [parse_row(edit input, schema)]
   while input.accept(",") { new_rows.push(parse_row(edit input, schema)) }
 
-  :insert(schema, new_rows)
+  :insert(schema.name, new_rows)
 }
 
 fn parse_row(edit input: Scanner, schema: Schema) -> List<Value> {

@@ -77,6 +77,7 @@ pub fn Version.text_size(self) -> Int {
 // Whether all that differs in `after` has this fix's mark.
 pub spec fn is_marked(before: [Cell], after: Version, number: FixNumber) -> Bool {
   :live(cells) = after else return after == :deleted(number)
-  cells.size == before.size
-    and every at, cell in cells { cell.writer == :fix(number) or cell == before[at] }
+  cells.size == before.size and every at, cell in cells {
+    cell == before[at] or (cell.writer == :fix(number) and cell.is_key == before[at].is_key)
+  }
 }

@@ -24,7 +24,7 @@ pub fn Session.respond(edit self, line: [u8]) -> Text {
   match protocol.parse(line, database.state()) {
     :create_table(schema) => write(state => state.create_table(schema))
     :list_tables => queries.list_tables(database.state())
-    :insert(schema, new_rows) => write(state => edits.insert(edit state, schema, new_rows))
+    :insert(table_name, new_rows) => write(state => edits.insert(edit state, table_name, new_rows))
     :edit_row(row_name, assignments) =>
       write(state => edits.edit_row(edit state, row_name, assignments))
     :remove_row(row_name) => write(state => edits.remove_row(edit state, row_name))

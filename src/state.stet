@@ -128,14 +128,77 @@ pub fn State.next_write_number(edit self) -> Int {
   @last_write_number
 }
 
+// Whether no other row would have the key that this change gives its own.
+pub spec fn State.is_free(self, changes: [Change], at: Int, key: Key) -> Bool {
+  every other, change in changes { other == at or not change.after.holds(change.id.0, key) }
+    and every id: RowId {
+      not @holds(id, key) or any change in changes { change.id == id }
+    }
+}
+
+pub spec fn State.has_room_for(self, changes: [Change]) -> Bool {
+  every at, change in changes {
+    change.after.cells().first()?.value != some(:null) and every key: Key {
+      if change.after.holds(change.id.0, key) { @is_free(changes, at, key) }
+    }
+  }
+}
+
 // Fails if these changes would leave a row with no primary key, or two rows with the same key. Only
 // the outcome counts, so rows may trade keys.
 pub fn State.check_keys(self, changes: [Change]) {
+  claim succeeds == @has_room_for(changes)
+
   changed_ids = Set.of(changes.map(change => change.id))
   var new_keys = Set<Key>()
-  for change in changes {
+  for done, change in changes {
+    invariant every key: Key {
+      new_keys.has(key) == any earlier in changes[..done] { earlier.after.holds(earlier.id.0, key) }
+    }
+
+    invariant every at in 0..done { changes[at].after.cells().first()?.value != some(:null) }
+    invariant every key: Key {
+      if new_keys.has(key) {
+        every id: RowId {
+          if @holds(id, key) { changed_ids.has(id) }
+        }
+      }
+    }
+
+    invariant every at in 0..done {
+      every other in 0..at {
+        every key: Key {
+          not (changes[at].after.holds(changes[at].id.0, key)
+            and changes[other].after.holds(changes[other].id.0, key))
+        }
+      }
+    }
+
     table_name = change.id.0
     for column, cell in change.after.cells() {
+      invariant every key: Key {
+        new_keys.has(key)
+          == ((key.1 < column and change.after.holds(table_name, key))
+            or any earlier in changes[..done] { earlier.after.holds(earlier.id.0, key) })
+      }
+
+      invariant column == 0 or change.after.cells().first()?.value != some(:null)
+      invariant every key: Key {
+        if new_keys.has(key) {
+          every id: RowId {
+            if @holds(id, key) { changed_ids.has(id) }
+          }
+        }
+      }
+
+      invariant every other in 0..done {
+        every key: Key {
+          not (key.1 < column
+            and change.after.holds(table_name, key)
+            and changes[other].after.holds(changes[other].id.0, key))
+        }
+      }
+
       if column == 0 and cell.value is :null {
         fail Rejection(:kind, "a primary key can't be NULL")
       }
@@ -166,6 +229,8 @@ pub spec fn differ_by(before: State, after: State, changes: [Change]) -> Bool {
 // Every write to a row goes through here.
 pub fn State.apply(edit self, changes: [Change]) {
   claim if succeeds { differ_by(old self, self, changes) }
+  claim succeeds == (old self).has_room_for(changes)
+  claim if (old self).has_unique_keys() { @has_unique_keys() }
   claim if fails { identical(self, old self) }
 
   if Set.of(changes.map(change => change.id)).size < changes.size { panic("a row has two changes") }
@@ -217,6 +282,7 @@ pub spec fn share_other_records(before: State, after: State, number: FixNumber) 
 
 pub fn State.apply_fix(edit self, number: FixNumber, fix: Fix, changes: [Change]) {
   proved require fix.row_count == changes.size
+  claim succeeds == (old self).has_room_for(changes)
   claim if succeeds {
     differ_by(old self, self, changes) and @has_record(number, changes)
   }

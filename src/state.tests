@@ -22,7 +22,7 @@ fn write(edit state: State, line: Str) -> Bool {
   {
     match protocol.parse(line, state) {
       :create_table(schema) => draft.create_table(schema)
-      :insert(schema, new_rows) => edits.insert(edit draft, schema, new_rows)
+      :insert(table_name, new_rows) => edits.insert(edit draft, table_name, new_rows)
       :edit_row(row_name, assignments) => edits.edit_row(edit draft, row_name, assignments)
       :remove_row(row_name) => edits.remove_row(edit draft, row_name)
       else => panic("that isn't a write")

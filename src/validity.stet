@@ -1,9 +1,39 @@
 // What's true of every State that the server can reach. `State.rules` has every change prove it.
 part of state
 
-pub spec fn State.is_valid(self) -> Bool { @has_sound_rows() and @has_sound_records() }
+pub spec fn State.is_valid(self) -> Bool {
+  @has_unique_keys() and @has_sound_rows() and @has_sound_records()
+}
 
 pub proof fn new_state_is_valid() { claim State {}.is_valid() }
+
+// No two rows of a table have the same value in its primary key or a UNIQUE column, apart from
+// NULL.
+pub proof fn no_key_is_repeated(state: State, table_name: Name, a: Int, b: Int, column: Size) {
+  require state.is_valid(), a != b
+
+  claim if state.stored((table_name, a)) is :live(first)
+      and state.stored((table_name, b)) is :live(second) {
+    state.schemas.row(table_name) is some(schema)
+      and if column < schema.columns.size and schema.columns[column].is_key {
+        first[column].value != second[column].value or first[column].value is :null
+      }
+  }
+
+  if state.stored((table_name, a)).key(table_name, column) is some(key) {
+    prove state.holds((table_name, a), key) and not state.holds((table_name, b), key)
+  }
+}
+
+pub spec fn State.has_unique_keys(self) -> Bool {
+  every key: Key {
+    every a: RowId {
+      every b: RowId {
+        if @holds(a, key) and @holds(b, key) { a == b }
+      }
+    }
+  }
+}
 
 spec fn State.has_sound_rows(self) -> Bool {
   every id: RowId { @stored(id) is :absent or @could_hold(id, @stored(id)) }
@@ -19,11 +49,16 @@ spec fn State.has_sound_records(self) -> Bool {
   }
 }
 
-// Whether a row's id and all of its marks have been given out.
+// Whether a row's id and all of its marks have been given out, and its cells agree with its
+// table on which of them are keys.
 pub spec fn State.could_hold(self, id: RowId, version: Version) -> Bool {
   id.1 <= @last_write_number and match version {
     :absent => false
-    :live(cells) => every cell in cells { @has_issued(cell.writer) }
+    :live(cells) => @schemas.row(id.0) is some(schema)
+      and cells.size == schema.columns.size
+      and every at, cell in cells {
+        @has_issued(cell.writer) and cell.is_key == schema.columns[at].is_key
+      }
     :deleted(number) => @has_issued(:fix(number))
   }
 }
@@ -55,11 +90,13 @@ pub spec fn State.is_new_id(self, id: RowId) -> Bool {
 pub spec fn State.could_record(self, number: FixNumber, change: Change) -> Bool {
   @stored(change.id) is not :absent
     and (@could_hold(change.id, change.after)
-      or is_marked(change.before.cells(), change.after, number))
+      or (change.before is :live(cells) and is_marked(cells, change.after, number)))
 }
 
 proof fn fix_keeps_valid(before: State, after: State, number: FixNumber, changes: [Change]) {
   require differ_by(before, after, changes), after.last_write_number == before.last_write_number
+  require identical(after.schemas, before.schemas)
+  require if before.has_unique_keys() { after.has_unique_keys() }
   require after.has_record(number, changes), share_other_records(before, after, number)
   require every other: FixNumber {
     other == number or after.fixes.row(other) == before.fixes.row(other)
