@@ -54,6 +54,11 @@ pub fn Preview.commit(self, edit state: State, now: Moment, note: Str) {
   // An undo only puts back what its fix replaced, and keeps what has been written since.
   claim if succeeds and @source is :undo(undone, _) { undos.only_undoes(old state, undone, state) }
 
+  // And it puts back all that can be, without doing that or repeating a key.
+  claim if succeeds and (old state).is_valid() and @source is :undo(undone, _) {
+    undos.restores_most(old state, undone, state)
+  }
+
   claim if (old state).is_valid() { state.is_valid() }
 
   if not @is_current(state) {
@@ -67,6 +72,10 @@ pub fn Preview.commit(self, edit state: State, now: Moment, note: Str) {
     Fix { committed_at: now, row_count: @changes.size, undoes, note },
     @changes,
   )
+
+  proof if (old state).is_valid() and @source is :undo(undone, planned) {
+    undos.all_is_restored_as_far(old state, undone, planned, @changes, state)
+  }
 }
 
 fn Preview.is_current(self, state: State) -> Bool {
@@ -77,6 +86,7 @@ fn Preview.is_current(self, state: State) -> Bool {
 
   claim if succeeds and result and @source is :undo(undone, reversals) {
     undos.cover_record(state, undone, reversals)
+      and if state.is_valid() { undos.blocks_only_what_it_must(state, undone, reversals) }
   }
 
   claim if succeeds and result and state.is_valid() {

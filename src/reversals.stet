@@ -26,24 +26,29 @@ pub spec fn only_takes_back(change: Change, current: Version, next: Version) -> 
   }
 }
 
+// Whether `next` has all that's untouched and isn't blocked put back, and nothing else.
+pub spec fn Reversal.leaves(self, next: Version) -> Bool {
+  only_takes_back(@change, @current, next)
+    // A row that nobody has touched is restored exactly, unless one of its keys is taken.
+    and if @current == @change.after and @obstacles.is_empty() { next == @change.before }
+    // In a row that has been edited, each field that's untouched and isn't blocked is still
+    // restored.
+    and if @change.before is :live(before)
+        and @change.after is :live(after)
+        and @current is :live(now) {
+          next is :live(cells) and every at in 0..now.size {
+            if after.get(at) == some(now[at])
+                and every obstacle in @obstacles { obstacle.column != at } {
+              cells.get(at) == before.get(at)
+            }
+          }
+        }
+}
+
 // Returns what the undo leaves in the row. A field gets back its old writer along with its old
 // value, so the fix before this one can then be undone too.
 pub fn Reversal.restored(self) -> Version {
-  claim only_takes_back(@change, @current, result)
-
-  // A row that nobody has touched is restored exactly, unless one of its keys is taken.
-  claim if @current == @change.after and @obstacles.is_empty() { result == @change.before }
-
-  // In a row that has been edited, each field that's untouched and isn't blocked is still restored.
-  claim if @change.before is :live(before)
-      and @change.after is :live(after)
-      and @current is :live(now) {
-    result is :live(cells) and every at in 0..now.size {
-      if now[at] == after[at] and every obstacle in @obstacles { obstacle.column != at } {
-        cells[at] == before[at]
-      }
-    }
-  }
+  claim @leaves(result)
 
   if @change.before is :live(before) and @change.after is :live(after) and @current is :live(now) {
     return :live(List.filled_by(now.size, at => if now[at] == after[at] and not @is_blocked_at(at) {

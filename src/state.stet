@@ -228,7 +228,10 @@ pub spec fn differ_by(before: State, after: State, changes: [Change]) -> Bool {
 
 // Every write to a row goes through here.
 pub fn State.apply(edit self, changes: [Change]) {
-  claim if succeeds { differ_by(old self, self, changes) }
+  claim if succeeds {
+    differ_by(old self, self, changes) and has_each_row_once(changes)
+  }
+
   claim succeeds == (old self).has_room_for(changes)
   claim if (old self).has_unique_keys() { @has_unique_keys() }
   claim if fails { identical(self, old self) }

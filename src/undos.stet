@@ -1,7 +1,9 @@
 // Works out what undoing a fix would do to the rows as they are now.
+part undo_proofs
+
 import ./reversals { Obstacle, only_takes_back, Reversal }
-import ./rows { Change, FixNumber, Key, RowId }
-import ./state { State }
+import ./rows { Change, FixNumber, Key, RowId, Version }
+import ./state { differ_by, State }
 
 // Whether going from `now` to `next` does nothing but take back some of what the fix did.
 pub spec fn only_undoes(now: State, number: FixNumber, next: State) -> Bool {
@@ -11,6 +13,58 @@ pub spec fn only_undoes(now: State, number: FixNumber, next: State) -> Bool {
         and change.id == id
         and only_takes_back(change, now.stored(id), next.stored(id))
     }
+  }
+}
+
+// Whether `next` is one of the outcomes that the rules allow an undo.
+pub spec fn is_allowed(now: State, number: FixNumber, next: State) -> Bool {
+  only_undoes(now, number, next) and next.has_unique_keys()
+}
+
+// Whether `next` makes every change to `current` that `other` does.
+spec fn goes_as_far(current: Version, next: Version, other: Version) -> Bool {
+  if current is :live(now) and other is :live(cells) {
+    every at, cell in cells {
+      now.get(at) == some(cell) or next.cells().get(at) == some(cell)
+    }
+  } else {
+    other == current or other == next
+  }
+}
+
+// Whether no allowed outcome restores a field or a row that `next` doesn't.
+pub spec fn restores_most(now: State, number: FixNumber, next: State) -> Bool {
+  every other: State {
+    if is_allowed(now, number, other) {
+      every id: RowId {
+        goes_as_far(now.stored(id), next.stored(id), other.stored(id))
+      }
+    }
+  }
+}
+
+// If the rows are as a fix left them, then its undo leaves every row as it was before the fix.
+pub proof fn undo_is_exact(
+  original: State,
+  number: FixNumber,
+  changes: [Change],
+  fixed: State,
+  undone: State,
+) {
+  require original.is_valid(),
+    differ_by(original, fixed, changes),
+    fixed.has_record(number, changes)
+  require only_undoes(fixed, number, undone), restores_most(fixed, number, undone)
+  claim every id: RowId { undone.stored(id) == original.stored(id) }
+
+  prove every at, change in changes {
+    fixed.recorded(number, at) == some(change) and fixed.is_recorded(number, change)
+  }
+
+  prove every change in changes { only_takes_back(change, change.after, change.before) }
+  prove is_allowed(fixed, number, original)
+  prove every id: RowId {
+    goes_as_far(fixed.stored(id), undone.stored(id), original.stored(id))
   }
 }
 
@@ -53,17 +107,21 @@ pub spec fn cover_record(state: State, number: FixNumber, reversals: [Reversal])
 // Returns a reversal for each row that the fix changed.
 pub fn plan(state: State, number: FixNumber) -> List<Reversal> {
   claim if succeeds { cover_record(state, number, result) }
+  claim if succeeds and state.is_valid() { blocks_only_what_it_must(state, number, result) }
 
   var reversals = state.changes_of(number, 0, state.fix(number).row_count)
     .map(change => Reversal { change, current: state.version(change.id) })
-  add_obstacles(state, edit reversals)
+  add_obstacles(state, proof_only(number), edit reversals)
   reversals
 }
 
 // Starts by assuming that every key can be restored, so that rows can trade their keys back, and
 // then blocks only those that can't. A field that's blocked keeps the key that it has, which may
 // block another in turn.
-fn add_obstacles(state: State, edit reversals: List<Reversal>) {
+fn add_obstacles(state: State, number: ProofOnly<FixNumber>, edit reversals: List<Reversal>) {
+  proved require cover_record(state, number, reversals)
+  proved require every reversal in reversals { reversal.obstacles.is_empty() }
+  claim if state.is_valid() { blocks_only_what_it_must(state, number, reversals) }
   claim reversals.size == old reversals.size
   claim every at, reversal in reversals {
     reversal.change == (old reversals)[at].change
@@ -73,9 +131,33 @@ fn add_obstacles(state: State, edit reversals: List<Reversal>) {
   // No two rows want the same key, since they had these keys at the same time, before the fix.
   var wanted_by = Map<Key, Size>(), released = Set<Key>()
   for position, reversal in reversals {
+    invariant every key, at in wanted_by {
+      at < reversals.size and wants(reversals[at].change, reversals[at].current, key)
+    }
+
+    invariant every key: Key {
+      every at in 0..position {
+        if releases(reversals[at].change, reversals[at].current, key) { released.has(key) }
+      }
+    }
+
     table_name = reversal.change.id.0
     restored = reversal.restored()
     for column in 0..max(restored.cells().size, reversal.current.cells().size) {
+      invariant every key, at in wanted_by {
+        at < reversals.size and wants(reversals[at].change, reversals[at].current, key)
+      }
+
+      invariant every key: Key {
+        every at in 0..position {
+          if releases(reversals[at].change, reversals[at].current, key) { released.has(key) }
+        }
+      }
+
+      invariant every key: Key {
+        if key.1 < column and releases(reversal.change, reversal.current, key) { released.has(key) }
+      }
+
       current_key = reversal.current.key(table_name, column)
       restored_key = restored.key(table_name, column)
       if restored_key == current_key { continue }
@@ -85,9 +167,33 @@ fn add_obstacles(state: State, edit reversals: List<Reversal>) {
   }
 
   var kept = wanted_by.keys().filter(key => not released.has(key))
+  prove every key in kept { must_stay(state, number, key) } by {
+    unreleased_key_stays(state, number, reversals, key)
+  }
+
   while kept.pop() is some(key) {
-    holder = state.version(state.holder_of(key) else continue).cells()
+    invariant reversals.size == old reversals.size and every at, reversal in reversals {
+      reversal.change == (old reversals)[at].change
+        and reversal.current == (old reversals)[at].current
+    }
+
+    invariant every wanted, at in wanted_by {
+      at < reversals.size and wants(reversals[at].change, reversals[at].current, wanted)
+    }
+
+    invariant if state.is_valid() {
+      every staying in kept { must_stay(state, number, staying) }
+    }
+
+    invariant if state.is_valid() { blocks_only_what_it_must(state, number, reversals) }
+
+    holder_id = state.holder_of(key) else continue
+    holder = state.version(holder_id).cells()
     edit reversal = reversals[wanted_by.swap_remove(key) else continue]
+    proof if state.is_valid() {
+      blocked_key_stays(state, number, reversal.change, key, holder_id)
+    }
+
     (table_name, column, _, _) = key
     reversal.obstacles.push(Obstacle {
       column,
@@ -99,14 +205,20 @@ fn add_obstacles(state: State, edit reversals: List<Reversal>) {
   }
 }
 
+// Whether the changes carry out all of the reversals, and do nothing else.
 pub spec fn come_from(changes: [Change], reversals: [Reversal]) -> Bool {
   every change in changes {
-    any reversal in reversals {
-      reversal.change.id == change.id
-        and change.after != reversal.current
-        and only_takes_back(reversal.change, reversal.current, change.after)
-    }
+    any reversal in reversals { is_change_for(reversal, change) }
   }
+    and every reversal in reversals {
+      reversal.leaves(reversal.current) or any change in changes { is_change_for(reversal, change) }
+    }
+}
+
+spec fn is_change_for(reversal: Reversal, change: Change) -> Bool {
+  change.id == reversal.change.id
+    and change.after != reversal.current
+    and reversal.leaves(change.after)
 }
 
 // Leaves out the rows in which nothing can be restored.

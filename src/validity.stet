@@ -2,7 +2,7 @@
 part of state
 
 pub spec fn State.is_valid(self) -> Bool {
-  @has_unique_keys() and @has_sound_rows() and @has_sound_records()
+  @has_unique_keys() and @has_sound_rows() and @has_sound_records() and @records_each_row_once()
 }
 
 pub proof fn new_state_is_valid() { claim State {}.is_valid() }
@@ -46,6 +46,26 @@ spec fn State.has_sound_records(self) -> Bool {
         @could_hold(change.id, change.before) and @could_hold(change.id, change.after)
       }
     }
+  }
+}
+
+spec fn State.records_each_row_once(self) -> Bool {
+  every number: FixNumber {
+    every a: Int {
+      every b: Int {
+        if @recorded(number, a) is some(first)
+            and @recorded(number, b) is some(second)
+            and first.id == second.id {
+          a == b
+        }
+      }
+    }
+  }
+}
+
+pub spec fn has_each_row_once(changes: [Change]) -> Bool {
+  every a in 0..changes.size {
+    every b in 0..a { changes[a].id != changes[b].id }
   }
 }
 
@@ -95,7 +115,7 @@ pub spec fn State.could_record(self, number: FixNumber, change: Change) -> Bool 
 
 proof fn fix_keeps_valid(before: State, after: State, number: FixNumber, changes: [Change]) {
   require differ_by(before, after, changes), after.last_write_number == before.last_write_number
-  require identical(after.schemas, before.schemas)
+  require identical(after.schemas, before.schemas), has_each_row_once(changes)
   require if before.has_unique_keys() { after.has_unique_keys() }
   require after.has_record(number, changes), share_other_records(before, after, number)
   require every other: FixNumber {

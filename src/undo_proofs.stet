@@ -1,0 +1,150 @@
+// Why an undo blocks nothing that it could restore. Every way of taking back the fix that repeats
+// no key has to leave certain keys where they are, and only those become obstacles.
+part of undos
+
+// Whether no undo of the fix could take this key from the row that has it.
+spec fn must_stay(state: State, number: FixNumber, key: Key) -> Bool {
+  opaque
+  every other: State {
+    if is_allowed(state, number, other) {
+      every id: RowId {
+        if state.holds(id, key) { other.holds(id, key) }
+      }
+    }
+  }
+}
+
+// Whether no undo of the fix could give this row back the key that it had in this column.
+spec fn must_block(state: State, number: FixNumber, change: Change, column: Size) -> Bool {
+  opaque
+  change.before.key(change.id.0, column) is some(key)
+    and wants(change, state.stored(change.id), key)
+    and every other: State {
+      if is_allowed(state, number, other) { not other.holds(change.id, key) }
+    }
+}
+
+pub spec fn blocks_only_what_it_must(
+  state: State,
+  number: FixNumber,
+  reversals: [Reversal],
+) -> Bool {
+  every reversal in reversals {
+    every obstacle in reversal.obstacles {
+      must_block(state, number, reversal.change, obstacle.column)
+    }
+  }
+}
+
+spec fn is_untouched(change: Change, current: Version, column: Int) -> Bool {
+  if change.before is :live(_) and change.after is :live(after) and current is :live(now) {
+    now.get(column) == after.get(column)
+  } else {
+    current == change.after
+  }
+}
+
+// Whether taking back the change would give the row this key.
+spec fn wants(change: Change, current: Version, key: Key) -> Bool {
+  is_untouched(change, current, key.1)
+    and change.before.holds(change.id.0, key)
+    and not current.holds(change.id.0, key)
+}
+
+// Whether taking back the change would take this key from the row.
+spec fn releases(change: Change, current: Version, key: Key) -> Bool {
+  is_untouched(change, current, key.1)
+    and current.holds(change.id.0, key)
+    and not change.before.holds(change.id.0, key)
+}
+
+proof fn unreleased_key_stays(state: State, number: FixNumber, reversals: [Reversal], key: Key) {
+  require cover_record(state, number, reversals)
+  require every reversal in reversals { not releases(reversal.change, reversal.current, key) }
+  claim must_stay(state, number, key)
+
+  prove every other: State {
+    every id: RowId {
+      if is_allowed(state, number, other) and state.holds(id, key) { other.holds(id, key) }
+    }
+  }
+}
+
+// A row that wants a key that must stay is blocked, and so the key that it has must stay too.
+proof fn blocked_key_stays(
+  state: State,
+  number: FixNumber,
+  change: Change,
+  key: Key,
+  holder: RowId,
+) {
+  require state.is_valid(),
+    state.is_recorded(number, change),
+    wants(change, state.stored(change.id), key)
+  require must_stay(state, number, key), state.holds(holder, key)
+  claim must_block(state, number, change, key.1)
+  claim if state.stored(change.id).key(change.id.0, key.1) is some(own_key) {
+    must_stay(state, number, own_key)
+  }
+}
+
+proof fn row_is_restored_as_far(
+  state: State,
+  number: FixNumber,
+  reversal: Reversal,
+  next: Version,
+  other: State,
+) {
+  require state.is_valid(),
+    state.is_recorded(number, reversal.change),
+    reversal.current == state.stored(reversal.change.id)
+  require every obstacle in reversal.obstacles {
+    must_block(state, number, reversal.change, obstacle.column)
+  }
+
+  require reversal.leaves(next), is_allowed(state, number, other)
+  claim goes_as_far(reversal.current, next, other.stored(reversal.change.id))
+
+  prove only_takes_back(reversal.change, reversal.current, other.stored(reversal.change.id))
+}
+
+pub proof fn all_is_restored_as_far(
+  now: State,
+  number: FixNumber,
+  reversals: [Reversal],
+  changes: [Change],
+  next: State,
+) {
+  require now.is_valid(),
+    cover_record(now, number, reversals),
+    blocks_only_what_it_must(now, number, reversals)
+  require come_from(changes, reversals), differ_by(now, next, changes)
+  claim restores_most(now, number, next)
+
+  prove every at, reversal in reversals {
+    now.recorded(number, at) == some(reversal.change) and now.is_recorded(number, reversal.change)
+  }
+
+  prove every reversal in reversals { reversal.leaves(next.stored(reversal.change.id)) }
+  prove every other: State {
+    if is_allowed(now, number, other) {
+      every reversal in reversals {
+        goes_as_far(
+          reversal.current,
+          next.stored(reversal.change.id),
+          other.stored(reversal.change.id),
+        )
+      }
+    }
+  } by {
+    prove every reversal in reversals {
+      goes_as_far(
+        reversal.current,
+        next.stored(reversal.change.id),
+        other.stored(reversal.change.id),
+      )
+    } by {
+      row_is_restored_as_far(now, number, reversal, next.stored(reversal.change.id), other)
+    }
+  }
+}
