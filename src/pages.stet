@@ -10,14 +10,27 @@ import ./state { State }
 const rows_per_page = 50
 
 // Even a preview with no rows has a page.
-fn page_count(row_count: Size) -> Int { max(row_count.ceil_div(rows_per_page), 1) }
+fn page_count(row_count: Size) -> Int {
+  claim every position in 0..row_count { page_of(position) <= result }
 
-// `lines_of` gives the lines for the rows from one position up to, but not including, another.
-fn show_page(row_count: Size, page: Int, lines_of: fn(Size, Size) -> List<Text>) -> Text {
+  max(row_count.ceil_div(rows_per_page), 1)
+}
+
+spec fn page_of(position: Int) -> Int { position / rows_per_page + 1 }
+
+// Returns the page's rows, from one position up to, but not including, another.
+fn rows_on(page: Int, row_count: Size) -> (Size, Size) {
+  claim every position in 0..row_count {
+    (page_of(position) == page) == (succeeds and result.0 <= position < result.1)
+  }
+
   count = page_count(row_count)
   if not 1 <= page <= count { fail Rejection(:missing, "the pages go from 1 to {count}") }
-  lines = lines_of((page - 1) * rows_per_page, min(page * rows_per_page, row_count))
-  listing(lines, "page={page} pages={count}")
+  ((page - 1) * rows_per_page, min(page * rows_per_page, row_count))
+}
+
+fn show_page(lines: [Text], page: Int, row_count: Size) -> Text {
+  listing(lines, "page={page} pages={page_count(row_count)}")
 }
 
 pub fn summary(preview: Preview) -> Text {
@@ -37,20 +50,42 @@ pub fn summary(preview: Preview) -> Text {
 }
 
 pub fn of_preview(state: State, preview: Preview, page: Int) -> Text {
+  // Every row's lines are on its page.
+  claim if preview.source is :fix(_) {
+    every position, change in preview.changes {
+      if page_of(position) == page {
+        succeeds and every line in change_lines(state, change) { result.contains(line) }
+      }
+    }
+  }
+
+  claim if preview.source is :undo(_, reversals) {
+    every position, reversal in reversals {
+      if page_of(position) == page {
+        succeeds and every line in reversal_lines(state, reversal) { result.contains(line) }
+      }
+    }
+  }
+
   match preview.source {
-    :fix(_) => show_page(preview.changes.size, page, (from, to) => {
-      preview.changes[from..to].flat_map(change => change_lines(state, change))
-    })
-    :undo(_, reversals) => show_page(reversals.size, page, (from, to) => {
-      reversals[from..to].flat_map(reversal => reversal_lines(state, reversal))
-    })
+    :fix(_) => {
+      (from, to) = rows_on(page, preview.changes.size)
+      lines = preview.changes[from..to].flat_map(change => change_lines(state, change))
+      show_page(lines, page, preview.changes.size)
+    }
+    :undo(_, reversals) => {
+      (from, to) = rows_on(page, reversals.size)
+      lines = reversals[from..to].flat_map(reversal => reversal_lines(state, reversal))
+      show_page(lines, page, reversals.size)
+    }
   }
 }
 
 pub fn of_fix(state: State, number: FixNumber, page: Int) -> Text {
-  show_page(state.fix(number).row_count, page, (from, to) => {
-    state.changes_of(number, from, to).flat_map(change => change_lines(state, change))
-  })
+  row_count = state.fix(number).row_count
+  (from, to) = rows_on(page, row_count)
+  lines = state.changes_of(number, from, to).flat_map(change => change_lines(state, change))
+  show_page(lines, page, row_count)
 }
 
 fn schema_of(state: State, change: Change) -> Schema {
@@ -66,25 +101,38 @@ fn row_label(schema: Schema, versions: [Version]) -> Text {
 // ## A fix
 
 fn change_lines(state: State, change: Change) -> List<Text> {
+  // A row always has a line if it's deleted or brought back, and so does each field that's written.
+  claim if change.before is :live(before) and change.after is :live(after) {
+    every at in 0..before.size {
+      before[at] == after[at] or result.has(update_line(schema_of(state, change), change, at))
+    }
+  } else {
+    result.size == 1
+  }
+
   schema = schema_of(state, change)
   label = row_label(schema, [change.before, change.after])
   :live(before) = change.before else return ["insert {label} {row_literal(change.after.cells())}"]
   :live(after) = change.after else return ["delete {label} {row_literal(before)}"]
 
   var lines = List<Text>()
-  for at, column in schema.columns {
-    if before[at] == after[at] { continue }
-    lines.push(
-      "update {label} {column.name} {before[at].value.literal()} -> {after[at].value.literal()}"
-    )
+  for at in 0..before.size {
+    if before[at] != after[at] { lines.push(update_line(schema, change, at)) }
   }
 
   lines
 }
 
+fn update_line(schema: Schema, change: Change, column: Size) -> Text {
+  step = "{part_of(change.before, column)} -> {part_of(change.after, column)}"
+  "update {row_label(schema, [change.before])} {schema.columns[column].name} {step}"
+}
+
 // ## An undo
 
 fn reversal_lines(state: State, reversal: Reversal) -> List<Text> {
+  claim result.size == reversal.findings().size
+
   change = reversal.change
   schema = schema_of(state, change)
   label = row_label(schema, [reversal.current, change.after, change.before])

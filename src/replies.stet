@@ -3,8 +3,15 @@
 import ./rows { Cell }
 
 pub fn listing(lines: [Text], summary: Str) -> Text {
+  claim every line in lines { result.contains(line) }
+
   var reply = ""
-  for line in lines { reply.add("{line}\n") }
+  for done, line in lines {
+    invariant every earlier in lines[..done] { reply.contains(earlier) }
+
+    reply.add("{line}\n")
+  }
+
   reply + "OK {summary}"
 }
 

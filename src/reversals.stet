@@ -75,10 +75,27 @@ pub data Finding { column: Size?, verdict: Verdict }
 // Explains `restored`, with a finding for each field that the change wrote. If the change deleted
 // the row or brought it back, there's just one.
 pub fn Reversal.findings(self) -> List<Finding> {
+  // What's reported as restored is just what the undo writes.
+  claim if @change.before is :live(_) and @change.after is :live(_) and @current is :live(now) {
+    every at in 0..now.size {
+      result.has(Finding { column: at, verdict: :restore })
+        == (@restored().cells().get(at) != some(now[at]))
+    }
+  } else {
+    result.filter(finding => finding.verdict is :restore)
+      == if @restored() == @current { [] } else { [Finding { column: none, verdict: :restore }] }
+  }
+
   restored = @restored()
   if @change.before is :live(before) and @change.after is :live(after) {
     var findings = List<Finding>()
     for at in 0..before.size {
+      invariant every finding in findings { finding.column is some(column) and column < at }
+      invariant every column in 0..at {
+        findings.has(Finding { column, verdict: :restore })
+          == (@current is :live(now) and restored.cells().get(column) != now.get(column))
+      }
+
       if before[at] == after[at] { continue }
       findings.push(Finding { column: at, verdict: @field_verdict(at, before[at], restored) })
     }
