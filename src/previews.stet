@@ -17,6 +17,11 @@ pub type Preview {
   claim if @source is :undo(_, reversals) { undos.come_from(@changes, reversals) }
 
 pub fn of_fix(state: State, statements: [Statement], number: FixNumber) -> Preview {
+  claim if fixes.plan(state, statements, number) returns changes {
+    succeeds == state.has_room_for(changes)
+      and if succeeds { result.changes == changes and result.number == number }
+  }
+
   changes = fixes.plan(state, statements, number)
   state.check_keys(changes)
   Preview { number, source: :fix(statements), changes }
@@ -43,6 +48,13 @@ pub fn Preview.commit(self, edit state: State, now: Moment, note: Str) {
   // A fix only goes through if the rows that match it now are the ones that were previewed.
   claim if succeeds and @source is :fix(statements) {
     fixes.start_from_matches(old state, statements, @changes)
+  }
+
+  // It does go through if it would still make the same changes, and their keys are free.
+  claim if @source is :fix(statements)
+      and fixes.plan(old state, statements, @number) returns changes {
+    succeeds
+      == (changes == @changes and not changes.is_empty() and (old state).has_room_for(changes))
   }
 
   // No earlier fix left the mark that this one leaves on what it writes.
@@ -79,6 +91,10 @@ pub fn Preview.commit(self, edit state: State, now: Moment, note: Str) {
 }
 
 fn Preview.is_current(self, state: State) -> Bool {
+  claim if @source is :fix(statements) and fixes.plan(state, statements, @number) returns changes {
+    succeeds and result == (changes == @changes)
+  }
+
   claim if succeeds and result and @source is :fix(statements) {
     fixes.start_from_matches(state, statements, @changes)
       and every change in @changes { is_marked(change.before.cells(), change.after, @number) }
