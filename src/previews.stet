@@ -28,8 +28,15 @@ pub fn of_fix(state: State, statements: [Statement], number: FixNumber) -> Previ
 }
 
 pub fn of_undo(state: State, undone: FixNumber, number: FixNumber) -> Preview {
+  // Every obstacle is found, so the undo of a fix is never refused for a key.
+  claim if state.is_valid() { succeeds == (state.fixes.row(undone) is not none) }
+
   reversals = undos.plan(state, undone)
   changes = undos.changes_for(reversals)
+  proof if state.is_valid() {
+    undos.no_key_is_in_the_way(state, undone, reversals, changes)
+  }
+
   state.check_keys(changes)
   Preview { number, source: :undo(undone, reversals), changes }
 }

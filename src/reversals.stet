@@ -29,6 +29,11 @@ pub spec fn only_takes_back(change: Change, current: Version, next: Version) -> 
 // Whether `next` has all that's untouched and isn't blocked put back, and nothing else.
 pub spec fn Reversal.leaves(self, next: Version) -> Bool {
   only_takes_back(@change, @current, next)
+    // What's blocked stays as it is.
+    and every obstacle in @obstacles {
+      next.cells().get(obstacle.column) == @current.cells().get(obstacle.column)
+    }
+    and (@obstacles.is_empty() or next.is_live() == @current.is_live())
     // A row that nobody has touched is restored exactly, unless one of its keys is taken.
     and if @current == @change.after and @obstacles.is_empty() { next == @change.before }
     // In a row that has been edited, each field that's untouched and isn't blocked is still

@@ -47,6 +47,9 @@ pub spec fn Version.holds(self, table_name: Name, key: Key) -> Bool {
   0 <= key.1 < @cells().size and @key(table_name, key.1) == some(key)
 }
 
+// A row that isn't live doesn't need one.
+pub spec fn Version.has_primary_key(self) -> Bool { @cells().first()?.value != some(:null) }
+
 pub spec fn Version.has_mark(self, writer: Writer) -> Bool {
   match self {
     :absent => false

@@ -138,7 +138,7 @@ pub spec fn State.is_free(self, changes: [Change], at: Int, key: Key) -> Bool {
 
 pub spec fn State.has_room_for(self, changes: [Change]) -> Bool {
   every at, change in changes {
-    change.after.cells().first()?.value != some(:null) and every key: Key {
+    change.after.has_primary_key() and every key: Key {
       if change.after.holds(change.id.0, key) { @is_free(changes, at, key) }
     }
   }
@@ -156,7 +156,7 @@ pub fn State.check_keys(self, changes: [Change]) {
       new_keys.has(key) == any earlier in changes[..done] { earlier.after.holds(earlier.id.0, key) }
     }
 
-    invariant every at in 0..done { changes[at].after.cells().first()?.value != some(:null) }
+    invariant every at in 0..done { changes[at].after.has_primary_key() }
     invariant every key: Key {
       if new_keys.has(key) {
         every id: RowId {
@@ -182,7 +182,7 @@ pub fn State.check_keys(self, changes: [Change]) {
             or any earlier in changes[..done] { earlier.after.holds(earlier.id.0, key) })
       }
 
-      invariant column == 0 or change.after.cells().first()?.value != some(:null)
+      invariant column == 0 or change.after.has_primary_key()
       invariant every key: Key {
         if new_keys.has(key) {
           every id: RowId {

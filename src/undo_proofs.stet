@@ -58,6 +58,56 @@ spec fn releases(change: Change, current: Version, key: Key) -> Bool {
     and not change.before.holds(change.id.0, key)
 }
 
+// Whether these are the keys that are wanted and released, up to this column of this reversal.
+spec fn are_moves(
+  reversals: [Reversal],
+  position: Int,
+  column: Int,
+  wanted_by: Map<Key, Size>,
+  released: Set<Key>,
+) -> Bool {
+  every key, at in wanted_by {
+    at < reversals.size and wants(reversals[at].change, reversals[at].current, key)
+  }
+    and every key in released {
+      any reversal in reversals { releases(reversal.change, reversal.current, key) }
+    }
+    and every at, reversal in reversals {
+      every key: Key {
+        if at < position or (at == position and key.1 < column) {
+          (wanted_by.has(key) or not wants(reversal.change, reversal.current, key))
+            and (released.has(key) or not releases(reversal.change, reversal.current, key))
+        }
+      }
+    }
+}
+
+spec fn is_blocked(reversal: Reversal, column: Int) -> Bool {
+  any obstacle in reversal.obstacles { obstacle.column == column }
+}
+
+spec fn will_be_free(state: State, reversals: [Reversal], key: Key) -> Bool {
+  every id: RowId {
+    if state.holds(id, key) {
+      any reversal in reversals {
+        reversal.change.id == id
+          and releases(reversal.change, reversal.current, key)
+          and not is_blocked(reversal, key.1)
+      }
+    }
+  }
+}
+
+pub spec fn blocks_enough(state: State, reversals: [Reversal]) -> Bool {
+  every reversal in reversals {
+    every key: Key {
+      if wants(reversal.change, reversal.current, key) {
+        is_blocked(reversal, key.1) or will_be_free(state, reversals, key)
+      }
+    }
+  }
+}
+
 proof fn unreleased_key_stays(state: State, number: FixNumber, reversals: [Reversal], key: Key) {
   require cover_record(state, number, reversals)
   require every reversal in reversals { not releases(reversal.change, reversal.current, key) }
@@ -146,5 +196,82 @@ pub proof fn all_is_restored_as_far(
     } by {
       row_is_restored_as_far(now, number, reversal, next.stored(reversal.change.id), other)
     }
+  }
+}
+
+proof fn keys_follow_cells(state: State, number: FixNumber, reversal: Reversal, next: Version) {
+  require reversal.leaves(next), reversal.current == state.stored(reversal.change.id)
+  require every obstacle in reversal.obstacles {
+    must_block(state, number, reversal.change, obstacle.column)
+  }
+
+  claim every key: Key {
+    if next.holds(reversal.change.id.0, key) {
+      if reversal.current.holds(reversal.change.id.0, key) {
+        is_blocked(reversal, key.1) or not releases(reversal.change, reversal.current, key)
+      } else {
+        wants(reversal.change, reversal.current, key) and not is_blocked(reversal, key.1)
+      }
+    }
+  }
+
+  prove reversal.obstacles.is_empty()
+    or must_block(state, number, reversal.change, reversal.obstacles[0].column)
+}
+
+pub proof fn no_key_is_in_the_way(
+  state: State,
+  number: FixNumber,
+  reversals: [Reversal],
+  changes: [Change],
+) {
+  require state.is_valid(), cover_record(state, number, reversals), come_from(changes, reversals)
+  require blocks_only_what_it_must(state, number, reversals), blocks_enough(state, reversals)
+  require has_each_row_once(changes)
+  claim state.has_room_for(changes)
+
+  prove every at, reversal in reversals { state.recorded(number, at) == some(reversal.change) }
+  prove every change in changes { change.after.has_primary_key() }
+  prove every at, change in changes {
+    every key: Key {
+      if change.after.holds(change.id.0, key) { state.is_free(changes, at, key) }
+    }
+  } by {
+    key_is_free(state, number, reversals, changes, at, key)
+  }
+}
+
+proof fn key_is_free(
+  state: State,
+  number: FixNumber,
+  reversals: [Reversal],
+  changes: [Change],
+  at: Int,
+  key: Key,
+) {
+  require state.is_valid(), cover_record(state, number, reversals), come_from(changes, reversals)
+  require blocks_only_what_it_must(state, number, reversals), blocks_enough(state, reversals)
+  require has_each_row_once(changes),
+    0 <= at < changes.size,
+    changes[at].after.holds(changes[at].id.0, key)
+  claim state.is_free(changes, at, key)
+
+  prove every position, reversal in reversals {
+    state.recorded(number, position) == some(reversal.change)
+  }
+
+  prove every reversal in reversals {
+    every next: Version {
+      if reversal.leaves(next) and next.holds(reversal.change.id.0, key) {
+        if state.holds(reversal.change.id, key) {
+          not will_be_free(state, reversals, key)
+        } else {
+          reversal.change.before.holds(reversal.change.id.0, key)
+            and will_be_free(state, reversals, key)
+        }
+      }
+    }
+  } by {
+    keys_follow_cells(state, number, reversal, next)
   }
 }

@@ -3,7 +3,7 @@ part undo_proofs
 
 import ./reversals { Obstacle, only_takes_back, Reversal }
 import ./rows { Change, FixNumber, Key, RowId, Version }
-import ./state { differ_by, State }
+import ./state { differ_by, has_each_row_once, State }
 
 // Whether going from `now` to `next` does nothing but take back some of what the fix did.
 pub spec fn only_undoes(now: State, number: FixNumber, next: State) -> Bool {
@@ -107,7 +107,11 @@ pub spec fn cover_record(state: State, number: FixNumber, reversals: [Reversal])
 // Returns a reversal for each row that the fix changed.
 pub fn plan(state: State, number: FixNumber) -> List<Reversal> {
   claim if succeeds { cover_record(state, number, result) }
-  claim if succeeds and state.is_valid() { blocks_only_what_it_must(state, number, result) }
+  claim if succeeds and state.is_valid() {
+    blocks_only_what_it_must(state, number, result) and blocks_enough(state, result)
+  }
+
+  claim succeeds == (state.fixes.row(number) is not none)
 
   var reversals = state.changes_of(number, 0, state.fix(number).row_count)
     .map(change => Reversal { change, current: state.version(change.id) })
@@ -121,51 +125,18 @@ pub fn plan(state: State, number: FixNumber) -> List<Reversal> {
 fn add_obstacles(state: State, number: ProofOnly<FixNumber>, edit reversals: List<Reversal>) {
   proved require cover_record(state, number, reversals)
   proved require every reversal in reversals { reversal.obstacles.is_empty() }
-  claim if state.is_valid() { blocks_only_what_it_must(state, number, reversals) }
+  claim if state.is_valid() {
+    blocks_only_what_it_must(state, number, reversals) and blocks_enough(state, reversals)
+  }
+
   claim reversals.size == old reversals.size
   claim every at, reversal in reversals {
     reversal.change == (old reversals)[at].change
       and reversal.current == (old reversals)[at].current
   }
 
-  // No two rows want the same key, since they had these keys at the same time, before the fix.
-  var wanted_by = Map<Key, Size>(), released = Set<Key>()
-  for position, reversal in reversals {
-    invariant every key, at in wanted_by {
-      at < reversals.size and wants(reversals[at].change, reversals[at].current, key)
-    }
-
-    invariant every key: Key {
-      every at in 0..position {
-        if releases(reversals[at].change, reversals[at].current, key) { released.has(key) }
-      }
-    }
-
-    table_name = reversal.change.id.0
-    restored = reversal.restored()
-    for column in 0..max(restored.cells().size, reversal.current.cells().size) {
-      invariant every key, at in wanted_by {
-        at < reversals.size and wants(reversals[at].change, reversals[at].current, key)
-      }
-
-      invariant every key: Key {
-        every at in 0..position {
-          if releases(reversals[at].change, reversals[at].current, key) { released.has(key) }
-        }
-      }
-
-      invariant every key: Key {
-        if key.1 < column and releases(reversal.change, reversal.current, key) { released.has(key) }
-      }
-
-      current_key = reversal.current.key(table_name, column)
-      restored_key = restored.key(table_name, column)
-      if restored_key == current_key { continue }
-      if restored_key is some(key) { wanted_by[key] = position }
-      if current_key is some(key) { released.add(key) }
-    }
-  }
-
+  (wanted, released) = key_moves(reversals)
+  var wanted_by = wanted
   var kept = wanted_by.keys().filter(key => not released.has(key))
   prove every key in kept { must_stay(state, number, key) } by {
     unreleased_key_stays(state, number, reversals, key)
@@ -177,8 +148,8 @@ fn add_obstacles(state: State, number: ProofOnly<FixNumber>, edit reversals: Lis
         and reversal.current == (old reversals)[at].current
     }
 
-    invariant every wanted, at in wanted_by {
-      at < reversals.size and wants(reversals[at].change, reversals[at].current, wanted)
+    invariant every other, at in wanted_by {
+      at < reversals.size and wants(reversals[at].change, reversals[at].current, other)
     }
 
     invariant if state.is_valid() {
@@ -186,6 +157,21 @@ fn add_obstacles(state: State, number: ProofOnly<FixNumber>, edit reversals: Lis
     }
 
     invariant if state.is_valid() { blocks_only_what_it_must(state, number, reversals) }
+    invariant if state.is_valid() {
+      every at, reversal in reversals {
+        every other: Key {
+          if wants(reversal.change, reversal.current, other) {
+            wanted_by.get(other) == some(at) or is_blocked(reversal, other.1)
+          }
+        }
+      }
+    }
+
+    invariant if state.is_valid() {
+      every other: Key {
+        if wanted_by.has(other) { kept.has(other) or will_be_free(state, reversals, other) }
+      }
+    }
 
     holder_id = state.holder_of(key) else continue
     holder = state.version(holder_id).cells()
@@ -203,6 +189,33 @@ fn add_obstacles(state: State, number: ProofOnly<FixNumber>, edit reversals: Lis
 
     if reversal.current.key(table_name, column) is some(own_key) { kept.push(own_key) }
   }
+}
+
+// Returns the keys that rows would get back if nothing were blocked, each with its row's position,
+// and the keys that they would give up. No two rows want the same key, since they had these keys at
+// the same time, before the fix.
+fn key_moves(reversals: [Reversal]) -> (Map<Key, Size>, Set<Key>) {
+  proved require every reversal in reversals { reversal.obstacles.is_empty() }
+  claim are_moves(reversals, reversals.size, 0, result.0, result.1)
+
+  var wanted_by = Map<Key, Size>(), released = Set<Key>()
+  for position, reversal in reversals {
+    invariant are_moves(reversals, position, 0, wanted_by, released)
+
+    table_name = reversal.change.id.0
+    restored = reversal.restored()
+    for column in 0..max(restored.cells().size, reversal.current.cells().size) {
+      invariant are_moves(reversals, position, column, wanted_by, released)
+
+      current_key = reversal.current.key(table_name, column)
+      restored_key = restored.key(table_name, column)
+      if restored_key == current_key { continue }
+      if restored_key is some(key) { wanted_by[key] = position }
+      if current_key is some(key) { released.add(key) }
+    }
+  }
+
+  (wanted_by, released)
 }
 
 // Whether the changes carry out all of the reversals, and do nothing else.
@@ -224,6 +237,9 @@ spec fn is_change_for(reversal: Reversal, change: Change) -> Bool {
 // Leaves out the rows in which nothing can be restored.
 pub fn changes_for(reversals: [Reversal]) -> List<Change> {
   claim come_from(result, reversals)
+  claim if has_each_row_once(reversals.map(reversal => reversal.change)) {
+    has_each_row_once(result)
+  }
 
   reversals
     .map(reversal => Change {

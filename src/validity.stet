@@ -36,26 +36,33 @@ pub spec fn State.has_unique_keys(self) -> Bool {
 }
 
 spec fn State.has_sound_rows(self) -> Bool {
-  every id: RowId { @stored(id) is :absent or @could_hold(id, @stored(id)) }
+  every id: RowId {
+    @stored(id) is :absent or (@could_hold(id, @stored(id)) and @stored(id).has_primary_key())
+  }
 }
 
 spec fn State.has_sound_records(self) -> Bool {
   every number: FixNumber {
     every position: Int {
       if @recorded(number, position) is some(change) {
-        @could_hold(change.id, change.before) and @could_hold(change.id, change.after)
+        @could_hold(change.id, change.before)
+          and @could_hold(change.id, change.after)
+          and change.before.has_primary_key()
       }
     }
   }
 }
 
+// No two of a fix's changes are to the same row, or to rows that had the same key.
 spec fn State.records_each_row_once(self) -> Bool {
   every number: FixNumber {
     every a: Int {
       every b: Int {
         if @recorded(number, a) is some(first)
             and @recorded(number, b) is some(second)
-            and first.id == second.id {
+            and (first.id == second.id or any key: Key {
+              first.before.holds(first.id.0, key) and second.before.holds(second.id.0, key)
+            }) {
           a == b
         }
       }
@@ -116,6 +123,7 @@ pub spec fn State.could_record(self, number: FixNumber, change: Change) -> Bool 
 proof fn fix_keeps_valid(before: State, after: State, number: FixNumber, changes: [Change]) {
   require differ_by(before, after, changes), after.last_write_number == before.last_write_number
   require identical(after.schemas, before.schemas), has_each_row_once(changes)
+  require every change in changes { change.after.has_primary_key() }
   require if before.has_unique_keys() { after.has_unique_keys() }
   require after.has_record(number, changes), share_other_records(before, after, number)
   require every other: FixNumber {
