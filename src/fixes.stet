@@ -95,8 +95,6 @@ fn outcome(
 
   var updated: List<Cell>? = none
   for statement in statements {
-    invariant if updated is some(new_cells) { is_marked(cells, :live(new_cells), number) }
-
     latest = if updated is some(new_cells) { new_cells[..] } else { cells }
     if statement.table_name != table_name or not all_hold(statement.conditions, latest) { continue }
     match statement.action {

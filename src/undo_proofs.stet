@@ -112,12 +112,6 @@ proof fn unreleased_key_stays(state: State, number: FixNumber, reversals: [Rever
   require cover_record(state, number, reversals)
   require every reversal in reversals { not releases(reversal.change, reversal.current, key) }
   claim must_stay(state, number, key)
-
-  prove every other: State {
-    every id: RowId {
-      if is_allowed(state, number, other) and state.holds(id, key) { other.holds(id, key) }
-    }
-  }
 }
 
 // A row that wants a key that must stay is blocked, and so the key that it has must stay too.
@@ -171,11 +165,6 @@ pub proof fn all_is_restored_as_far(
   require come_from(changes, reversals), differ_by(now, next, changes)
   claim restores_most(now, number, next)
 
-  prove every at, reversal in reversals {
-    now.recorded(number, at) == some(reversal.change) and now.is_recorded(number, reversal.change)
-  }
-
-  prove every reversal in reversals { reversal.leaves(next.stored(reversal.change.id)) }
   prove every other: State {
     if is_allowed(now, number, other) {
       every reversal in reversals {
@@ -214,9 +203,6 @@ proof fn keys_follow_cells(state: State, number: FixNumber, reversal: Reversal, 
       }
     }
   }
-
-  prove reversal.obstacles.is_empty()
-    or must_block(state, number, reversal.change, reversal.obstacles[0].column)
 }
 
 pub proof fn no_key_is_in_the_way(
@@ -230,8 +216,6 @@ pub proof fn no_key_is_in_the_way(
   require has_each_row_once(changes)
   claim state.has_room_for(changes)
 
-  prove every at, reversal in reversals { state.recorded(number, at) == some(reversal.change) }
-  prove every change in changes { change.after.has_primary_key() }
   prove every at, change in changes {
     every key: Key {
       if change.after.holds(change.id.0, key) { state.is_free(changes, at, key) }

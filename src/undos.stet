@@ -63,9 +63,6 @@ pub proof fn undo_is_exact(
 
   prove every change in changes { only_takes_back(change, change.after, change.before) }
   prove is_allowed(fixed, number, original)
-  prove every id: RowId {
-    goes_as_far(fixed.stored(id), undone.stored(id), original.stored(id))
-  }
 }
 
 // A write whose mark is new at `earlier` outlasts the undo of any fix that had been committed by
@@ -156,6 +153,7 @@ fn add_obstacles(state: State, number: ProofOnly<FixNumber>, edit reversals: Lis
       every staying in kept { must_stay(state, number, staying) }
     }
 
+    // Each obstacle so far is one that no undo could avoid.
     invariant if state.is_valid() { blocks_only_what_it_must(state, number, reversals) }
     invariant if state.is_valid() {
       every at, reversal in reversals {
