@@ -144,6 +144,35 @@ pub spec fn State.has_room_for(self, changes: [Change]) -> Bool {
   }
 }
 
+// Whether `seen` has the keys that come before this column of this change, and none of those is
+// repeated or kept by another row.
+spec fn State.has_checked(self, changes: [Change], done: Int, column: Int, seen: Set<Key>) -> Bool {
+  every at, change in changes {
+    change.after.has_primary_key() or not comes_before(at, 0, done, column)
+  }
+    and every key: Key {
+      seen.has(key) == any at, change in changes {
+        comes_before(at, key.1, done, column) and change.after.holds(change.id.0, key)
+      }
+    }
+    and every key in seen {
+      every id: RowId {
+        not @holds(id, key) or any change in changes { change.id == id }
+      }
+    }
+    and every at, change in changes {
+      every key: Key {
+        if comes_before(at, key.1, done, column) and change.after.holds(change.id.0, key) {
+          every earlier in changes[..at] { not earlier.after.holds(earlier.id.0, key) }
+        }
+      }
+    }
+}
+
+spec fn comes_before(at: Int, column: Int, end: Int, end_column: Int) -> Bool {
+  at < end or (at == end and column < end_column)
+}
+
 // Fails if these changes would leave a row with no primary key, or two rows with the same key. Only
 // the outcome counts, so rows may trade keys.
 pub fn State.check_keys(self, changes: [Change]) {
@@ -152,52 +181,11 @@ pub fn State.check_keys(self, changes: [Change]) {
   changed_ids = Set.of(changes.map(change => change.id))
   var new_keys = Set<Key>()
   for done, change in changes {
-    invariant every key: Key {
-      new_keys.has(key) == any earlier in changes[..done] { earlier.after.holds(earlier.id.0, key) }
-    }
-
-    invariant every at in 0..done { changes[at].after.has_primary_key() }
-    invariant every key: Key {
-      if new_keys.has(key) {
-        every id: RowId {
-          if @holds(id, key) { changed_ids.has(id) }
-        }
-      }
-    }
-
-    invariant every at in 0..done {
-      every other in 0..at {
-        every key: Key {
-          not (changes[at].after.holds(changes[at].id.0, key)
-            and changes[other].after.holds(changes[other].id.0, key))
-        }
-      }
-    }
+    invariant @has_checked(changes, done, 0, new_keys)
 
     table_name = change.id.0
     for column, cell in change.after.cells() {
-      invariant every key: Key {
-        new_keys.has(key)
-          == ((key.1 < column and change.after.holds(table_name, key))
-            or any earlier in changes[..done] { earlier.after.holds(earlier.id.0, key) })
-      }
-
-      invariant column == 0 or change.after.has_primary_key()
-      invariant every key: Key {
-        if new_keys.has(key) {
-          every id: RowId {
-            if @holds(id, key) { changed_ids.has(id) }
-          }
-        }
-      }
-
-      invariant every other in 0..done {
-        every key: Key {
-          not (key.1 < column
-            and change.after.holds(table_name, key)
-            and changes[other].after.holds(changes[other].id.0, key))
-        }
-      }
+      invariant @has_checked(changes, done, column, new_keys)
 
       if column == 0 and cell.value is :null {
         fail Rejection(:kind, "a primary key can't be NULL")

@@ -1,6 +1,8 @@
-// Why an undo blocks nothing that it could restore. Every way of taking back the fix that repeats
-// no key has to leave certain keys where they are, and only those become obstacles.
+// Why an undo blocks just what it has to. Every way of taking back the fix that repeats no key has
+// to leave certain keys where they are. Only those become obstacles, and each of them does.
 part of undos
+
+// ## Terms
 
 // Whether no undo of the fix could take this key from the row that has it.
 spec fn must_stay(state: State, number: FixNumber, key: Key) -> Bool {
@@ -108,6 +110,8 @@ pub spec fn blocks_enough(state: State, reversals: [Reversal]) -> Bool {
   }
 }
 
+// ## Nothing is blocked that could be restored
+
 proof fn unreleased_key_stays(state: State, number: FixNumber, reversals: [Reversal], key: Key) {
   require cover_record(state, number, reversals)
   require every reversal in reversals { not releases(reversal.change, reversal.current, key) }
@@ -187,6 +191,8 @@ pub proof fn all_is_restored_as_far(
     }
   }
 }
+
+// ## What isn't blocked repeats no key
 
 proof fn keys_follow_cells(state: State, number: FixNumber, reversal: Reversal, next: Version) {
   require reversal.leaves(next), reversal.current == state.stored(reversal.change.id)

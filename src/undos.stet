@@ -1,94 +1,9 @@
 // Works out what undoing a fix would do to the rows as they are now.
-part undo_proofs
+part undo_proofs, undo_rules
 
 import ./reversals { Obstacle, only_takes_back, Reversal }
 import ./rows { Change, FixNumber, Key, RowId, Version }
 import ./state { differ_by, has_each_row_once, State }
-
-// Whether going from `now` to `next` does nothing but take back some of what the fix did.
-pub spec fn only_undoes(now: State, number: FixNumber, next: State) -> Bool {
-  every id: RowId {
-    next.stored(id) == now.stored(id) or any change: Change {
-      now.is_recorded(number, change)
-        and change.id == id
-        and only_takes_back(change, now.stored(id), next.stored(id))
-    }
-  }
-}
-
-// Whether `next` is one of the outcomes that the rules allow an undo.
-pub spec fn is_allowed(now: State, number: FixNumber, next: State) -> Bool {
-  only_undoes(now, number, next) and next.has_unique_keys()
-}
-
-// Whether `next` makes every change to `current` that `other` does.
-spec fn goes_as_far(current: Version, next: Version, other: Version) -> Bool {
-  if current is :live(now) and other is :live(cells) {
-    every at, cell in cells {
-      now.get(at) == some(cell) or next.cells().get(at) == some(cell)
-    }
-  } else {
-    other == current or other == next
-  }
-}
-
-// Whether no allowed outcome restores a field or a row that `next` doesn't.
-pub spec fn restores_most(now: State, number: FixNumber, next: State) -> Bool {
-  every other: State {
-    if is_allowed(now, number, other) {
-      every id: RowId {
-        goes_as_far(now.stored(id), next.stored(id), other.stored(id))
-      }
-    }
-  }
-}
-
-// If the rows are as a fix left them, then its undo leaves every row as it was before the fix.
-pub proof fn undo_is_exact(
-  original: State,
-  number: FixNumber,
-  changes: [Change],
-  fixed: State,
-  undone: State,
-) {
-  require original.is_valid(),
-    differ_by(original, fixed, changes),
-    fixed.has_record(number, changes)
-  require only_undoes(fixed, number, undone), restores_most(fixed, number, undone)
-  claim every id: RowId { undone.stored(id) == original.stored(id) }
-
-  prove every at, change in changes {
-    fixed.recorded(number, at) == some(change) and fixed.is_recorded(number, change)
-  }
-
-  prove every change in changes { only_takes_back(change, change.after, change.before) }
-  prove is_allowed(fixed, number, original)
-}
-
-// A write whose mark is new at `earlier` outlasts the undo of any fix that had been committed by
-// then. So does a removal.
-pub proof fn later_writes_are_kept(
-  earlier: State,
-  number: FixNumber,
-  now: State,
-  next: State,
-  id: RowId,
-) {
-  require earlier.is_valid(), only_undoes(now, number, next)
-  require every position: Int {
-    now.recorded(number, position) == earlier.recorded(number, position)
-  }
-
-  claim every at, cell in now.stored(id).cells() {
-    if earlier.is_new_mark(cell.writer) { next.stored(id).cells().get(at) == some(cell) }
-  }
-
-  claim if now.stored(id) is :deleted(by) and earlier.is_new_mark(:fix(by)) {
-    next.stored(id) == now.stored(id)
-  }
-
-  claim if now.stored(id) is :absent { next.stored(id) is :absent }
-}
 
 // Whether there's a reversal for each change in the fix's record, which starts from its row as it
 // is.

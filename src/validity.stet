@@ -97,7 +97,8 @@ pub spec fn State.has_issued(self, writer: Writer) -> Bool {
   }
 }
 
-// Whether no fix left this mark on a row. An undo can't mistake such a write for its fix's own.
+// Whether no fix or undo left this mark on a row. An undo can't mistake such a write for its fix's
+// own.
 pub spec fn State.is_new_mark(self, writer: Writer) -> Bool {
   every number: FixNumber {
     every position: Int {
