@@ -1,7 +1,7 @@
 // Rows, and changes to them. Each field remembers which write gave it its value, so that a later
 // edit can be recognized whatever value it wrote.
 import ./schema { Name, Schema }
-import ./values { Value }
+import ./values { Kind, Value }
 
 // A table's name and a number that's never used again. A row keeps its id when its primary key
 // changes, and a new row with an old key gets a new one.
@@ -41,6 +41,28 @@ pub fn key_of(table_name: Name, column: Size, value: Value) -> Key? {
 pub fn Version.key(self, table_name: Name, column: Size) -> Key? {
   cell = try @cells().get(column)
   if cell.is_key { key_of(table_name, column, cell.value) } else { none }
+}
+
+// The claims about keys share `key` with the code. This shows that it takes only a real repeat for
+// one, and `no_key_is_repeated` that it misses none.
+pub proof fn only_repeats_collide(
+  a: Version,
+  a_table: Name,
+  a_column: Size,
+  b: Version,
+  b_table: Name,
+  b_column: Size,
+  kind: Kind,
+) {
+  claim if a.key(a_table, a_column) is some(key) and b.key(b_table, b_column) == some(key) {
+    a_table == b_table
+      and a_column == b_column
+      and a.cells().get(a_column) is some(first)
+      and b.cells().get(b_column) is some(second)
+      and first.is_key
+      and first.value is not :null
+      and if first.value.fits(kind) and second.value.fits(kind) { first.value == second.value }
+  }
 }
 
 pub spec fn Version.holds(self, table_name: Name, key: Key) -> Bool {
