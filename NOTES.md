@@ -3,7 +3,7 @@
 ## Open questions about the spec
 - **Who may connect?** The spec names no users. There's no sign-in, so the server listens on 127.0.0.1 only, and a fix doesn't record who made it.
 - **Is it a later edit if a field is given the value that it has, or is changed and changed back?** We say yes, since someone chose that value. An undo leaves such a field alone, and it makes a preview of its row stale.
-- **Does a later fix still count once it has been undone?** We say no, so that fixes can be undone from the newest to the oldest.
+- **Does a later fix still count once it has been undone?** We say no, so that fixes can be undone from the newest to the oldest. Nor does the undo that took it back count as an edit, so after both, an earlier preview can still be committed.
 - **Does a change to a column that a fix doesn't mention make its row "differ"?** We say yes, and refuse the commit.
 - **If only part of a fix can be undone, is that part undone?** We say yes, after a preview that shows what's left out. The rest can be undone later.
 

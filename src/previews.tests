@@ -1,5 +1,5 @@
 import server/scenarios
-import ./client { converse, send, with_users }
+import ./client { commit_fix, commit_undo, converse, send, with_users }
 
 with scenarios
 
@@ -108,5 +108,13 @@ test "a commit is refused if another row has taken a key that it needs, or if it
         ERR empty there's nothing to change
         """,
     )
+  })
+}
+
+test "a later fix that has been undone doesn't make a preview stale" {
+  with_users(() => {
+    preview_credit_for_free_users()
+    _ = commit_undo(commit_fix(["UPDATE users SET credit = 0"]))
+    expect send("a", "COMMIT 1") == "OK fix=1 rows=2"
   })
 }
