@@ -114,6 +114,23 @@ test "undoing an undo deletes a row again only if nobody has edited it" {
   })
 }
 
+test "undoing an undo tells a row that someone else deleted from one that it has deleted already" {
+  with_users(() => {
+    _ = commit_undo(commit_fix(["DELETE FROM users"]))
+    expect send("app", "REMOVE users 1") == "OK"
+    _ = commit_fix(["DELETE FROM users WHERE id = 2"])
+    _ = commit_undo(2)
+    expect send("a", "UNDO 2")
+      == "OK fix=5 pages=1 restore=0 overwritten=0 blocked=0 gone=2 already=1"
+    expect send("a", "PAGE 1") == """
+      gone users 1 * (1, "ann@x", "free", 10) -> deleted; removed
+      gone users 2 * (2, "bo@x", "free", 20) -> deleted; deleted by fix 3
+      already users 3 * (3, "cy@x", "pro", NULL) -> deleted
+      OK page=1 pages=1
+      """
+  })
+}
+
 test "an undo is refused if one of its rows is written after its preview" {
   with_users(() => {
     _ = commit_fix(["UPDATE users SET credit = 0"])
