@@ -38,7 +38,10 @@ pub fn undo_lines(change: Change, now: Model, undone: Model) -> List<Text> {
   named = if row.exists() { row } else if after.exists() { after } else { before }
   change.parts().map(part => {
     line = "{label(named)} {name_of(row, part)} {show(after, part)} -> {show(before, part)}"
-    if part is none and row.exists() == before.exists() { return "already {line}" }
+    if part is none and (row == before or (row.exists() and before.exists())) {
+      return "already {line}"
+    }
+
     if row.deleted_by is some(author) and not (part is none and row == after) {
       return "gone {line}; {if author is :fix(_) { "deleted by {describe(author)}" } else { "removed" }}"
     }

@@ -77,6 +77,29 @@ pub type Verdict =
 // A column of none stands for the whole row.
 pub data Finding { column: Size?, verdict: Verdict }
 
+// Whether the row bears out what a verdict tells the reviewer about a field, or about all of it.
+spec fn Reversal.bears_out(self, finding: Finding) -> Bool {
+  is_as_left = agree(@current, @change.after, finding.column)
+
+  // Nothing but an undo can bring a deleted row back, so that one counts even if it's been edited.
+  is_back = agree(@current, @change.before, finding.column)
+    or (@change.before.is_live() and not @change.after.is_live() and @current.is_live())
+  match finding.verdict {
+    :restore => is_as_left
+    :overwritten => @current.is_live() and not is_as_left and not is_back
+    :blocked => any obstacle in @obstacles {
+      finding.column is none or finding.column == obstacle.column
+    }
+    :gone => not @current.is_live() and not is_as_left and not is_back
+    :already => is_back
+  }
+}
+
+// Whether two versions have the same field, or are wholly the same, down to their marks.
+spec fn agree(a: Version, b: Version, column: Size?) -> Bool {
+  if column is some(at) { a.cells().get(at) == b.cells().get(at) } else { a == b }
+}
+
 // Explains `restored`, with a finding for each field that the change wrote. If the change deleted
 // the row or brought it back, there's just one.
 pub fn Reversal.findings(self) -> List<Finding> {
@@ -91,11 +114,15 @@ pub fn Reversal.findings(self) -> List<Finding> {
       == if @restored() == @current { [] } else { [Finding { column: none, verdict: :restore }] }
   }
 
+  // Every verdict is true of the row.
+  claim every finding in result { @bears_out(finding) }
+
   restored = @restored()
   if @change.before is :live(before) and @change.after is :live(after) {
     var findings = List<Finding>()
     for at in 0..before.size {
       invariant every finding in findings { finding.column is some(column) and column < at }
+      invariant every finding in findings { @bears_out(finding) }
       invariant every column in 0..at {
         findings.has(Finding { column, verdict: :restore })
           == (@current is :live(now) and restored.cells().get(column) != now.get(column))
