@@ -148,6 +148,7 @@ fn Reversal.field_verdict(self, column: Size, before: Cell, restored: Version) -
 fn Reversal.row_verdict(self, restored: Version) -> Verdict {
   if restored != @current { return :restore }
   if not @obstacles.is_empty() { return :blocked }
-  if @current.is_live() == @change.before.is_live() { return :already }
-  if @current.is_live() { :overwritten } else { :gone }
+  if @current == @change.before { return :already }
+  if not @current.is_live() { return :gone }
+  if @change.before.is_live() { :already } else { :overwritten }
 }
