@@ -1,5 +1,5 @@
 import server/scenarios
-import ./client { converse, with_users }
+import ./client { converse, send, with_users }
 
 with scenarios
 
@@ -80,5 +80,21 @@ test "a bad edit changes nothing" {
         OK rows=1
         """,
     )
+  })
+}
+
+test "half of a surrogate pair is refused, and isn't taken for another text" {
+  with_users(() => {
+    expect send("a", "CREATE TABLE tags (tag TEXT KEY)") == "OK"
+    expect send("a", `INSERT INTO tags VALUES ("a\ufffd"), ("a\ud83d\ude00")`) == "OK"
+    for request in [
+      `REMOVE tags "a\ud83d"`,
+      `INSERT INTO tags VALUES ("b\ude00")`,
+      `UPDATE users SET plan = "\ude00\ud83d"`,
+    ] {
+      expect send("a", request).starts_with("ERR syntax expected a text with whole surrogate pairs")
+    }
+
+    expect send("a", "SELECT * FROM tags") == "(\"a\u{fffd}\")\n(\"a😀\")\nOK rows=2"
   })
 }
