@@ -82,7 +82,11 @@ pub fn Scanner.quoted_text(edit self) -> Text {
   }
 
   if not @rest.starts_with("\"") or end >= @rest.size { fail @expected("a text in double quotes") }
-  text = json.try_decode<Text>(@rest[..end + 1]) else fail @expected("a text with JSON's escapes")
+  literal = @rest[..end + 1]
+  text = json.try_decode<Text>(literal) else fail @expected("a text with JSON's escapes")
+
+  // The decoder reads half of a pair as U+FFFD, which is some other text.
+  if json.has_lone_surrogate(literal) { fail @expected("a text with whole surrogate pairs") }
   if text.size > max_text_size {
     fail Rejection(:limit, "a text can have {max_text_size} bytes")
   }
