@@ -67,3 +67,17 @@ test "fixes are listed from the highest number, 100 at a time" {
     expect last_page.starts_with("fix=1 ") and last_page.ends_with("\nOK fixes=1")
   })
 }
+
+test "a text can't move the cursor, break a line or turn it around in what a reviewer sees" {
+  // These erase a terminal's line, end a line for many readers, and reverse what follows.
+  text = `"\u009b2K\u007f \u0085OK\u2028 \u202e"`
+  with_users(() => {
+    expect send("app", "EDIT users 1 SET plan = {text}") == "OK"
+    expect send("a", "SELECT * FROM users WHERE id = 1") == "(1, \"ann@x\", {text}, 10)\nOK rows=1"
+    expect send("a", `UPDATE users SET plan = "café" WHERE id = 1`) == "OK statements=1"
+    expect send("a", "PREVIEW").starts_with("OK fix=1 ")
+    expect send("a", "PAGE 1") == "update users 1 plan {text} -> \"café\"\nOK page=1 pages=1"
+    expect send("a", "COMMIT 1 NOTE {text}") == "OK fix=1 rows=1"
+    expect send("a", "FIXES").ends_with(" note={text}\nOK fixes=1")
+  })
+}
