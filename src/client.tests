@@ -10,7 +10,11 @@ pub fn with_server(scenario: fn()) {
 // there wasn't one.
 pub fn send(connection: Str, request: Str) -> Text {
   reply = write_bytes_until(connection, "{request}\n", 10s, reply => is_whole(reply.bytes()))
-  reply.bytes().utf8_lossy().trim_end()
+  text = reply.bytes().utf8_lossy()
+
+  // A person reads replies in a terminal, whatever the rows hold.
+  for char in text.chars { expect char == '\n' or not char.is_unsafe_to_print() }
+  text.trim_end()
 }
 
 fn is_whole(reply: [u8]) -> Bool {

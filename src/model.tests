@@ -8,7 +8,7 @@ pub type Value = int(Int) | text(Text) | null
 pub fn Value.literal(self) -> Text {
   match self {
     :int(number) => "{number}"
-    :text(text) => json.quote(text)
+    :text(text) => json.quote(text).replace("\u{202e}", `\u202e`)
     :null => "NULL"
   }
 }

@@ -3,8 +3,9 @@
 import random
 import ./model { Column, Formula, Model, Setting, Statement, Table, tuple_of, Value }
 
-// These could be confused with each other, with NULL, or with the rest of a reply.
-const texts: [Str] = ["", "a", "A", "é", "NULL", "\" -> \"\nOK"]
+// These could be confused with each other, with NULL, or with the rest of a reply. One would
+// reverse the rest of its line.
+const texts: [Str] = ["", "a", "A", "é\u{202e}", "NULL", "\" -> \"\nOK"]
 
 fn nth_value(column: Column, n: Size) -> Value {
   if column.is_text { :text(texts[n]) } else { :int(n) }

@@ -12,6 +12,20 @@ test "a value is written on one line, and reads back the same" (value: Value) {
   input.demand_end()
 }
 
+test "every character is safe to print in a literal, and reads back the same" {
+  for block in 0..0x110000 by 512 {
+    var text = ""
+    for code in block..block + 512 {
+      if Char.of(u32(code)) is some(char) { text.push_char(char) }
+    }
+
+    literal = Value.text(text).literal()
+    expect not literal.char_list().any(char => char.is_unsafe_to_print())
+    var input = Scanner(literal)
+    expect input.quoted_text() == text
+  }
+}
+
 test "a malformed value is rejected" {
   literal = each("", "-", "12a", "9223372036854775808", "'a'", `"a`, `"a\`, `"a\"`, `"\é"`, "é")
   var input = Scanner(literal)
