@@ -1,10 +1,10 @@
 // The requests that only read. Each returns its reply.
-import json
 import ./conditions
 import ./protocol { Selection }
 import ./replies { listing, row_literal }
 import ./rows { FixNumber }
 import ./state { State }
+import ./values
 
 const rows_per_select = 100
 const fixes_per_listing = 100
@@ -33,7 +33,7 @@ pub fn list_fixes(state: State, before: FixNumber?) -> Text {
     fix = row.value()
     undoes = if fix.undoes is some(number) { " undoes={number}" } else { "" }
     lines.push(
-      "fix={row.key()} at={fix.committed_at} rows={fix.row_count}{undoes} note={json.quote(fix.note)}"
+      "fix={row.key()} at={fix.committed_at} rows={fix.row_count}{undoes} note={values.quote(fix.note)}"
     )
   }
 

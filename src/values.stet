@@ -20,6 +20,21 @@ pub fn Value.literal(self) -> Text {
   match self {
     :null => "NULL"
     :int(number) => "{number}"
-    :text(text) => json.quote(text)
+    :text(text) => quote(text)
   }
+}
+
+// Returns a JSON string that's safe to show in a terminal. JSON alone lets through characters that
+// move the cursor, end a line or reverse what follows.
+pub fn quote(text: Str) -> Text {
+  var quoted = ""
+  for char in json.quote(text).chars {
+    if char.is_unsafe_to_print() {
+      for unit in "{char}".to_utf16() { quoted.add("\\u{Int(unit).hex(4)}") }
+    } else {
+      quoted.push_char(char)
+    }
+  }
+
+  quoted
 }
