@@ -118,3 +118,13 @@ test "a later fix that has been undone doesn't make a preview stale" {
     expect send("a", "COMMIT 1") == "OK fix=1 rows=2"
   })
 }
+
+test "a fix that copies the longest text to a key column commits" {
+  text = "\"{`\u0000`.repeat(4096)}\""
+  with_users(() => {
+    expect send("app", "EDIT users 1 SET plan = {text}") == "OK"
+    expect send("a", "UPDATE users SET email = plan WHERE id = 1") == "OK statements=1"
+    expect send("a", "PREVIEW") == "OK fix=1 pages=1 updated=1 deleted=0"
+    expect send("a", "COMMIT 1") == "OK fix=1 rows=1"
+  })
+}
