@@ -36,6 +36,23 @@ test "a primary key can be a text" {
   )
 }
 
+test "the longest text of any character can be a key, and keys are in the order of their bytes" {
+  name = "t".repeat(64)
+  chars = List.filled_by(128, code => Char(u8(code))) + ['é', '\u{ffff}', '\u{10ffff}']
+  keys = chars.map(char => values.quote("{char}".repeat(values.max_text_size / char.utf8_size())))
+  with_users(() => {
+    expect send("a", "CREATE TABLE {name} (id TEXT KEY, at INT)") == "OK"
+    for at, key in reverse keys {
+      expect (at, send("a", "INSERT INTO {name} VALUES ({key}, {at})")) == (at, "OK")
+    }
+
+    for at in 1..keys.size {
+      expect send("a", "SELECT * FROM {name} WHERE at <= {at} AFTER {keys[at - 1]}")
+        == "({keys[at]}, {at})\nOK rows=1"
+    }
+  })
+}
+
 test "a later session finds a fix, and sees the pages that were reviewed" {
   with_users(() => {
     expect send("a", "CREATE TABLE t (id INT KEY)") == "OK"
