@@ -119,12 +119,13 @@ test "a later fix that has been undone doesn't make a preview stale" {
   })
 }
 
-test "a fix that copies the longest text to a key column commits" {
+test "a fix that makes a key too long for the store is told so, and changes nothing" {
   text = "\"{`\u0000`.repeat(4096)}\""
   with_users(() => {
     expect send("app", "EDIT users 1 SET plan = {text}") == "OK"
     expect send("a", "UPDATE users SET email = plan WHERE id = 1") == "OK statements=1"
     expect send("a", "PREVIEW") == "OK fix=1 pages=1 updated=1 deleted=0"
-    expect send("a", "COMMIT 1") == "OK fix=1 rows=1"
+    expect send("a", "COMMIT 1").starts_with("ERR limit a key is too long, ")
+    expect send("a", `SELECT * FROM users WHERE email = "ann@x"`).ends_with("OK rows=1")
   })
 }

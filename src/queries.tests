@@ -36,12 +36,20 @@ test "a primary key can be a text" {
   )
 }
 
-test "the longest text of any character can be a key, and keys are in the order of their bytes" {
+test "a key can be the longest text of any character but two, and keys are in order" {
   name = "t".repeat(64)
   chars = List.filled_by(128, code => Char(u8(code))) + ['é', '\u{ffff}', '\u{10ffff}']
-  keys = chars.map(char => values.quote("{char}".repeat(values.max_text_size / char.utf8_size())))
+  var keys = chars.map(char => values.quote("{char}".repeat(4096 / char.utf8_size())))
   with_users(() => {
     expect send("a", "CREATE TABLE {name} (id TEXT KEY, at INT)") == "OK"
+
+    // README.md promises less room for the first two.
+    for at in 0..2 {
+      expect send("a", "INSERT INTO {name} VALUES ({keys[at]}, {at})")
+        == "ERR limit a key is too long, since each U+0000 and U+0001 in it counts twice"
+      keys[at] = values.quote("{chars[at]}".repeat(3900) + "a".repeat(196))
+    }
+
     for at, key in reverse keys {
       expect (at, send("a", "INSERT INTO {name} VALUES ({key}, {at})")) == (at, "OK")
     }

@@ -39,6 +39,11 @@ pub fn handle_connection(edit connection: listener.Connection) {
 }
 
 fn report_store_failure(failure: error.Error) -> Text {
+  // A text that's within our limit can still be over the store's, once it's encoded for the index.
+  if failure.server_kind() is :long_key {
+    return "ERR limit a key is too long, since each U+0000 and U+0001 in it counts twice"
+  }
+
   Log.line("the store failed: {failure}")
   if failure.had_no_effect() {
     "ERR unavailable nothing was saved"
