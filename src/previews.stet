@@ -22,6 +22,9 @@ pub fn of_fix(state: State, statements: [Statement], number: FixNumber) -> Previ
       and if succeeds { result.changes == changes and result.number == number }
   }
 
+  // The commit checks the statements that are kept here, including any that match nothing yet.
+  claim if succeeds { result.source is :fix(kept) and kept[..] == statements }
+
   changes = fixes.plan(state, statements, number)
   state.check_keys(changes)
   Preview { number, source: :fix(statements), changes }
@@ -30,6 +33,14 @@ pub fn of_fix(state: State, statements: [Statement], number: FixNumber) -> Previ
 pub fn of_undo(state: State, undone: FixNumber, number: FixNumber) -> Preview {
   // Every obstacle is found, so the undo of a fix is never refused for a key.
   claim if state.is_valid() { succeeds == (state.fixes.row(undone) is not none) }
+
+  // It's an undo of the fix that was asked for, and shows each of that fix's rows as it is.
+  claim if succeeds {
+    result.number == number
+      and result.source is :undo(of, shown)
+      and of == undone
+      and undos.cover_record(state, undone, shown)
+  }
 
   reversals = undos.plan(state, undone)
   changes = undos.changes_for(reversals)
