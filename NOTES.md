@@ -1,9 +1,11 @@
 # Notes
 
 ## Open questions about the spec
+- **Must an undo work however much its rows have grown?** It's one step on whole rows, and needs about 20 times their present size in memory. Restoring one integer in 2,000 rows that had grown to 128 MB needed a limit of 3 GB, and added 250 MB to the history for good. With less, the connection closes and nothing changes. The alternatives are to undo such a fix in parts, which gives up rule 6, or to store texts apart from their rows, which changes the saved layout.
+- **How long may a commit hold up other writers?** The limits allow one that takes 40 s, during which reads go on and every write waits. The alternative is a lower limit on rows or keys, which would refuse some large fixes.
 - **Who may connect?** The spec names no users. There's no sign-in, so the server listens on 127.0.0.1 only, and a fix doesn't record who made it.
 - **Is it a later edit if a field is given the value that it has, or is changed and changed back?** We say yes, since someone chose that value. An undo leaves such a field alone, and it makes a preview of its row stale.
-- **Does a later fix still count once it has been undone?** We say no, so that fixes can be undone from the newest to the oldest. Nor does the undo that took it back count as an edit, so after both, an earlier preview can still be committed.
+- **Does a later fix still count once it has been undone?** We say no, so that fixes can be undone from the newest to the oldest. Nor does the undo that took it back count as an edit, so after both, an earlier preview can still be committed, and an older undo can be undone over it.
 - **Does a change to a column that a fix doesn't mention make its row "differ"?** We say yes, and refuse the commit.
 - **If only part of a fix can be undone, is that part undone?** We say yes, after a preview that shows what's left out. The rest can be undone later.
 
@@ -28,6 +30,7 @@
 - A commit doesn't require that every page was read.
 - Every preview uses up a fix number, so the committed ones have gaps, and are in the order of their previews. While the disk is full, nothing can be previewed.
 - A preview lists rows by table, in the order that they were inserted. A fix names a row by the primary key that it had before, and an undo by the one that it has now, if it's live.
+- The origin that an undo's page gives for a value is the write that first made it, even if an undo has since put it back.
 - Texts are compared byte by byte. A sum with NULL is NULL, and one that overflows rejects the request.
 - A name has up to 64 letters, digits and underscores, doesn't begin with a digit, and isn't "null". A table can't be altered or dropped.
 - A blank line gets no reply.
