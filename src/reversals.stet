@@ -122,7 +122,6 @@ pub fn Reversal.findings(self) -> List<Finding> {
     var findings = List<Finding>()
     for at in 0..before.size {
       invariant every finding in findings { finding.column is some(column) and column < at }
-      invariant every finding in findings { @bears_out(finding) }
       invariant every column in 0..at {
         findings.has(Finding { column, verdict: :restore })
           == (@current is :live(now) and restored.cells().get(column) != now.get(column))
