@@ -1,7 +1,7 @@
 # Notes
 
 ## Open questions about the spec
-- **Must an undo work however much its rows have grown?** It's one step on whole rows, and needs about 20 times their present size in memory. Restoring one integer in 2,000 rows that had grown to 128 MB needed a limit of 3 GB, and added 250 MB to the history for good. With less, the connection closes and nothing changes. The alternatives are to undo such a fix in parts, which gives up rule 6, or to store texts apart from their rows, which changes the saved layout.
+- **Must an undo work however much its rows have grown?** It's one step on whole rows, and needs about 20 times their present text in memory. Restoring one integer in 2,000 rows that had grown to 128 MB failed with a limit of 2.2 GB. With 3 GB it worked, and added 250 MB to the history for good. When it fails, the connection closes and nothing changes. The alternatives are to undo such a fix in parts, which gives up rule 6, or to store texts apart from their rows, which changes the saved layout.
 - **How long may a commit hold up other writers?** The limits allow one that takes 40 s, during which reads go on and every write waits. The alternative is a lower limit on rows or keys, which would refuse some large fixes.
 - **Who may connect?** The spec names no users. There's no sign-in, so the server listens on 127.0.0.1 only, and a fix doesn't record who made it.
 - **Is it a later edit if a field is given the value that it has, or is changed and changed back?** We say yes, since someone chose that value. An undo leaves such a field alone, and it makes a preview of its row stale.
