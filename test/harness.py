@@ -1,0 +1,56 @@
+"""Starts the built server and talks to it, for the scripts beside this file.
+
+The test runner sets PROGRAM and PORT, and starts each script in an empty folder.
+"""
+import os
+import socket
+import subprocess
+import time
+
+PORT = int(os.environ["PORT"])
+
+
+def start_server():
+    command = [os.environ["PROGRAM"], "--port", str(PORT), "--data", "data"]
+    server = subprocess.Popen(command, stdout=subprocess.PIPE)
+    assert server.stdout.readline().startswith(b"listening on"), "the server didn't start"
+    return server
+
+
+class Client:
+    def __init__(self):
+        self.socket = socket.create_connection(("127.0.0.1", PORT), timeout=120)
+        self.replies = self.socket.makefile("r", encoding="utf-8", newline="\n")
+
+    def send(self, request):
+        """Returns the reply's lines of data, and its last line."""
+        started = time.monotonic()
+        self.socket.sendall(request.encode() + b"\n")
+        lines = []
+        for line in self.replies:
+            if line.startswith(("OK", "ERR")):
+                if (seconds := time.monotonic() - started) > 0.25:
+                    print(f"{seconds:.2f}s {request[:50]}")
+                return lines, line.rstrip("\n")
+            lines.append(line.rstrip("\n"))
+        raise AssertionError(f"no reply to {request[:80]}")
+
+    def expect(self, request, start="OK"):
+        status = self.send(request)[1]
+        assert status.startswith(start), f"{request[:80]} gave {status[:200]}"
+        return status
+
+    def preview(self, request, summary):
+        """Returns the fix's number."""
+        _, number, rest = self.expect(request).split(" ", 2)
+        assert rest == summary, f"{request} gave {rest}"
+        return int(number.removeprefix("fix="))
+
+    def all_rows(self, table):
+        rows, after = [], ""
+        while True:
+            lines, status = self.send(f"SELECT * FROM {table}{after}")
+            rows += lines
+            if not status.endswith(" more"):
+                return rows
+            after = " AFTER " + lines[-1][1:].split(",")[0]
