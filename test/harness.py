@@ -10,9 +10,9 @@ import time
 PORT = int(os.environ["PORT"])
 
 
-def start_server():
-    command = [os.environ["PROGRAM"], "--port", str(PORT), "--data", "data"]
-    server = subprocess.Popen(command, stdout=subprocess.PIPE)
+def start_server(data="data", **settings):
+    command = [os.environ["PROGRAM"], "--port", str(PORT), "--data", data]
+    server = subprocess.Popen(command, stdout=subprocess.PIPE, env=os.environ | settings)
     assert server.stdout.readline().startswith(b"listening on"), "the server didn't start"
     return server
 
