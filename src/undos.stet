@@ -5,6 +5,8 @@ import ./reversals { Obstacle, only_takes_back, Reversal }
 import ./rows { Change, FixNumber, Key, RowId, Version }
 import ./state { differ_by, has_each_row_once, State }
 
+const max_text_bytes = 64 << 20
+
 // Whether there's a reversal for each change in the fix's record, which starts from its row as it
 // is.
 pub spec fn cover_record(state: State, number: FixNumber, reversals: [Reversal]) -> Bool {
@@ -21,6 +23,12 @@ pub fn plan(state: State, number: FixNumber) -> List<Reversal> {
   claim if succeeds { cover_record(state, number, result) }
   claim if succeeds and state.is_valid() {
     blocks_only_what_it_must(state, number, result) and blocks_enough(state, result)
+  }
+
+  // A preview and a commit both hold these, so they stay small however much the rows have grown.
+  claim if succeeds {
+    result.sum(reversal => reversal.current.text_size()) <= max_text_bytes
+      and result.sum(reversal => reversal.change.before.text_size()) <= max_text_bytes
   }
 
   claim succeeds == (state.fixes.row(number) is not none)
