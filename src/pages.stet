@@ -1,33 +1,11 @@
 // Shows changes to a reviewer, a page at a time. A page has a line for each field that's written.
+import ./paging { page_count, page_of, rows_on }
 import ./previews { Preview }
-import ./rejection { Rejection }
 import ./replies { listing, row_literal }
 import ./reversals { Finding, Reversal, Verdict }
 import ./rows { Change, FixNumber, Version, Writer }
 import ./schema { Schema }
 import ./state { State }
-
-const rows_per_page = 50
-
-// Even a preview with no rows has a page.
-fn page_count(row_count: Size) -> Int {
-  claim every position in 0..row_count { page_of(position) <= result }
-
-  max(row_count.ceil_div(rows_per_page), 1)
-}
-
-spec fn page_of(position: Int) -> Int { position / rows_per_page + 1 }
-
-// Returns the page's rows, from one position up to, but not including, another.
-fn rows_on(page: Int, row_count: Size) -> (Size, Size) {
-  claim every position in 0..row_count {
-    (page_of(position) == page) == (succeeds and result.0 <= position < result.1)
-  }
-
-  count = page_count(row_count)
-  if not 1 <= page <= count { fail Rejection(:missing, "the pages go from 1 to {count}") }
-  ((page - 1) * rows_per_page, min(page * rows_per_page, row_count))
-}
 
 fn show_page(lines: [Text], page: Int, row_count: Size) -> Text {
   listing(lines, "page={page} pages={page_count(row_count)}")
