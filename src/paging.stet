@@ -1,7 +1,7 @@
 // Which rows are on which page, of a preview or of a fix's record.
 import ./rejection { Rejection }
 
-const rows_per_page = 50
+pub const rows_per_page = 50
 
 // Even a preview with no rows has a page.
 pub fn page_count(row_count: Size) -> Int {

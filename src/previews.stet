@@ -3,11 +3,12 @@ import ./fixes { Statement }
 import ./rejection { Rejection }
 import ./reversals { Reversal }
 import ./rows { Change, FixNumber, is_marked }
+import ./spans { Span }
 import ./state { differ_by, Fix, share_other_records, State }
 import ./undos
 
 // What the changes were worked out from.
-pub type Source = fix(List<Statement>) | undo(of: FixNumber, reversals: List<Reversal>)
+pub type Source = fix(List<Statement>) | undo(of: Span, reversals: List<Reversal>)
 
 pub type Preview {
   pub readonly number: FixNumber,
@@ -30,11 +31,11 @@ pub fn of_fix(state: State, statements: [Statement], number: FixNumber) -> Previ
   Preview { number, source: :fix(statements), changes }
 }
 
-pub fn of_undo(state: State, undone: FixNumber, number: FixNumber) -> Preview {
+pub fn of_undo(state: State, undone: Span, number: FixNumber) -> Preview {
   // Every obstacle is found, so the undo of a fix is never refused for a key.
-  claim if state.is_valid() { succeeds == (state.fixes.row(undone) is not none) }
+  claim if state.is_valid() { succeeds == undone.exists_in(state) }
 
-  // It's an undo of the fix that was asked for, and shows each of that fix's rows as it is.
+  // It's an undo of the pages that were asked for, and shows each of their rows as it is.
   claim if succeeds {
     result.number == number
       and result.source is :undo(of, shown)
@@ -81,10 +82,11 @@ pub fn Preview.commit(self, edit state: State, now: Moment, note: Str) {
       and every change in @changes { is_marked(change.before.cells(), change.after, @number) }
   }
 
-  // An undo only puts back what its fix replaced, and keeps what has been written since.
+  // An undo only puts back what its fix replaced on its pages, and keeps what has been written
+  // since.
   claim if succeeds and @source is :undo(undone, _) { undos.only_undoes(old state, undone, state) }
 
-  // And it puts back all that can be, without doing that or repeating a key.
+  // And it puts back all on them that can be, without doing that or repeating a key.
   claim if succeeds and (old state).is_valid() and @source is :undo(undone, _) {
     undos.restores_most(old state, undone, state)
   }
@@ -96,7 +98,7 @@ pub fn Preview.commit(self, edit state: State, now: Moment, note: Str) {
   }
 
   if @changes.is_empty() { fail Rejection(:empty, "there's nothing to change") }
-  undoes = if @source is :undo(undone, _) { some(undone) } else { none }
+  undoes = if @source is :undo(undone, _) { some(undone.fix) } else { none }
   state.apply_fix(
     @number,
     Fix { committed_at: now, row_count: @changes.size, undoes, note },

@@ -7,6 +7,7 @@ import ./rejection { Rejection }
 import ./rows { FixNumber }
 import ./scanner { Scanner }
 import ./schema { Column, Name, Schema }
+import ./spans { Span }
 import ./state { State }
 import ./values { Kind, Value }
 
@@ -21,7 +22,7 @@ pub type Request =
   | select(Selection)
   | add_statement(Statement)
   | preview
-  | undo(FixNumber)
+  | undo(Span)
   | page(Int)
   | commit(number: FixNumber, note: Text)
   | discard
@@ -68,7 +69,7 @@ pub fn parse(line: [u8], state: State) -> Request {
       })
     }
     "PREVIEW" => :preview
-    "UNDO" => :undo(FixNumber(input.integer()))
+    "UNDO" => :undo(Span { fix: FixNumber(input.integer()) })
     "PAGE" => :page(input.integer())
     "COMMIT" => {
       number = FixNumber(input.integer())

@@ -10,6 +10,7 @@ import ./protocol
 import ./queries
 import ./rejection { Rejection }
 import ./rows { FixNumber }
+import ./spans { Span }
 import ./state { database, State }
 
 const max_statements = 100
@@ -66,12 +67,12 @@ fn Session.preview_fix(edit self) -> Text {
   @review(read(state => previews.of_fix(state, @statements, number)))
 }
 
-fn Session.preview_undo(edit self, undone: FixNumber) -> Text {
+fn Session.preview_undo(edit self, undone: Span) -> Text {
   if not @statements.is_empty() {
     fail Rejection(:order, "commit or discard your statements first")
   }
 
-  _ = database.state().fix(undone)  // A mistyped request shouldn't use up a number.
+  _ = undone.positions(database.state())  // A mistyped request shouldn't use up a number.
   @preview = none
   number = reserve_fix_number()
   @review(read(state => previews.of_undo(state, undone, number)))

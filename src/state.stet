@@ -251,10 +251,6 @@ pub spec fn State.recorded(self, number: FixNumber, position: Int) -> Change? {
   if 0 <= position < fix.row_count { @history.row((number, position)) } else { none }
 }
 
-pub spec fn State.is_recorded(self, number: FixNumber, change: Change) -> Bool {
-  any position: Int { @recorded(number, position) == some(change) }
-}
-
 // Whether a fix's record has these changes and no others.
 pub spec fn State.has_record(self, number: FixNumber, changes: [Change]) -> Bool {
   @fixes.row(number) is some(fix)

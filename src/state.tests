@@ -6,6 +6,7 @@ import ./previews { Preview }
 import ./protocol
 import ./replies
 import ./requests { random_fix, random_write, request_for }
+import ./spans { Span }
 
 fn new_state() -> State {
   var state = State {}
@@ -63,7 +64,7 @@ fn commit(edit state: State, preview: Preview) -> Text {
 // An undo's preview is never refused, and nor is a commit that follows it at once.
 fn undo(edit state: State, undone: FixNumber) -> Preview {
   number = state.next_fix_number()
-  preview = previews.of_undo(state, undone, number)
+  preview = previews.of_undo(state, Span { fix: undone }, number)
   expect commit(edit state, preview) == if preview.changes.is_empty() { "empty" } else { "OK" }
   preview
 }

@@ -1,14 +1,14 @@
-// Why an undo blocks just what it has to. Every way of taking back the fix that repeats no key has
+// Why an undo blocks just what it has to. Every way of taking back the span that repeats no key has
 // to leave certain keys where they are. Only those become obstacles, and each of them does.
 part of undos
 
 // ## Terms
 
-// Whether no undo of the fix could take this key from the row that has it.
-spec fn must_stay(state: State, number: FixNumber, key: Key) -> Bool {
+// Whether no undo of the span could take this key from the row that has it.
+spec fn must_stay(state: State, span: Span, key: Key) -> Bool {
   opaque
   every other: State {
-    if is_allowed(state, number, other) {
+    if is_allowed(state, span, other) {
       every id: RowId {
         if state.holds(id, key) { other.holds(id, key) }
       }
@@ -16,24 +16,20 @@ spec fn must_stay(state: State, number: FixNumber, key: Key) -> Bool {
   }
 }
 
-// Whether no undo of the fix could give this row back the key that it had in this column.
-spec fn must_block(state: State, number: FixNumber, change: Change, column: Size) -> Bool {
+// Whether no undo of the span could give this row back the key that it had in this column.
+spec fn must_block(state: State, span: Span, change: Change, column: Size) -> Bool {
   opaque
   change.before.key(change.id.0, column) is some(key)
     and wants(change, state.stored(change.id), key)
     and every other: State {
-      if is_allowed(state, number, other) { not other.holds(change.id, key) }
+      if is_allowed(state, span, other) { not other.holds(change.id, key) }
     }
 }
 
-pub spec fn blocks_only_what_it_must(
-  state: State,
-  number: FixNumber,
-  reversals: [Reversal],
-) -> Bool {
+pub spec fn blocks_only_what_it_must(state: State, span: Span, reversals: [Reversal]) -> Bool {
   every reversal in reversals {
     every obstacle in reversal.obstacles {
-      must_block(state, number, reversal.change, obstacle.column)
+      must_block(state, span, reversal.change, obstacle.column)
     }
   }
 }
@@ -112,45 +108,39 @@ pub spec fn blocks_enough(state: State, reversals: [Reversal]) -> Bool {
 
 // ## Nothing is blocked that could be restored
 
-proof fn unreleased_key_stays(state: State, number: FixNumber, reversals: [Reversal], key: Key) {
-  require cover_record(state, number, reversals)
+proof fn unreleased_key_stays(state: State, span: Span, reversals: [Reversal], key: Key) {
+  require cover_record(state, span, reversals)
   require every reversal in reversals { not releases(reversal.change, reversal.current, key) }
-  claim must_stay(state, number, key)
+  claim must_stay(state, span, key)
 }
 
 // A row that wants a key that must stay is blocked, and so the key that it has must stay too.
-proof fn blocked_key_stays(
-  state: State,
-  number: FixNumber,
-  change: Change,
-  key: Key,
-  holder: RowId,
-) {
+proof fn blocked_key_stays(state: State, span: Span, change: Change, key: Key, holder: RowId) {
   require state.is_valid(),
-    state.is_recorded(number, change),
+    span.includes(state, change),
     wants(change, state.stored(change.id), key)
-  require must_stay(state, number, key), state.holds(holder, key)
-  claim must_block(state, number, change, key.1)
+  require must_stay(state, span, key), state.holds(holder, key)
+  claim must_block(state, span, change, key.1)
   claim if state.stored(change.id).key(change.id.0, key.1) is some(own_key) {
-    must_stay(state, number, own_key)
+    must_stay(state, span, own_key)
   }
 }
 
 proof fn row_is_restored_as_far(
   state: State,
-  number: FixNumber,
+  span: Span,
   reversal: Reversal,
   next: Version,
   other: State,
 ) {
   require state.is_valid(),
-    state.is_recorded(number, reversal.change),
+    span.includes(state, reversal.change),
     reversal.current == state.stored(reversal.change.id)
   require every obstacle in reversal.obstacles {
-    must_block(state, number, reversal.change, obstacle.column)
+    must_block(state, span, reversal.change, obstacle.column)
   }
 
-  require reversal.leaves(next), is_allowed(state, number, other)
+  require reversal.leaves(next), is_allowed(state, span, other)
   claim goes_as_far(reversal.current, next, other.stored(reversal.change.id))
 
   prove only_takes_back(reversal.change, reversal.current, other.stored(reversal.change.id))
@@ -158,19 +148,19 @@ proof fn row_is_restored_as_far(
 
 pub proof fn all_is_restored_as_far(
   now: State,
-  number: FixNumber,
+  span: Span,
   reversals: [Reversal],
   changes: [Change],
   next: State,
 ) {
   require now.is_valid(),
-    cover_record(now, number, reversals),
-    blocks_only_what_it_must(now, number, reversals)
+    cover_record(now, span, reversals),
+    blocks_only_what_it_must(now, span, reversals)
   require come_from(changes, reversals), differ_by(now, next, changes)
-  claim restores_most(now, number, next)
+  claim restores_most(now, span, next)
 
   prove every other: State {
-    if is_allowed(now, number, other) {
+    if is_allowed(now, span, other) {
       every reversal in reversals {
         goes_as_far(
           reversal.current,
@@ -187,17 +177,17 @@ pub proof fn all_is_restored_as_far(
         other.stored(reversal.change.id),
       )
     } by {
-      row_is_restored_as_far(now, number, reversal, next.stored(reversal.change.id), other)
+      row_is_restored_as_far(now, span, reversal, next.stored(reversal.change.id), other)
     }
   }
 }
 
 // ## What isn't blocked repeats no key
 
-proof fn keys_follow_cells(state: State, number: FixNumber, reversal: Reversal, next: Version) {
+proof fn keys_follow_cells(state: State, span: Span, reversal: Reversal, next: Version) {
   require reversal.leaves(next), reversal.current == state.stored(reversal.change.id)
   require every obstacle in reversal.obstacles {
-    must_block(state, number, reversal.change, obstacle.column)
+    must_block(state, span, reversal.change, obstacle.column)
   }
 
   claim every key: Key {
@@ -213,12 +203,12 @@ proof fn keys_follow_cells(state: State, number: FixNumber, reversal: Reversal, 
 
 pub proof fn no_key_is_in_the_way(
   state: State,
-  number: FixNumber,
+  span: Span,
   reversals: [Reversal],
   changes: [Change],
 ) {
-  require state.is_valid(), cover_record(state, number, reversals), come_from(changes, reversals)
-  require blocks_only_what_it_must(state, number, reversals), blocks_enough(state, reversals)
+  require state.is_valid(), cover_record(state, span, reversals), come_from(changes, reversals)
+  require blocks_only_what_it_must(state, span, reversals), blocks_enough(state, reversals)
   require has_each_row_once(changes)
   claim state.has_room_for(changes)
 
@@ -227,27 +217,27 @@ pub proof fn no_key_is_in_the_way(
       if change.after.holds(change.id.0, key) { state.is_free(changes, at, key) }
     }
   } by {
-    key_is_free(state, number, reversals, changes, at, key)
+    key_is_free(state, span, reversals, changes, at, key)
   }
 }
 
 proof fn key_is_free(
   state: State,
-  number: FixNumber,
+  span: Span,
   reversals: [Reversal],
   changes: [Change],
   at: Int,
   key: Key,
 ) {
-  require state.is_valid(), cover_record(state, number, reversals), come_from(changes, reversals)
-  require blocks_only_what_it_must(state, number, reversals), blocks_enough(state, reversals)
+  require state.is_valid(), cover_record(state, span, reversals), come_from(changes, reversals)
+  require blocks_only_what_it_must(state, span, reversals), blocks_enough(state, reversals)
   require has_each_row_once(changes),
     0 <= at < changes.size,
     changes[at].after.holds(changes[at].id.0, key)
   claim state.is_free(changes, at, key)
 
   prove every position, reversal in reversals {
-    state.recorded(number, position) == some(reversal.change)
+    state.recorded(span.fix, span.start() + position) == some(reversal.change)
   }
 
   prove every reversal in reversals {
@@ -262,6 +252,6 @@ proof fn key_is_free(
       }
     }
   } by {
-    keys_follow_cells(state, number, reversal, next)
+    keys_follow_cells(state, span, reversal, next)
   }
 }

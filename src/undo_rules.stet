@@ -1,11 +1,12 @@
 // What a committed undo is claimed to do, in terms of the stored rows alone, and what follows.
 part of undos
 
-// Whether going from `now` to `next` does nothing but take back some of what the fix did.
-pub spec fn only_undoes(now: State, number: FixNumber, next: State) -> Bool {
+// Whether going from `now` to `next` does nothing but take back some of what the fix did on the
+// span's pages.
+pub spec fn only_undoes(now: State, span: Span, next: State) -> Bool {
   every id: RowId {
     next.stored(id) == now.stored(id) or any change: Change {
-      now.is_recorded(number, change)
+      span.includes(now, change)
         and change.id == id
         and only_takes_back(change, now.stored(id), next.stored(id))
     }
@@ -13,8 +14,8 @@ pub spec fn only_undoes(now: State, number: FixNumber, next: State) -> Bool {
 }
 
 // Whether `next` is one of the outcomes that the rules allow an undo.
-pub spec fn is_allowed(now: State, number: FixNumber, next: State) -> Bool {
-  only_undoes(now, number, next) and next.has_unique_keys()
+pub spec fn is_allowed(now: State, span: Span, next: State) -> Bool {
+  only_undoes(now, span, next) and next.has_unique_keys()
 }
 
 // Whether `next` makes every change to `current` that `other` does.
@@ -29,9 +30,9 @@ spec fn goes_as_far(current: Version, next: Version, other: Version) -> Bool {
 }
 
 // Whether no allowed outcome restores a field or a row that `next` doesn't.
-pub spec fn restores_most(now: State, number: FixNumber, next: State) -> Bool {
+pub spec fn restores_most(now: State, span: Span, next: State) -> Bool {
   every other: State {
-    if is_allowed(now, number, other) {
+    if is_allowed(now, span, other) {
       every id: RowId {
         goes_as_far(now.stored(id), next.stored(id), other.stored(id))
       }
@@ -39,7 +40,8 @@ pub spec fn restores_most(now: State, number: FixNumber, next: State) -> Bool {
   }
 }
 
-// If the rows are as a fix left them, then its undo leaves every row as it was before the fix.
+// If the rows are as a fix left them, then its whole undo leaves every row as it was before the
+// fix.
 pub proof fn undo_is_exact(
   original: State,
   number: FixNumber,
@@ -50,29 +52,24 @@ pub proof fn undo_is_exact(
   require original.is_valid(),
     differ_by(original, fixed, changes),
     fixed.has_record(number, changes)
-  require only_undoes(fixed, number, undone), restores_most(fixed, number, undone)
+  require only_undoes(fixed, Span { fix: number }, undone),
+    restores_most(fixed, Span { fix: number }, undone)
   claim every id: RowId { undone.stored(id) == original.stored(id) }
 
   prove every at, change in changes {
-    fixed.recorded(number, at) == some(change) and fixed.is_recorded(number, change)
+    fixed.recorded(number, at) == some(change) and Span { fix: number }.includes(fixed, change)
   }
 
   prove every change in changes { only_takes_back(change, change.after, change.before) }
-  prove is_allowed(fixed, number, original)
+  prove is_allowed(fixed, Span { fix: number }, original)
 }
 
 // A write whose mark is new at `earlier` outlasts the undo of any fix that had been committed by
 // then. So does a removal.
-pub proof fn later_writes_are_kept(
-  earlier: State,
-  number: FixNumber,
-  now: State,
-  next: State,
-  id: RowId,
-) {
-  require earlier.is_valid(), only_undoes(now, number, next)
+pub proof fn later_writes_are_kept(earlier: State, span: Span, now: State, next: State, id: RowId) {
+  require earlier.is_valid(), only_undoes(now, span, next)
   require every position: Int {
-    now.recorded(number, position) == earlier.recorded(number, position)
+    now.recorded(span.fix, position) == earlier.recorded(span.fix, position)
   }
 
   claim every at, cell in now.stored(id).cells() {

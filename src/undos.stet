@@ -3,26 +3,29 @@ part undo_proofs, undo_rules
 
 import ./reversals { Obstacle, only_takes_back, Reversal }
 import ./rows { Change, FixNumber, Key, RowId, Version }
+import ./spans { Span }
 import ./state { differ_by, has_each_row_once, State }
 
 const max_text_bytes = 64 << 20
 
-// Whether there's a reversal for each change in the fix's record, which starts from its row as it
-// is.
-pub spec fn cover_record(state: State, number: FixNumber, reversals: [Reversal]) -> Bool {
-  state.fixes.row(number) is some(fix)
-    and fix.row_count == reversals.size
-    and every position, reversal in reversals {
-      state.recorded(number, position) == some(reversal.change)
+// Whether there's a reversal for each change on the span's pages, in order, which starts from its
+// row as it is.
+pub spec fn cover_record(state: State, span: Span, reversals: [Reversal]) -> Bool {
+  state.fixes.row(span.fix) is some(fix)
+    and every position in 0..fix.row_count {
+      span.covers(position) == (0 <= position - span.start() < reversals.size)
+    }
+    and every at, reversal in reversals {
+      state.recorded(span.fix, span.start() + at) == some(reversal.change)
         and reversal.current == state.stored(reversal.change.id)
     }
 }
 
-// Returns a reversal for each row that the fix changed.
-pub fn plan(state: State, number: FixNumber) -> List<Reversal> {
-  claim if succeeds { cover_record(state, number, result) }
+// Returns a reversal for each row that the span covers.
+pub fn plan(state: State, span: Span) -> List<Reversal> {
+  claim if succeeds { cover_record(state, span, result) }
   claim if succeeds and state.is_valid() {
-    blocks_only_what_it_must(state, number, result) and blocks_enough(state, result)
+    blocks_only_what_it_must(state, span, result) and blocks_enough(state, result)
   }
 
   // A preview and a commit both hold these, so they stay small however much the rows have grown.
@@ -31,22 +34,23 @@ pub fn plan(state: State, number: FixNumber) -> List<Reversal> {
       and result.sum(reversal => reversal.change.before.text_size()) <= max_text_bytes
   }
 
-  claim succeeds == (state.fixes.row(number) is not none)
+  claim succeeds == span.exists_in(state)
 
-  var reversals = state.changes_of(number, 0, state.fix(number).row_count)
+  (from, to) = span.positions(state)
+  var reversals = state.changes_of(span.fix, from, to)
     .map(change => Reversal { change, current: state.version(change.id) })
-  add_obstacles(state, proof_only(number), edit reversals)
+  add_obstacles(state, proof_only(span), edit reversals)
   reversals
 }
 
 // Starts by assuming that every key can be restored, so that rows can trade their keys back, and
 // then blocks only those that can't. A field that's blocked keeps the key that it has, which may
-// block another in turn.
-fn add_obstacles(state: State, number: ProofOnly<FixNumber>, edit reversals: List<Reversal>) {
-  proved require cover_record(state, number, reversals)
+// block another in turn. So does a row outside the span, whatever the fix did to it.
+fn add_obstacles(state: State, span: ProofOnly<Span>, edit reversals: List<Reversal>) {
+  proved require cover_record(state, span, reversals)
   proved require every reversal in reversals { reversal.obstacles.is_empty() }
   claim if state.is_valid() {
-    blocks_only_what_it_must(state, number, reversals) and blocks_enough(state, reversals)
+    blocks_only_what_it_must(state, span, reversals) and blocks_enough(state, reversals)
   }
 
   claim reversals.size == old reversals.size
@@ -58,8 +62,8 @@ fn add_obstacles(state: State, number: ProofOnly<FixNumber>, edit reversals: Lis
   (wanted, released) = key_moves(reversals)
   var wanted_by = wanted
   var kept = wanted_by.keys().filter(key => not released.has(key))
-  prove every key in kept { must_stay(state, number, key) } by {
-    unreleased_key_stays(state, number, reversals, key)
+  prove every key in kept { must_stay(state, span, key) } by {
+    unreleased_key_stays(state, span, reversals, key)
   }
 
   while kept.pop() is some(key) {
@@ -73,11 +77,11 @@ fn add_obstacles(state: State, number: ProofOnly<FixNumber>, edit reversals: Lis
     }
 
     invariant if state.is_valid() {
-      every staying in kept { must_stay(state, number, staying) }
+      every staying in kept { must_stay(state, span, staying) }
     }
 
     // Each obstacle so far is one that no undo could avoid.
-    invariant if state.is_valid() { blocks_only_what_it_must(state, number, reversals) }
+    invariant if state.is_valid() { blocks_only_what_it_must(state, span, reversals) }
     invariant if state.is_valid() {
       every at, reversal in reversals {
         every other: Key {
@@ -98,7 +102,7 @@ fn add_obstacles(state: State, number: ProofOnly<FixNumber>, edit reversals: Lis
     holder = state.version(holder_id).cells()
     edit reversal = reversals[wanted_by.swap_remove(key) else continue]
     proof if state.is_valid() {
-      blocked_key_stays(state, number, reversal.change, key, holder_id)
+      blocked_key_stays(state, span, reversal.change, key, holder_id)
     }
 
     (table_name, column, _, _) = key

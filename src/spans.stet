@@ -1,0 +1,46 @@
+// Which of a fix's rows an undo covers.
+import ./paging { page_count, page_of, rows_on, rows_per_page }
+import ./rejection { Rejection }
+import ./rows { Change, FixNumber }
+import ./state { State }
+
+// Some pages of a fix's record, with both ends included. With no last page, it runs to the end.
+pub data Span { fix: FixNumber, first_page: Int = 1, last_page: Int? = none }
+
+pub spec fn Span.exists_in(self, state: State) -> Bool {
+  state.fixes.row(@fix) is some(fix)
+    and 1 <= @first_page <= (@last_page else @first_page) <= page_count(fix.row_count)
+}
+
+// Whether the row at this position in the fix's record is on one of the pages.
+pub spec fn Span.covers(self, position: Int) -> Bool {
+  @first_page <= page_of(position) and if @last_page is some(last) { page_of(position) <= last }
+}
+
+pub spec fn Span.includes(self, state: State, change: Change) -> Bool {
+  any position: Int {
+    @covers(position) and state.recorded(@fix, position) == some(change)
+  }
+}
+
+pub spec fn Span.start(self) -> Int { (@first_page - 1) * rows_per_page }
+
+// Returns the span's rows, from one position in the record up to, but not including, another.
+pub fn Span.positions(self, state: State) -> (Size, Size) {
+  claim succeeds == @exists_in(state)
+  claim if succeeds and state.fixes.row(@fix) is some(fix) {
+    @start() == result.0 <= result.1 <= fix.row_count and every position in 0..fix.row_count {
+      @covers(position) == (result.0 <= position < result.1)
+    }
+  }
+
+  row_count = state.fix(@fix).row_count
+  last_page = @last_page else page_count(row_count)
+  (from, _) = rows_on(@first_page, row_count)
+  (_, to) = rows_on(last_page, row_count)
+  if last_page < @first_page {
+    fail Rejection(:missing, "the first page comes after the last")
+  }
+
+  (from, to)
+}
