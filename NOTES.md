@@ -14,8 +14,9 @@
 2. My commit is refused if the rows that match its conditions differ from those that I previewed.
 3. Undoing a fix never overwrites a later edit.
 4. No two rows ever have the same key, even after an undo.
-5. With no edits in between, an undo restores every row exactly. Otherwise it restores every field that rules 3 and 4 allow.
+5. With no edits in between, `UNDO fix` restores every row exactly. Otherwise it restores every field that rules 3 and 4 allow.
 6. A fix is saved whole or not at all. Once it's confirmed, it survives a crash, and so does what's needed to undo it.
+7. An undo of some pages writes no row outside them. Within them, it restores every field that rules 3 and 4 allow.
 
 ## Other rules
 - A row keeps its identity when its primary key changes. A new row with an old key is a different row, which an undo never touches.
@@ -23,10 +24,11 @@
 - A fix counts every row that it matches as changed, even if the values stay the same.
 - Keys only have to be unique once all of a fix's statements have run, so rows can trade them. Any number of rows can have NULL in a UNIQUE column.
 - A commit is also refused if another row has taken a key that it needs, or if it would change nothing.
-- An undo's commit is refused if any row of its fix has been written since the preview, or if the obstacles have changed.
+- An undo's commit is refused if any row that it covers has been written since the preview, or if the obstacles have changed.
 - A deleted row is brought back whole or not at all.
 - A rejected statement leaves the session's earlier ones in place. An accepted one ends the preview.
 - UNDO is refused while the session has statements that aren't committed or discarded.
+- Unless 1 ≤ a ≤ b ≤ the fix's last page, `UNDO fix PAGES a TO b` gets `ERR missing`. As for a fix that doesn't exist, that uses no number, and leaves the session's preview in place.
 - A commit doesn't require that every page was read.
 - Every preview uses up a fix number, so the committed ones have gaps, and are in the order of their previews. While the disk is full, nothing can be previewed.
 - A preview lists rows by table, in the order that they were inserted. A fix names a row by the primary key that it had before, and an undo by the one that it has now, if it's live.

@@ -69,7 +69,7 @@ pub fn parse(line: [u8], state: State) -> Request {
       })
     }
     "PREVIEW" => :preview
-    "UNDO" => :undo(Span { fix: FixNumber(input.integer()) })
+    "UNDO" => :undo(parse_span(edit input))
     "PAGE" => :page(input.integer())
     "COMMIT" => {
       number = FixNumber(input.integer())
@@ -180,6 +180,15 @@ fn parse_selection(edit input: Scanner, state: State) -> Selection {
   var after: Value? = none
   if input.accept("AFTER") { after = parse_non_null(edit input, schema.columns[0]) }
   Selection { table_name: schema.name, conditions, after }
+}
+
+fn parse_span(edit input: Scanner) -> Span {
+  fix = FixNumber(input.integer())
+  if not input.accept("PAGES") { return Span { fix } }
+
+  first_page = input.integer()
+  input.demand("TO")
+  Span { fix, first_page, last_page: input.integer() }
 }
 
 // Without a WHERE there are no conditions, so every row matches.

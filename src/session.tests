@@ -9,7 +9,7 @@ import ./requests { random_fix, random_write, request_for }
 
 with scenarios
 
-type Work = fix(List<model.Statement>) | undo(of: Int)
+type Work = fix(List<model.Statement>) | undo(of: Int, pages: (Int, Int)?)
 
 // What some work would do now. `lines` has each row's part of the pages, and `rows` and `obstacles`
 // are what mustn't change between its preview and its commit.
@@ -46,8 +46,9 @@ fn Expected.plan(self, work: Work, number: Int) -> Plan {
         rows: changes.map(change => change.before),
       }
     }
-    :undo(undone) => {
-      fix = @fixes[undone]
+    :undo(undone, pages) => {
+      (first, last) = pages else (1, 1000)
+      fix = @fixes[undone].first_items(last * 50)[(first - 1) * 50..]
       (changes, _, _) = outcome.undo(fix)
       lines = fix.map(change => undo_lines(change, @model, outcome))
       counts = ["restore", "overwritten", "blocked", "gone", "already"].map(verdict => {
@@ -94,7 +95,12 @@ fn Expected.preview(edit self, connection: Str, work: Work) {
     }
   }
 
-  reply = send(connection, if work is :undo(undone) { "UNDO {undone}" } else { "PREVIEW" })
+  reply = send(connection, match work {
+    :fix(_) => "PREVIEW"
+    :undo(undone, none) => "UNDO {undone}"
+    :undo(undone, some((first, last))) => "UNDO {undone} PAGES {first} TO {last}"
+  })
+
   @last_number += 1
   plan = @plan(work, @last_number)
   codes = plan.outcome.violations()
@@ -178,8 +184,62 @@ test "every page, commit and record is as the model says" (seed: u64) {
         _
           if rng.below(2) == 0
             and rng.choice(expected.fixes.keys().last_items(4)) is some(undone) =>
-              expected.preview(connection, :undo(undone))
+              expected.preview(connection, :undo(undone, none))
         else => expected.preview(connection, :fix(random_fix(edit rng)))
+      }
+
+      expected.check_rows()
+    }
+
+    expected.check_records()
+  })
+}
+
+// Adds rows that no random request matches, to put the ones before and after them on different
+// pages. Returns a statement that matches them.
+fn Expected.pad(edit self, home: Table, step: Int) -> model.Statement {
+  mark: model.Value = if home is :t { :int(99) } else { :text("padding") }
+  var rows = List<Text>()
+  for id in step * 100..step * 100 + 17 {
+    values: List<model.Value> = match home {
+      :t => [:int(id), :null, mark]
+      :u => [:text("{id}"), :null, mark, :null]
+    }
+
+    @model.insert(:insert(step), home, values)
+    rows.push(model.tuple_of(values))
+  }
+
+  expect send("app", "INSERT INTO {home.name} VALUES {rows.join(", ")}") == "OK"
+  setting = model.Setting { column: 2, formula: :field(2) }
+  model.Statement { target: home, tested: 2, choices: [mark], settings: [setting] }
+}
+
+test "every undo of some pages is as the model says" (seed: u64) {
+  with_server(() => {
+    var rng = random.new(seed), expected = Expected {}, padding = List<model.Statement>()
+    create_tables()
+    for step in 1..=20 {
+      row_count = expected.model.rows.size
+      expected.write(edit rng, step)
+      if expected.model.rows.get(row_count)?.home is some(home) {
+        padding.push_unique(expected.pad(home, step))
+      }
+    }
+
+    for step in 21..=80 {
+      connection = "engineer-{rng.below(2)}"
+      if rng.below(5) == 0 {
+        expected.write(edit rng, step)
+      } else if expected.previews.has(connection) {
+        expected.commit(connection)
+      } else if rng.below(3) > 0
+          and rng.choice(expected.fixes.keys().last_items(3)) is some(undone) {
+        count = (expected.fixes[undone].size + 49) / 50
+        first = 1 + rng.below(count)
+        expected.preview(connection, :undo(undone, (first, first + rng.below(count - first + 1))))
+      } else {
+        expected.preview(connection, :fix(random_fix(edit rng) + padding))
       }
 
       expected.check_rows()
@@ -202,7 +262,7 @@ test "no row is lost at the end of a page of a fix, an undo or a record" {
     setting = model.Setting { column: 2, formula: :sum(2, 5) }
     deletion = model.Statement { target: :t, tested: 2, choices: [:int(0)], settings: [] }
     update = model.Statement { ..deletion, choices: [:int(1)], settings: [setting] }
-    for work in [Work.fix([deletion, update]), :undo(1), :undo(2)] {
+    for work in [Work.fix([deletion, update]), :undo(1, none), :undo(2, none)] {
       expected.preview("engineer", work)
       expected.commit("engineer")
       expected.check_rows()
