@@ -45,6 +45,15 @@ pub fn random_fix(edit rng: random.Rng) -> List<Statement> {
   List.filled_by(1 + rng.below(3), _ => random_statement(edit rng))
 }
 
+// Moves all of an integer column's keys by one, so that rows take each other's.
+pub fn random_shift(edit rng: random.Rng) -> Statement {
+  target = random_table(edit rng)
+  column = if target is :t { rng.below(2) } else { 1 }
+  setting = Setting { column, formula: :sum(column, 2 * rng.below(2) - 1) }
+  choices = List.filled_by(12, n => Value.int(n - 3))
+  Statement { target, tested: column, choices, settings: [setting] }
+}
+
 fn set_clause(statement: Statement) -> Text {
   names = statement.target.columns().map(column => column.name)
   parts = statement.settings.map(

@@ -5,7 +5,7 @@ import server/scenarios { close, power_loss, start }
 import ./client { send, with_server }
 import ./model { Change, has_same_part, Model, Table }
 import ./model_pages { change_lines, Holder, holders, undo_lines }
-import ./requests { random_fix, random_write, request_for }
+import ./requests { random_fix, random_shift, random_write, request_for }
 
 with scenarios
 
@@ -200,7 +200,7 @@ test "every page, commit and record is as the model says" (seed: u64) {
 fn Expected.pad(edit self, home: Table, step: Int) -> model.Statement {
   mark: model.Value = if home is :t { :int(99) } else { :text("padding") }
   var rows = List<Text>()
-  for id in step * 100..step * 100 + 17 {
+  for id in step * 100..step * 100 + 35 {
     values: List<model.Value> = match home {
       :t => [:int(id), :null, mark]
       :u => [:text("{id}"), :null, mark, :null]
@@ -239,7 +239,8 @@ test "every undo of some pages is as the model says" (seed: u64) {
         first = 1 + rng.below(count)
         expected.preview(connection, :undo(undone, (first, first + rng.below(count - first + 1))))
       } else {
-        expected.preview(connection, :fix(random_fix(edit rng) + padding))
+        statements = if rng.below(2) == 0 { [random_shift(edit rng)] } else { random_fix(edit rng) }
+        expected.preview(connection, :fix(statements + padding))
       }
 
       expected.check_rows()
