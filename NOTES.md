@@ -1,7 +1,6 @@
 # Notes
 
 ## Open questions about the spec
-- **Must an undo work however much its rows have grown?** It's one step on whole rows, and needs about 20 times their present text in memory. Restoring one integer in 2,000 rows that had grown to 128 MB failed with a limit of 2.2 GB. With 3 GB it worked, and added 250 MB to the history for good. When it fails, the connection closes and nothing changes. The alternatives are to undo such a fix in parts, which gives up rule 6, or to store texts apart from their rows, which changes the saved layout.
 - **How long may a commit hold up other writers?** The limits allow one that takes 40 s, during which reads go on and every write waits. The alternative is a lower limit on rows or keys, which would refuse some large fixes.
 - **Who may connect?** The spec names no users. There's no sign-in, so the server listens on 127.0.0.1 only, and a fix doesn't record who made it.
 - **Is it a later edit if a field is given the value that it has, or is changed and changed back?** We say yes, since someone chose that value. An undo leaves such a field alone, and it makes a preview of its row stale.
@@ -14,9 +13,10 @@
 2. My commit is refused if the rows that match its conditions differ from those that I previewed.
 3. Undoing a fix never overwrites a later edit.
 4. No two rows ever have the same key, even after an undo.
-5. With no edits in between, `UNDO fix` restores every row exactly. Otherwise it restores every field that rules 3 and 4 allow.
+5. With no edits in between, `UNDO fix` is never refused for its size, and restores every row exactly. That includes undoing an undo that was within the limit on text. Otherwise an undo restores every field that rules 3 and 4 allow.
 6. A fix is saved whole or not at all. Once it's confirmed, it survives a crash, and so does what's needed to undo it.
 7. An undo of some pages writes no row outside them. Within them, it restores every field that rules 3 and 4 allow.
+8. There's a way to undo a fix however much its rows have grown, though it may take several undos. Refusing one for its size doesn't run out of memory, and nor does refusing the commit of one whose rows have grown since its preview.
 
 ## Other rules
 - A row keeps its identity when its primary key changes. A new row with an old key is a different row, which an undo never touches.
@@ -30,6 +30,7 @@
 - UNDO is refused while the session has statements that aren't committed or discarded.
 - Unless 1 ≤ a ≤ b ≤ the fix's last page, `UNDO fix PAGES a TO b` gets `ERR missing`. As for a fix that doesn't exist, that uses no number, and leaves the session's preview in place.
 - A commit doesn't require that every page was read.
+- A `PREVIEW` or an `UNDO` that's over a limit still uses up a number, and ends the session's preview.
 - Every preview uses up a fix number, so the committed ones have gaps, and are in the order of their previews. While the disk is full, nothing can be previewed.
 - A preview lists rows by table, in the order that they were inserted. A fix names a row by the primary key that it had before, and an undo by the one that it has now, if it's live.
 - The origin that an undo's page gives for a value is the write that first made it, even if an undo has since put it back.

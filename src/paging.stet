@@ -10,7 +10,7 @@ pub fn page_count(row_count: Size) -> Int {
   max(row_count.ceil_div(rows_per_page), 1)
 }
 
-pub spec fn page_of(position: Int) -> Int { position / rows_per_page + 1 }
+pub fn page_of(position: Int) -> Int { position / rows_per_page + 1 }
 
 // Returns the page's rows, from one position up to, but not including, another.
 pub fn rows_on(page: Int, row_count: Size) -> (Size, Size) {

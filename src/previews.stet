@@ -135,6 +135,10 @@ fn Preview.is_current(self, state: State) -> Bool {
       changes = fixes.plan(state, statements, @number) catch Rejection(_) { return false }
       changes == @changes
     }
-    :undo(undone, reversals) => undos.plan(state, undone) == reversals
+    :undo(undone, reversals) => {
+      // The previewed rows were within the limit on text, so only different ones can be over it.
+      planned = undos.plan(state, undone) catch Rejection(_) { return false }
+      planned == reversals
+    }
   }
 }

@@ -95,8 +95,20 @@ pub fn Version.fits(self, schema: Schema) -> Bool {
   }
 }
 
-pub fn Version.text_size(self) -> Int {
-  @cells().sum(cell => if cell.value is :text(text) { text.size } else { 0 })
+pub fn Version.text_size(self) -> Int { @cells().sum(cell => cell.value.text_size()) }
+
+fn Version.text_size_at(self, column: Int) -> Size {
+  @cells().get(column)?.value.text_size() else 0
+}
+
+// Adds up the longer of each field's two texts. No mix of the versions' fields has more.
+pub fn longer_text_size(a: Version, b: Version) -> Int {
+  var total = 0
+  for column in 0..max(a.cells().size, b.cells().size) {
+    total += max(a.text_size_at(column), b.text_size_at(column))
+  }
+
+  total
 }
 
 // Whether all that differs in `after` has this fix's mark.

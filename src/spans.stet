@@ -1,8 +1,11 @@
-// Which of a fix's rows an undo covers.
+// Which of a fix's rows an undo covers, and how much text they may have.
 import ./paging { page_count, page_of, rows_on, rows_per_page }
 import ./rejection { Rejection }
-import ./rows { Change, FixNumber }
+import ./rows { Change, FixNumber, longer_text_size }
 import ./state { State }
+
+// An undo is saved in one step, with whole rows, which may have grown since its fix.
+pub const max_text_bytes = 64 << 20
 
 // Some pages of a fix's record, with both ends included. With no last page, it runs to the end.
 pub data Span { fix: FixNumber, first_page: Int = 1, last_page: Int? = none }
@@ -43,4 +46,19 @@ pub fn Span.positions(self, state: State) -> (Size, Size) {
   }
 
   (from, to)
+}
+
+// Fails if the rows have too much text for one undo. It holds one row at a time, so that it can
+// refuse any amount.
+pub fn Span.check_size(self, state: State) {
+  (from, to) = @positions(state)
+  var text_bytes = 0
+  for position in from..to {
+    change = state.change_of(@fix, position)
+    text_bytes += longer_text_size(change.before, state.version(change.id))
+    if text_bytes > max_text_bytes {
+      fitting = "pages {@first_page} to {page_of(position) - 1}"
+      fail Rejection(:limit, "an undo can have {max_text_bytes} bytes of text; {fitting} fit")
+    }
+  }
 }

@@ -294,17 +294,18 @@ pub fn State.fix(self, number: FixNumber) -> Fix {
   @fixes.get(number) else fail Rejection(:missing, "there's no fix {number}")
 }
 
+pub fn State.change_of(self, number: FixNumber, position: Size) -> Change {
+  claim @history.row((number, position)) == some(result)
+
+  @history.get((number, position)) else panic("a fix is saved with all of its changes")
+}
+
 // Returns a fix's changes from position `from` up to, but not including, `to`.
 pub fn State.changes_of(self, number: FixNumber, from: Size, to: Size) -> List<Change> {
   claim result.size == max(to - from, 0)
   claim every at, change in result { @history.row((number, from + at)) == some(change) }
 
   var changes = List<Change>()
-  for position in from..to {
-    changes.push(
-      @history.get((number, position)) else panic("a fix is saved with all of its changes")
-    )
-  }
-
+  for position in from..to { changes.push(@change_of(number, position)) }
   changes
 }

@@ -3,10 +3,8 @@ part undo_proofs, undo_rules
 
 import ./reversals { Obstacle, only_takes_back, Reversal }
 import ./rows { Change, FixNumber, Key, RowId, Version }
-import ./spans { Span }
+import ./spans { max_text_bytes, Span }
 import ./state { differ_by, has_each_row_once, State }
-
-const max_text_bytes = 64 << 20
 
 // Whether there's a reversal for each change on the span's pages, in order, which starts from its
 // row as it is.
@@ -36,6 +34,7 @@ pub fn plan(state: State, span: Span) -> List<Reversal> {
 
   claim succeeds == span.exists_in(state)
 
+  span.check_size(state)
   (from, to) = span.positions(state)
   var reversals = state.changes_of(span.fix, from, to)
     .map(change => Reversal { change, current: state.version(change.id) })

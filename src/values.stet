@@ -15,6 +15,10 @@ pub fn Value.fits(self, kind: Kind) -> Bool {
   }
 }
 
+pub fn Value.text_size(self) -> Size {
+  if self is :text(text) { text.size } else { 0 }
+}
+
 // Returns the value as a request would give it, which is always on one line.
 pub fn Value.literal(self) -> Text {
   match self {

@@ -1,6 +1,7 @@
 #!/usr/bin/env python3
 """Undoes fixes whose rows have grown since, on a server that has 2 GB of memory."""
 import contextlib
+import random
 import tempfile
 from concurrent.futures import ThreadPoolExecutor
 
@@ -66,6 +67,70 @@ def undo_in_parts(client):
     check(client, "COMMIT 7", "OK fix=7 rows=22350")
 
 
-for case in [undo_in_parts]:
+def undo_at_the_limit(client):
+    fix_one_integer(client, 16_385)
+    grow_bodies(16_384, 4_096)
+    client.expect('EDIT t 16385 SET body = "x"')
+    check(client, "UNDO 1", TOO_MUCH_TEXT.format(1, 327))
+    client.expect('EDIT t 16385 SET body = ""')
+    check(client, "UNDO 1", "OK fix=3 " + ALL_RESTORED.format(328, 16_385))
+
+    # An undo that's just within the limit can be undone too.
+    check(client, "COMMIT 3", "OK fix=3 rows=16385")
+    check(client, "UNDO 3", "OK fix=4 " + ALL_RESTORED.format(328, 16_385))
+    check(client, "COMMIT 4", "OK fix=4 rows=16385")
+
+
+def grow_after_the_preview(client):
+    fix_one_integer(client, 50_000)
+    check(client, "UNDO 1", "OK fix=2 " + ALL_RESTORED.format(1000, 50_000))
+    grow_bodies(50_000, 3_000)
+    client.expect("COMMIT 2", "ERR stale")
+
+    # A refusal ends the session's preview.
+    check(client, "UNDO 1", TOO_MUCH_TEXT.format(1, 447))
+    client.expect("PAGE 1", "ERR order")
+
+
+def measure_drawn_rows(client):
+    """Each field counts the longer of its two texts, in bytes, whatever has become of its row."""
+    rng = random.Random(1)
+    columns = [f"c{i}" for i in range(31)]
+
+    def draw_sizes(largest):
+        return [rng.choice([0, rng.randrange(largest), largest]) for _ in columns]
+
+    def literal(size):
+        return '"' + "é" * (size // 2) + "x" * (size % 2) + '"' if size else rng.choice(['""', "NULL"])
+
+    client.expect(f"CREATE TABLE t (id INT KEY, {', '.join(c + ' TEXT' for c in columns)})")
+    before = [draw_sizes(1_000) for _ in range(2_000)]
+    for i, sizes in enumerate(before):
+        client.expect(f"INSERT INTO t VALUES ({i}, {', '.join(map(literal, sizes))})")
+    deleted = range(0, len(before), 10)
+    client.expect(f"DELETE FROM t WHERE id IN ({', '.join(map(str, deleted))})")
+    client.expect(f"UPDATE t SET c0 = {literal(4_096)}, c1 = NULL")
+    client.expect("PREVIEW")
+    client.expect("COMMIT 1")
+
+    requests, page_sizes = [], [0] * (len(before) // 50)
+    for i, sizes in enumerate(before):
+        now = [0] * len(columns)
+        if i not in deleted and rng.random() < 0.1:
+            requests.append(f"REMOVE t {i}")
+        elif i not in deleted:
+            now = draw_sizes(4_096)
+            settings = (f"{c} = {literal(size)}" for c, size in zip(columns, now))
+            requests.append(f"EDIT t {i} SET {', '.join(settings)}")
+        page_sizes[i // 50] += sum(map(max, sizes, now))
+    send_all(requests)
+
+    for first in range(1, 11):
+        last = max(p for p in range(first, 41) if sum(page_sizes[first - 1 : p]) <= 64 << 20)
+        check(client, f"UNDO 1 PAGES {first} TO {last + 1}", TOO_MUCH_TEXT.format(first, last))
+    client.expect(f"UNDO 1 PAGES {first} TO {last}")
+
+
+for case in [undo_in_parts, undo_at_the_limit, grow_after_the_preview, measure_drawn_rows]:
     with empty_server() as client:
         case(client)
