@@ -13,8 +13,7 @@ fn show_page(lines: [Text], page: Int, row_count: Size) -> Text {
 
 pub fn summary(preview: Preview) -> Text {
   match preview.source {
-    :fix(_) => {
-      changes = preview.changes
+    :fix(_, changes) => {
       updated = changes.count(change => change.after.is_live())
       "OK fix={preview.number} pages={page_count(changes.size)} updated={updated} deleted={changes.size - updated}"
     }
@@ -29,8 +28,8 @@ pub fn summary(preview: Preview) -> Text {
 
 pub fn of_preview(state: State, preview: Preview, page: Int) -> Text {
   // Every row's lines are on its page.
-  claim if preview.source is :fix(_) {
-    every position, change in preview.changes {
+  claim if preview.source is :fix(_, changes) {
+    every position, change in changes {
       if page_of(position) == page {
         succeeds and every line in change_lines(state, change) { result.contains(line) }
       }
@@ -46,10 +45,10 @@ pub fn of_preview(state: State, preview: Preview, page: Int) -> Text {
   }
 
   match preview.source {
-    :fix(_) => {
-      (from, to) = rows_on(page, preview.changes.size)
-      lines = preview.changes[from..to].flat_map(change => change_lines(state, change))
-      show_page(lines, page, preview.changes.size)
+    :fix(_, changes) => {
+      (from, to) = rows_on(page, changes.size)
+      lines = changes[from..to].flat_map(change => change_lines(state, change))
+      show_page(lines, page, changes.size)
     }
     :undo(_, reversals) => {
       (from, to) = rows_on(page, reversals.size)

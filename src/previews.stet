@@ -7,28 +7,35 @@ import ./spans { Span }
 import ./state { differ_by, Fix, share_other_records, State }
 import ./undos
 
-// What the changes were worked out from.
-pub type Source = fix(List<Statement>) | undo(of: Span, reversals: List<Reversal>)
+// What was asked for, and what was worked out from it.
+pub type Source =
+  | fix(statements: List<Statement>, changes: List<Change>)
+  | undo(of: Span, reversals: List<Reversal>)
 
-pub type Preview {
-  pub readonly number: FixNumber,
-  pub readonly source: Source,
-  pub readonly changes: List<Change>,
+pub type Preview { pub readonly number: FixNumber, pub readonly source: Source }
+
+// An undo doesn't keep these, since they'd be two more copies of its rows while it's being saved.
+pub fn Preview.changes(self) -> List<Change> {
+  claim if @source is :undo(_, reversals) { undos.come_from(result, reversals) }
+
+  match @source {
+    :fix(_, changes) => changes
+    :undo(_, reversals) => undos.changes_for(reversals)
+  }
 }
-  claim if @source is :undo(_, reversals) { undos.come_from(@changes, reversals) }
 
 pub fn of_fix(state: State, statements: [Statement], number: FixNumber) -> Preview {
   claim if fixes.plan(state, statements, number) returns changes {
     succeeds == state.has_room_for(changes)
-      and if succeeds { result.changes == changes and result.number == number }
+      and if succeeds { result.changes() == changes and result.number == number }
   }
 
   // The commit checks the statements that are kept here, including any that match nothing yet.
-  claim if succeeds { result.source is :fix(kept) and kept[..] == statements }
+  claim if succeeds { result.source is :fix(kept, _) and kept[..] == statements }
 
   changes = fixes.plan(state, statements, number)
   state.check_keys(changes)
-  Preview { number, source: :fix(statements), changes }
+  Preview { number, source: :fix(statements, changes) }
 }
 
 pub fn of_undo(state: State, undone: Span, number: FixNumber) -> Preview {
@@ -50,36 +57,37 @@ pub fn of_undo(state: State, undone: Span, number: FixNumber) -> Preview {
   }
 
   state.check_keys(changes)
-  Preview { number, source: :undo(undone, reversals), changes }
+  Preview { number, source: :undo(undone, reversals) }
 }
 
-// Writes the preview's changes, if working them out again would give the same ones.
-pub fn Preview.commit(self, edit state: State, now: Moment, note: Str) {
+// Writes the preview's changes, if working them out again would give the same ones. Returns how
+// many there were.
+pub fn Preview.commit(self, edit state: State, now: Moment, note: Str) -> Size {
   // A commit writes the previewed changes and no others. If it's refused, it writes nothing.
-  claim if succeeds { differ_by(old state, state, @changes) }
+  claim if succeeds { differ_by(old state, state, @changes()) }
   claim if fails { identical(state, old state) }
 
   // Those same changes are what's recorded, for an undo and for SHOW.
   claim if succeeds {
-    state.has_record(@number, @changes) and share_other_records(old state, state, @number)
+    state.has_record(@number, @changes()) and share_other_records(old state, state, @number)
   }
 
   // A fix only goes through if the rows that match it now are the ones that were previewed.
-  claim if succeeds and @source is :fix(statements) {
-    fixes.start_from_matches(old state, statements, @changes)
+  claim if succeeds and @source is :fix(statements, _) {
+    fixes.start_from_matches(old state, statements, @changes())
   }
 
   // It does go through if it would still make the same changes, and their keys are free.
-  claim if @source is :fix(statements)
+  claim if @source is :fix(statements, _)
       and fixes.plan(old state, statements, @number) returns changes {
     succeeds
-      == (changes == @changes and not changes.is_empty() and (old state).has_room_for(changes))
+      == (changes == @changes() and not changes.is_empty() and (old state).has_room_for(changes))
   }
 
   // No earlier fix left the mark that this one leaves on what it writes.
-  claim if succeeds and (old state).is_valid() and @source is :fix(_) {
+  claim if succeeds and (old state).is_valid() and @source is :fix(_, _) {
     (old state).is_new_mark(:fix(@number))
-      and every change in @changes { is_marked(change.before.cells(), change.after, @number) }
+      and every change in @changes() { is_marked(change.before.cells(), change.after, @number) }
   }
 
   // An undo only puts back what its fix replaced on its pages, and keeps what has been written
@@ -97,27 +105,31 @@ pub fn Preview.commit(self, edit state: State, now: Moment, note: Str) {
     fail Rejection(:stale, "the rows differ from those that were previewed")
   }
 
-  if @changes.is_empty() { fail Rejection(:empty, "there's nothing to change") }
+  changes = @changes()
+  if changes.is_empty() { fail Rejection(:empty, "there's nothing to change") }
   undoes = if @source is :undo(undone, _) { some(undone.fix) } else { none }
   state.apply_fix(
     @number,
-    Fix { committed_at: now, row_count: @changes.size, undoes, note },
-    @changes,
+    Fix { committed_at: now, row_count: changes.size, undoes, note },
+    changes,
   )
 
   proof if (old state).is_valid() and @source is :undo(undone, planned) {
-    undos.all_is_restored_as_far(old state, undone, planned, @changes, state)
+    undos.all_is_restored_as_far(old state, undone, planned, changes, state)
   }
+
+  changes.size
 }
 
 fn Preview.is_current(self, state: State) -> Bool {
-  claim if @source is :fix(statements) and fixes.plan(state, statements, @number) returns changes {
-    succeeds and result == (changes == @changes)
+  claim if @source is :fix(statements, _)
+      and fixes.plan(state, statements, @number) returns changes {
+    succeeds and result == (changes == @changes())
   }
 
-  claim if succeeds and result and @source is :fix(statements) {
-    fixes.start_from_matches(state, statements, @changes)
-      and every change in @changes { is_marked(change.before.cells(), change.after, @number) }
+  claim if succeeds and result and @source is :fix(statements, _) {
+    fixes.start_from_matches(state, statements, @changes())
+      and every change in @changes() { is_marked(change.before.cells(), change.after, @number) }
   }
 
   claim if succeeds and result and @source is :undo(undone, reversals) {
@@ -126,14 +138,14 @@ fn Preview.is_current(self, state: State) -> Bool {
   }
 
   claim if succeeds and result and state.is_valid() {
-    every change in @changes { state.could_record(@number, change) }
+    every change in @changes() { state.could_record(@number, change) }
   }
 
   match @source {
-    :fix(statements) => {
+    :fix(statements, previewed) => {
       // The statements worked on the previewed rows, so they can only fail on different ones.
       changes = fixes.plan(state, statements, @number) catch Rejection(_) { return false }
-      changes == @changes
+      changes == previewed
     }
     :undo(undone, reversals) => {
       // The previewed rows were within the limit on text, so only different ones can be over it.

@@ -95,7 +95,6 @@ fn Session.commit(edit self, number: FixNumber, note: Str) -> Text {
     preview =
       @preview_numbered(number) else fail Rejection(:order, "this session has no preview {number}")
     preview.commit(edit state, tx.now, note)
-    preview.changes.size
   })
 
   self = Session()

@@ -56,7 +56,7 @@ fn preview_fix(edit state: State, lines: [Text]) -> Preview? {
 // Returns "OK", or the code of the rejection.
 fn commit(edit state: State, preview: Preview) -> Text {
   var draft = copy state
-  preview.commit(edit draft, Moment.epoch(), "") catch rejection { return rejection.code.name }
+  _ = preview.commit(edit draft, Moment.epoch(), "") catch rejection { return rejection.code.name }
   state = draft
   "OK"
 }
@@ -65,7 +65,7 @@ fn commit(edit state: State, preview: Preview) -> Text {
 fn undo(edit state: State, undone: FixNumber) -> Preview {
   number = state.next_fix_number()
   preview = previews.of_undo(state, Span { fix: undone }, number)
-  expect commit(edit state, preview) == if preview.changes.is_empty() { "empty" } else { "OK" }
+  expect commit(edit state, preview) == if preview.changes().is_empty() { "empty" } else { "OK" }
   preview
 }
 

@@ -52,6 +52,10 @@ def grow_bodies(row_count, size):
     send_all([f'EDIT t {i} SET body = "{"x" * size}"' for i in range(1, row_count + 1)])
 
 
+def grow_primary_keys(row_count):
+    send_all([f'EDIT t "{i}" SET id = "{i:x<4096}"' for i in range(row_count)])
+
+
 def undo_in_parts(client):
     fix_one_integer(client, 50_000)
     grow_bodies(50_000, 3_000)
@@ -90,6 +94,19 @@ def grow_after_the_preview(client):
     # A refusal ends the session's preview.
     check(client, "UNDO 1", TOO_MUCH_TEXT.format(1, 447))
     client.expect("PAGE 1", "ERR order")
+
+
+def undo_grown_keys(client):
+    """A text takes the most memory as a key, since the index has it too."""
+    client.expect("CREATE TABLE t (id TEXT KEY, n INT)")
+    client.expect("INSERT INTO t VALUES " + ", ".join(f'("{i}", 0)' for i in range(16_384)))
+    client.expect("UPDATE t SET n = 1")
+    client.expect("PREVIEW")
+    client.expect("COMMIT 1")
+    grow_primary_keys(16_384)
+    for fix in [2, 3]:
+        check(client, f"UNDO {fix - 1}", f"OK fix={fix} " + ALL_RESTORED.format(328, 16_384))
+        check(client, f"COMMIT {fix}", f"OK fix={fix} rows=16384")
 
 
 def measure_drawn_rows(client):
@@ -131,6 +148,12 @@ def measure_drawn_rows(client):
     client.expect(f"UNDO 1 PAGES {first} TO {last}")
 
 
-for case in [undo_in_parts, undo_at_the_limit, grow_after_the_preview, measure_drawn_rows]:
+for case in [
+    undo_in_parts,
+    undo_at_the_limit,
+    grow_after_the_preview,
+    undo_grown_keys,
+    measure_drawn_rows,
+]:
     with empty_server() as client:
         case(client)
