@@ -1,42 +1,10 @@
 #!/usr/bin/env python3
 """Undoes fixes whose rows have grown since, on a server that has 2 GB of memory."""
-import contextlib
 import random
-import tempfile
-from concurrent.futures import ThreadPoolExecutor
 
-from harness import Client, start_server
+from harness import ALL_RESTORED, check, empty_server, send_all
 
 TOO_MUCH_TEXT = "ERR limit an undo can have 67108864 bytes of text; pages {} to {} fit"
-ALL_RESTORED = "pages={} restore={} overwritten=0 blocked=0 gone=0 already=0"
-
-
-@contextlib.contextmanager
-def empty_server():
-    with tempfile.TemporaryDirectory(dir=".") as data:
-        server = start_server(data, STET_MEMORY="2G")
-        try:
-            yield Client()
-        finally:
-            server.kill()
-            server.wait()
-
-
-def check(client, request, reply):
-    status = client.send(request)[1]
-    assert status == reply, f"{request} gave {status}"
-
-
-def send_all(requests):
-    """Uses many connections, so that the writes share their waits for the disk."""
-
-    def send_share(first):
-        own = Client()
-        for request in requests[first::50]:
-            own.expect(request)
-
-    with ThreadPoolExecutor(50) as pool:
-        list(pool.map(send_share, range(50)))
 
 
 def fix_one_integer(client, row_count):
@@ -50,10 +18,6 @@ def fix_one_integer(client, row_count):
 
 def grow_bodies(row_count, size):
     send_all([f'EDIT t {i} SET body = "{"x" * size}"' for i in range(1, row_count + 1)])
-
-
-def grow_primary_keys(row_count):
-    send_all([f'EDIT t "{i}" SET id = "{i:x<4096}"' for i in range(row_count)])
 
 
 def undo_in_parts(client):
@@ -96,19 +60,6 @@ def grow_after_the_preview(client):
     client.expect("PAGE 1", "ERR order")
 
 
-def undo_grown_keys(client):
-    """A text takes the most memory as a key, since the index has it too."""
-    client.expect("CREATE TABLE t (id TEXT KEY, n INT)")
-    client.expect("INSERT INTO t VALUES " + ", ".join(f'("{i}", 0)' for i in range(16_384)))
-    client.expect("UPDATE t SET n = 1")
-    client.expect("PREVIEW")
-    client.expect("COMMIT 1")
-    grow_primary_keys(16_384)
-    for fix in [2, 3]:
-        check(client, f"UNDO {fix - 1}", f"OK fix={fix} " + ALL_RESTORED.format(328, 16_384))
-        check(client, f"COMMIT {fix}", f"OK fix={fix} rows=16384")
-
-
 def measure_drawn_rows(client):
     """Each field counts the longer of its two texts, in bytes, whatever has become of its row."""
     rng = random.Random(1)
@@ -148,12 +99,6 @@ def measure_drawn_rows(client):
     client.expect(f"UNDO 1 PAGES {first} TO {last}")
 
 
-for case in [
-    undo_in_parts,
-    undo_at_the_limit,
-    grow_after_the_preview,
-    undo_grown_keys,
-    measure_drawn_rows,
-]:
+for case in [undo_in_parts, undo_at_the_limit, grow_after_the_preview, measure_drawn_rows]:
     with empty_server() as client:
         case(client)

@@ -2,12 +2,16 @@
 
 The test runner sets PROGRAM and PORT, and starts each script in an empty folder.
 """
+import contextlib
 import os
 import socket
 import subprocess
+import tempfile
 import time
+from concurrent.futures import ThreadPoolExecutor
 
 PORT = int(os.environ["PORT"])
+ALL_RESTORED = "pages={} restore={} overwritten=0 blocked=0 gone=0 already=0"
 
 
 def start_server(data="data", **settings):
@@ -54,3 +58,31 @@ class Client:
             if not status.endswith(" more"):
                 return rows
             after = " AFTER " + lines[-1][1:].split(",")[0]
+
+
+@contextlib.contextmanager
+def empty_server():
+    with tempfile.TemporaryDirectory(dir=".") as data:
+        server = start_server(data, STET_MEMORY="2G")
+        try:
+            yield Client()
+        finally:
+            server.kill()
+            server.wait()
+
+
+def check(client, request, reply):
+    status = client.send(request)[1]
+    assert status == reply, f"{request} gave {status}"
+
+
+def send_all(requests):
+    """Uses many connections, so that the writes share their waits for the disk."""
+
+    def send_share(first):
+        own = Client()
+        for request in requests[first::50]:
+            own.expect(request)
+
+    with ThreadPoolExecutor(50) as pool:
+        list(pool.map(send_share, range(50)))
