@@ -20,6 +20,25 @@ def undo_grown_keys(client):
         check(client, f"COMMIT {fix}", f"OK fix={fix} rows=16384")
 
 
-for case in [undo_grown_keys]:
+def grow_the_rows_in_the_way(client):
+    """Each row blocks 31 fields of the next, and each of those names it by its primary key."""
+    columns = [f"c{i}" for i in range(31)]
+    client.expect(f"CREATE TABLE t (id TEXT KEY, {', '.join(c + ' INT UNIQUE' for c in columns)})")
+    for start in range(0, 12_000, 4_000):
+        rows = (f'("{i}"' + f", {i}" * 31 + ")" for i in range(start, start + 4_000))
+        client.expect("INSERT INTO t VALUES " + ", ".join(rows))
+    client.expect("UPDATE t SET " + ", ".join(f"{c} = {c} + 1" for c in columns))
+    client.expect("PREVIEW")
+    client.expect("COMMIT 1")
+    client.expect('INSERT INTO t VALUES ("new"' + ", 0" * 31 + ")")
+
+    summary = f"pages=240 restore=0 overwritten=0 blocked={12_000 * 31} gone=0 already=0"
+    check(client, "UNDO 1", f"OK fix=2 {summary}")
+    grow_primary_keys(12_000)
+    client.expect("COMMIT 2", "ERR stale")
+    check(client, "UNDO 1", f"OK fix=3 {summary}")
+
+
+for case in [undo_grown_keys, grow_the_rows_in_the_way]:
     with empty_server() as client:
         case(client)
