@@ -7,7 +7,7 @@ pub data Reversal { change: Change, current: Version, obstacles: List<Obstacle> 
 
 // Another row has the key that this one had in `column`, and is going to keep it. `holder` is that
 // row's primary key, and `writer` gave it the key.
-pub data Obstacle { column: Size, holder: Value, writer: Writer }
+pub data Obstacle { column: Size, holder: Frozen<Value>, writer: Writer }
 
 fn Reversal.is_blocked_at(self, column: Size) -> Bool {
   @obstacles.any(obstacle => obstacle.column == column)

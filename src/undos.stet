@@ -5,6 +5,7 @@ import ./reversals { Obstacle, only_takes_back, Reversal }
 import ./rows { Change, FixNumber, Key, RowId, Version }
 import ./spans { max_text_bytes, Span }
 import ./state { differ_by, has_each_row_once, State }
+import ./values { Value }
 
 // Whether there's a reversal for each change on the span's pages, in order, which starts from its
 // row as it is.
@@ -65,6 +66,8 @@ fn add_obstacles(state: State, span: ProofOnly<Span>, edit reversals: List<Rever
     unreleased_key_stays(state, span, reversals, key)
   }
 
+  // A row can be in the way once for each of its keys, so its obstacles share one copy of its name.
+  var primary_keys = Map<RowId, Frozen<Value>>()
   while kept.pop() is some(key) {
     invariant reversals.size == old reversals.size and every at, reversal in reversals {
       reversal.change == (old reversals)[at].change
@@ -107,7 +110,7 @@ fn add_obstacles(state: State, span: ProofOnly<Span>, edit reversals: List<Rever
     (table_name, column, _, _) = key
     reversal.obstacles.push(Obstacle {
       column,
-      holder: holder[0].value,
+      holder: primary_keys.get_or_insert_by(holder_id, () => Frozen.of(holder[0].value)),
       writer: holder[column].writer,
     })
 
