@@ -1,7 +1,7 @@
 // Which of a fix's rows an undo covers, and how much text they may have.
 import ./paging { page_count, page_of, rows_on, rows_per_page }
 import ./rejection { Rejection }
-import ./rows { Change, FixNumber, longer_text_size }
+import ./rows { Change, FixNumber, longer_text, longer_text_size }
 import ./state { State }
 
 // An undo is saved in one step, with whole rows, which may have grown since its fix.
@@ -28,13 +28,20 @@ pub spec fn Span.includes(self, state: State, change: Change) -> Bool {
 
 pub spec fn Span.start(self) -> Int { (@first_page - 1) * rows_per_page }
 
+pub spec fn Span.end(self, state: State) -> Int {
+  row_count = state.fixes.row(@fix)?.row_count else 0
+  if @last_page is some(last) { min(last * rows_per_page, row_count) } else { row_count }
+}
+
 // Returns the span's rows, from one position in the record up to, but not including, another.
 pub fn Span.positions(self, state: State) -> (Size, Size) {
   claim succeeds == @exists_in(state)
   claim if succeeds and state.fixes.row(@fix) is some(fix) {
-    @start() == result.0 <= result.1 <= fix.row_count and every position in 0..fix.row_count {
-      @covers(position) == (result.0 <= position < result.1)
-    }
+    @start() == result.0 <= result.1 == @end(state)
+      and result.1 <= fix.row_count
+      and every position in 0..fix.row_count {
+        @covers(position) == (result.0 <= position < result.1)
+      }
   }
 
   row_count = state.fix(@fix).row_count
@@ -48,12 +55,29 @@ pub fn Span.positions(self, state: State) -> (Size, Size) {
   (from, to)
 }
 
+// The text that counts against the limit, in the rows between these positions in the record.
+pub spec fn Span.text_between(self, state: State, from: Int, to: Int) -> Int {
+  range_list(from, to).sum(position => if state.recorded(@fix, position) is some(change) {
+    longer_text(change.before, state.stored(change.id))
+  } else {
+    0
+  })
+}
+
+pub spec fn Span.fits(self, state: State) -> Bool {
+  @text_between(state, @start(), @end(state)) <= max_text_bytes
+}
+
 // Fails if the rows have too much text for one undo. It holds one row at a time, so that it can
 // refuse any amount.
 pub fn Span.check_size(self, state: State) {
+  claim succeeds == (@exists_in(state) and @fits(state))
+
   (from, to) = @positions(state)
   var text_bytes = 0
   for position in from..to {
+    invariant text_bytes == @text_between(state, from, position) <= max_text_bytes
+
     change = state.change_of(@fix, position)
     text_bytes += longer_text_size(change.before, state.version(change.id))
     if text_bytes > max_text_bytes {

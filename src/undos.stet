@@ -1,8 +1,8 @@
 // Works out what undoing a fix would do to the rows as they are now.
-part undo_proofs, undo_rules
+part undo_proofs, undo_rules, undo_sizes
 
 import ./reversals { Obstacle, only_takes_back, Reversal }
-import ./rows { Change, FixNumber, Key, RowId, Version }
+import ./rows { Change, FixNumber, Key, longer_text, longer_text_bounds, RowId, Version }
 import ./spans { max_text_bytes, Span }
 import ./state { differ_by, has_each_row_once, State }
 import ./values { Value }
@@ -29,17 +29,19 @@ pub fn plan(state: State, span: Span) -> List<Reversal> {
 
   // A preview and a commit both hold these, so they stay small however much the rows have grown.
   claim if succeeds {
-    result.sum(reversal => reversal.current.text_size()) <= max_text_bytes
-      and result.sum(reversal => reversal.change.before.text_size()) <= max_text_bytes
+    result.sum(reversal => reversal.current.all_text()) <= max_text_bytes
+      and result.sum(reversal => reversal.change.before.all_text()) <= max_text_bytes
   }
 
-  claim succeeds == span.exists_in(state)
+  claim succeeds == (span.exists_in(state) and span.fits(state))
 
   span.check_size(state)
   (from, to) = span.positions(state)
   var reversals = state.changes_of(span.fix, from, to)
     .map(change => Reversal { change, current: state.version(change.id) })
   add_obstacles(state, proof_only(span), edit reversals)
+  proof span_counts_its_rows(state, span, reversals, reversals.size)
+  proof all_text_is_counted(reversals)
   reversals
 }
 
