@@ -2,7 +2,9 @@
 import ./assignments { assign, Assignment }
 import ./conditions { all_hold, Condition }
 import ./rejection { Rejection }
-import ./rows { Cell, Change, FixNumber, is_marked, RowId, Version }
+import ./rows {
+  Cell, Change, FixNumber, is_marked, longer_text_bounds, RowId, text_to_undo, Version,
+}
 import ./schema { Name }
 import ./state { State }
 
@@ -47,9 +49,12 @@ pub fn plan(state: State, statements: [Statement], number: FixNumber) -> List<Ch
     every change in result { is_marked(change.before.cells(), change.after, number) }
   }
 
+  claim if succeeds { text_to_undo(result) <= max_text_bytes }
+
   var changes = List<Change>(), text_bytes = 0
   table_names = Set.of(statements.map(statement => statement.table_name)).keys()
   for done, table_name in table_names {
+    invariant text_to_undo(changes) <= text_bytes <= max_text_bytes
     invariant every id: RowId {
       if is_matched(state, statements, id) {
         includes(changes, id) or table_names[done..].has(id.0)
@@ -57,6 +62,7 @@ pub fn plan(state: State, statements: [Statement], number: FixNumber) -> List<Ch
     }
 
     for row in state.rows.all().under(table_name) {
+      invariant text_to_undo(changes) <= text_bytes <= max_text_bytes
       invariant every change in changes { starts_from_match(state, statements, change) }
       invariant every id: RowId {
         if is_matched(state, statements, id) {
@@ -67,6 +73,7 @@ pub fn plan(state: State, statements: [Statement], number: FixNumber) -> List<Ch
       before = row.value()
       :live(cells) = before else continue
       after = outcome(statements, table_name, cells, number) else continue
+      proof longer_text_bounds(before, after)
       text_bytes += before.text_size() + after.text_size()
       if changes.size == max_rows or text_bytes > max_text_bytes {
         fail Rejection(:limit, "a fix can have {max_rows} rows and {max_text_bytes} bytes of text")

@@ -2,8 +2,8 @@
 import ./fixes { Statement }
 import ./rejection { Rejection }
 import ./reversals { Reversal }
-import ./rows { Change, FixNumber, is_marked }
-import ./spans { Span }
+import ./rows { Change, FixNumber, is_marked, text_to_undo }
+import ./spans { max_text_bytes, Span }
 import ./state { differ_by, Fix, share_other_records, State }
 import ./undos
 
@@ -16,6 +16,7 @@ pub type Preview { pub readonly number: FixNumber, pub readonly source: Source }
 
 // An undo doesn't keep these, since they'd be two more copies of its rows while it's being saved.
 pub fn Preview.changes(self) -> List<Change> {
+  claim if @source is :fix(_, shown) { result == shown }
   claim if @source is :undo(_, reversals) { undos.come_from(result, reversals) }
 
   match @source {
@@ -64,7 +65,10 @@ pub fn of_undo(state: State, undone: Span, number: FixNumber) -> Preview {
 // many there were.
 pub fn Preview.commit(self, edit state: State, now: Moment, note: Str) -> Size {
   // A commit writes the previewed changes and no others. If it's refused, it writes nothing.
-  claim if succeeds { differ_by(old state, state, @changes()) }
+  claim if succeeds {
+    differ_by(old state, state, @changes()) and result == @changes().size
+  }
+
   claim if fails { identical(state, old state) }
 
   // Those same changes are what's recorded, for an undo and for SHOW.
@@ -99,6 +103,11 @@ pub fn Preview.commit(self, edit state: State, now: Moment, note: Str) -> Size {
     undos.restores_most(old state, undone, state)
   }
 
+  // With no edits in between, any commit can be undone whole, even an undo's.
+  claim if succeeds {
+    Span { fix: @number }.exists_in(state) and Span { fix: @number }.fits(state)
+  }
+
   claim if (old state).is_valid() { state.is_valid() }
 
   if not @is_current(state) {
@@ -118,6 +127,7 @@ pub fn Preview.commit(self, edit state: State, now: Moment, note: Str) -> Size {
     undos.all_is_restored_as_far(old state, undone, planned, changes, state)
   }
 
+  proof undos.record_counts_its_changes(state, @number, changes, changes.size)
   changes.size
 }
 
@@ -140,6 +150,8 @@ fn Preview.is_current(self, state: State) -> Bool {
   claim if succeeds and result and state.is_valid() {
     every change in @changes() { state.could_record(@number, change) }
   }
+
+  claim if succeeds and result { text_to_undo(@changes()) <= max_text_bytes }
 
   match @source {
     :fix(statements, previewed) => {

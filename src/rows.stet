@@ -140,6 +140,33 @@ proof fn bounds_before(a: Version, b: Version, end: Size) {
   if end > 0 { bounds_before(a, b, end - 1) }
 }
 
+// A version that has each of its fields from `a` or `b` adds no text to theirs.
+pub proof fn mix_has_no_more_text(a: Version, b: Version, mix: Version) {
+  require every at, cell in mix.cells() {
+    a.cells().get(at) == some(cell) or b.cells().get(at) == some(cell)
+  }
+
+  claim longer_text(b, mix) <= longer_text(a, b)
+
+  mix_before(a, b, mix, max(a.cells().size, b.cells().size))
+}
+
+proof fn mix_before(a: Version, b: Version, mix: Version, end: Size) {
+  require every at, cell in mix.cells() {
+    a.cells().get(at) == some(cell) or b.cells().get(at) == some(cell)
+  }
+
+  claim longer_text_before(b, mix, min(end, max(b.cells().size, mix.cells().size)))
+    <= longer_text_before(a, b, end)
+
+  if end > 0 { mix_before(a, b, mix, end - 1) }
+}
+
+// The text that an undo of these changes counts, while the rows are as they left them.
+pub spec fn text_to_undo(changes: [Change]) -> Int {
+  changes.sum(change => longer_text(change.before, change.after))
+}
+
 // Whether all that differs in `after` has this fix's mark.
 pub spec fn is_marked(before: [Cell], after: Version, number: FixNumber) -> Bool {
   :live(cells) = after else return after == :deleted(number)

@@ -64,6 +64,16 @@ pub proof fn undo_is_exact(
   prove is_allowed(fixed, Span { fix: number }, original)
 }
 
+// An undo of some pages writes no row that isn't on one of them.
+pub proof fn other_pages_are_kept(now: State, span: Span, next: State, id: RowId) {
+  require only_undoes(now, span, next)
+  claim next.stored(id) == now.stored(id) or any position: Int {
+    now.recorded(span.fix, position)?.id == some(id)
+      and span.first_page <= position / 50 + 1
+      and if span.last_page is some(last) { position / 50 + 1 <= last }
+  }
+}
+
 // A write whose mark is new at `earlier` outlasts the undo of any fix that had been committed by
 // then. So does a removal.
 pub proof fn later_writes_are_kept(earlier: State, span: Span, now: State, next: State, id: RowId) {

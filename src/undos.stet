@@ -2,7 +2,10 @@
 part undo_proofs, undo_rules, undo_sizes
 
 import ./reversals { Obstacle, only_takes_back, Reversal }
-import ./rows { Change, FixNumber, Key, longer_text, longer_text_bounds, RowId, Version }
+import ./rows {
+  Change, FixNumber, Key, longer_text, longer_text_bounds, mix_has_no_more_text, RowId,
+  text_to_undo, Version,
+}
 import ./spans { max_text_bytes, Span }
 import ./state { differ_by, has_each_row_once, State }
 import ./values { Value }
@@ -33,6 +36,7 @@ pub fn plan(state: State, span: Span) -> List<Reversal> {
       and result.sum(reversal => reversal.change.before.all_text()) <= max_text_bytes
   }
 
+  claim if succeeds { text_in(result) <= max_text_bytes }
   claim succeeds == (span.exists_in(state) and span.fits(state))
 
   span.check_size(state)
@@ -166,15 +170,21 @@ spec fn is_change_for(reversal: Reversal, change: Change) -> Bool {
 // Leaves out the rows in which nothing can be restored.
 pub fn changes_for(reversals: [Reversal]) -> List<Change> {
   claim come_from(result, reversals)
+  claim text_to_undo(result) <= text_in(reversals)
   claim if has_each_row_once(reversals.map(reversal => reversal.change)) {
     has_each_row_once(result)
   }
 
-  reversals
-    .map(reversal => Change {
-      id: reversal.change.id,
-      before: reversal.current,
-      after: reversal.restored(),
-    })
-    .filter(change => change.after != change.before)
+  changes = reversals.map(reversal => Change {
+    id: reversal.change.id,
+    before: reversal.current,
+    after: reversal.restored(),
+  })
+
+  prove if has_each_row_once(reversals.map(reversal => reversal.change)) {
+    has_each_row_once(changes)
+  }
+
+  proof undo_adds_no_text(reversals, changes)
+  changes.filter(change => change.after != change.before)
 }
