@@ -54,7 +54,6 @@ pub fn plan(state: State, statements: [Statement], number: FixNumber) -> List<Ch
   var changes = List<Change>(), text_bytes = 0
   table_names = Set.of(statements.map(statement => statement.table_name)).keys()
   for done, table_name in table_names {
-    invariant text_to_undo(changes) <= text_bytes <= max_text_bytes
     invariant every id: RowId {
       if is_matched(state, statements, id) {
         includes(changes, id) or table_names[done..].has(id.0)

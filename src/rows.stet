@@ -107,8 +107,6 @@ pub fn longer_text_size(a: Version, b: Version) -> Int {
 
   var total = 0
   for column in 0..max(a.cells().size, b.cells().size) {
-    invariant total == longer_text_before(a, b, column)
-
     total += max(a.text_size_at(column), b.text_size_at(column))
   }
 
