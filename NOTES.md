@@ -1,13 +1,5 @@
 # Notes
 
-## Open questions about the spec
-- **How long may a commit hold up other writers?** The limits allow one that takes 40 s, during which reads go on and every write waits. The alternative is a lower limit on rows or keys, which would refuse some large fixes.
-- **Who may connect?** The spec names no users. There's no sign-in, so the server listens on 127.0.0.1 only, and a fix doesn't record who made it.
-- **Is it a later edit if a field is given the value that it has, or is changed and changed back?** We say yes, since someone chose that value. An undo leaves such a field alone, and it makes a preview of its row stale.
-- **Does a later fix still count once it has been undone?** We say no, so that fixes can be undone from the newest to the oldest. Nor does the undo that took it back count as an edit, so after both, an earlier preview can still be committed, and an older undo can be undone over it.
-- **Does a change to a column that a fix doesn't mention make its row "differ"?** We say yes, and refuse the commit.
-- **If only part of a fix can be undone, is that part undone?** We say yes, after a preview that shows what's left out. The rest can be undone later.
-
 ## Rules that must always hold
 1. A commit writes exactly the changes that I previewed, and nothing changes until I commit.
 2. My commit is refused if the rows that match its conditions differ from those that I previewed.
@@ -19,6 +11,12 @@
 8. There's a way to undo a fix however much its rows have grown, though it may take several undos. Refusing one for its size doesn't run out of memory, and nor does refusing the commit of one whose rows have grown since its preview.
 
 ## Other rules
+- There's no sign-in, so the server listens on 127.0.0.1 only, and a fix doesn't record who made it.
+- A commit within the limits may hold up every other write for 40 s. Reads go on.
+- It's a later edit even if a field is given the value that it has, or is changed and changed back. An undo leaves such a field alone, and it makes a preview of its row stale.
+- A later fix no longer counts once it has been undone, so fixes can be undone from the newest to the oldest. Nor does the undo that took it back count as an edit, so after both, an earlier preview can still be committed, and an older undo can be undone over it.
+- A change to any column of a previewed row makes it differ, even one that the fix doesn't mention.
+- If only part of a fix can be undone, that part is, after a preview that shows what's left out. The rest can be undone later.
 - A row keeps its identity when its primary key changes. A new row with an old key is a different row, which an undo never touches.
 - Only a fix can be undone. INSERT, EDIT and REMOVE can't.
 - A fix counts every row that it matches as changed, even if the values stay the same.
