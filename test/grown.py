@@ -60,6 +60,19 @@ def grow_after_the_preview(client):
     client.expect("PAGE 1", "ERR order")
 
 
+def undo_the_largest_pages(client):
+    columns = [f"c{i}" for i in range(31)]
+    client.expect(f"CREATE TABLE t (id TEXT KEY, {', '.join(c + ' TEXT' for c in columns)})")
+    client.expect("INSERT INTO t VALUES " + ", ".join(f'("{i}"{", NULL" * 31})' for i in range(550)))
+    client.expect("UPDATE t SET id = id")
+    client.expect("PREVIEW")
+    client.expect("COMMIT 1")
+    settings = ", ".join(f'{c} = "{"x" * 4_096}"' for c in columns)
+    send_all([f'EDIT t "{i}" SET id = "{i:x<4096}", {settings}' for i in range(550)])
+    check(client, "UNDO 1", TOO_MUCH_TEXT.format(1, 10))
+    client.expect("UNDO 1 PAGES 11 TO 11", "OK fix=3 pages=1 restore=0 overwritten=50 ")
+
+
 def measure_drawn_rows(client):
     """Each field counts the longer of its two texts, in bytes, whatever has become of its row."""
     rng = random.Random(1)
@@ -99,6 +112,12 @@ def measure_drawn_rows(client):
     client.expect(f"UNDO 1 PAGES {first} TO {last}")
 
 
-for case in [undo_in_parts, undo_at_the_limit, grow_after_the_preview, measure_drawn_rows]:
+for case in [
+    undo_in_parts,
+    undo_at_the_limit,
+    grow_after_the_preview,
+    undo_the_largest_pages,
+    measure_drawn_rows,
+]:
     with empty_server() as client:
         case(client)
