@@ -40,7 +40,7 @@ pub fn of_fix(state: State, statements: [Statement], number: FixNumber) -> Previ
 }
 
 pub fn of_undo(state: State, undone: Span, number: FixNumber) -> Preview {
-  // Every obstacle is found, so the undo of a fix is never refused for a key.
+  // Every obstacle is found, so an undo is never refused for a key.
   claim if state.is_valid() { succeeds == (undone.exists_in(state) and undone.fits(state)) }
 
   // It's an undo of the pages that were asked for, and shows each of their rows as it is.
