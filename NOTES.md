@@ -1,14 +1,20 @@
 # Notes
 
+## Open questions
+- Should there be a way to give up on waiting rows? If they're all gone or no longer match, their resume is empty and can't be committed, so `FIXES` goes on showing `waiting=k`.
+- Are an undo's obstacles compared before or after its `changed` rows are skipped? For now it's after, so a row stays in the preview if a skipped row still blocks it just as its page says.
+
 ## Rules that must always hold
-1. A commit writes exactly the changes that I previewed, and nothing changes until I commit.
-2. My commit is refused if the rows that match its conditions differ from those that I previewed.
+1. A commit writes exactly the changes that I previewed and didn't skip, as they were first shown, and nothing changes until I commit.
+2. My commit is refused if the rows that match its conditions differ from those that I previewed. Only skipped rows don't count, and in a resume, rows that aren't waiting.
 3. Undoing a fix never overwrites a later edit.
 4. No two rows ever have the same key, even after an undo.
 5. With no edits in between, `UNDO fix` is never refused for its size, and restores every row exactly. That includes undoing an undo that was within the limit on text. Otherwise an undo restores every field that rules 3 and 4 allow.
 6. A fix is saved whole or not at all. Once it's confirmed, it survives a crash, and so does what's needed to undo it.
-7. An undo of some pages writes no row outside them. Within them, it restores every field that rules 3 and 4 allow.
+7. An undo of some pages writes no row outside them, and a skipped row is outside. Within them, it restores every field that rules 3 and 4 allow.
 8. There's a way to undo a fix however much its rows have grown, though it may take several undos. Refusing one for its size doesn't run out of memory, and nor does refusing the commit of one whose rows have grown since its preview.
+9. With no write in between, a commit after a successful `SKIP STALE` goes through, unless it's empty or the store can't save it. If it would have gone through anyway, nothing more is skipped.
+10. A fix and its chain of resumes never change a row twice, whatever the races or crashes.
 
 ## Other rules
 - There's no sign-in, so the server listens on 127.0.0.1 only, and a fix doesn't record who made it.
@@ -22,13 +28,18 @@
 - A fix counts every row that it matches as changed, even if the values stay the same.
 - Keys only have to be unique once all of a fix's statements have run, so rows can trade them. Any number of rows can have NULL in a UNIQUE column.
 - A commit is also refused if another row has taken a key that it needs, or if it would change nothing.
-- An undo's commit is refused if any row that it covers has been written since the preview, or if the obstacles have changed.
+- An undo's commit is refused if any row that it covers and hasn't skipped has been written since the preview, or if the obstacles have changed.
 - A deleted row is brought back whole or not at all.
 - A rejected statement leaves the session's earlier ones in place. An accepted one ends the preview.
-- UNDO is refused while the session has statements that aren't committed or discarded.
+- UNDO and RESUME are refused while the session has statements that aren't committed or discarded.
 - Unless 1 ≤ a ≤ b ≤ the fix's last page, `UNDO fix PAGES a TO b` gets `ERR missing`. As for a fix that doesn't exist, that uses no number, and leaves the session's preview in place.
+- A `RESUME` with no rows waiting gets `ERR missing`, uses no number, and leaves the session's preview in place.
+- A waiting row keeps its identity, and counts in `waiting=k` even if it's gone or no longer matches.
+- A waiting row that a resume omitted makes it stale if it matches again, and `SKIP STALE` skips it as `new`.
+- A row that a resume skips from the start doesn't count toward its text, and can't have it refused for a repeated or NULL key. A sum that overflows in any waiting row does.
+- An undo's pages can name several rows by one key, and `SKIP FROM` skips them all. A row that gains an obstacle is skipped whole, even if it was blocked already.
 - A commit doesn't require that every page was read.
-- A `PREVIEW` or an `UNDO` that's over a limit still uses up a number, and ends the session's preview.
+- A `PREVIEW`, an `UNDO` or a `RESUME` that's over a limit still uses up a number, and ends the session's preview.
 - Every preview uses up a fix number, so the committed ones have gaps, and are in the order of their previews. While the disk is full, nothing can be previewed.
 - A preview lists rows by table, in the order that they were inserted. A fix names a row by the primary key that it had before, and an undo by the one that it has now, if it's live.
 - The origin that an undo's page gives for a value is the write that first made it, even if an undo has since put it back.
