@@ -47,6 +47,32 @@ pub fn with_users(scenario: fn()) {
   })
 }
 
+// Starts a server with a table t, whose rows have ids from 1 up.
+pub fn with_rows(count: Size, scenario: fn()) {
+  with_server(() => {
+    rows = List.filled_by(count, at => "({at + 1}, 0, 0)").join(", ")
+    write_all(["CREATE TABLE t (id INT KEY, n INT, seen INT)", "INSERT INTO t VALUES {rows}"])
+    scenario()
+  })
+}
+
+pub const credit = "UPDATE t SET n = n + 50 WHERE n < 100"
+
+// Returns t's rows on one line.
+pub fn all_rows() -> Text {
+  send("reader", "SELECT * FROM t").cut_last('\n').0.replace("\n", " ")
+}
+
+pub fn write_all(requests: [Str]) {
+  for request in requests { expect (request, send("app", request)) == (request, "OK") }
+}
+
+// Adds a statement to the connection's fix, and previews that.
+pub fn preview(connection: Str, statement: Str) {
+  expect send(connection, statement).starts_with("OK statements=")
+  expect send(connection, "PREVIEW").starts_with("OK fix=")
+}
+
 // Submits the statements as one fix, previews it and commits it. Returns its number.
 pub fn commit_fix(statements: [Str]) -> Int {
   for at, statement in statements { expect send("fixer", statement) == "OK statements={at + 1}" }

@@ -16,6 +16,16 @@ pub type Action = update(List<Assignment>) | delete
 
 pub data Statement { table_name: Name, conditions: List<Condition>, action: Action }
 
+// The rows that a fix's statements apply to. Any other counts as outside their conditions.
+pub data Scope { skipped: Set<RowId> = Set() }
+
+pub fn Scope.has(self, id: RowId) -> Bool { not @skipped.has(id) }
+
+// Returns the statements' tables, in the order that a preview lists them.
+pub fn tables_of(statements: [Statement]) -> Set<Name> {
+  Set.of(statements.map(statement => statement.table_name))
+}
+
 spec fn any_matches(statements: [Statement], table_name: Name, cells: [Cell]) -> Bool {
   any statement in statements {
     statement.table_name == table_name
@@ -23,12 +33,17 @@ spec fn any_matches(statements: [Statement], table_name: Name, cells: [Cell]) ->
   }
 }
 
-spec fn is_matched(state: State, statements: [Statement], id: RowId) -> Bool {
-  state.stored(id) is :live(cells) and any_matches(statements, id.0, cells)
+spec fn is_matched(state: State, statements: [Statement], scope: Scope, id: RowId) -> Bool {
+  scope.has(id) and state.stored(id) is :live(cells) and any_matches(statements, id.0, cells)
 }
 
-spec fn starts_from_match(state: State, statements: [Statement], change: Change) -> Bool {
-  is_matched(state, statements, change.id) and change.before == state.stored(change.id)
+spec fn starts_from_match(
+  state: State,
+  statements: [Statement],
+  scope: Scope,
+  change: Change,
+) -> Bool {
+  is_matched(state, statements, scope, change.id) and change.before == state.stored(change.id)
 }
 
 spec fn includes(changes: [Change], id: RowId) -> Bool {
@@ -36,15 +51,26 @@ spec fn includes(changes: [Change], id: RowId) -> Bool {
 }
 
 // Whether the changes start from just the rows that match the statements, exactly as those are.
-pub spec fn start_from_matches(state: State, statements: [Statement], changes: [Change]) -> Bool {
-  every change in changes { starts_from_match(state, statements, change) } and every id: RowId {
-    not is_matched(state, statements, id) or includes(changes, id)
-  }
+pub spec fn start_from_matches(
+  state: State,
+  statements: [Statement],
+  scope: Scope,
+  changes: [Change],
+) -> Bool {
+  every change in changes { starts_from_match(state, statements, scope, change) }
+    and every id: RowId {
+      not is_matched(state, statements, scope, id) or includes(changes, id)
+    }
 }
 
 // Returns a change for each row that a statement matches, even if its values stay the same.
-pub fn plan(state: State, statements: [Statement], number: FixNumber) -> List<Change> {
-  claim if succeeds { start_from_matches(state, statements, result) }
+pub fn plan(
+  state: State,
+  statements: [Statement],
+  scope: Scope,
+  number: FixNumber,
+) -> List<Change> {
+  claim if succeeds { start_from_matches(state, statements, scope, result) }
   claim if succeeds {
     every change in result { is_marked(change.before.cells(), change.after, number) }
   }
@@ -52,23 +78,24 @@ pub fn plan(state: State, statements: [Statement], number: FixNumber) -> List<Ch
   claim if succeeds { text_to_undo(result) <= max_text_bytes }
 
   var changes = List<Change>(), text_bytes = 0
-  table_names = Set.of(statements.map(statement => statement.table_name)).keys()
+  table_names = tables_of(statements).keys()
   for done, table_name in table_names {
     invariant every id: RowId {
-      if is_matched(state, statements, id) {
+      if is_matched(state, statements, scope, id) {
         includes(changes, id) or table_names[done..].has(id.0)
       }
     }
 
     for row in state.rows.all().under(table_name) {
       invariant text_to_undo(changes) <= text_bytes <= max_text_bytes
-      invariant every change in changes { starts_from_match(state, statements, change) }
+      invariant every change in changes { starts_from_match(state, statements, scope, change) }
       invariant every id: RowId {
-        if is_matched(state, statements, id) {
+        if is_matched(state, statements, scope, id) {
           includes(changes, id) or _rest.rows_left().has(id) or table_names[done + 1..].has(id.0)
         }
       }
 
+      if not scope.has(row.key()) { continue }
       before = row.value()
       :live(cells) = before else continue
       after = outcome(statements, table_name, cells, number) else continue

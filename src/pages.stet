@@ -3,9 +3,10 @@ import ./paging { page_count, page_of, rows_on }
 import ./previews { Preview }
 import ./replies { listing, row_literal }
 import ./reversals { Finding, Reversal, Verdict }
-import ./rows { Change, FixNumber, Version, Writer }
+import ./rows { Change, FixNumber, RowId, Version, Writer }
 import ./schema { Schema }
 import ./state { State }
+import ./values { Value }
 
 fn show_page(lines: [Text], page: Int, row_count: Size) -> Text {
   listing(lines, "page={page} pages={page_count(row_count)}")
@@ -13,7 +14,7 @@ fn show_page(lines: [Text], page: Int, row_count: Size) -> Text {
 
 pub fn summary(preview: Preview) -> Text {
   match preview.source {
-    :fix(_, changes) => {
+    :fix(_, _, changes) => {
       updated = changes.count(change => change.after.is_live())
       "OK fix={preview.number} pages={page_count(changes.size)} updated={updated} deleted={changes.size - updated}"
     }
@@ -26,9 +27,13 @@ pub fn summary(preview: Preview) -> Text {
   }
 }
 
+pub fn summary_with_skips(preview: Preview) -> Text {
+  "{summary(preview)} skipped={preview.skipped.size}"
+}
+
 pub fn of_preview(state: State, preview: Preview, page: Int) -> Text {
   // Every row's lines are on its page.
-  claim if preview.source is :fix(_, changes) {
+  claim if preview.source is :fix(_, _, changes) {
     every position, change in changes {
       if page_of(position) == page {
         succeeds and every line in change_lines(state, change) { result.contains(line) }
@@ -45,7 +50,7 @@ pub fn of_preview(state: State, preview: Preview, page: Int) -> Text {
   }
 
   match preview.source {
-    :fix(_, changes) => {
+    :fix(_, _, changes) => {
       (from, to) = rows_on(page, changes.size)
       lines = changes[from..to].flat_map(change => change_lines(state, change))
       show_page(lines, page, changes.size)
@@ -56,6 +61,13 @@ pub fn of_preview(state: State, preview: Preview, page: Int) -> Text {
       show_page(lines, page, reversals.size)
     }
   }
+}
+
+pub fn of_skipped(preview: Preview, page: Int) -> Text {
+  (from, to) = rows_on(page, preview.skipped.size)
+  lines =
+    preview.skipped[from..to].map(skip => "{skip.reason.name} {row_label(skip.id, skip.name)}")
+  show_page(lines, page, preview.skipped.size)
 }
 
 pub fn of_fix(state: State, number: FixNumber, page: Int) -> Text {
@@ -69,11 +81,7 @@ fn schema_of(state: State, change: Change) -> Schema {
   state.schemas.get(change.id.0) else panic("a table is never dropped")
 }
 
-// Names a row by its table and its primary key, in the first of these versions that's live.
-fn row_label(schema: Schema, versions: [Version]) -> Text {
-  version = versions.first_where(it => it.is_live()) else panic("a change has a live version")
-  "{schema.name} {version.cells()[0].value.literal()}"
-}
+fn row_label(id: RowId, name: Value) -> Text { "{id.0} {name.literal()}" }
 
 // ## A fix
 
@@ -88,7 +96,7 @@ fn change_lines(state: State, change: Change) -> List<Text> {
   }
 
   schema = schema_of(state, change)
-  label = row_label(schema, [change.before, change.after])
+  label = row_label(change.id, change.name())
   :live(before) = change.before else return ["insert {label} {row_literal(change.after.cells())}"]
   :live(after) = change.after else return ["delete {label} {row_literal(before)}"]
 
@@ -102,7 +110,7 @@ fn change_lines(state: State, change: Change) -> List<Text> {
 
 fn update_line(schema: Schema, change: Change, column: Size) -> Text {
   step = "{part_of(change.before, column)} -> {part_of(change.after, column)}"
-  "update {row_label(schema, [change.before])} {schema.columns[column].name} {step}"
+  "update {row_label(change.id, change.name())} {schema.columns[column].name} {step}"
 }
 
 // ## An undo
@@ -112,7 +120,7 @@ fn reversal_lines(state: State, reversal: Reversal) -> List<Text> {
 
   change = reversal.change
   schema = schema_of(state, change)
-  label = row_label(schema, [reversal.current, change.after, change.before])
+  label = row_label(change.id, reversal.name())
   reversal.findings().map(finding => {
     column_name = if finding.column is some(at) { schema.columns[at].name[..] } else { "*" }
     step = "{part_of(change.after, finding.column)} -> {part_of(change.before, finding.column)}"

@@ -1,42 +1,57 @@
 // A preview holds the changes that a session reviews. Only this module can make or alter one.
-import ./fixes { Statement }
+import ./fixes { Scope, Statement }
 import ./rejection { Rejection }
 import ./reversals { Reversal }
-import ./rows { Change, FixNumber, is_marked, text_to_undo }
+import ./rows { Change, FixNumber, is_marked, RowId, text_to_undo }
+import ./schema { Name }
+import ./skips { Entry, Skip }
 import ./spans { max_text_bytes, Span }
 import ./state { differ_by, Fix, share_other_records, State }
 import ./undos
 
 // What was asked for, and what was worked out from it.
 pub type Source =
-  | fix(statements: List<Statement>, changes: List<Change>)
+  | fix(statements: List<Statement>, scope: Scope, changes: List<Change>)
   | undo(of: Span, reversals: List<Reversal>)
 
-pub type Preview { pub readonly number: FixNumber, pub readonly source: Source }
+pub type Preview {
+  pub readonly number: FixNumber,
+  pub readonly source: Source,
+  pub readonly skipped: List<Skip> = [],
+  table_order: Set<Name>,  // This keeps a table's place once its rows have all been skipped.
+}
 
 // An undo doesn't keep these, since they'd be two more copies of its rows while it's being saved.
 pub fn Preview.changes(self) -> List<Change> {
-  claim if @source is :fix(_, shown) { result == shown }
+  claim if @source is :fix(_, _, shown) { result == shown }
   claim if @source is :undo(_, reversals) { undos.come_from(result, reversals) }
 
   match @source {
-    :fix(_, changes) => changes
+    :fix(_, _, changes) => changes
     :undo(_, reversals) => undos.changes_for(reversals)
   }
 }
 
 pub fn of_fix(state: State, statements: [Statement], number: FixNumber) -> Preview {
-  claim if fixes.plan(state, statements, number) returns changes {
+  claim if fixes.plan(state, statements, Scope {}, number) returns changes {
     succeeds == state.has_room_for(changes)
       and if succeeds { result.changes() == changes and result.number == number }
   }
 
   // The commit checks the statements that are kept here, including any that match nothing yet.
-  claim if succeeds { result.source is :fix(kept, _) and kept[..] == statements }
+  claim if succeeds {
+    result.source is :fix(kept, scope, _)
+      and kept[..] == statements
+      and every id: RowId { scope.has(id) }
+  }
 
-  changes = fixes.plan(state, statements, number)
+  changes = fixes.plan(state, statements, Scope {}, number)
   state.check_keys(changes)
-  Preview { number, source: :fix(statements, changes) }
+  Preview {
+    number,
+    source: :fix(statements, Scope {}, changes),
+    table_order: fixes.tables_of(statements),
+  }
 }
 
 pub fn of_undo(state: State, undone: Span, number: FixNumber) -> Preview {
@@ -58,8 +73,42 @@ pub fn of_undo(state: State, undone: Span, number: FixNumber) -> Preview {
   }
 
   state.check_keys(changes)
-  Preview { number, source: :undo(undone, reversals) }
+  table_order = Set.of(reversals.map(reversal => reversal.change.id.0))
+  Preview { number, source: :undo(undone, reversals), table_order }
 }
+
+// ## Skipping
+
+// Describes the rows that haven't been skipped.
+pub fn Preview.entries(self) -> List<Entry> {
+  match @source {
+    :fix(_, _, changes) => changes.map(change => Entry { id: change.id, name: change.name() })
+    :undo(_, reversals) =>
+      reversals.map(reversal => Entry { id: reversal.change.id, name: reversal.name() })
+  }
+}
+
+// Takes these rows off the pages, and out of what a commit checks.
+pub fn Preview.skip(edit self, take more: List<Skip>) {
+  ids = Set.of(more.map(skip => skip.id))
+  match edit @source {
+    :fix(_, scope, changes) => {
+      scope.skipped.add_all(ids)
+      changes.retain(change => not ids.has(change.id))
+    }
+    :undo(undone, reversals) => {
+      undone.skipped.add_all(ids)
+      reversals.retain(reversal => not ids.has(reversal.change.id))
+    }
+  }
+
+  @skipped.append(more)
+  @skipped.sort_by(skip => {
+    (@table_order.position(skip.id.0) else panic("a skip is from one of the tables"), skip.id.1)
+  })
+}
+
+// ## Committing
 
 // Writes the preview's changes, if working them out again would give the same ones. Returns how
 // many there were.
@@ -77,19 +126,19 @@ pub fn Preview.commit(self, edit state: State, now: Moment, note: Str) -> Size {
   }
 
   // A fix only goes through if the rows that match it now are the ones that were previewed.
-  claim if succeeds and @source is :fix(statements, _) {
-    fixes.start_from_matches(old state, statements, @changes())
+  claim if succeeds and @source is :fix(statements, scope, _) {
+    fixes.start_from_matches(old state, statements, scope, @changes())
   }
 
   // It does go through if it would still make the same changes, and their keys are free.
-  claim if @source is :fix(statements, _)
-      and fixes.plan(old state, statements, @number) returns changes {
+  claim if @source is :fix(statements, scope, _)
+      and fixes.plan(old state, statements, scope, @number) returns changes {
     succeeds
       == (changes == @changes() and not changes.is_empty() and (old state).has_room_for(changes))
   }
 
   // No earlier fix left the mark that this one leaves on what it writes.
-  claim if succeeds and (old state).is_valid() and @source is :fix(_, _) {
+  claim if succeeds and (old state).is_valid() and @source is :fix(_, _, _) {
     (old state).is_new_mark(:fix(@number))
       and every change in @changes() { is_marked(change.before.cells(), change.after, @number) }
   }
@@ -132,13 +181,13 @@ pub fn Preview.commit(self, edit state: State, now: Moment, note: Str) -> Size {
 }
 
 fn Preview.is_current(self, state: State) -> Bool {
-  claim if @source is :fix(statements, _)
-      and fixes.plan(state, statements, @number) returns changes {
+  claim if @source is :fix(statements, scope, _)
+      and fixes.plan(state, statements, scope, @number) returns changes {
     succeeds and result == (changes == @changes())
   }
 
-  claim if succeeds and result and @source is :fix(statements, _) {
-    fixes.start_from_matches(state, statements, @changes())
+  claim if succeeds and result and @source is :fix(statements, scope, _) {
+    fixes.start_from_matches(state, statements, scope, @changes())
       and every change in @changes() { is_marked(change.before.cells(), change.after, @number) }
   }
 
@@ -154,9 +203,9 @@ fn Preview.is_current(self, state: State) -> Bool {
   claim if succeeds and result { text_to_undo(@changes()) <= max_text_bytes }
 
   match @source {
-    :fix(statements, previewed) => {
+    :fix(statements, scope, previewed) => {
       // The statements worked on the previewed rows, so they can only fail on different ones.
-      changes = fixes.plan(state, statements, @number) catch Rejection(_) { return false }
+      changes = fixes.plan(state, statements, scope, @number) catch Rejection(_) { return false }
       changes == previewed
     }
     :undo(undone, reversals) => {

@@ -24,6 +24,8 @@ pub type Request =
   | preview
   | undo(Span)
   | page(Int)
+  | skip_from(table_name: Name, names: Set<Value>)
+  | skipped(page: Int)
   | commit(number: FixNumber, note: Text)
   | discard
   | list_fixes(before: FixNumber?)
@@ -71,6 +73,8 @@ pub fn parse(line: [u8], state: State) -> Request {
     "PREVIEW" => :preview
     "UNDO" => :undo(parse_span(edit input))
     "PAGE" => :page(input.integer())
+    "SKIP" => parse_skip(edit input, state)
+    "SKIPPED" => :skipped(input.integer())
     "COMMIT" => {
       number = FixNumber(input.integer())
       :commit(number, if input.accept("NOTE") { input.quoted_text() } else { "" })
@@ -191,6 +195,12 @@ fn parse_span(edit input: Scanner) -> Span {
   Span { fix, first_page, last_page: input.integer() }
 }
 
+fn parse_skip(edit input: Scanner, state: State) -> Request {
+  input.demand("FROM")
+  schema = state.schema(input.name())
+  :skip_from(schema.name, parse_choices(edit input, schema.columns[0]))
+}
+
 // Without a WHERE there are no conditions, so every row matches.
 fn parse_where(edit input: Scanner, schema: Schema) -> List<Condition> {
   var conditions = List<Condition>()
@@ -213,13 +223,7 @@ fn parse_test(edit input: Scanner, column: Column) -> Test {
     return if is_negated { :is_not_null } else { :is_null }
   }
 
-  if input.accept("IN") {
-    input.demand("(")
-    var choices = Set.of([parse_non_null(edit input, column)])
-    while input.accept(",") { choices.add(parse_non_null(edit input, column)) }
-    input.demand(")")
-    return :one_of(choices)
-  }
+  if input.accept("IN") { return :one_of(parse_choices(edit input, column)) }
 
   for comparison in Comparison.all {
     if input.accept(comparison.symbol) {
@@ -228,6 +232,14 @@ fn parse_test(edit input: Scanner, column: Column) -> Test {
   }
 
   fail input.expected("a comparison, IN or IS")
+}
+
+fn parse_choices(edit input: Scanner, column: Column) -> Set<Value> {
+  input.demand("(")
+  var choices = Set.of([parse_non_null(edit input, column)])
+  while input.accept(",") { choices.add(parse_non_null(edit input, column)) }
+  input.demand(")")
+  choices
 }
 
 fn parse_value(edit input: Scanner, column: Column) -> Value {

@@ -9,6 +9,11 @@ pub data Reversal { change: Change, current: Version, obstacles: List<Obstacle> 
 // row's primary key, and `writer` gave it the key.
 pub data Obstacle { column: Size, holder: Frozen<Value>, writer: Writer }
 
+// The primary key by which a page names the row.
+pub fn Reversal.name(self) -> Value {
+  @current.primary_key() else @change.after.primary_key() else @change.name()
+}
+
 fn Reversal.is_blocked_at(self, column: Size) -> Bool {
   @obstacles.any(obstacle => obstacle.column == column)
 }

@@ -87,6 +87,13 @@ pub fn Version.cells(self) -> [Cell] {
   if self is :live(cells) { cells[..] } else { [] }
 }
 
+pub fn Version.primary_key(self) -> Value? { @cells().first()?.value }
+
+// The primary key by which a page names the row.
+pub fn Change.name(self) -> Value {
+  @before.primary_key() else @after.primary_key() else panic("a change has a live version")
+}
+
 // Whether the row has a primary key, and a cell for each column that agrees with that column.
 pub fn Version.fits(self, schema: Schema) -> Bool {
   :live(cells) = self else return true

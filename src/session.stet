@@ -10,6 +10,7 @@ import ./protocol
 import ./queries
 import ./rejection { Rejection }
 import ./rows { FixNumber }
+import ./skips { Skip }
 import ./spans { Span }
 import ./state { database, State }
 
@@ -33,10 +34,10 @@ pub fn Session.respond(edit self, line: [u8]) -> Text {
     :add_statement(statement) => @add_statement(statement)
     :preview => @preview_fix()
     :undo(undone) => @preview_undo(undone)
-    :page(page) => {
-      preview = @preview else fail Rejection(:order, "there's no preview")
-      pages.of_preview(database.state(), preview, page)
-    }
+    :page(page) => pages.of_preview(database.state(), @preview else fail no_preview(), page)
+    :skip_from(table_name, names) =>
+      @skip((preview, _) => skips.by_name(preview.entries(), table_name, names))
+    :skipped(page) => pages.of_skipped(@preview else fail no_preview(), page)
     :commit(number, note) => @commit(number, note)
     :discard => {
       self = Session()
@@ -82,6 +83,18 @@ fn Session.review(edit self, take preview: Preview) -> Text {
   reply = pages.summary(preview)
   @preview = preview
   reply
+}
+
+fn no_preview() -> Rejection { Rejection(:order, "there's no preview") }
+
+fn Session.skip(
+  edit self,
+  choose: pure fn(Preview, State) -> List<Skip> fails Rejection allowing marks.Rows,
+) -> Text {
+  edit preview = @preview else fail no_preview()
+  chosen = read(state => choose(preview, state))
+  preview.skip(chosen)
+  pages.summary_with_skips(preview)
 }
 
 fn Session.commit(edit self, number: FixNumber, note: Str) -> Text {

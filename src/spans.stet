@@ -1,14 +1,20 @@
 // Which of a fix's rows an undo covers, and how much text they may have.
 import ./paging { page_count, page_of, rows_on, rows_per_page }
 import ./rejection { Rejection }
-import ./rows { Change, FixNumber, longer_text, longer_text_size }
+import ./rows { Change, FixNumber, longer_text, longer_text_size, RowId }
 import ./state { State }
 
 // An undo is saved in one step, with whole rows, which may have grown since its fix.
 pub const max_text_bytes = 64 << 20
 
 // Some pages of a fix's record, with both ends included. With no last page, it runs to the end.
-pub data Span { fix: FixNumber, first_page: Int = 1, last_page: Int? = none }
+// A row that's skipped is outside it, whatever its page.
+pub data Span {
+  fix: FixNumber,
+  first_page: Int = 1,
+  last_page: Int? = none,
+  skipped: Set<RowId> = Set(),
+}
 
 pub spec fn Span.exists_in(self, state: State) -> Bool {
   state.fixes.row(@fix) is some(fix)
@@ -21,7 +27,7 @@ pub spec fn Span.covers(self, position: Int) -> Bool {
 }
 
 pub spec fn Span.includes(self, state: State, change: Change) -> Bool {
-  any position: Int {
+  not @skipped.has(change.id) and any position: Int {
     @covers(position) and state.recorded(@fix, position) == some(change)
   }
 }
@@ -55,13 +61,25 @@ pub fn Span.positions(self, state: State) -> (Size, Size) {
   (from, to)
 }
 
+// Returns what the fix did to the span's rows.
+pub fn Span.changes(self, state: State) -> List<Change> {
+  (from, to) = @positions(state)
+  var changes = state.changes_of(@fix, from, to)
+  changes.retain(change => not @skipped.has(change.id))
+  changes
+}
+
 // The text that counts against the limit, in the rows between these positions in the record.
 pub spec fn Span.text_between(self, state: State, from: Int, to: Int) -> Int {
-  range_list(from, to).sum(position => if state.recorded(@fix, position) is some(change) {
-    longer_text(change.before, state.stored(change.id))
-  } else {
-    0
-  })
+  range_list(from, to)
+    .sum(
+      position => if state.recorded(@fix, position) is some(change)
+          and not @skipped.has(change.id) {
+        longer_text(change.before, state.stored(change.id))
+      } else {
+        0
+      }
+    )
 }
 
 pub spec fn Span.fits(self, state: State) -> Bool {
@@ -79,6 +97,7 @@ pub fn Span.check_size(self, state: State) {
     invariant text_bytes == @text_between(state, from, position) <= max_text_bytes
 
     change = state.change_of(@fix, position)
+    if @skipped.has(change.id) { continue }
     text_bytes += longer_text_size(change.before, state.version(change.id))
     if text_bytes > max_text_bytes {
       fitting = "pages {@first_page} to {page_of(position) - 1}"

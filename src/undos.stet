@@ -40,9 +40,8 @@ pub fn plan(state: State, span: Span) -> List<Reversal> {
   claim succeeds == (span.exists_in(state) and span.fits(state))
 
   span.check_size(state)
-  (from, to) = span.positions(state)
-  var reversals = state.changes_of(span.fix, from, to)
-    .map(change => Reversal { change, current: state.version(change.id) })
+  var reversals =
+    span.changes(state).map(change => Reversal { change, current: state.version(change.id) })
   add_obstacles(state, proof_only(span), edit reversals)
   proof span_counts_its_rows(state, span, reversals, reversals.size)
   proof all_text_is_counted(reversals)

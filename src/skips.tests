@@ -1,0 +1,128 @@
+import server/scenarios
+import ./client { all_rows, commit_fix, converse, credit, preview, send, with_rows, write_all }
+
+with scenarios
+
+test "a skipped row isn't written, and nothing that happens to it makes the commit stale" {
+  interference = each(
+    "EDIT t 2 SET seen = 1",
+    "EDIT t 2 SET id = 20",
+    "EDIT t 2 SET n = 9223372036854775807",
+    "REMOVE t 2",
+  )
+  with_rows(3, () => {
+    preview("a", "UPDATE t SET n = n + 50")
+    expect send("a", "SKIP FROM t (2)") == "OK fix=1 pages=1 updated=2 deleted=0 skipped=1"
+    write_all([interference])
+    converse(
+      "a",
+      """
+        > SKIPPED 1
+        asked t 2
+        OK page=1 pages=1
+        > COMMIT 1
+        OK fix=1 rows=2
+        > SELECT * FROM t WHERE n = 50
+        (1, 50, 0)
+        (3, 50, 0)
+        OK rows=2
+        """,
+    )
+  })
+}
+
+test "a new row with a skipped row's key isn't skipped" {
+  with_rows(2, () => {
+    preview("a", credit)
+    write_all(["EDIT t 2 SET id = 20", "INSERT INTO t VALUES (2, 0, 0)"])
+    expect send("a", "SKIP FROM t (20)") == "ERR missing the preview has no row t 20"
+    expect send("a", "SKIP FROM t (2)").ends_with(" skipped=1")
+    expect send("a", "COMMIT 1").starts_with("ERR stale ")
+    write_all(["REMOVE t 2"])
+    expect send("a", "COMMIT 1") == "OK fix=1 rows=1"
+    expect all_rows() == "(1, 50, 0) (20, 0, 0)"
+  })
+}
+
+test "a refused skip changes nothing, and skips end with their preview" {
+  with_rows(3, () => {
+    for request in ["SKIP FROM t (1)", "SKIPPED 1"] {
+      expect send("a", request) == "ERR order there's no preview"
+    }
+
+    preview("a", credit)
+    converse(
+      "a",
+      """
+        > SKIP FROM t (1, 9)
+        ERR missing the preview has no row t 9
+        > SKIP FROM t ("1")
+        ERR kind id is INT
+        > SKIP FROM t (NULL)
+        ERR kind id can't be compared with NULL
+        > SKIP FROM t 1
+        ERR syntax expected ( at byte 13
+        > SKIPPED 1
+        OK page=1 pages=1
+        > EDIT t 3 SET seen = 1
+        OK
+        > SKIP FROM t (1, 1)
+        OK fix=1 pages=1 updated=2 deleted=0 skipped=1
+        > SKIP FROM t (1)
+        ERR missing the preview has no row t 1
+        > COMMIT 1
+        ERR stale the rows differ from those that were previewed
+        > SKIP FROM t (2, 3)
+        OK fix=1 pages=1 updated=0 deleted=0 skipped=3
+        > COMMIT 1
+        ERR empty there's nothing to change
+        > PREVIEW
+        OK fix=2 pages=1 updated=3 deleted=0
+        > SKIPPED 1
+        OK page=1 pages=1
+        """,
+    )
+  })
+}
+
+test "the pages close up, and skipped rows are paged in the preview's order" {
+  with_rows(101, () => {
+    write_all(["CREATE TABLE u (id INT KEY)", "INSERT INTO u VALUES (2), (1)"])
+    expect send("a", "DELETE FROM u") == "OK statements=1"
+    preview("a", credit)
+    keys = List.filled_by(51, at => "{51 - at}").join(", ")
+    expect send("a", "SKIP FROM t ({keys})") == "OK fix=1 pages=2 updated=50 deleted=2 skipped=51"
+    expect send("a", "SKIP FROM u (1, 2)") == "OK fix=1 pages=1 updated=50 deleted=0 skipped=53"
+    expect send("a", "PAGE 1").starts_with("update t 52 n 0 -> 50\n")
+    expect send("a", "SKIPPED 1").starts_with("asked u 2\nasked u 1\nasked t 1\n")
+    expect send("a", "SKIPPED 2") == "asked t 49\nasked t 50\nasked t 51\nOK page=2 pages=2"
+    for page in [0, 3] {
+      expect send("a", "SKIPPED {page}") == "ERR missing the pages go from 1 to 2"
+    }
+  })
+}
+
+test "every row that an undo names by a key is skipped" {
+  with_rows(3, () => {
+    _ = commit_fix(["DELETE FROM t WHERE id = 1", credit])
+    write_all(["EDIT t 2 SET id = 1"])
+    converse(
+      "a",
+      """
+        > UNDO 1
+        OK fix=2 pages=1 restore=2 overwritten=0 blocked=1 gone=0 already=0
+        > SKIP FROM t (1)
+        OK fix=2 pages=1 restore=1 overwritten=0 blocked=0 gone=0 already=0 skipped=2
+        > EDIT t 1 SET id = 7
+        OK
+        > SKIPPED 1
+        asked t 1
+        asked t 1
+        OK page=1 pages=1
+        > COMMIT 2
+        OK fix=2 rows=1
+        """,
+    )
+    expect all_rows() == "(3, 0, 0) (7, 50, 0)"
+  })
+}
