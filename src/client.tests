@@ -57,10 +57,16 @@ pub fn with_rows(count: Size, scenario: fn()) {
 }
 
 pub const credit = "UPDATE t SET n = n + 50 WHERE n < 100"
+pub const shift = "UPDATE t SET id = id + 1 WHERE n = 0"
 
 // Returns t's rows on one line.
 pub fn all_rows() -> Text {
   send("reader", "SELECT * FROM t").cut_last('\n').0.replace("\n", " ")
+}
+
+// Returns the first page of skipped rows on one line.
+pub fn skipped_rows(connection: Str) -> Text {
+  send(connection, "SKIPPED 1").cut_last('\n').0.replace("\n", ", ")
 }
 
 pub fn write_all(requests: [Str]) {

@@ -149,7 +149,6 @@ fn reason(schema: Schema, reversal: Reversal, finding: Finding) -> Text {
     }
     :blocked => reversal.obstacles
       .filter(obstacle => finding.column is none or finding.column == obstacle.column)
-      .sorted_by(obstacle => obstacle.column)
       .map(
         obstacle => "; row {obstacle.holder.literal()} has that {schema.columns[obstacle.column].name} from {describe(obstacle.writer)}"
       )

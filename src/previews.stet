@@ -82,9 +82,8 @@ pub fn of_undo(state: State, undone: Span, number: FixNumber) -> Preview {
 // Describes the rows that haven't been skipped.
 pub fn Preview.entries(self) -> List<Entry> {
   match @source {
-    :fix(_, _, changes) => changes.map(change => Entry { id: change.id, name: change.name() })
-    :undo(_, reversals) =>
-      reversals.map(reversal => Entry { id: reversal.change.id, name: reversal.name() })
+    :fix(_, _, changes) => changes.map(Entry.of_change)
+    :undo(_, reversals) => reversals.map(Entry.of_reversal)
   }
 }
 

@@ -2,7 +2,8 @@
 import ./rows { Cell, Change, Version, Writer }
 import ./values { Value }
 
-// An old change to a row, and what that row is now.
+// An old change to a row, and what that row is now. The obstacles are in the order of their
+// columns.
 pub data Reversal { change: Change, current: Version, obstacles: List<Obstacle> = [] }
 
 // Another row has the key that this one had in `column`, and is going to keep it. `holder` is that
@@ -14,7 +15,7 @@ pub fn Reversal.name(self) -> Value {
   @current.primary_key() else @change.after.primary_key() else @change.name()
 }
 
-fn Reversal.is_blocked_at(self, column: Size) -> Bool {
+pub fn Reversal.is_blocked_at(self, column: Size) -> Bool {
   @obstacles.any(obstacle => obstacle.column == column)
 }
 

@@ -43,6 +43,17 @@ pub fn Version.key(self, table_name: Name, column: Size) -> Key? {
   if cell.is_key { key_of(table_name, column, cell.value) } else { none }
 }
 
+// Returns the keys that this version of a row has, and the other doesn't.
+pub fn Version.keys_not_in(self, other: Version, table_name: Name) -> List<Key> {
+  var keys = List<Key>()
+  for column in 0..@cells().size {
+    key = @key(table_name, column) else continue
+    if other.key(table_name, column) != some(key) { keys.push(key) }
+  }
+
+  keys
+}
+
 // The claims about keys share `key` with the code. This shows that it takes only a real repeat for
 // one, and `no_key_is_repeated` that it misses none.
 pub proof fn only_repeats_collide(

@@ -1,22 +1,49 @@
 // The rows that are left out of a preview, and why.
+import ./handovers { Handover, unhindered }
 import ./rejection { Rejection }
-import ./rows { RowId }
+import ./reversals { Reversal }
+import ./rows { Change, Key, RowId }
 import ./schema { Name }
 import ./values { Value }
 
 pub type Reason =
   | asked  // The reviewer named it.
+  | key    // Another row's key is in its way.
 
 // `name` is the primary key that the reviewer knows the row by. A skip holds nothing else of its
 // row, which may have grown to any size.
 pub data Skip { id: RowId, name: Value, reason: Reason }
 
-// What skipping has to know about a row of either kind of preview.
-pub data Entry { id: RowId, name: Value }
+// What skipping has to know about a row of either kind of preview, as it was previewed. Another row
+// may be counting on the keys that it gives up.
+pub data Entry { id: RowId, name: Value, gives_up: List<Key>, needs: List<Key> }
+
+pub fn Entry.of_change(change: Change) -> Entry {
+  Entry {
+    id: change.id,
+    name: change.name(),
+    gives_up: change.before.keys_not_in(change.after, change.id.0),
+    needs: change.after.keys_not_in(change.before, change.id.0),
+  }
+}
+
+// A row that's blocked still needs its other keys, since its page lists all of its obstacles.
+pub fn Entry.of_reversal(reversal: Reversal) -> Entry {
+  id = reversal.change.id
+  unblocked = Reversal { ..reversal, obstacles: [] }.restored()
+  Entry {
+    id,
+    name: reversal.name(),
+    gives_up: reversal.current.keys_not_in(unblocked, id.0),
+    needs: unblocked.keys_not_in(reversal.current, id.0)
+      .filter(key => not reversal.is_blocked_at(key.1)),
+  }
+}
 
 pub fn Entry.skip(self, reason: Reason) -> Skip { Skip { id: @id, name: @name, reason } }
 
-// Returns a skip for each row that has one of these names. An undo may have several by one name.
+// Returns a skip for each row that has one of these names, and for those that need their keys. An
+// undo may have several rows by one name.
 pub fn by_name(entries: [Entry], table_name: Name, names: Set<Value>) -> List<Skip> {
   asked = entries
     .filter(entry => entry.id.0 == table_name and names.has(entry.name))
@@ -28,5 +55,33 @@ pub fn by_name(entries: [Entry], table_name: Name, names: Set<Value>) -> List<Sk
     }
   }
 
-  asked
+  asked + knock_on(entries, asked)
+}
+
+// Returns a skip for each other row that gains an obstacle if these ones keep their keys, and so
+// on.
+fn knock_on(entries: [Entry], chosen: [Skip]) -> List<Skip> {
+  var others = Set.of(entries.map(entry => entry.id))
+  for skip in chosen { others.swap_remove(skip.id) }
+  remaining = unhindered(others, handovers_among(entries))
+  entries
+    .filter(entry => others.has(entry.id) and not remaining.has(entry.id))
+    .map(entry => entry.skip(:key))
+}
+
+// No two rows of a preview need the same key.
+fn handovers_among(entries: [Entry]) -> List<Handover> {
+  var needed_by = Map<Key, Size>(), handovers = Set<Handover>()
+  for at, entry in entries {
+    for key in entry.needs { needed_by[key] = at }
+  }
+
+  for entry in entries {
+    for key in entry.gives_up {
+      at = needed_by.get(key) else continue
+      handovers.add(Handover { from: entry.id, to: entries[at].id })
+    }
+  }
+
+  handovers.into_list()
 }

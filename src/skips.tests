@@ -1,5 +1,8 @@
 import server/scenarios
-import ./client { all_rows, commit_fix, converse, credit, preview, send, with_rows, write_all }
+import ./client {
+  all_rows, commit_fix, converse, credit, preview, send, shift, skipped_rows, with_rows, with_users,
+  write_all,
+}
 
 with scenarios
 
@@ -124,5 +127,59 @@ test "every row that an undo names by a key is skipped" {
         """,
     )
     expect all_rows() == "(3, 0, 0) (7, 50, 0)"
+  })
+}
+
+// ## Keys
+
+test "a skipped row keeps its key as previewed, whatever has been written since" {
+  interference = each("EDIT t 4 SET seen = 1", "EDIT t 3 SET id = 30", "REMOVE t 2")
+  with_rows(4, () => {
+    preview("a", shift)
+    write_all([interference])
+    expect send("a", "SKIP FROM t (3)") == "OK fix=1 pages=1 updated=1 deleted=0 skipped=3"
+    expect skipped_rows("a") == "key t 1, key t 2, asked t 3"
+  })
+}
+
+test "rows that trade keys in a circle are skipped together, by a fix and by its undo" {
+  rotation = [shift, "UPDATE t SET id = 1 WHERE id = 4"]
+  with_rows(4, () => {
+    for statement in rotation { preview("a", statement) }
+    expect send("a", "SKIP FROM t (2)").ends_with(" updated=1 deleted=0 skipped=3")
+    expect skipped_rows("a") == "key t 1, asked t 2, key t 3"
+
+    expect send("b", "UNDO {commit_fix(rotation)}").starts_with("OK fix=4 ")
+    expect send("b", "SKIP FROM t (2)").ends_with(" skipped=3")
+    expect skipped_rows("b") == "asked t 2, key t 3, key t 1"
+    expect send("b", "COMMIT 4") == "OK fix=4 rows=1"
+  })
+}
+
+test "a row that's blocked is skipped only if it gains another obstacle" {
+  with_users(() => {
+    _ = commit_fix(["DELETE FROM users WHERE id = 1", "UPDATE users SET id = id - 1"])
+    write_all([`INSERT INTO users VALUES (9, "ann@x", NULL, NULL)`])
+    expect send("a", "UNDO 1").contains(" restore=2 overwritten=0 blocked=1 ")
+    expect send("a", "SKIP FROM users (2)").ends_with(" blocked=0 gone=0 already=0 skipped=3")
+    expect skipped_rows("a") == "key users 1, key users 1, asked users 2"
+
+    write_all(["EDIT users 9 SET id = 3"])
+    expect send("a", "UNDO 1").contains(" restore=0 overwritten=0 blocked=3 ")
+    expect send("a", "SKIP FROM users (2)").ends_with(" blocked=2 gone=0 already=0 skipped=1")
+  })
+}
+
+test "an undo isn't stale because a skip has it find the same obstacles in another order" {
+  with_users(() => {
+    _ = commit_fix([
+      "DELETE FROM users WHERE id = 3",
+      `UPDATE users SET email = "cy@x" WHERE id = 2`,
+      "UPDATE users SET credit = 1",
+    ])
+    write_all([`INSERT INTO users VALUES (3, "bo@x", NULL, NULL)`])
+    expect send("a", "UNDO 1").contains(" restore=2 overwritten=0 blocked=2 ")
+    expect send("a", "SKIP FROM users (2)").ends_with(" blocked=1 gone=0 already=0 skipped=1")
+    expect send("a", "COMMIT 2") == "OK fix=2 rows=1"
   })
 }

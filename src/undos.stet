@@ -112,8 +112,10 @@ fn add_obstacles(state: State, span: ProofOnly<Span>, edit reversals: List<Rever
       blocked_key_stays(state, span, reversal.change, key, holder_id)
     }
 
+    // A commit compares the obstacles, and a skip can change the order that they're found in.
     (table_name, column, _, _) = key
-    reversal.obstacles.push(Obstacle {
+    place = reversal.obstacles.count(obstacle => obstacle.column < column)
+    reversal.obstacles.insert(place, Obstacle {
       column,
       holder: primary_keys.get_or_insert_by(holder_id, () => Frozen.of(holder[0].value)),
       writer: holder[column].writer,
