@@ -7,6 +7,7 @@ import ./rows {
 }
 import ./schema { Name }
 import ./state { State }
+import ./values { Value }
 
 // A fix is saved in one step, and other writers wait for it.
 const max_rows = 50_000
@@ -15,6 +16,10 @@ const max_text_bytes = 64 << 20  // of its rows, before and after
 pub type Action = update(List<Assignment>) | delete
 
 pub data Statement { table_name: Name, conditions: List<Condition>, action: Action }
+
+fn Statement.matches(self, table_name: Name, cells: [Cell]) -> Bool {
+  @table_name == table_name and all_hold(@conditions, cells)
+}
 
 // The rows that a fix's statements apply to. Any other counts as outside their conditions.
 pub data Scope { skipped: Set<RowId> = Set() }
@@ -112,6 +117,25 @@ pub fn plan(
   changes
 }
 
+// Calls `visit` with the id and the primary key of each row that a statement matches. It doesn't
+// run the statements, so it works even where they'd fail.
+pub fn each_match<E: Copy>(
+  state: State,
+  statements: [Statement],
+  scope: Scope,
+  visit: fn(RowId, Value) fails E,
+) fails E {
+  for table_name in tables_of(statements) {
+    for row in state.rows.all().under(table_name) {
+      if not scope.has(row.key()) { continue }
+      :live(cells) = row.value() else continue
+      if statements.any(statement => statement.matches(table_name, cells)) {
+        visit(row.key(), cells[0].value)
+      }
+    }
+  }
+}
+
 // Runs the statements on one row, each seeing what the earlier ones did. Returns none if none of
 // them matches it.
 fn outcome(
@@ -129,7 +153,7 @@ fn outcome(
   var updated: List<Cell>? = none
   for statement in statements {
     latest = if updated is some(new_cells) { new_cells[..] } else { cells }
-    if statement.table_name != table_name or not all_hold(statement.conditions, latest) { continue }
+    if not statement.matches(table_name, latest) { continue }
     match statement.action {
       :update(assignments) => updated = assign(assignments, latest, :fix(number))
       :delete => return :deleted(number)

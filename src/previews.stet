@@ -6,6 +6,7 @@ import ./rows { Change, FixNumber, is_marked, RowId, text_to_undo }
 import ./schema { Name }
 import ./skips { Entry, Skip }
 import ./spans { max_text_bytes, Span }
+import ./staleness
 import ./state { differ_by, Fix, share_other_records, State }
 import ./undos
 
@@ -87,8 +88,17 @@ pub fn Preview.entries(self) -> List<Entry> {
   }
 }
 
+// Returns the rows that have to be skipped before this can be committed.
+pub fn Preview.stale_rows(self, state: State) -> List<Skip> {
+  match @source {
+    :fix(statements, scope, changes) => staleness.of_fix(state, statements, scope, changes)
+    :undo(undone, reversals) => staleness.of_undo(state, undone, reversals)
+  }
+}
+
 // Takes these rows off the pages, and out of what a commit checks.
 pub fn Preview.skip(edit self, take more: List<Skip>) {
+  skips.check_count(@skipped.size + more.size)
   ids = Set.of(more.map(skip => skip.id))
   match edit @source {
     :fix(_, scope, changes) => {

@@ -25,6 +25,7 @@ pub type Request =
   | undo(Span)
   | page(Int)
   | skip_from(table_name: Name, names: Set<Value>)
+  | skip_stale
   | skipped(page: Int)
   | commit(number: FixNumber, note: Text)
   | discard
@@ -196,7 +197,8 @@ fn parse_span(edit input: Scanner) -> Span {
 }
 
 fn parse_skip(edit input: Scanner, state: State) -> Request {
-  input.demand("FROM")
+  if input.accept("STALE") { return :skip_stale }
+  if not input.accept("FROM") { fail input.expected("FROM or STALE") }
   schema = state.schema(input.name())
   :skip_from(schema.name, parse_choices(edit input, schema.columns[0]))
 }

@@ -37,6 +37,7 @@ pub fn Session.respond(edit self, line: [u8]) -> Text {
     :page(page) => pages.of_preview(database.state(), @preview else fail no_preview(), page)
     :skip_from(table_name, names) =>
       @skip((preview, _) => skips.by_name(preview.entries(), table_name, names))
+    :skip_stale => @skip((preview, state) => preview.stale_rows(state))
     :skipped(page) => pages.of_skipped(@preview else fail no_preview(), page)
     :commit(number, note) => @commit(number, note)
     :discard => {

@@ -6,9 +6,19 @@ import ./rows { Change, Key, RowId }
 import ./schema { Name }
 import ./values { Value }
 
+const max_skipped = 50_000
+
+pub fn check_count(count: Int) {
+  if count > max_skipped {
+    fail Rejection(:limit, "a preview can skip {max_skipped} rows")
+  }
+}
+
 pub type Reason =
-  | asked  // The reviewer named it.
-  | key    // Another row's key is in its way.
+  | asked    // The reviewer named it.
+  | changed  // It differs from the row that was previewed.
+  | new      // It matches the fix, but wasn't previewed.
+  | key      // Another row's key is in its way.
 
 // `name` is the primary key that the reviewer knows the row by. A skip holds nothing else of its
 // row, which may have grown to any size.
@@ -60,7 +70,7 @@ pub fn by_name(entries: [Entry], table_name: Name, names: Set<Value>) -> List<Sk
 
 // Returns a skip for each other row that gains an obstacle if these ones keep their keys, and so
 // on.
-fn knock_on(entries: [Entry], chosen: [Skip]) -> List<Skip> {
+pub fn knock_on(entries: [Entry], chosen: [Skip]) -> List<Skip> {
   var others = Set.of(entries.map(entry => entry.id))
   for skip in chosen { others.swap_remove(skip.id) }
   remaining = unhindered(others, handovers_among(entries))

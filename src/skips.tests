@@ -49,7 +49,7 @@ test "a new row with a skipped row's key isn't skipped" {
 
 test "a refused skip changes nothing, and skips end with their preview" {
   with_rows(3, () => {
-    for request in ["SKIP FROM t (1)", "SKIPPED 1"] {
+    for request in ["SKIP FROM t (1)", "SKIP STALE", "SKIPPED 1"] {
       expect send("a", request) == "ERR order there's no preview"
     }
 
@@ -67,6 +67,10 @@ test "a refused skip changes nothing, and skips end with their preview" {
         ERR syntax expected ( at byte 13
         > SKIPPED 1
         OK page=1 pages=1
+        > SKIP
+        ERR syntax expected FROM or STALE at byte 5
+        > SKIP STALE
+        OK fix=1 pages=1 updated=3 deleted=0 skipped=0
         > EDIT t 3 SET seen = 1
         OK
         > SKIP FROM t (1, 1)
