@@ -69,6 +69,13 @@ pub fn skipped_rows(connection: Str) -> Text {
   send(connection, "SKIPPED 1").cut_last('\n').0.replace("\n", ", ")
 }
 
+// Returns a fix's line in FIXES, from after its time.
+pub fn listed(number: Int) -> Text {
+  reply = send("reader", "FIXES BEFORE {number + 1}")
+  expect reply.starts_with("fix={number} ")
+  reply.cut('\n').0.cut_text("Z ").1 else panic("no time in {reply}")
+}
+
 pub fn write_all(requests: [Str]) {
   for request in requests { expect (request, send("app", request)) == (request, "OK") }
 }

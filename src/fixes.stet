@@ -1,6 +1,5 @@
 // Works out what a fix's statements would do to the rows.
-import ./assignments { assign, Assignment }
-import ./conditions { all_hold, Condition }
+import ./assignments { assign }
 import ./rejection { Rejection }
 import ./rows {
   Cell, Change, FixNumber, is_marked, longer_text_bounds, RowId, text_to_undo, Version,
@@ -8,18 +7,11 @@ import ./rows {
 import ./schema { Name }
 import ./state { State }
 import ./values { Value }
+import ./statements { Statement }
 
 // A fix is saved in one step, and other writers wait for it.
 const max_rows = 50_000
 const max_text_bytes = 64 << 20  // of its rows, before and after
-
-pub type Action = update(List<Assignment>) | delete
-
-pub data Statement { table_name: Name, conditions: List<Condition>, action: Action }
-
-fn Statement.matches(self, table_name: Name, cells: [Cell]) -> Bool {
-  @table_name == table_name and all_hold(@conditions, cells)
-}
 
 // The rows that a fix's statements apply to. Any other counts as outside their conditions.
 pub data Scope { skipped: Set<RowId> = Set() }

@@ -1,5 +1,5 @@
 // A preview holds the changes that a session reviews. Only this module can make or alter one.
-import ./fixes { Scope, Statement }
+import ./fixes { Scope }
 import ./rejection { Rejection }
 import ./reversals { Reversal }
 import ./rows { Change, FixNumber, is_marked, RowId, text_to_undo }
@@ -9,6 +9,7 @@ import ./spans { max_text_bytes, Span }
 import ./staleness
 import ./state { differ_by, Fix, share_other_records, State }
 import ./undos
+import ./statements { Statement }
 
 // What was asked for, and what was worked out from it.
 pub type Source =
@@ -183,6 +184,11 @@ pub fn Preview.commit(self, edit state: State, now: Moment, note: Str) -> Size {
 
   proof if (old state).is_valid() and @source is :undo(undone, planned) {
     undos.all_is_restored_as_far(old state, undone, planned, changes, state)
+  }
+
+  if @source is :fix(statements, _, _) {
+    waiting = @skipped.filter_map(skip => if skip.reason is :asked { none } else { some(skip.id) })
+    state.leave_waiting(@number, statements, Set.of(waiting))
   }
 
   proof undos.record_counts_its_changes(state, @number, changes, changes.size)

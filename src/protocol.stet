@@ -2,7 +2,6 @@
 // they're read, so a request only has ones that exist, and values of the right kinds.
 import ./assignments { Assignment, Formula }
 import ./conditions { Comparison, Condition, Test }
-import ./fixes { Action, Statement }
 import ./rejection { Rejection }
 import ./rows { FixNumber }
 import ./scanner { Scanner }
@@ -10,6 +9,7 @@ import ./schema { Column, Name, Schema }
 import ./spans { Span }
 import ./state { State }
 import ./values { Kind, Value }
+import ./statements { Action, Statement }
 
 const max_conditions = 16
 

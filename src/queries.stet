@@ -32,8 +32,14 @@ pub fn list_fixes(state: State, before: FixNumber?) -> Text {
     if lines.size == fixes_per_listing { return listing(lines, "fixes={lines.size} more") }
     fix = row.value()
     undoes = if fix.undoes is some(number) { " undoes={number}" } else { "" }
+    waiting = if state.waiting_counts.get(row.key()) is some(count) {
+      " waiting={count}"
+    } else {
+      ""
+    }
+
     lines.push(
-      "fix={row.key()} at={fix.committed_at} rows={fix.row_count}{undoes} note={values.quote(fix.note)}"
+      "fix={row.key()} at={fix.committed_at} rows={fix.row_count}{undoes}{waiting} note={values.quote(fix.note)}"
     )
   }
 

@@ -3,7 +3,6 @@ import server/marks
 import server/rules
 import server/store
 import ./edits
-import ./fixes { Statement }
 import ./pages
 import ./previews { Preview }
 import ./protocol
@@ -13,6 +12,7 @@ import ./rows { FixNumber }
 import ./skips { Skip }
 import ./spans { Span }
 import ./state { database, State }
+import ./statements { Statement }
 
 const max_statements = 100
 

@@ -1,6 +1,6 @@
 // Finds the rows that stand in the way of a preview's commit, for SKIP STALE. Those that have been
 // written since may have grown to any size, so they're read one at a time.
-import ./fixes { Scope, Statement }
+import ./fixes { Scope }
 import ./handovers { needed_for, unhindered }
 import ./reversals { Reversal }
 import ./rows { Change, RowId }
@@ -8,6 +8,7 @@ import ./skips { Entry, Skip }
 import ./spans { Span }
 import ./state { State }
 import ./undos
+import ./statements { Statement }
 
 pub fn of_fix(
   state: State,

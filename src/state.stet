@@ -6,6 +6,7 @@ import server/store
 import ./rejection { Rejection }
 import ./rows { Change, FixNumber, is_marked, Key, key_of, RowId, Version, Writer }
 import ./schema { Name, Schema }
+import ./statements { Statement }
 import ./values { Value }
 
 const max_tables = 1_000
@@ -32,11 +33,18 @@ pub RowIndexes is store.Indexes<RowId, Version> {
 // A fix that was committed. Its changes are in `State.history`, numbered from 0.
 pub data Fix { committed_at: Moment, row_count: Size, undoes: FixNumber?, note: Text }
 
+// What's needed to resume a fix. Its statements are in `State.statements`, numbered from 0, since
+// together they may be too large for one row of the store.
+data Leftovers { rows: Set<RowId>, statement_count: Size }
+
 pub type State {
   pub readonly schemas: store.Table<Name, Schema> = store.Table(),
   pub readonly rows: store.Table<RowId, Version, store.InMemory, RowIndexes> = store.Table(),
   pub readonly fixes: store.Table<FixNumber, Fix> = store.Table(),
   history: store.Table<(FixNumber, Int), Change, store.OnDisk> = store.Table(),
+  pub readonly waiting_counts: store.Table<FixNumber, Size> = store.Table(),  // until it's resumed
+  leftovers: store.Table<FixNumber, Leftovers, store.OnDisk> = store.Table(),
+  statements: store.Table<(FixNumber, Int), Statement, store.OnDisk> = store.Table(),
   last_write_number: Int = 0,
   last_fix_number: Int = 0,
 }
@@ -55,6 +63,8 @@ pub State is saved_state.Stored {
 
     history_is_fixed = after.fixes.all_old_rows(before.fixes, _ => false)
       and after.history.all_old_rows(before.history, _ => false)
+      and after.leftovers.all_old_rows(before.leftovers, _ => false)
+      and after.statements.all_old_rows(before.statements, _ => false)
     kept_history =
       tx.keeps_rule("the record of a fix is never changed or removed", history_is_fixed)
     proved require kept_history
@@ -308,4 +318,14 @@ pub fn State.changes_of(self, number: FixNumber, from: Size, to: Size) -> List<C
   var changes = List<Change>()
   for position in from..to { changes.push(@change_of(number, position)) }
   changes
+}
+
+// ## Waiting rows
+
+// Records the rows that a fix has just left for later, if there are any.
+pub fn State.leave_waiting(edit self, number: FixNumber, statements: [Statement], ids: Set<RowId>) {
+  if ids.is_empty() { return }
+  @waiting_counts.insert(number, ids.size)
+  @leftovers.insert(number, Leftovers { rows: ids, statement_count: statements.size })
+  for position, statement in statements { @statements.insert((number, position), statement) }
 }

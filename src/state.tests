@@ -1,7 +1,7 @@
 // Runs random histories on the real State, without a disk.
 import random
 import ./edits
-import ./model { Model, Statement, Table }
+import ./model { Model, Table }
 import ./previews { Preview }
 import ./protocol
 import ./replies
@@ -70,7 +70,7 @@ fn undo(edit state: State, undone: FixNumber) -> Preview {
 }
 
 // A fix that's been previewed, and the model's changes for it then.
-type Pending { preview: Preview, statements: List<Statement>, changes: List<model.Change> }
+type Pending { preview: Preview, statements: List<model.Statement>, changes: List<model.Change> }
 
 test "the server agrees with the model" (seed: u64) {
   var rng = random.new(seed), state = new_state(), expected = Model {}
@@ -161,13 +161,17 @@ test "the number of tables and of columns is limited" {
 test "the store's rules refuse to lose a table or the record of a fix" {
   var before = new_state()
   expect write(edit before, "INSERT INTO t VALUES (1, 1, 1)")
-  preview = preview_fix(edit before, ["DELETE FROM t"]) else panic("it's valid")
+  var preview = preview_fix(edit before, ["DELETE FROM t"]) else panic("it's valid")
+  expect write(edit before, "INSERT INTO t VALUES (2, 2, 2)")
+  preview.skip(preview.stale_rows(before))
   expect commit(edit before, preview) == "OK"
 
   var after = copy before, tx = saved_state.fake_tx("", Moment.epoch())
-  match each(0..3) {
+  match each(0..5) {
     0 => after.schemas.remove("t")
     1 => after.fixes.remove(preview.number)
+    2 => after.leftovers.remove(preview.number)
+    3 => after.statements.remove((preview.number, 0))
     else => after.history.remove((preview.number, 0))
   }
 
