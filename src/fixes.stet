@@ -13,10 +13,21 @@ import ./statements { Statement }
 const max_rows = 50_000
 const max_text_bytes = 64 << 20  // of its rows, before and after
 
-// The rows that a fix's statements apply to. Any other counts as outside their conditions.
-pub data Scope { skipped: Set<RowId> = Set() }
+// An earlier fix, and the rows that it left waiting.
+pub data Resumed { fix: FixNumber, rows: Set<RowId> }
 
-pub fn Scope.has(self, id: RowId) -> Bool { not @skipped.has(id) }
+// The rows that a fix's statements apply to. Any other counts as outside their conditions.
+pub data Scope { resumed: Resumed? = none, skipped: Set<RowId> = Set() }
+
+pub fn Scope.has(self, id: RowId) -> Bool {
+  not @skipped.has(id) and (@resumed?.rows.has(id) else true)
+}
+
+// A resume is out of date once another has ended its rows' wait.
+pub fn Scope.is_current(self, state: State) -> Bool {
+  resumed = @resumed else return true
+  state.waiting_rows(resumed.fix) == some(resumed.rows)
+}
 
 // Returns the statements' tables, in the order that a preview lists them.
 pub fn tables_of(statements: [Statement]) -> Set<Name> {
@@ -130,7 +141,7 @@ pub fn each_match<E: Copy>(
 
 // Runs the statements on one row, each seeing what the earlier ones did. Returns none if none of
 // them matches it.
-fn outcome(
+pub fn outcome(
   statements: [Statement],
   table_name: Name,
   cells: [Cell],

@@ -1,6 +1,7 @@
 // A preview holds the changes that a session reviews. Only this module can make or alter one.
-import ./fixes { Scope }
+import ./fixes { Resumed, Scope }
 import ./rejection { Rejection }
+import ./resumes
 import ./reversals { Reversal }
 import ./rows { Change, FixNumber, is_marked, RowId, text_to_undo }
 import ./schema { Name }
@@ -54,6 +55,23 @@ pub fn of_fix(state: State, statements: [Statement], number: FixNumber) -> Previ
     source: :fix(statements, Scope {}, changes),
     table_order: fixes.tables_of(statements),
   }
+}
+
+// Previews an earlier fix's statements on its waiting rows. It has to have some.
+pub fn of_resume(state: State, resumed: FixNumber, number: FixNumber) -> Preview {
+  waiting = state.waiting_rows(resumed) else panic("only a fix with waiting rows is resumed")
+  statements = state.statements_of(resumed)
+  var skipped = resumes.hindered_rows(state, statements, waiting, number)
+  scope = Scope {
+    resumed: Resumed { fix: resumed, rows: waiting },
+    skipped: Set.of(skipped.map(skip => skip.id)),
+  }
+
+  changes = fixes.plan(state, statements, scope, number)
+  state.check_keys(changes)
+  table_order = fixes.tables_of(statements)
+  skips.put_in_order(edit skipped, table_order)
+  Preview { number, source: :fix(statements, scope, changes), skipped, table_order }
 }
 
 pub fn of_undo(state: State, undone: Span, number: FixNumber) -> Preview {
@@ -113,9 +131,7 @@ pub fn Preview.skip(edit self, take more: List<Skip>) {
   }
 
   @skipped.append(more)
-  @skipped.sort_by(skip => {
-    (@table_order.position(skip.id.0) else panic("a skip is from one of the tables"), skip.id.1)
-  })
+  skips.put_in_order(edit @skipped, @table_order)
 }
 
 // ## Committing
@@ -176,9 +192,10 @@ pub fn Preview.commit(self, edit state: State, now: Moment, note: Str) -> Size {
   changes = @changes()
   if changes.is_empty() { fail Rejection(:empty, "there's nothing to change") }
   undoes = if @source is :undo(undone, _) { some(undone.fix) } else { none }
+  resumes = if @source is :fix(_, scope, _) { scope.resumed?.fix } else { none }
   state.apply_fix(
     @number,
-    Fix { committed_at: now, row_count: changes.size, undoes, note },
+    Fix { committed_at: now, row_count: changes.size, undoes, resumes, note },
     changes,
   )
 
@@ -219,6 +236,8 @@ fn Preview.is_current(self, state: State) -> Bool {
 
   match @source {
     :fix(statements, scope, previewed) => {
+      if not scope.is_current(state) { return false }
+
       // The statements worked on the previewed rows, so they can only fail on different ones.
       changes = fixes.plan(state, statements, scope, @number) catch Rejection(_) { return false }
       changes == previewed

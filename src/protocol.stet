@@ -23,6 +23,7 @@ pub type Request =
   | add_statement(Statement)
   | preview
   | undo(Span)
+  | resume(FixNumber)
   | page(Int)
   | skip_from(table_name: Name, names: Set<Value>)
   | skip_stale
@@ -73,6 +74,7 @@ pub fn parse(line: [u8], state: State) -> Request {
     }
     "PREVIEW" => :preview
     "UNDO" => :undo(parse_span(edit input))
+    "RESUME" => :resume(FixNumber(input.integer()))
     "PAGE" => :page(input.integer())
     "SKIP" => parse_skip(edit input, state)
     "SKIPPED" => :skipped(input.integer())

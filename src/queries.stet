@@ -32,6 +32,7 @@ pub fn list_fixes(state: State, before: FixNumber?) -> Text {
     if lines.size == fixes_per_listing { return listing(lines, "fixes={lines.size} more") }
     fix = row.value()
     undoes = if fix.undoes is some(number) { " undoes={number}" } else { "" }
+    resumes = if fix.resumes is some(number) { " resumes={number}" } else { "" }
     waiting = if state.waiting_counts.get(row.key()) is some(count) {
       " waiting={count}"
     } else {
@@ -39,7 +40,7 @@ pub fn list_fixes(state: State, before: FixNumber?) -> Text {
     }
 
     lines.push(
-      "fix={row.key()} at={fix.committed_at} rows={fix.row_count}{undoes}{waiting} note={values.quote(fix.note)}"
+      "fix={row.key()} at={fix.committed_at} rows={fix.row_count}{undoes}{resumes}{waiting} note={values.quote(fix.note)}"
     )
   }
 

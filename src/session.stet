@@ -34,6 +34,7 @@ pub fn Session.respond(edit self, line: [u8]) -> Text {
     :add_statement(statement) => @add_statement(statement)
     :preview => @preview_fix()
     :undo(undone) => @preview_undo(undone)
+    :resume(resumed) => @preview_resume(resumed)
     :page(page) => pages.of_preview(database.state(), @preview else fail no_preview(), page)
     :skip_from(table_name, names) =>
       @skip((preview, _) => skips.by_name(preview.entries(), table_name, names))
@@ -69,15 +70,36 @@ fn Session.preview_fix(edit self) -> Text {
   @review(read(state => previews.of_fix(state, @statements, number)))
 }
 
-fn Session.preview_undo(edit self, undone: Span) -> Text {
+fn Session.check_no_statements(self) {
   if not @statements.is_empty() {
     fail Rejection(:order, "commit or discard your statements first")
   }
+}
 
+fn Session.preview_undo(edit self, undone: Span) -> Text {
+  @check_no_statements()
   _ = undone.positions(database.state())  // A mistyped request shouldn't use up a number.
   @preview = none
   number = reserve_fix_number()
   @review(read(state => previews.of_undo(state, undone, number)))
+}
+
+fn Session.preview_resume(edit self, resumed: FixNumber) -> Text {
+  @check_no_statements()
+
+  // Another resume may be committed while the number is being saved. So this one is worked out from
+  // the moment at which the rows were found waiting, and is then just stale.
+  snapshot = database.state()
+  if not snapshot.waiting_counts.has(resumed) {
+    fail Rejection(:missing, "no rows of fix {resumed} are waiting")
+  }
+
+  @preview = none
+  number = reserve_fix_number()
+  preview = store.read_state(snapshot, state => previews.of_resume(state, resumed, number))
+  reply = pages.summary_with_skips(preview)
+  @preview = preview
+  reply
 }
 
 fn Session.review(edit self, take preview: Preview) -> Text {

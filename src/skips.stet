@@ -24,6 +24,13 @@ pub type Reason =
 // row, which may have grown to any size.
 pub data Skip { id: RowId, name: Value, reason: Reason }
 
+// A preview lists rows by table, and then in the order that they were inserted.
+pub fn put_in_order(edit skipped: List<Skip>, table_order: Set<Name>) {
+  skipped.sort_by(skip => {
+    (table_order.position(skip.id.0) else panic("a skip is from one of the tables"), skip.id.1)
+  })
+}
+
 // What skipping has to know about a row of either kind of preview, as it was previewed. Another row
 // may be counting on the keys that it gives up.
 pub data Entry { id: RowId, name: Value, gives_up: List<Key>, needs: List<Key> }

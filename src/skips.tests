@@ -67,6 +67,8 @@ test "a refused skip changes nothing, and skips end with their preview" {
         ERR syntax expected ( at byte 13
         > SKIPPED 1
         OK page=1 pages=1
+        > RESUME 1
+        ERR order commit or discard your statements first
         > SKIP
         ERR syntax expected FROM or STALE at byte 5
         > SKIP STALE

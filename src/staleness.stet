@@ -2,6 +2,7 @@
 // written since may have grown to any size, so they're read one at a time.
 import ./fixes { Scope }
 import ./handovers { needed_for, unhindered }
+import ./rejection { Rejection }
 import ./reversals { Reversal }
 import ./rows { Change, RowId }
 import ./skips { Entry, Skip }
@@ -16,6 +17,10 @@ pub fn of_fix(
   scope: Scope,
   changes: [Change],
 ) -> List<Skip> {
+  if not scope.is_current(state) {
+    fail Rejection(:stale, "another resume of that fix has been committed")
+  }
+
   var stale = List<Skip>(), unchanged = Set<RowId>()
   for change in changes {
     if state.version(change.id) == change.before {

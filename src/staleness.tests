@@ -76,6 +76,8 @@ test "an undo skips a changed row and those that need its key, and can be finish
         OK page=1 pages=1
         > COMMIT 2
         OK fix=2 rows=2
+        > RESUME 2
+        ERR missing no rows of fix 2 are waiting
         > UNDO 1
         OK fix=3 pages=1 restore=2 overwritten=0 blocked=0 gone=0 already=2
         > SKIP FROM t (5)

@@ -31,7 +31,13 @@ pub RowIndexes is store.Indexes<RowId, Version> {
 }
 
 // A fix that was committed. Its changes are in `State.history`, numbered from 0.
-pub data Fix { committed_at: Moment, row_count: Size, undoes: FixNumber?, note: Text }
+pub data Fix {
+  committed_at: Moment,
+  row_count: Size,
+  undoes: FixNumber?,
+  resumes: FixNumber? = none,
+  note: Text,
+}
 
 // What's needed to resume a fix. Its statements are in `State.statements`, numbered from 0, since
 // together they may be too large for one row of the store.
@@ -297,6 +303,7 @@ pub fn State.apply_fix(edit self, number: FixNumber, fix: Fix, changes: [Change]
   @apply(changes)
   @fixes.insert(number, fix)
   for position, change in changes { @history.insert((number, position), change) }
+  if fix.resumes is some(resumed) { @waiting_counts.remove(resumed) }
   proof fix_keeps_valid(old self, self, number, changes)
 }
 
@@ -328,4 +335,20 @@ pub fn State.leave_waiting(edit self, number: FixNumber, statements: [Statement]
   @waiting_counts.insert(number, ids.size)
   @leftovers.insert(number, Leftovers { rows: ids, statement_count: statements.size })
   for position, statement in statements { @statements.insert((number, position), statement) }
+}
+
+// Returns none if the fix left no rows waiting, or has been resumed.
+pub fn State.waiting_rows(self, number: FixNumber) -> Set<RowId>? {
+  if @waiting_counts.has(number) { @leftovers_of(number).rows } else { none }
+}
+
+// These are only saved for a fix that left rows waiting.
+pub fn State.statements_of(self, number: FixNumber) -> List<Statement> {
+  List.filled_by(@leftovers_of(number).statement_count, position => {
+    @statements.get((number, position)) else panic("leftovers are saved with their statements")
+  })
+}
+
+fn State.leftovers_of(self, number: FixNumber) -> Leftovers {
+  @leftovers.get(number) else panic("a fix is saved with its leftovers")
 }

@@ -1,0 +1,200 @@
+import server/scenarios { power_loss, start }
+import ./client {
+  all_rows, commit_undo, converse, credit, listed, preview, send, shift, skipped_rows, with_rows,
+  write_all,
+}
+
+with scenarios
+
+// Commits the statement as fix 1, with these rows left waiting.
+fn leave_waiting(statement: Str, ids: [Int]) {
+  preview("a", statement)
+  for id in ids { write_all(["EDIT t {id} SET seen = 1"]) }
+  expect send("a", "SKIP STALE").ends_with(" skipped={ids.size}")
+  expect send("a", "COMMIT 1").starts_with("OK fix=1 ")
+}
+
+test "a fix is finished after a restart, on just the rows that were waiting" {
+  with_rows(5, () => {
+    preview("a", credit)
+    expect send("a", "SKIP FROM t (1)") == "OK fix=1 pages=1 updated=4 deleted=0 skipped=1"
+    write_all(["EDIT t 2 SET seen = 1", "REMOVE t 3", "INSERT INTO t VALUES (6, 7, 0)"])
+    converse(
+      "a",
+      """
+        > COMMIT 1
+        ERR stale the rows differ from those that were previewed
+        > SKIP STALE
+        OK fix=1 pages=1 updated=2 deleted=0 skipped=4
+        > SKIPPED 1
+        asked t 1
+        changed t 2
+        changed t 3
+        new t 6
+        OK page=1 pages=1
+        > EDIT t 2 SET id = 20
+        OK
+        > COMMIT 1
+        OK fix=1 rows=2
+        > INSERT INTO t VALUES (2, 0, 0)
+        OK
+        """,
+    )
+    power_loss()
+    start([])
+    expect listed(1) == `rows=2 waiting=3 note=""`
+    converse(
+      "b",
+      """
+        > RESUME 1
+        OK fix=2 pages=1 updated=2 deleted=0 skipped=0
+        > RESUME 9
+        ERR missing no rows of fix 9 are waiting
+        > PREVIEW
+        ERR order there's no UPDATE or DELETE to preview
+        > PAGE 1
+        update t 20 n 0 -> 50
+        update t 6 n 7 -> 57
+        OK page=1 pages=1
+        > COMMIT 2
+        OK fix=2 rows=2
+        > RESUME 1
+        ERR missing no rows of fix 1 are waiting
+        """,
+    )
+    expect listed(2) == `rows=2 resumes=1 note=""` and listed(1) == `rows=2 note=""`
+    expect all_rows() == "(1, 0, 0) (2, 0, 0) (4, 50, 0) (5, 50, 0) (6, 57, 0) (20, 50, 1)"
+
+    expect commit_undo(2) == "restore t 20 n 50 -> 0\nrestore t 6 n 57 -> 7"
+    expect listed(3) == `rows=2 undoes=2 note=""`
+    expect send("b", "RESUME 1").starts_with("ERR missing ")
+  })
+}
+
+test "a row whose new key is still held starts out skipped, and so do those that need its key" {
+  with_rows(4, () => {
+    preview("a", shift)
+    converse(
+      "a",
+      """
+        > SKIP FROM t (3)
+        OK fix=1 pages=1 updated=1 deleted=0 skipped=3
+        > COMMIT 1
+        OK fix=1 rows=1
+        > RESUME 1
+        OK fix=2 pages=1 updated=0 deleted=0 skipped=2
+        > SKIPPED 1
+        key t 1
+        key t 2
+        OK page=1 pages=1
+        > REMOVE t 3
+        OK
+        > RESUME 1
+        OK fix=3 pages=1 updated=2 deleted=0 skipped=0
+        > COMMIT 3
+        OK fix=3 rows=2
+        """,
+    )
+    expect all_rows() == "(2, 0, 0) (3, 0, 0) (5, 0, 0)"
+  })
+}
+
+test "once one resume is committed, another of the same fix is stale" {
+  with_rows(3, () => {
+    leave_waiting(credit, [2, 3])
+    expect send("a", "RESUME 1").starts_with("OK fix=2 ")
+    expect send("b", "RESUME 1").starts_with("OK fix=3 ")
+    write_all(["EDIT t 3 SET seen = 2"])
+    expect send("a", "SKIP STALE").ends_with(" skipped=1")
+    expect send("a", "COMMIT 2") == "OK fix=2 rows=1"
+    for request in ["SKIP STALE", "COMMIT 3"] {
+      expect send("b", request).starts_with("ERR stale ")
+    }
+
+    expect listed(2) == `rows=1 resumes=1 waiting=1 note=""`
+    expect send("b", "RESUME 2").starts_with("OK fix=4 ")
+    expect send("b", "COMMIT 4") == "OK fix=4 rows=1"
+    expect all_rows() == "(1, 50, 0) (2, 50, 1) (3, 50, 2)"
+  })
+}
+
+test "the other resume is stale even if its rows are just as it previewed them" {
+  with_rows(2, () => {
+    leave_waiting(credit, [2])
+    for connection in ["a", "b"] { expect send(connection, "RESUME 1").starts_with("OK ") }
+    expect send("a", "COMMIT 2") == "OK fix=2 rows=1"
+    _ = commit_undo(2)
+    expect send("b", "COMMIT 3").starts_with("ERR stale ")
+  })
+}
+
+test "a resume that overflows is refused, uses a number and ends the session's preview" {
+  with_rows(2, () => {
+    preview("a", "UPDATE t SET n = n + 50")
+    converse(
+      "a",
+      """
+        > EDIT t 2 SET n = 9223372036854775807
+        OK
+        > SKIP STALE
+        OK fix=1 pages=1 updated=1 deleted=0 skipped=1
+        > COMMIT 1
+        OK fix=1 rows=1
+        > RESUME 1
+        ERR range a sum overflows in row 2
+        > EDIT t 2 SET n = 1
+        OK
+        > RESUME 1
+        OK fix=3 pages=1 updated=1 deleted=0 skipped=0
+        > EDIT t 2 SET n = 9223372036854775807
+        OK
+        > RESUME 1
+        ERR range a sum overflows in row 2
+        > PAGE 1
+        ERR order there's no preview
+        """,
+    )
+  })
+}
+
+test "a resume is refused if its own rows would repeat a key, unless another row has that" {
+  with_rows(3, () => {
+    for id in 1..=3 { write_all(["EDIT t {id} SET n = {10 * id}"]) }
+    leave_waiting("UPDATE t SET id = n", [2, 3])
+    write_all(["EDIT t 3 SET n = 20"])
+    expect send("a", "RESUME 1") == "ERR duplicate two rows of t would have id 20"
+    write_all(["INSERT INTO t VALUES (20, 0, 0)"])
+    expect send("a", "RESUME 1") == "OK fix=3 pages=1 updated=0 deleted=0 skipped=2"
+  })
+}
+
+test "only a waiting row can newly match a resume" {
+  with_rows(3, () => {
+    leave_waiting(credit, [2, 3])
+    write_all(["EDIT t 3 SET n = 100"])
+    expect send("a", "RESUME 1") == "OK fix=2 pages=1 updated=1 deleted=0 skipped=0"
+    write_all(["EDIT t 3 SET n = 1", "INSERT INTO t VALUES (4, 0, 0)"])
+    expect send("a", "COMMIT 2").starts_with("ERR stale ")
+    expect send("a", "SKIP STALE").ends_with(" skipped=1") and skipped_rows("a") == "new t 3"
+    expect send("a", "COMMIT 2") == "OK fix=2 rows=1"
+  })
+}
+
+test "every kind of condition and formula is the same after a restart" {
+  with_rows(3, () => {
+    write_all(["EDIT t 1 SET n = -1", "EDIT t 2 SET n = -2", "EDIT t 3 SET n = NULL"])
+    for statement in [
+      "DELETE FROM t WHERE n IS NULL",
+      "UPDATE t SET n = n - -9223372036854775808 WHERE n IS NOT NULL AND id < 3",
+    ] {
+      expect send("a", statement).starts_with("OK ")
+    }
+
+    leave_waiting("UPDATE t SET id = 7, seen = id WHERE id IN (2, 9)", [2, 3])
+    power_loss()
+    start([])
+    expect send("b", "RESUME 1") == "OK fix=2 pages=1 updated=1 deleted=1 skipped=0"
+    expect send("b", "COMMIT 2") == "OK fix=2 rows=2"
+    expect all_rows() == "(1, 9223372036854775807, 0) (7, 9223372036854775806, 2)"
+  })
+}
