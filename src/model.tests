@@ -45,6 +45,12 @@ pub fn Row.value(self, column: Size) -> Value { @latest(column).value }
 pub fn Row.values(self) -> List<Value> { List.filled_by(@fields.size, column => @value(column)) }
 pub fn Row.exists(self) -> Bool { @deleted_by is none }
 
+pub fn Row.shares_key(self, other: Row) -> Bool {
+  @home == other.home and @exists() and other.exists() and any at, column in @home.columns() {
+    column.is_key and @value(at) is not :null and @value(at) == other.value(at)
+  }
+}
+
 // The row at position `at`, before and after a fix.
 pub data Change { at: Size, before: Row, after: Row }
 

@@ -1,7 +1,7 @@
 // The lines that README.md says a reviewer is shown, worked out from the model alone.
 import ./model { Author, Change, has_same_part, Model, Row, tuple_of }
 
-fn label(row: Row) -> Text { "{row.home.name} {row.value(0).literal()}" }
+pub fn label(row: Row) -> Text { "{row.home.name} {row.value(0).literal()}" }
 
 fn name_of(row: Row, part: Size?) -> Text {
   if part is some(column) { row.home.columns()[column].name } else { "*" }
@@ -31,11 +31,17 @@ pub fn change_lines(change: Change) -> List<Text> {
   })
 }
 
+// Returns the version of the row whose key an undo's page names it by.
+pub fn named_in_undo(change: Change, now: Model) -> Row {
+  row = now.rows[change.at]
+  if row.exists() { row } else if change.after.exists() { change.after } else { change.before }
+}
+
 // `now` and `undone` are the rows before and after the undo.
 pub fn undo_lines(change: Change, now: Model, undone: Model) -> List<Text> {
   Change { at, before, after } = change
   row = now.rows[at]
-  named = if row.exists() { row } else if after.exists() { after } else { before }
+  named = named_in_undo(change, now)
   change.parts().map(part => {
     line = "{label(named)} {name_of(row, part)} {show(after, part)} -> {show(before, part)}"
     if part is none and (row == before or (row.exists() and before.exists())) {

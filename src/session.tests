@@ -2,41 +2,67 @@
 // model says what every page has to show, and what every commit has to do.
 import random
 import server/scenarios { close, power_loss, start }
-import ./client { send, with_server }
+import ./client { listed, send, with_server }
 import ./model { Change, has_same_part, Model, Table }
-import ./model_pages { change_lines, Holder, holders, undo_lines }
+import ./model_pages { change_lines, Holder, holders, label, named_in_undo, undo_lines }
 import ./requests { random_fix, random_shift, random_write, request_for }
 
 with scenarios
 
-type Work = fix(List<model.Statement>) | undo(of: Int, pages: (Int, Int)?)
+type Work =
+  | fix(statements: List<model.Statement>, resumes: Int?)
+  | undo(of: Int, pages: (Int, Int)?)
 
 // What some work would do now. `lines` has each row's part of the pages, and `rows` and `obstacles`
-// are what mustn't change between its preview and its commit.
+// are what mustn't change between its preview and its commit. `named` has each row's position in
+// the model, and the version of it that the pages name.
 data Plan {
   outcome: Model,
   changes: List<Change>,
   lines: List<List<Text>>,
   counts: Text,
   rows: List<model.Row>,
+  named: Map<Size, model.Row>,
   obstacles: List<List<Holder>> = [],
 }
 
-data Pending { number: Int, work: Work, plan: Plan }
+data Skipped { reason: Text, named: model.Row }
+
+// `basis` has the rows as they were previewed, and `homes` has the tables in the pages' order.
+data Pending {
+  number: Int,
+  work: Work,
+  plan: Plan,
+  basis: Model,
+  homes: List<Table>,
+  skipped: Map<Size, Skipped> = Map(),
+}
+
+data Unfinished { statements: List<model.Statement>, rows: List<Size> }
 
 // What the server should have. Previews are kept under their connections' names.
 data Expected {
   model: Model = Model {},
   fixes: Map<Int, List<Change>> = Map(),
+  left: Map<Int, Unfinished> = Map(),
+  resumed: Set<Int> = Set(),
   last_number: Int = 0,
   previews: Map<Text, Pending> = Map(),
 }
 
-fn Expected.plan(self, work: Work, number: Int) -> Plan {
-  var outcome = copy @model
+fn Expected.plan(self, now: Model, work: Work, number: Int, skipped: [Size]) -> Plan {
+  var outcome = copy now
   match work {
-    :fix(statements) => {
-      changes = outcome.run(:fix(number), statements)
+    :fix(statements, resumes) => {
+      var changes = List<Change>()
+      for change in outcome.run(:fix(number), statements) {
+        if skipped.has(change.at) or (resumes is some(fix) and not @left[fix].rows.has(change.at)) {
+          outcome.rows[change.at] = change.before
+        } else {
+          changes.push(change)
+        }
+      }
+
       deleted = changes.count(change => not change.after.exists())
       Plan {
         outcome,
@@ -44,13 +70,15 @@ fn Expected.plan(self, work: Work, number: Int) -> Plan {
         lines: changes.map(change_lines),
         counts: "updated={changes.size - deleted} deleted={deleted}",
         rows: changes.map(change => change.before),
+        named: Map.of(changes, change => (change.at, change.before)),
       }
     }
     :undo(undone, pages) => {
       (first, last) = pages else (1, 1000)
       fix = @fixes[undone].first_items(last * 50)[(first - 1) * 50..]
+        .filter(change => not skipped.has(change.at))
       (changes, _, _) = outcome.undo(fix)
-      lines = fix.map(change => undo_lines(change, @model, outcome))
+      lines = fix.map(change => undo_lines(change, now, outcome))
       counts = ["restore", "overwritten", "blocked", "gone", "already"].map(verdict => {
         "{verdict}={lines.sum(row => row.count(line => line.starts_with(verdict)))}"
       })
@@ -59,10 +87,11 @@ fn Expected.plan(self, work: Work, number: Int) -> Plan {
         change => change.parts()
           .filter(part => has_same_part(outcome.rows[change.at], change.after, part))
           .filter(part => part is none or outcome.rows[change.at].exists())
-          .flat_map(part => holders(change, part, @model, outcome))
+          .flat_map(part => holders(change, part, now, outcome))
       )
-      rows = fix.map(change => @model.rows[change.at])
-      Plan { outcome, changes, lines, counts: counts.join(" "), rows, obstacles }
+      rows = fix.map(change => now.rows[change.at])
+      named = Map.of(fix, change => (change.at, named_in_undo(change, now)))
+      Plan { outcome, changes, lines, counts: counts.join(" "), rows, named, obstacles }
     }
   }
 }
@@ -89,46 +118,157 @@ fn expect_refusal(reply: Str, codes: [Text]) {
 fn Expected.preview(edit self, connection: Str, work: Work) {
   _ = @previews.swap_remove(connection)
   expect send(connection, "DISCARD") == "OK"
-  if work is :fix(statements) {
+  if work is :fix(statements, none) {
     for at, statement in statements {
       expect send(connection, request_for(statement)) == "OK statements={at + 1}"
     }
   }
 
   reply = send(connection, match work {
-    :fix(_) => "PREVIEW"
+    :fix(_, none) => "PREVIEW"
+    :fix(_, some(fix)) => "RESUME {fix}"
     :undo(undone, none) => "UNDO {undone}"
     :undo(undone, some((first, last))) => "UNDO {undone} PAGES {first} TO {last}"
   })
 
+  if @is_overtaken(work) { return expect_refusal(reply, ["missing"]) }
+
   @last_number += 1
-  plan = @plan(work, @last_number)
-  codes = plan.outcome.violations()
+  plan = @plan(@model, work, @last_number, [])
+  homes = match work {
+    :fix(statements, _) => statements.map(statement => statement.target)
+    :undo(_, _) => plan.rows.map(row => row.home)
+  }
+
+  var pending = Pending { number: @last_number, work, plan, basis: @model, homes }
+  is_resume = work is :fix(_, some(_))
+  if is_resume { @skip_for_keys(edit pending) }
+  codes = pending.plan.outcome.violations()
   if not codes.is_empty() { return expect_refusal(reply, codes) }
 
-  expect reply == "OK fix={@last_number} pages={page_count(plan.lines)} {plan.counts}"
-  @previews[connection] = Pending { number: @last_number, work, plan }
+  if is_resume {
+    pending.expect_skips(connection, reply)
+  } else {
+    expect reply == pending.summary()
+  }
+
+  @previews[connection] = pending
+}
+
+fn Expected.is_overtaken(self, work: Work) -> Bool {
+  work is :fix(_, some(fix)) and @resumed.has(fix)
+}
+
+fn Pending.summary(self) -> Text {
+  "OK fix={@number} pages={page_count(@plan.lines)} {@plan.counts}"
+}
+
+fn Pending.expect_skips(self, connection: Str, reply: Str) {
+  expect reply == "{@summary()} skipped={@skipped.size}"
+  var lines = List<List<Text>>()
+  for at in @skipped.keys().sorted_by(it => (@homes.find(@skipped[it].named.home) else -1, it)) {
+    lines.push(["{@skipped[at].reason} {label(@skipped[at].named)}"])
+  }
+
+  expect_pages(connection, "SKIPPED", lines)
+}
+
+// Works the preview out again and again, until no row has an obstacle that wasn't shown.
+fn Expected.skip_for_keys(self, edit pending: Pending) {
+  shown = copy pending.plan
+  loop {
+    plan = @plan(pending.basis, pending.work, pending.number, pending.skipped.keys())
+    count = pending.skipped.size
+    for position, at in plan.named.keys() {
+      was = shown.named.position(at) else panic("skipping only takes rows away")
+      is_hindered = if pending.work is :undo(_, _) {
+        plan.obstacles[position] != shown.obstacles[was]
+      } else {
+        any other, row in pending.basis.rows {
+          not plan.named.has(other) and row.shares_key(plan.outcome.rows[at])
+        }
+      }
+
+      if is_hindered {
+        pending.skipped[at] = Skipped { reason: "key", named: shown.named[at] }
+      } else {
+        expect plan.lines[position] == shown.lines[was]
+      }
+    }
+
+    pending.plan = plan
+    if pending.skipped.size == count { return }
+  }
+}
+
+fn Expected.skip_one(edit self, edit rng: random.Rng, connection: Str) {
+  var pending = copy @previews[connection]
+  candidates = pending.plan.named.values()
+  chosen = rng.choice(candidates) else return
+  reply = send(connection, "SKIP FROM {chosen.home.name} ({chosen.value(0).literal()})")
+  for at, named in pending.plan.named {
+    if label(named) == label(chosen) { pending.skipped[at] = Skipped { reason: "asked", named } }
+  }
+
+  @skip_for_keys(edit pending)
+  pending.expect_skips(connection, reply)
+  @previews[connection] = pending
+}
+
+fn Expected.skip_stale(edit self, connection: Str) {
+  var pending = copy @previews[connection]
+  reply = send(connection, "SKIP STALE")
+  if @is_overtaken(pending.work) { return expect_refusal(reply, ["stale"]) }
+
+  for at, named in @plan(@model, pending.work, pending.number, pending.skipped.keys()).named {
+    if not pending.plan.named.has(at) { pending.skipped[at] = Skipped { reason: "new", named } }
+  }
+
+  for at, named in pending.plan.named {
+    if @model.rows[at] != pending.basis.rows[at] {
+      pending.skipped[at] = Skipped { reason: "changed", named }
+    }
+  }
+
+  pending.basis = @model
+  @skip_for_keys(edit pending)
+  pending.expect_skips(connection, reply)
+
+  // It skips enough for a commit, and nothing if there was no need to.
+  expect @refusals(pending).all(code => code == "empty")
+  if @refusals(@previews[connection]).is_empty() {
+    expect pending.skipped == @previews[connection].skipped
+  }
+
+  @previews[connection] = pending
+}
+
+// Returns the codes that a commit may be refused with.
+fn Expected.refusals(self, pending: Pending) -> List<Text> {
+  if @is_overtaken(pending.work) { return ["stale"] }
+  plan = pending.plan
+  fresh = @plan(@model, pending.work, pending.number, pending.skipped.keys())
+  if fresh.rows != plan.rows or fresh.obstacles != plan.obstacles { return ["stale"] }
+  if plan.changes.is_empty() { ["empty"] } else { fresh.outcome.violations() }
 }
 
 fn Expected.commit(edit self, connection: Str) {
-  Pending { number, work, plan } = @previews.swap_remove(connection) else return
+  pending = @previews.swap_remove(connection) else return
+  Pending { number, work, plan, skipped, .. } = pending
 
   // Whatever has been written since, the pages are still those of the preview.
   expect_pages(connection, "PAGE", plan.lines)
   reply = send(connection, "COMMIT {number}")
-  fresh = @plan(work, number)
-  codes: List<Text> = if fresh.rows != plan.rows or fresh.obstacles != plan.obstacles {
-    ["stale"]
-  } else if plan.changes.is_empty() {
-    ["empty"]
-  } else {
-    fresh.outcome.violations()
-  }
-
+  codes = @refusals(pending)
   if not codes.is_empty() { return expect_refusal(reply, codes) }
   expect reply == "OK fix={number} rows={plan.changes.size}"
   for change in plan.changes { @model.rows[change.at] = change.after }
   @fixes[number] = plan.changes
+  if work is :fix(statements, resumes) {
+    rows = skipped.keys().filter(at => skipped[at].reason != "asked")
+    if not rows.is_empty() { @left[number] = Unfinished { statements, rows } }
+    if resumes is some(fix) { @resumed.add(fix) }
+  }
 }
 
 fn Expected.write(edit self, edit rng: random.Rng, step: Int) {
@@ -155,7 +295,21 @@ fn Expected.check_rows(self) {
 fn Expected.check_records(self) {
   for number, changes in @fixes {
     expect_pages("app", "SHOW {number} PAGE", changes.map(change_lines))
+    if @left.has(number) and not @resumed.has(number) {
+      expect listed(number).contains(" waiting={@left[number].rows.size} ")
+    } else {
+      expect not listed(number).contains("waiting")
+    }
   }
+}
+
+fn Expected.restart(edit self) {
+  names = ["app", "engineer-0", "engineer-1"]
+  for name in names { _ = send(name, "TABLES") }  // Only an open one can be closed.
+  power_loss()
+  for name in names { close(name) }
+  start([])
+  @previews.clear()
 }
 
 fn create_tables() {
@@ -171,24 +325,47 @@ test "every page, commit and record is as the model says" (seed: u64) {
     for step in 1..=150 {
       connection = "engineer-{rng.below(2)}"
       match rng.below(50) {
-        0 => {
-          names = ["app", "engineer-0", "engineer-1"]
-          for name in names { _ = send(name, "TABLES") }  // Only an open one can be closed.
-          power_loss()
-          for name in names { close(name) }
-          start([])
-          expected.previews.clear()
-        }
+        0 => expected.restart()
         _ if step <= 15 or rng.below(3) == 0 => expected.write(edit rng, step)
         _ if expected.previews.has(connection) => expected.commit(connection)
         _
           if rng.below(2) == 0
             and rng.choice(expected.fixes.keys().last_items(4)) is some(undone) =>
               expected.preview(connection, :undo(undone, none))
-        else => expected.preview(connection, :fix(random_fix(edit rng)))
+        else => expected.preview(connection, :fix(random_fix(edit rng), none))
       }
 
       expected.check_rows()
+    }
+
+    expected.check_records()
+  })
+}
+
+test "every skip and resume is as the model says" (seed: u64) {
+  with_server(() => {
+    var rng = random.new(seed), expected = Expected {}
+    create_tables()
+    for step in 1..=300 {
+      connection = "engineer-{rng.below(2)}"
+      if rng.below(100) == 0 {
+        expected.restart()
+      } else if step <= 30 or rng.below(2) == 0 {
+        expected.write(edit rng, step)
+      } else if expected.previews.has(connection) {
+        if rng.below(4) == 0 { expected.skip_one(edit rng, connection) }
+        if rng.below(4) > 0 { expected.skip_stale(connection) }
+        if rng.below(2) == 0 { expected.commit(connection) }
+        expected.check_rows()
+      } else if rng.below(2) == 0 and rng.choice(expected.left.keys().last_items(2)) is some(fix) {
+        expected.preview(connection, :fix(expected.left[fix].statements, fix))
+      } else if rng.below(2) == 0 and rng.choice(expected.fixes.keys().last_items(3)) is some(fix) {
+        expected.preview(connection, :undo(fix, none))
+      } else {
+        var statements = random_fix(edit rng)
+        if rng.below(3) > 0 { statements.push(random_shift(edit rng)) }
+        expected.preview(connection, :fix(statements, none))
+      }
     }
 
     expected.check_records()
@@ -240,7 +417,7 @@ test "every undo of some pages is as the model says" (seed: u64) {
         expected.preview(connection, :undo(undone, (first, first + rng.below(count - first + 1))))
       } else {
         statements = if rng.below(2) == 0 { [random_shift(edit rng)] } else { random_fix(edit rng) }
-        expected.preview(connection, :fix(statements + padding))
+        expected.preview(connection, :fix(statements + padding, none))
       }
 
       expected.check_rows()
@@ -263,7 +440,7 @@ test "no row is lost at the end of a page of a fix, an undo or a record" {
     setting = model.Setting { column: 2, formula: :sum(2, 5) }
     deletion = model.Statement { target: :t, tested: 2, choices: [:int(0)], settings: [] }
     update = model.Statement { ..deletion, choices: [:int(1)], settings: [setting] }
-    for work in [Work.fix([deletion, update]), :undo(1, none), :undo(2, none)] {
+    for work in [Work.fix([deletion, update], none), :undo(1, none), :undo(2, none)] {
       expected.preview("engineer", work)
       expected.commit("engineer")
       expected.check_rows()
