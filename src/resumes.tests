@@ -1,7 +1,8 @@
+import tasks
 import server/scenarios { power_loss, start }
 import ./client {
-  all_rows, commit_undo, converse, credit, listed, preview, send, shift, skipped_rows, with_rows,
-  write_all,
+  all_rows, commit_undo, converse, credit, fix_number_in, listed, preview, send, shift,
+  skipped_rows, with_rows, write_all,
 }
 
 with scenarios
@@ -196,5 +197,68 @@ test "every kind of condition and formula is the same after a restart" {
     expect send("b", "RESUME 1") == "OK fix=2 pages=1 updated=1 deleted=1 skipped=0"
     expect send("b", "COMMIT 2") == "OK fix=2 rows=2"
     expect all_rows() == "(1, 9223372036854775807, 0) (7, 9223372036854775806, 2)"
+  })
+}
+
+// ## Races and failures
+
+// Resumes the fix and commits what it can. Returns the new fix's number if that worked.
+fn try_to_finish(connection: Str, fix: Int) -> Int? {
+  reply = send(connection, "RESUME {fix}")
+  if reply.starts_with("ERR missing ") { return none }
+  number = fix_number_in(reply)
+  for request in [Text("SKIP STALE"), "COMMIT {number}"] {
+    status = send(connection, request)
+    if status.starts_with("ERR stale ") { return none }
+    expect status.starts_with("OK fix={number} ")
+  }
+
+  number
+}
+
+test "of three sessions that resume at once beside an edit, one succeeds, and each row is credited once" {
+  with_rows(3, () => {
+    leave_waiting(credit, [2, 3])
+    numbers = simulate(only: [], () => tasks.map_index(4, at => if at < 3 {
+      try_to_finish("client-{at}", 1)
+    } else {
+      write_all(["EDIT t 3 SET seen = 2"])
+      none
+    }))
+
+    winners = numbers.filter_map(number => number)
+    expect winners.size == 1
+    _ = try_to_finish("a", winners[0])
+    expect all_rows() == "(1, 50, 0) (2, 50, 1) (3, 50, 2)"
+  })
+}
+
+test "whatever fails, a fix is saved together with its waiting rows" {
+  with_rows(2, () => {
+    preview("a", credit)
+    write_all(["EDIT t 2 SET seen = 1"])
+    expect send("a", "SKIP STALE").ends_with(" skipped=1")
+    reply = simulate(() => send("a", "COMMIT 1"))
+
+    if try_to_finish("b", 1) is none {
+      expect not reply.starts_with("OK") and all_rows() == "(1, 0, 0) (2, 0, 1)"
+    } else {
+      expect not reply.starts_with("ERR unavailable") and all_rows() == "(1, 50, 0) (2, 50, 1)"
+    }
+  })
+}
+
+test "whatever fails during a resume, each row is credited once" {
+  with_rows(3, () => {
+    leave_waiting(credit, [2, 3])
+    expect send("a", "RESUME 1").starts_with("OK fix=2 ")
+    write_all(["EDIT t 3 SET seen = 2"])
+    expect send("a", "SKIP STALE").ends_with(" skipped=1")
+    reply = simulate(() => send("a", "COMMIT 2"))
+
+    was_lost = try_to_finish("b", 1) is not none
+    expect was_lost == (try_to_finish("b", 2) is none)
+    expect not reply.starts_with(if was_lost { "OK" } else { "ERR unavailable" })
+    expect all_rows() == "(1, 50, 0) (2, 50, 1) (3, 50, 2)"
   })
 }
