@@ -24,7 +24,13 @@ pub fn Scope.has(self, id: RowId) -> Bool {
 }
 
 // A resume is out of date once another has ended its rows' wait.
+pub spec fn Scope.is_open_in(self, state: State) -> Bool {
+  if @resumed is some(resumed) { state.waiting_on(resumed.fix) == some(resumed.rows) }
+}
+
 pub fn Scope.is_current(self, state: State) -> Bool {
+  claim result == @is_open_in(state)
+
   resumed = @resumed else return true
   state.waiting_rows(resumed.fix) == some(resumed.rows)
 }

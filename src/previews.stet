@@ -8,7 +8,7 @@ import ./schema { Name }
 import ./skips { Entry, Skip }
 import ./spans { max_text_bytes, Span }
 import ./staleness
-import ./state { differ_by, Fix, share_other_records, State }
+import ./state { differ_by, Fix, keeps_records, share_other_records, State }
 import ./undos
 import ./statements { Statement }
 
@@ -84,6 +84,7 @@ pub fn of_undo(state: State, undone: Span, number: FixNumber) -> Preview {
       and result.source is :undo(of, shown)
       and of == undone
       and undos.cover_record(state, undone, shown)
+      and undos.follow_record(state, undone, shown)
   }
 
   reversals = undos.plan(state, undone)
@@ -156,11 +157,15 @@ pub fn Preview.commit(self, edit state: State, now: Moment, note: Str) -> Size {
     fixes.start_from_matches(old state, statements, scope, @changes())
   }
 
-  // It does go through if it would still make the same changes, and their keys are free.
+  // It does go through if it would still make the same changes, their keys are free, and any rows
+  // that it resumes are still waiting.
   claim if @source is :fix(statements, scope, _)
       and fixes.plan(old state, statements, scope, @number) returns changes {
     succeeds
-      == (changes == @changes() and not changes.is_empty() and (old state).has_room_for(changes))
+      == (scope.is_open_in(old state)
+        and changes == @changes()
+        and not changes.is_empty()
+        and (old state).has_room_for(changes))
   }
 
   // No earlier fix left the mark that this one leaves on what it writes.
@@ -183,6 +188,7 @@ pub fn Preview.commit(self, edit state: State, now: Moment, note: Str) -> Size {
     Span { fix: @number }.exists_in(state) and Span { fix: @number }.fits(state)
   }
 
+  claim keeps_records(old state, state)
   claim if (old state).is_valid() { state.is_valid() }
 
   if not @is_current(state) {
@@ -215,7 +221,7 @@ pub fn Preview.commit(self, edit state: State, now: Moment, note: Str) -> Size {
 fn Preview.is_current(self, state: State) -> Bool {
   claim if @source is :fix(statements, scope, _)
       and fixes.plan(state, statements, scope, @number) returns changes {
-    succeeds and result == (changes == @changes())
+    succeeds and result == (scope.is_open_in(state) and changes == @changes())
   }
 
   claim if succeeds and result and @source is :fix(statements, scope, _) {

@@ -2,8 +2,7 @@
 import ./rows { Cell, Change, Version, Writer }
 import ./values { Value }
 
-// An old change to a row, and what that row is now. The obstacles are in the order of their
-// columns.
+// An old change to a row, and what that row is now.
 pub data Reversal { change: Change, current: Version, obstacles: List<Obstacle> = [] }
 
 // Another row has the key that this one had in `column`, and is going to keep it. `holder` is that
@@ -17,6 +16,21 @@ pub fn Reversal.name(self) -> Value {
 
 pub fn Reversal.is_blocked_at(self, column: Size) -> Bool {
   @obstacles.any(obstacle => obstacle.column == column)
+}
+
+pub spec fn is_blocked(reversal: Reversal, column: Int) -> Bool {
+  opaque
+  any obstacle in reversal.obstacles { obstacle.column == column }
+}
+
+// A commit compares the obstacles, and a skip can change the order that they're found in. So
+// they're kept in the order of their columns.
+pub fn Reversal.block(edit self, take obstacle: Obstacle) {
+  claim every column: Int {
+    is_blocked(self, column) == (is_blocked(old self, column) or column == old obstacle.column)
+  }
+
+  @obstacles.insert(@obstacles.count(other => other.column < obstacle.column), obstacle)
 }
 
 // Whether going from `current` to `next` does nothing but take back some of `change`. A field may

@@ -2,7 +2,7 @@
 import ./paging { page_count, page_of, rows_on, rows_per_page }
 import ./rejection { Rejection }
 import ./rows { Change, FixNumber, longer_text, longer_text_size, RowId }
-import ./state { State }
+import ./state { has_each_row_once, State }
 
 // An undo is saved in one step, with whole rows, which may have grown since its fix.
 pub const max_text_bytes = 64 << 20
@@ -61,12 +61,60 @@ pub fn Span.positions(self, state: State) -> (Size, Size) {
   (from, to)
 }
 
-// Returns what the fix did to the span's rows.
+// What the fix did to the span's rows, in order, up to this position in its record.
+pub spec fn Span.changes_before(self, state: State, end: Int) -> [Change] {
+  decreases max(end - @start(), 0)
+
+  if end <= @start() { return [] }
+  earlier = @changes_before(state, end - 1)
+  change = state.recorded(@fix, end - 1) else return earlier
+  if @skipped.has(change.id) { earlier } else { earlier + [change] }
+}
+
 pub fn Span.changes(self, state: State) -> List<Change> {
+  claim succeeds == @exists_in(state)
+  claim if succeeds { result == @changes_before(state, @end(state)) }
+  claim if succeeds {
+    every change in result { @includes(state, change) }
+  }
+
+  claim if succeeds {
+    every change: Change {
+      if @includes(state, change) { result.has(change) }
+    }
+  }
+
+  claim if succeeds and state.is_valid() { has_each_row_once(result) }
+  claim if succeeds {
+    text_now(state, result) == @text_between(state, @start(), @end(state))
+  }
+
   (from, to) = @positions(state)
-  var changes = state.changes_of(@fix, from, to)
-  changes.retain(change => not @skipped.has(change.id))
+  var changes = List<Change>()
+  for position in from..to {
+    invariant changes == @changes_before(state, position)
+    invariant every change in changes {
+      any earlier in from..position { state.recorded(@fix, earlier) == some(change) }
+    }
+
+    invariant every earlier in from..position {
+      state.recorded(@fix, earlier) is some(change)
+        and (@skipped.has(change.id) or changes.has(change))
+    }
+
+    invariant if state.is_valid() { has_each_row_once(changes) }
+    invariant text_now(state, changes) == @text_between(state, from, position)
+
+    change = state.change_of(@fix, position)
+    if not @skipped.has(change.id) { changes.push(change) }
+  }
+
   changes
+}
+
+// The text that an undo of these changes counts, with the rows as they are now.
+pub spec fn text_now(state: State, changes: [Change]) -> Int {
+  changes.sum(change => longer_text(change.before, state.stored(change.id)))
 }
 
 // The text that counts against the limit, in the rows between these positions in the record.

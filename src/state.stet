@@ -283,8 +283,25 @@ pub spec fn share_other_records(before: State, after: State, number: FixNumber) 
   }
 }
 
+// Whether all that was saved about any fix is still there.
+pub spec fn keeps_records(before: State, after: State) -> Bool {
+  every number: FixNumber {
+    is_kept(before.fixes.row(number), after.fixes.row(number))
+      and is_kept(before.leftovers.row(number), after.leftovers.row(number))
+  }
+    and every key: (FixNumber, Int) {
+      is_kept(before.history.row(key), after.history.row(key))
+        and is_kept(before.statements.row(key), after.statements.row(key))
+    }
+}
+
+spec fn is_kept<T: Exact>(before: T?, after: T?) -> Bool {
+  before is none or identical(after, before)
+}
+
 pub fn State.apply_fix(edit self, number: FixNumber, fix: Fix, changes: [Change]) {
   proved require fix.row_count == changes.size
+  claim keeps_records(old self, self)
   claim succeeds == (old self).has_room_for(changes)
   claim if succeeds {
     differ_by(old self, self, changes) and @has_record(number, changes)
@@ -329,8 +346,14 @@ pub fn State.changes_of(self, number: FixNumber, from: Size, to: Size) -> List<C
 
 // ## Waiting rows
 
+pub spec fn State.waiting_on(self, number: FixNumber) -> Set<RowId>? {
+  if @waiting_counts.row(number) is none { none } else { @leftovers.row(number)?.rows }
+}
+
 // Records the rows that a fix has just left for later, if there are any.
 pub fn State.leave_waiting(edit self, number: FixNumber, statements: [Statement], ids: Set<RowId>) {
+  claim keeps_records(old self, self)
+
   if ids.is_empty() { return }
   @waiting_counts.insert(number, ids.size)
   @leftovers.insert(number, Leftovers { rows: ids, statement_count: statements.size })
@@ -339,6 +362,8 @@ pub fn State.leave_waiting(edit self, number: FixNumber, statements: [Statement]
 
 // Returns none if the fix left no rows waiting, or has been resumed.
 pub fn State.waiting_rows(self, number: FixNumber) -> Set<RowId>? {
+  claim result == @waiting_on(number)
+
   if @waiting_counts.has(number) { @leftovers_of(number).rows } else { none }
 }
 

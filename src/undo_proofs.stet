@@ -80,10 +80,6 @@ spec fn are_moves(
     }
 }
 
-spec fn is_blocked(reversal: Reversal, column: Int) -> Bool {
-  any obstacle in reversal.obstacles { obstacle.column == column }
-}
-
 spec fn will_be_free(state: State, reversals: [Reversal], key: Key) -> Bool {
   every id: RowId {
     if state.holds(id, key) {
@@ -184,6 +180,29 @@ pub proof fn all_is_restored_as_far(
 
 // ## What isn't blocked repeats no key
 
+// Blocking one field holds back no key but the one that's in it.
+proof fn other_keys_stay_free(
+  state: State,
+  before: [Reversal],
+  after: [Reversal],
+  at: Size,
+  column: Size,
+) {
+  require before.size == after.size, at < before.size
+  require every other in 0..before.size { other == at or identical(after[other], before[other]) }
+  require after[at].change == before[at].change, after[at].current == before[at].current
+  require every other: Int {
+    other == column or is_blocked(after[at], other) == is_blocked(before[at], other)
+  }
+
+  claim every key: Key {
+    if will_be_free(state, before, key) {
+      will_be_free(state, after, key)
+        or before[at].current.key(before[at].change.id.0, column) == some(key)
+    }
+  }
+}
+
 proof fn keys_follow_cells(state: State, span: Span, reversal: Reversal, next: Version) {
   require reversal.leaves(next), reversal.current == state.stored(reversal.change.id)
   require every obstacle in reversal.obstacles {
@@ -236,8 +255,10 @@ proof fn key_is_free(
     changes[at].after.holds(changes[at].id.0, key)
   claim state.is_free(changes, at, key)
 
-  prove every position, reversal in reversals {
-    state.recorded(span.fix, span.start() + position) == some(reversal.change)
+  prove every a, first in reversals {
+    every b, second in reversals {
+      if first.change.id == second.change.id { a == b }
+    }
   }
 
   prove every reversal in reversals {

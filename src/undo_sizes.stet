@@ -7,11 +7,18 @@ pub spec fn text_in(reversals: [Reversal]) -> Int {
   reversals.sum(reversal => longer_text(reversal.change.before, reversal.current))
 }
 
-proof fn span_counts_its_rows(state: State, span: Span, reversals: [Reversal], count: Size) {
-  require cover_record(state, span, reversals), count <= reversals.size
-  claim text_in(reversals[..count]) == span.text_between(state, span.start(), span.start() + count)
+proof fn span_counts_its_rows(state: State, changes: [Change], reversals: [Reversal]) {
+  require changes.size == reversals.size
+  require every at, reversal in reversals {
+    reversal.change == changes[at] and reversal.current == state.stored(reversal.change.id)
+  }
 
-  if count > 0 { span_counts_its_rows(state, span, reversals, count - 1) }
+  claim text_in(reversals) == text_now(state, changes)
+
+  end = changes.size - 1
+  if end >= 0 {
+    span_counts_its_rows(state, changes[..end], reversals[..end])
+  }
 }
 
 proof fn all_text_is_counted(reversals: [Reversal]) {

@@ -1,31 +1,43 @@
 // Works out what undoing a fix would do to the rows as they are now.
 part undo_proofs, undo_rules, undo_sizes
 
-import ./reversals { Obstacle, only_takes_back, Reversal }
+import ./reversals { is_blocked, Obstacle, only_takes_back, Reversal }
 import ./rows {
   Change, FixNumber, Key, longer_text, longer_text_bounds, mix_has_no_more_text, RowId,
   text_to_undo, Version,
 }
-import ./spans { max_text_bytes, Span }
+import ./spans { max_text_bytes, Span, text_now }
 import ./state { differ_by, has_each_row_once, State }
 import ./values { Value }
 
-// Whether there's a reversal for each change on the span's pages, in order, which starts from its
-// row as it is.
+// Whether there's just one reversal for each of the span's changes, which starts from its row
+// as it is.
 pub spec fn cover_record(state: State, span: Span, reversals: [Reversal]) -> Bool {
-  state.fixes.row(span.fix) is some(fix)
-    and every position in 0..fix.row_count {
-      span.covers(position) == (0 <= position - span.start() < reversals.size)
+  every reversal in reversals {
+    span.includes(state, reversal.change) and reversal.current == state.stored(reversal.change.id)
+  }
+    and if state.is_valid() {
+      every a, first in reversals {
+        every b, second in reversals { a == b or first.change.id != second.change.id }
+      }
     }
-    and every at, reversal in reversals {
-      state.recorded(span.fix, span.start() + at) == some(reversal.change)
-        and reversal.current == state.stored(reversal.change.id)
+    and every change: Change {
+      if span.includes(state, change) {
+        any reversal in reversals { reversal.change == change }
+      }
     }
+}
+
+pub spec fn follow_record(state: State, span: Span, reversals: [Reversal]) -> Bool {
+  reversals.map(reversal => reversal.change) == span.changes_before(state, span.end(state))
 }
 
 // Returns a reversal for each row that the span covers.
 pub fn plan(state: State, span: Span) -> List<Reversal> {
-  claim if succeeds { cover_record(state, span, result) }
+  claim if succeeds {
+    cover_record(state, span, result) and follow_record(state, span, result)
+  }
+
   claim if succeeds and state.is_valid() {
     blocks_only_what_it_must(state, span, result) and blocks_enough(state, result)
   }
@@ -43,7 +55,7 @@ pub fn plan(state: State, span: Span) -> List<Reversal> {
   var reversals =
     span.changes(state).map(change => Reversal { change, current: state.version(change.id) })
   add_obstacles(state, proof_only(span), edit reversals)
-  proof span_counts_its_rows(state, span, reversals, reversals.size)
+  proof span_counts_its_rows(state, span.changes_before(state, span.end(state)), reversals)
   proof all_text_is_counted(reversals)
   reversals
 }
@@ -69,6 +81,10 @@ fn add_obstacles(state: State, span: ProofOnly<Span>, edit reversals: List<Rever
   var kept = wanted_by.keys().filter(key => not released.has(key))
   prove every key in kept { must_stay(state, span, key) } by {
     unreleased_key_stays(state, span, reversals, key)
+  }
+
+  prove if state.is_valid() {
+    every key in released { will_be_free(state, reversals, key) }
   }
 
   // A row can be in the way once for each of its keys, so its obstacles share one copy of its name.
@@ -107,21 +123,27 @@ fn add_obstacles(state: State, span: ProofOnly<Span>, edit reversals: List<Rever
 
     holder_id = state.holder_of(key) else continue
     holder = state.version(holder_id).cells()
-    edit reversal = reversals[wanted_by.swap_remove(key) else continue]
+    spec earlier = reversals
+    position = wanted_by.swap_remove(key) else continue
+    edit reversal = reversals[position]
     proof if state.is_valid() {
       blocked_key_stays(state, span, reversal.change, key, holder_id)
     }
 
-    // A commit compares the obstacles, and a skip can change the order that they're found in.
     (table_name, column, _, _) = key
-    place = reversal.obstacles.count(obstacle => obstacle.column < column)
-    reversal.obstacles.insert(place, Obstacle {
+    reversal.block(Obstacle {
       column,
       holder: primary_keys.get_or_insert_by(holder_id, () => Frozen.of(holder[0].value)),
       writer: holder[column].writer,
     })
 
     if reversal.current.key(table_name, column) is some(own_key) { kept.push(own_key) }
+    proof other_keys_stay_free(state, earlier, reversals, position, column)
+    prove every at in 0..reversals.size {
+      every other: Key {
+        if is_blocked(earlier[at], other.1) { is_blocked(reversals[at], other.1) }
+      }
+    }
   }
 }
 
