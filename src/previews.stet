@@ -23,6 +23,22 @@ pub type Preview {
   pub readonly skipped: List<Skip> = [],
   table_order: Set<Name>,  // This keeps a table's place once its rows have all been skipped.
 }
+  claim every skip in @skipped { @source.has_skipped(skip.id) }
+
+// Whether the row would be covered, but for a skip.
+spec fn Source.has_skipped(self, id: RowId) -> Bool {
+  match self {
+    :fix(_, scope, _) => scope.skipped.has(id) and (scope.resumed?.rows.has(id) else true)
+    :undo(undone, _) => undone.skipped.has(id)
+  }
+}
+
+fn Source.can_skip(self, id: RowId) -> Bool {
+  match self {
+    :fix(_, scope, _) => scope.has(id)
+    :undo(undone, _) => not undone.skipped.has(id)
+  }
+}
 
 // An undo doesn't keep these, since they'd be two more copies of its rows while it's being saved.
 pub fn Preview.changes(self) -> List<Change> {
@@ -118,6 +134,28 @@ pub fn Preview.stale_rows(self, state: State) -> List<Skip> {
 
 // Takes these rows off the pages, and out of what a commit checks.
 pub fn Preview.skip(edit self, take more: List<Skip>) {
+  require more.all(skip => @source.can_skip(skip.id))
+  spec chosen = Set.of((old more).map(skip => skip.id))
+  claim fails == (old @skipped.size + old more.size > 50_000)
+  claim if fails { identical(self, old self) }
+  claim if succeeds { is_permutation(@skipped, old @skipped + old more) }
+
+  // It only takes these rows away. The others stay just as they were shown, and are still checked.
+  claim if succeeds and (old self).source is :fix(statements, scope, shown) {
+    @source is :fix(kept, narrowed, remaining)
+      and identical(kept, statements)
+      and identical(narrowed.resumed, scope.resumed)
+      and narrowed.skipped == scope.skipped.union(chosen)
+      and remaining == shown.filter(change => not chosen.has(change.id))
+  }
+
+  claim if succeeds and (old self).source is :undo(undone, shown) {
+    @source is :undo(narrowed, remaining)
+      and identical(narrowed, Span { ..undone, skipped: narrowed.skipped })
+      and narrowed.skipped == undone.skipped.union(chosen)
+      and remaining == shown.filter(reversal => not chosen.has(reversal.change.id))
+  }
+
   skips.check_count(@skipped.size + more.size)
   ids = Set.of(more.map(skip => skip.id))
   match edit @source {
@@ -146,6 +184,9 @@ pub fn Preview.commit(self, edit state: State, now: Moment, note: Str) -> Size {
   }
 
   claim if fails { identical(state, old state) }
+
+  // It writes no row that SKIPPED lists.
+  claim every skip in @skipped { state.stored(skip.id) == (old state).stored(skip.id) }
 
   // Those same changes are what's recorded, for an undo and for SHOW.
   claim if succeeds {

@@ -14,8 +14,14 @@ pub fn hindered_rows(
   waiting: Set<RowId>,
   number: FixNumber,
 ) -> List<Skip> {
+  claim if succeeds {
+    every skip in result { waiting.has(skip.id) }
+  }
+
   var matched = Set<RowId>(), needed = List<Handover>()
   for id in waiting {
+    invariant waiting.has_all(matched)
+
     before = state.version(id)
     :live(cells) = before else continue
     after = fixes.outcome(statements, id.0, cells, number) else continue
