@@ -75,6 +75,10 @@ pub fn of_fix(state: State, statements: [Statement], number: FixNumber) -> Previ
 
 // Previews an earlier fix's statements on its waiting rows. It has to have some.
 pub fn of_resume(state: State, resumed: FixNumber, number: FixNumber) -> Preview {
+  claim if succeeds {
+    result.number == number and result.resumes() == some(resumed)
+  }
+
   waiting = state.waiting_rows(resumed) else panic("only a fix with waiting rows is resumed")
   statements = state.statements_of(resumed)
   var skipped = resumes.hindered_rows(state, statements, waiting, number)
@@ -175,6 +179,10 @@ pub fn Preview.skip(edit self, take more: List<Skip>) {
 
 // ## Committing
 
+pub fn Preview.resumes(self) -> FixNumber? {
+  if @source is :fix(_, scope, _) { scope.resumed?.fix } else { none }
+}
+
 // Writes the preview's changes, if working them out again would give the same ones. Returns how
 // many there were.
 pub fn Preview.commit(self, edit state: State, now: Moment, note: Str) -> Size {
@@ -209,6 +217,32 @@ pub fn Preview.commit(self, edit state: State, now: Moment, note: Str) -> Size {
         and (old state).has_room_for(changes))
   }
 
+  // A resume only changes rows that are waiting, and ends the wait for all of them. No other commit
+  // changes which of an earlier fix's rows are waiting.
+  claim if succeeds {
+    (old state).could_resume(@resumes(), @changes()) and state.parent_of(@number) == @resumes()
+  }
+
+  claim if succeeds {
+    every other: FixNumber {
+      other == @number
+        or if @resumes() == some(other) {
+          state.waiting_on(other) is none
+        } else {
+          identical(state.waiting_on(other), (old state).waiting_on(other))
+        }
+    }
+  }
+
+  // A fix leaves its skipped rows waiting, unless they were asked for, and an undo leaves none.
+  claim if succeeds and (old state).is_valid() {
+    every id: RowId {
+      (state.waiting_on(@number)?.has(id) else false)
+        == (@source is :fix(_, _, _)
+          and any skip in @skipped { skip.id == id and skip.reason is not :asked })
+    }
+  }
+
   // No earlier fix left the mark that this one leaves on what it writes.
   claim if succeeds and (old state).is_valid() and @source is :fix(_, _, _) {
     (old state).is_new_mark(:fix(@number))
@@ -238,11 +272,14 @@ pub fn Preview.commit(self, edit state: State, now: Moment, note: Str) -> Size {
 
   changes = @changes()
   if changes.is_empty() { fail Rejection(:empty, "there's nothing to change") }
+  prove every skip in @skipped {
+    every change in changes { change.id != skip.id }
+  }
+
   undoes = if @source is :undo(undone, _) { some(undone.fix) } else { none }
-  resumes = if @source is :fix(_, scope, _) { scope.resumed?.fix } else { none }
   state.apply_fix(
     @number,
-    Fix { committed_at: now, row_count: changes.size, undoes, resumes, note },
+    Fix { committed_at: now, row_count: changes.size, undoes, resumes: @resumes(), note },
     changes,
   )
 
@@ -251,8 +288,14 @@ pub fn Preview.commit(self, edit state: State, now: Moment, note: Str) -> Size {
   }
 
   if @source is :fix(statements, _, _) {
-    waiting = @skipped.filter_map(skip => if skip.reason is :asked { none } else { some(skip.id) })
-    state.leave_waiting(@number, statements, Set.of(waiting))
+    waiting = skips.left_waiting(@skipped)
+    prove every id in waiting {
+      every change in changes { change.id != id }
+    }
+
+    prove every id in waiting { not state.was_changed_by(@number, id) }
+    prove state.could_leave(@number, waiting)
+    state.leave_waiting(@number, statements, waiting)
   }
 
   proof undos.record_counts_its_changes(state, @number, changes, changes.size)
@@ -266,7 +309,8 @@ fn Preview.is_current(self, state: State) -> Bool {
   }
 
   claim if succeeds and result and @source is :fix(statements, scope, _) {
-    fixes.start_from_matches(state, statements, scope, @changes())
+    scope.is_open_in(state)
+      and fixes.start_from_matches(state, statements, scope, @changes())
       and every change in @changes() { is_marked(change.before.cells(), change.after, @number) }
   }
 
@@ -279,6 +323,7 @@ fn Preview.is_current(self, state: State) -> Bool {
     every change in @changes() { state.could_record(@number, change) }
   }
 
+  claim if succeeds and result { state.could_resume(@resumes(), @changes()) }
   claim if succeeds and result { text_to_undo(@changes()) <= max_text_bytes }
 
   match @source {

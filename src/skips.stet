@@ -24,6 +24,20 @@ pub type Reason =
 // row, which may have grown to any size.
 pub data Skip { id: RowId, name: Value, reason: Reason }
 
+// Returns the rows that will be waiting once a fix with these skips is committed.
+pub fn left_waiting(skipped: [Skip]) -> Set<RowId> {
+  claim every id: RowId {
+    result.has(id) == any skip in skipped { skip.id == id and skip.reason is not :asked }
+  }
+
+  var waiting = Set<RowId>()
+  for skip in skipped {
+    if skip.reason is not :asked { waiting.add(skip.id) }
+  }
+
+  waiting
+}
+
 // A preview lists rows by table, and then in the order that they were inserted.
 pub fn put_in_order(edit skipped: List<Skip>, table_order: Set<Name>) {
   skipped.sort_by(skip => {

@@ -1,5 +1,5 @@
 // The stored data, and the only ways to change it.
-part validity
+part chains, validity
 
 import server/saved_state
 import server/store
@@ -312,7 +312,19 @@ pub fn State.apply_fix(edit self, number: FixNumber, fix: Fix, changes: [Change]
   }
 
   claim if fails { identical(self, old self) }
+  claim if succeeds { @parent_of(number) == fix.resumes }
+  claim if succeeds {
+    every other: FixNumber {
+      if fix.resumes == some(other) {
+        @waiting_on(other) is none
+      } else {
+        identical(@waiting_on(other), (old self).waiting_on(other))
+      }
+    }
+  }
+
   claim if (old self).is_valid()
+      and (old self).could_resume(fix.resumes, changes)
       and every change in changes { (old self).could_record(number, change) } {
     @is_valid()
   }
@@ -322,6 +334,7 @@ pub fn State.apply_fix(edit self, number: FixNumber, fix: Fix, changes: [Change]
   for position, change in changes { @history.insert((number, position), change) }
   if fix.resumes is some(resumed) { @waiting_counts.remove(resumed) }
   proof fix_keeps_valid(old self, self, number, changes)
+  proof fix_keeps_chains(old self, self, number, changes)
 }
 
 pub fn State.fix(self, number: FixNumber) -> Fix {
@@ -353,6 +366,14 @@ pub spec fn State.waiting_on(self, number: FixNumber) -> Set<RowId>? {
 // Records the rows that a fix has just left for later, if there are any.
 pub fn State.leave_waiting(edit self, number: FixNumber, statements: [Statement], ids: Set<RowId>) {
   claim keeps_records(old self, self)
+  claim every other: FixNumber {
+    identical(
+      @waiting_on(other),
+      if other == number and not ids.is_empty() { some(ids) } else { (old self).waiting_on(other) },
+    )
+  }
+
+  claim if (old self).is_valid() and (old self).could_leave(number, ids) { @is_valid() }
 
   if ids.is_empty() { return }
   @waiting_counts.insert(number, ids.size)

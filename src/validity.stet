@@ -2,7 +2,11 @@
 part of state
 
 pub spec fn State.is_valid(self) -> Bool {
-  @has_unique_keys() and @has_sound_rows() and @has_sound_records() and @records_each_row_once()
+  @has_unique_keys()
+    and @has_sound_rows()
+    and @has_sound_records()
+    and @records_each_row_once()
+    and @has_sound_chains()
 }
 
 pub proof fn new_state_is_valid() { claim State {}.is_valid() }
@@ -132,7 +136,7 @@ proof fn fix_keeps_valid(before: State, after: State, number: FixNumber, changes
   }
 
   claim if before.is_valid() and every change in changes { before.could_record(number, change) } {
-    after.is_valid()
+    after.has_sound_rows() and after.has_sound_records() and after.records_each_row_once()
   }
 
   if not (before.is_valid() and every change in changes { before.could_record(number, change) }) {
