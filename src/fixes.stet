@@ -6,7 +6,6 @@ import ./rows {
 }
 import ./schema { Name }
 import ./state { State }
-import ./values { Value }
 import ./statements { Statement }
 
 // A fix is saved in one step, and other writers wait for it.
@@ -47,7 +46,7 @@ spec fn any_matches(statements: [Statement], table_name: Name, cells: [Cell]) ->
   }
 }
 
-spec fn is_matched(state: State, statements: [Statement], scope: Scope, id: RowId) -> Bool {
+pub spec fn is_matched(state: State, statements: [Statement], scope: Scope, id: RowId) -> Bool {
   scope.has(id) and state.stored(id) is :live(cells) and any_matches(statements, id.0, cells)
 }
 
@@ -60,7 +59,7 @@ spec fn starts_from_match(
   is_matched(state, statements, scope, change.id) and change.before == state.stored(change.id)
 }
 
-spec fn includes(changes: [Change], id: RowId) -> Bool {
+pub spec fn includes(changes: [Change], id: RowId) -> Bool {
   any change in changes { change.id == id }
 }
 
@@ -124,25 +123,6 @@ pub fn plan(
   }
 
   changes
-}
-
-// Calls `visit` with the id and the primary key of each row that a statement matches. It doesn't
-// run the statements, so it works even where they'd fail.
-pub fn each_match<E: Copy>(
-  state: State,
-  statements: [Statement],
-  scope: Scope,
-  visit: fn(RowId, Value) fails E,
-) fails E {
-  for table_name in tables_of(statements) {
-    for row in state.rows.all().under(table_name) {
-      if not scope.has(row.key()) { continue }
-      :live(cells) = row.value() else continue
-      if statements.any(statement => statement.matches(table_name, cells)) {
-        visit(row.key(), cells[0].value)
-      }
-    }
-  }
 }
 
 // Runs the statements on one row, each seeing what the earlier ones did. Returns none if none of

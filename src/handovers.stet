@@ -1,15 +1,45 @@
 // A row that a preview leaves out keeps its keys, so the rows that need those have to be left out
 // too.
-import ./rows { Change, RowId }
+import ./rows { Change, Key, RowId }
 import ./state { State }
 
 // One row needs a key that another has.
 pub data Handover { from: RowId, to: RowId }
 
-// Returns a handover from each row that now has one of the change's new keys.
-pub fn needed_for(state: State, change: Change) -> List<Handover> {
+// Whether the holder now has one of the keys that the change gives its row.
+pub spec fn needs_key_from(state: State, change: Change, holder: RowId) -> Bool {
+  any key: Key {
+    change.after.holds(change.id.0, key)
+      and not change.before.holds(change.id.0, key)
+      and state.holds(holder, key)
+  }
+}
+
+pub fn needed_for(state: State, changes: [Change]) -> List<Handover> {
+  claim every handover: Handover {
+    result.has(handover) == any change in changes {
+      change.id == handover.to and needs_key_from(state, change, handover.from)
+    }
+  }
+
+  changes.flat_map(change => handovers_to(state, change))
+}
+
+fn handovers_to(state: State, change: Change) -> List<Handover> {
+  claim every handover: Handover {
+    result.has(handover)
+      == (change.id == handover.to and needs_key_from(state, change, handover.from))
+  }
+
   var handovers = List<Handover>()
-  for key in change.after.keys_not_in(change.before, change.id.0) {
+  keys = change.after.keys_not_in(change.before, change.id.0)
+  for done, key in keys {
+    invariant every handover: Handover {
+      handovers.has(handover)
+        == (change.id == handover.to
+          and any earlier in keys[..done] { state.holds(handover.from, earlier) })
+    }
+
     holder = state.holder_of(key) else continue
     handovers.push_unique(Handover { from: holder, to: change.id })
   }
@@ -17,17 +47,60 @@ pub fn needed_for(state: State, change: Change) -> List<Handover> {
   handovers
 }
 
-// Returns as many of the candidates as can go ahead without a key from any other row.
-pub fn unhindered(take candidates: Set<RowId>, handovers: [Handover]) -> Set<RowId> {
-  var takers = Map<RowId, List<RowId>>()
-  for handover in handovers { takers.get_or_insert(handover.from, []).push(handover.to) }
+// Whether these rows need no key from any other.
+spec fn is_self_contained(ids: Set<RowId>, handovers: [Handover]) -> Bool {
+  every handover in handovers { ids.has(handover.from) or not ids.has(handover.to) }
+}
 
-  var left_out = takers.keys().filter(id => not candidates.has(id))
+// Returns as many of the candidates as can go ahead without a key from any other row.
+pub fn unhindered(candidates: Set<RowId>, handovers: [Handover]) -> Set<RowId> {
+  claim candidates.has_all(result) and is_self_contained(result, handovers)
+  claim if is_self_contained(candidates, handovers) { result.has_all(candidates) }
+
+  takers = takers_by_holder(handovers)
+  var remaining = copy candidates, left_out = takers.keys().filter(id => not candidates.has(id))
   while left_out.pop() is some(id) {
-    for taker in takers.get(id) else continue {
-      if candidates.swap_remove(taker) { left_out.push(taker) }
+    invariant candidates.has_all(remaining)
+    invariant if is_self_contained(candidates, handovers) {
+      remaining.has_all(candidates) and every other in left_out { not candidates.has(other) }
+    }
+
+    invariant every handover in handovers {
+      remaining.has(handover.from) or not remaining.has(handover.to) or left_out.has(handover.from)
+    }
+
+    dependents = takers.get(id) else continue
+    for done, taker in dependents {
+      invariant candidates.has_all(remaining)
+      invariant if is_self_contained(candidates, handovers) {
+        remaining.has_all(candidates) and every other in left_out { not candidates.has(other) }
+      }
+
+      invariant every earlier in dependents[..done] { not remaining.has(earlier) }
+      invariant every handover in handovers {
+        remaining.has(handover.from)
+          or not remaining.has(handover.to)
+          or left_out.has(handover.from)
+          or handover.from == id
+      }
+
+      if remaining.swap_remove(taker) { left_out.push(taker) }
     }
   }
 
-  candidates
+  remaining
+}
+
+fn takers_by_holder(handovers: [Handover]) -> Map<RowId, List<RowId>> {
+  claim every handover in handovers {
+    result.get(handover.from) is some(ids) and ids.has(handover.to)
+  }
+
+  claim every from, ids in result {
+    every to in ids { handovers.has(Handover { from, to }) }
+  }
+
+  var takers = Map<RowId, List<RowId>>()
+  for handover in handovers { takers.get_or_insert(handover.from, []).push(handover.to) }
+  takers
 }

@@ -26,7 +26,7 @@ pub fn hindered_rows(
     :live(cells) = before else continue
     after = fixes.outcome(statements, id.0, cells, number) else continue
     matched.add(id)
-    needed.append(needed_for(state, Change { id, before, after }))
+    needed.append(needed_for(state, [Change { id, before, after }]))
   }
 
   matched.difference(unhindered(matched, needed)).map(id => {

@@ -45,8 +45,17 @@ pub fn Version.key(self, table_name: Name, column: Size) -> Key? {
 
 // Returns the keys that this version of a row has, and the other doesn't.
 pub fn Version.keys_not_in(self, other: Version, table_name: Name) -> List<Key> {
+  claim every key: Key {
+    result.has(key) == (@holds(table_name, key) and not other.holds(table_name, key))
+  }
+
   var keys = List<Key>()
   for column in 0..@cells().size {
+    invariant every key: Key {
+      keys.has(key)
+        == (key.1 < column and @holds(table_name, key) and not other.holds(table_name, key))
+    }
+
     key = @key(table_name, column) else continue
     if other.key(table_name, column) != some(key) { keys.push(key) }
   }

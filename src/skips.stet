@@ -24,6 +24,10 @@ pub type Reason =
 // row, which may have grown to any size.
 pub data Skip { id: RowId, name: Value, reason: Reason }
 
+pub spec fn is_among(skipped: [Skip], id: RowId) -> Bool {
+  any skip in skipped { skip.id == id }
+}
+
 // Returns the rows that will be waiting once a fix with these skips is committed.
 pub fn left_waiting(skipped: [Skip]) -> Set<RowId> {
   claim every id: RowId {

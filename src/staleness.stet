@@ -1,11 +1,11 @@
 // Finds the rows that stand in the way of a preview's commit, for SKIP STALE. Those that have been
 // written since may have grown to any size, so they're read one at a time.
-import ./fixes { Scope }
-import ./handovers { needed_for, unhindered }
+import ./fixes { includes, is_matched, Scope }
+import ./handovers { Handover, needed_for, needs_key_from, unhindered }
 import ./rejection { Rejection }
 import ./reversals { Reversal }
 import ./rows { Change, RowId }
-import ./skips { Entry, Skip }
+import ./skips { Entry, is_among, Reason, Skip }
 import ./spans { Span }
 import ./state { State }
 import ./undos
@@ -17,33 +17,133 @@ pub fn of_fix(
   scope: Scope,
   changes: [Change],
 ) -> List<Skip> {
+  // It finds each row that differs or newly matches.
+  claim if succeeds {
+    every change in changes {
+      state.stored(change.id) == change.before or is_among(result, change.id)
+    }
+      and every id: RowId {
+        if is_matched(state, statements, scope, id) {
+          includes(changes, id) or is_among(result, id)
+        }
+      }
+  }
+
+  // No row that remains needs a key from one that doesn't.
+  claim if succeeds {
+    every change in changes {
+      every holder: RowId {
+        if needs_key_from(state, change, holder) and not is_among(result, change.id) {
+          includes(changes, holder) and not is_among(result, holder)
+        }
+      }
+    }
+  }
+
+  // It finds none if the commit would go through.
+  claim if scope.is_open_in(state)
+      and fixes.start_from_matches(state, statements, scope, changes)
+      and state.has_room_for(changes) {
+    succeeds and result.is_empty()
+  }
+
   if not scope.is_current(state) {
     fail Rejection(:stale, "another resume of that fix has been committed")
   }
 
-  var stale = List<Skip>(), unchanged = Set<RowId>()
-  for change in changes {
-    if state.version(change.id) == change.before {
-      unchanged.add(change.id)
-    } else {
-      stale.push(Skip { id: change.id, name: change.name(), reason: :changed })
+  var stale = new_rows(state, statements, scope, changes)
+  unchanged = unchanged_rows(state, changes)
+  needed = needed_for(state, changes)
+  remaining = unhindered(unchanged, needed)
+  prove every change in changes {
+    every holder: RowId {
+      if needs_key_from(state, change, holder) {
+        needed.has(Handover { from: holder, to: change.id })
+      }
     }
   }
+
+  prove if fixes.start_from_matches(state, statements, scope, changes)
+      and state.has_room_for(changes) {
+    every change in changes { remaining.has(change.id) }
+  } by {
+    prove every change in changes { unchanged.has(change.id) }
+    prove every handover in needed { includes(changes, handover.from) }
+  }
+
+  spec new = stale
+  for done, change in changes {
+    invariant every id: RowId {
+      is_among(stale, id)
+        == (is_among(new, id) or (includes(changes[..done], id) and not remaining.has(id)))
+    }
+
+    if remaining.has(change.id) { continue }
+    reason: Reason = if unchanged.has(change.id) { :key } else { :changed }
+    stale.push(Skip { id: change.id, name: change.name(), reason })
+  }
+
+  prove every skip in stale { is_among(stale, skip.id) }
+  stale
+}
+
+fn unchanged_rows(state: State, changes: [Change]) -> Set<RowId> {
+  claim every id: RowId {
+    result.has(id)
+      == (includes(changes, id)
+        and every change in changes { change.id != id or state.stored(id) == change.before })
+  }
+
+  var unchanged = Set.of(changes.map(change => change.id))
+  for change in changes {
+    if state.version(change.id) != change.before { unchanged.swap_remove(change.id) }
+  }
+
+  unchanged
+}
+
+// This only tests the statements' conditions, since running them on a new row could fail.
+fn new_rows(state: State, statements: [Statement], scope: Scope, changes: [Change]) -> List<Skip> {
+  claim if succeeds {
+    every id: RowId {
+      is_among(result, id)
+        == (is_matched(state, statements, scope, id) and not includes(changes, id))
+    }
+  }
+
+  claim if fixes.start_from_matches(state, statements, scope, changes) { succeeds }
 
   previewed = Set.of(changes.map(change => change.id))
-  fixes.each_match(state, statements, scope, (id, name) => if not previewed.has(id) {
-    stale.push(Skip { id, name, reason: :new })
-    skips.check_count(stale.size)  // Any number of rows may match by now.
-  })
+  table_names = fixes.tables_of(statements).keys()
+  var found = List<Skip>()
+  for done, table_name in table_names {
+    invariant every id: RowId {
+      if is_matched(state, statements, scope, id) and not previewed.has(id) {
+        is_among(found, id) or table_names[done..].has(id.0)
+      }
+    }
 
-  remaining = unhindered(unchanged, changes.flat_map(change => needed_for(state, change)))
-  for change in changes {
-    if unchanged.has(change.id) and not remaining.has(change.id) {
-      stale.push(Skip { id: change.id, name: change.name(), reason: :key })
+    for row in state.rows.all().under(table_name) {
+      invariant every skip in found {
+        is_matched(state, statements, scope, skip.id) and not previewed.has(skip.id)
+      }
+
+      invariant every id: RowId {
+        if is_matched(state, statements, scope, id) and not previewed.has(id) {
+          is_among(found, id) or _rest.rows_left().has(id) or table_names[done + 1..].has(id.0)
+        }
+      }
+
+      if not scope.has(row.key()) { continue }
+      :live(cells) = row.value() else continue
+      is_match = statements.any(statement => statement.matches(table_name, cells))
+      if not is_match or previewed.has(row.key()) { continue }
+      found.push(Skip { id: row.key(), name: cells[0].value, reason: :new })
+      skips.check_count(found.size)  // Any number of rows may match by now.
     }
   }
 
-  stale
+  found
 }
 
 pub fn of_undo(state: State, undone: Span, reversals: [Reversal]) -> List<Skip> {
