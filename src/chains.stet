@@ -86,8 +86,9 @@ pub proof fn no_row_is_changed_twice(
   claim not (state.was_changed_by(a, id) and state.was_changed_by(b, id))
 
   if a_links == 0 or b_links == 0 {
+    // Whichever of them is `first` left the row, if the other changed it.
     ancestors_left_it(state, a, a_links, id)
-    ancestors_left_it(state, b, b_links, id)
+    ancestors_left_it(state, b, b_links, id)  // It could be either.
   } else if state.ancestor_of(a, a_links - 1) is some(second) {
     no_row_is_changed_twice(state, second, a, a_links - 1, b, b_links - 1, id)
   }

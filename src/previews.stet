@@ -289,11 +289,6 @@ pub fn Preview.commit(self, edit state: State, now: Moment, note: Str) -> Size {
 
   if @source is :fix(statements, _, _) {
     waiting = skips.left_waiting(@skipped)
-    prove every id in waiting {
-      every change in changes { change.id != id }
-    }
-
-    prove every id in waiting { not state.was_changed_by(@number, id) }
     prove state.could_leave(@number, waiting)
     state.leave_waiting(@number, statements, waiting)
   }

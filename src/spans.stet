@@ -102,7 +102,6 @@ pub fn Span.changes(self, state: State) -> List<Change> {
         and (@skipped.has(change.id) or changes.has(change))
     }
 
-    invariant if state.is_valid() { has_each_row_once(changes) }
     invariant text_now(state, changes) == @text_between(state, from, position)
 
     change = state.change_of(@fix, position)

@@ -67,7 +67,6 @@ pub fn of_fix(
       and state.has_room_for(changes) {
     every change in changes { remaining.has(change.id) }
   } by {
-    prove every change in changes { unchanged.has(change.id) }
     prove every handover in needed { includes(changes, handover.from) }
   }
 

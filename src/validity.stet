@@ -143,10 +143,6 @@ proof fn fix_keeps_valid(before: State, after: State, number: FixNumber, changes
     return
   }
 
-  prove every writer: Writer {
-    if before.has_issued(writer) { after.has_issued(writer) }
-  }
-
   prove every id: RowId {
     every version: Version {
       if before.could_hold(id, version) { after.could_hold(id, version) }
