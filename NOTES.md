@@ -2,6 +2,7 @@
 
 ## Open questions
 - Should there be a way to give up on waiting rows? If they're all gone or no longer match, their resume is empty and can't be committed, so `FIXES` goes on showing `waiting=k`.
+- Should a fix be resumable in parts? If its waiting rows have grown past 64 MiB, `RESUME` gets `ERR limit` until they shrink.
 - Are an undo's obstacles compared before or after its `changed` rows are skipped? For now it's after, so a row stays in the preview if a skipped row still blocks it just as its page says.
 
 ## Rules that must always hold
@@ -13,7 +14,7 @@
 6. A fix is saved whole or not at all. Once it's confirmed, it survives a crash, and so does what's needed to undo it.
 7. An undo of some pages writes no row outside them, and a skipped row is outside. Within them, it restores every field that rules 3 and 4 allow.
 8. There's a way to undo a fix however much its rows have grown, though it may take several undos. Refusing one for its size doesn't run out of memory, and nor does refusing the commit of one whose rows have grown since its preview.
-9. With no write in between, a commit after a successful `SKIP STALE` goes through, unless it's empty or the store can't save it. If it would have gone through anyway, nothing more is skipped.
+9. With no write in between, a commit after a successful `SKIP STALE` goes through, unless it's empty or the store can't save it, as with a key that's too long. If it would have gone through anyway, nothing more is skipped.
 10. A fix and its chain of resumes never change a row twice, whatever the races or crashes.
 
 ## Other rules
