@@ -22,6 +22,8 @@ pub fn Scope.has(self, id: RowId) -> Bool {
   not @skipped.has(id) and (@resumed?.rows.has(id) else true)
 }
 
+fn Scope.has_every_row(self) -> Bool { @resumed is none and @skipped.is_empty() }
+
 // A resume is out of date once another has ended its rows' wait.
 pub spec fn Scope.is_open_in(self, state: State) -> Bool {
   if @resumed is some(resumed) { state.waiting_on(resumed.fix) == some(resumed.rows) }
@@ -108,7 +110,8 @@ pub fn plan(
         }
       }
 
-      if not scope.has(row.key()) { continue }
+      // Getting a row's id copies its table's name, which is much of the cost of a simple scan.
+      if not scope.has_every_row() and not scope.has(row.key()) { continue }
       before = row.value()
       :live(cells) = before else continue
       after = outcome(statements, table_name, cells, number) else continue
