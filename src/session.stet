@@ -116,6 +116,8 @@ fn Session.skip(
 ) -> Text {
   edit preview = @preview else fail no_preview()
   chosen = read(state => choose(preview, state))
+
+  // allow(slow-guard): it's one lookup for each chosen row, which is less than choosing it took.
   preview.skip(chosen)
   pages.summary_with_skips(preview)
 }
