@@ -3,6 +3,7 @@
 ## Open questions
 - Should there be a way to give up on waiting rows? If they're all gone or no longer match, their resume is empty and can't be committed, so `FIXES` goes on showing `waiting=k`.
 - Should a fix be resumable in parts? If its waiting rows have grown past 64 MiB, `RESUME` gets `ERR limit` until they shrink.
+- Should `PREVIEW` refuse a key that's too long to save, which takes thousands of U+0000 or U+0001? It's only found at the commit, so that gets `ERR limit` even after a successful `SKIP STALE`. The ticket allows no such exception, but rule 9 does for now.
 - Are an undo's obstacles compared before or after its `changed` rows are skipped? For now it's after, so a row stays in the preview if a skipped row still blocks it just as its page says.
 
 ## Rules that must always hold
