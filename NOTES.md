@@ -1,14 +1,11 @@
 # Notes
 
 ## Open questions
-- Should there be a way to give up on waiting rows? If they're all gone or no longer match, their resume is empty and can't be committed, so `FIXES` goes on showing `waiting=k`.
-- Should a fix be resumable in parts? If its waiting rows have grown past 64 MiB, `RESUME` gets `ERR limit` until they shrink.
-- Should `PREVIEW` refuse a key that's too long to save, which takes thousands of U+0000 or U+0001? It's only found at the commit, so that gets `ERR limit` even after a successful `SKIP STALE`. The ticket allows no such exception, but rule 9 does for now.
-- Are an undo's obstacles compared before or after its `changed` rows are skipped? For now it's after, so a row stays in the preview if a skipped row still blocks it just as its page says.
+- Should `RESUME fix ALL` change a row that the fix, or an earlier one in its chain, has already changed? The ticket says "the rows that match them now", but rule 10 forbids it, and `SET n = n + 50 WHERE n < 100` would credit such a row twice. For now rule 10 wins, and the row is left out, even if it has gone bad again or that change was undone. It takes a new fix to change it.
 
 ## Rules that must always hold
 1. A commit writes exactly the changes that I previewed and didn't skip, as they were first shown, and nothing changes until I commit.
-2. My commit is refused if the rows that match its conditions differ from those that I previewed. Only skipped rows don't count, and in a resume, rows that aren't waiting.
+2. My commit is refused if the rows that match its conditions differ from those that I previewed. Only skipped rows don't count, and in a plain `RESUME`, rows that aren't waiting, and in `RESUME fix ALL`, rows that rule 10 leaves out.
 3. Undoing a fix never overwrites a later edit.
 4. No two rows ever have the same key, even after an undo.
 5. With no edits in between, `UNDO fix` is never refused for its size, and restores every row exactly. That includes undoing an undo that was within the limit on text. Otherwise an undo restores every field that rules 3 and 4 allow.
@@ -17,6 +14,7 @@
 8. There's a way to undo a fix however much its rows have grown, though it may take several undos. Refusing one for its size doesn't run out of memory, and nor does refusing the commit of one whose rows have grown since its preview.
 9. With no write in between, a commit after a successful `SKIP STALE` goes through, unless it's empty or the store can't save it, as with a key that's too long. If it would have gone through anyway, nothing more is skipped.
 10. A fix and its chain of resumes never change a row twice, whatever the races or crashes.
+11. With no edits in between, undoing a `RESUME fix ALL` restores its rows exactly, and leaves the earlier fix's work in place.
 
 ## Other rules
 - There's no sign-in, so the server listens on 127.0.0.1 only, and a fix doesn't record who made it.
@@ -35,10 +33,14 @@
 - A rejected statement leaves the session's earlier ones in place. An accepted one ends the preview.
 - UNDO and RESUME are refused while the session has statements that aren't committed or discarded.
 - Unless 1 ≤ a ≤ b ≤ the fix's last page, `UNDO fix PAGES a TO b` gets `ERR missing`. As for a fix that doesn't exist, that uses no number, and leaves the session's preview in place.
-- A `RESUME` with no rows waiting gets `ERR missing`, uses no number, and leaves the session's preview in place.
+- A plain `RESUME` with no rows waiting gets `ERR missing`. So does `RESUME fix ALL` for an undo, a fix that doesn't exist or has a committed resume, or one from older data with no rows waiting. That uses no number, and leaves the session's preview in place.
+- A row that `RESUME fix ALL` leaves out under rule 10 isn't listed as skipped, doesn't wait, counts toward no limit and never makes the preview stale. It keeps its keys, so a row that needs one is skipped as `key`.
+- A fix that has been undone can still be resumed. One whose resume has been undone can't, but that resume can.
+- There's no command to give up waiting rows, and no resume in parts.
 - A waiting row keeps its identity, and counts in `waiting=k` even if it's gone or no longer matches.
 - A waiting row that a resume omitted makes it stale if it matches again, and `SKIP STALE` skips it as `new`.
-- A row that a resume skips from the start doesn't count toward its text, and can't have it refused for a repeated or NULL key. A sum that overflows in any waiting row does.
+- A row that a resume skips from the start doesn't count toward its text, and can't have it refused for a repeated or NULL key. A sum that overflows in any row that it would change does.
+- An undo's obstacles are compared after its `changed` rows are skipped, so a row stays in the preview if a skipped row still blocks it just as its page says.
 - An undo's pages can name several rows by one key, and `SKIP FROM` skips them all. A row that gains an obstacle is skipped whole, even if it was blocked already.
 - A commit doesn't require that every page was read.
 - A `PREVIEW`, an `UNDO` or a `RESUME` that's over a limit still uses up a number, and ends the session's preview.
