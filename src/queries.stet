@@ -33,7 +33,7 @@ pub fn list_fixes(state: State, before: FixNumber?) -> Text {
     fix = row.value()
     undoes = if fix.undoes is some(number) { " undoes={number}" } else { "" }
     resumes = if fix.resumes is some(number) { " resumes={number}" } else { "" }
-    waiting = if state.waiting_counts.get(row.key()) is some(count) {
+    waiting = if state.waiting_count(row.key()) is some(count) and count > 0 {
       " waiting={count}"
     } else {
       ""

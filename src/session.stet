@@ -90,7 +90,7 @@ fn Session.preview_resume(edit self, resumed: FixNumber) -> Text {
   // Another resume may be committed while the number is being saved. So this one is worked out from
   // the moment at which the rows were found waiting, and is then just stale.
   snapshot = database.state()
-  if not snapshot.waiting_counts.has(resumed) {
+  if snapshot.waiting_count(resumed) is none | some(0) {
     fail Rejection(:missing, "no rows of fix {resumed} are waiting")
   }
 

@@ -48,7 +48,10 @@ pub type State {
   pub readonly rows: store.Table<RowId, Version, store.InMemory, RowIndexes> = store.Table(),
   pub readonly fixes: store.Table<FixNumber, Fix> = store.Table(),
   history: store.Table<(FixNumber, Int), Change, store.OnDisk> = store.Table(),
-  pub readonly waiting_counts: store.Table<FixNumber, Size> = store.Table(),  // until it's resumed
+
+  // A fix is here for as long as it can be resumed, even with no rows waiting. Older data only has
+  // the fixes with some.
+  waiting_counts: store.Table<FixNumber, Size> = store.Table(),
   leftovers: store.Table<FixNumber, Leftovers, store.OnDisk> = store.Table(),
   statements: store.Table<(FixNumber, Int), Statement, store.OnDisk> = store.Table(),
   last_write_number: Int = 0,
@@ -359,36 +362,38 @@ pub fn State.changes_of(self, number: FixNumber, from: Size, to: Size) -> List<C
 
 // ## Waiting rows
 
+// This is none if the fix can't be resumed.
 pub spec fn State.waiting_on(self, number: FixNumber) -> Set<RowId>? {
   if @waiting_counts.row(number) is none { none } else { @leftovers.row(number)?.rows }
 }
 
-// Records the rows that a fix has just left for later, if there are any.
+// Records a fix's statements and the rows that it has just left for later, so it can be resumed.
 pub fn State.leave_waiting(edit self, number: FixNumber, statements: [Statement], ids: Set<RowId>) {
   claim keeps_records(old self, self)
   claim every other: FixNumber {
     identical(
       @waiting_on(other),
-      if other == number and not ids.is_empty() { some(ids) } else { (old self).waiting_on(other) },
+      if other == number { some(ids) } else { (old self).waiting_on(other) },
     )
   }
 
   claim if (old self).is_valid() and (old self).could_leave(number, ids) { @is_valid() }
 
-  if ids.is_empty() { return }
   @waiting_counts.insert(number, ids.size)
   @leftovers.insert(number, Leftovers { rows: ids, statement_count: statements.size })
   for position, statement in statements { @statements.insert((number, position), statement) }
 }
 
-// Returns none if the fix left no rows waiting, or has been resumed.
+// Returns none if the fix can't be resumed.
+pub fn State.waiting_count(self, number: FixNumber) -> Size? { @waiting_counts.get(number) }
+
 pub fn State.waiting_rows(self, number: FixNumber) -> Set<RowId>? {
   claim result == @waiting_on(number)
 
   if @waiting_counts.has(number) { @leftovers_of(number).rows } else { none }
 }
 
-// These are only saved for a fix that left rows waiting.
+// These aren't saved for an undo, or for a fix in older data that left no rows waiting.
 pub fn State.statements_of(self, number: FixNumber) -> List<Statement> {
   List.filled_by(@leftovers_of(number).statement_count, position => {
     @statements.get((number, position)) else panic("leftovers are saved with their statements")

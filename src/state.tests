@@ -147,6 +147,20 @@ test "among undos of undos, each commit can be taken back exactly" (seed: u64) {
   }
 }
 
+test "a fix keeps its statements even with no rows waiting, and an undo has none" {
+  var state = new_state()
+  expect write(edit state, "INSERT INTO t VALUES (1, 1, 1)")
+  preview =
+    preview_fix(edit state, ["UPDATE t SET amount = 2", "DELETE FROM u"]) else panic("it's valid")
+  :fix(statements, _, _) = preview.source else panic("it's a fix")
+  expect commit(edit state, preview) == "OK"
+  expect state.waiting_count(preview.number) == 0
+    and state.statements_of(preview.number) == statements
+
+  undone = undo(edit state, preview.number)
+  expect state.waiting_count(undone.number) is none
+}
+
 test "the number of tables and of columns is limited" {
   var state = State {}
   columns = List.filled_by(31, i => ", c{i} INT").join("")
