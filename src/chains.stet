@@ -71,6 +71,13 @@ pub spec fn State.ancestor_of(self, number: FixNumber, links: Size) -> FixNumber
   if links == 0 { number } else { @parent_of(try @ancestor_of(number, links - 1)) }
 }
 
+// Whether this fix, or one further up its chain, changed the row.
+pub spec fn State.was_changed_in_chain(self, last: FixNumber, id: RowId) -> Bool {
+  any links: Size {
+    @ancestor_of(last, links) is some(number) and @was_changed_by(number, id)
+  }
+}
+
 // If two fixes both come from `first`, or one of them is `first`, then no row is in both records.
 pub proof fn no_row_is_changed_twice(
   state: State,

@@ -1,7 +1,7 @@
 // A preview holds the changes that a session reviews. Only this module can make or alter one.
 import ./fixes { Resumed, Scope }
 import ./rejection { Rejection }
-import ./resumes
+import ./resumes { Form }
 import ./reversals { Reversal }
 import ./rows { Change, FixNumber, is_marked, RowId, text_to_undo }
 import ./schema { Name }
@@ -28,7 +28,7 @@ pub type Preview {
 // Whether the row would be covered, but for a skip.
 spec fn Source.has_skipped(self, id: RowId) -> Bool {
   match self {
-    :fix(_, scope, _) => scope.skipped.has(id) and (scope.resumed?.rows.has(id) else true)
+    :fix(_, scope, _) => scope.skipped.has(id) and (scope.resumed?.reaches(id) else true)
     :undo(undone, _) => undone.skipped.has(id)
   }
 }
@@ -73,20 +73,14 @@ pub fn of_fix(state: State, statements: [Statement], number: FixNumber) -> Previ
   }
 }
 
-// Previews an earlier fix's statements on its waiting rows. It has to have some.
-pub fn of_resume(state: State, resumed: FixNumber, number: FixNumber) -> Preview {
-  claim if succeeds {
-    result.number == number and result.resumes() == some(resumed)
-  }
+// Previews an earlier fix's statements again. It has to be one that can be resumed.
+pub fn of_resume(state: State, fix: FixNumber, form: Form, number: FixNumber) -> Preview {
+  claim if succeeds { result.number == number and result.resumes() == some(fix) }
 
-  waiting = state.waiting_rows(resumed) else panic("only a fix with waiting rows is resumed")
-  statements = state.statements_of(resumed)
-  var skipped = resumes.hindered_rows(state, statements, waiting, number)
-  scope = Scope {
-    resumed: Resumed { fix: resumed, rows: waiting },
-    skipped: Set.of(skipped.map(skip => skip.id)),
-  }
-
+  resumed = Resumed { fix, reach: resumes.reach_of(state, fix, form) }
+  statements = state.statements_of(fix)
+  var skipped = resumes.hindered_rows(state, statements, resumed, number)
+  scope = Scope { resumed, skipped: Set.of(skipped.map(skip => skip.id)) }
   changes = fixes.plan(state, statements, scope, number)
   state.check_keys(changes)
   table_order = fixes.tables_of(statements)

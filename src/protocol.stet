@@ -3,6 +3,7 @@
 import ./assignments { Assignment, Formula }
 import ./conditions { Comparison, Condition, Test }
 import ./rejection { Rejection }
+import ./resumes { Form }
 import ./rows { FixNumber }
 import ./scanner { Scanner }
 import ./schema { Column, Name, Schema }
@@ -23,7 +24,7 @@ pub type Request =
   | add_statement(Statement)
   | preview
   | undo(Span)
-  | resume(FixNumber)
+  | resume(FixNumber, Form)
   | page(Int)
   | skip_from(table_name: Name, names: Set<Value>)
   | skip_stale
@@ -74,7 +75,10 @@ pub fn parse(line: [u8], state: State) -> Request {
     }
     "PREVIEW" => :preview
     "UNDO" => :undo(parse_span(edit input))
-    "RESUME" => :resume(FixNumber(input.integer()))
+    "RESUME" => {
+      number = FixNumber(input.integer())
+      :resume(number, if input.accept("ALL") { :all } else { :plain })
+    }
     "PAGE" => :page(input.integer())
     "SKIP" => parse_skip(edit input, state)
     "SKIPPED" => :skipped(input.integer())

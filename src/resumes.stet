@@ -1,26 +1,46 @@
-// Finds the waiting rows that a resume has to skip from the start.
-import ./fixes
+// Finds the rows that a resume covers, and those that it has to skip from the start.
+import ./fixes { max_rows, Reach, Resumed }
 import ./handovers { Handover, needed_for, unhindered }
+import ./rejection { Rejection }
 import ./rows { Change, FixNumber, RowId }
-import ./skips { Skip }
+import ./skips { max_skipped, Skip }
 import ./state { State }
 import ./statements { Statement }
+
+// `RESUME fix`, or `RESUME fix ALL`.
+pub type Form = plain | all
+
+pub fn check_exists(state: State, fix: FixNumber, form: Form) {
+  match (form, state.waiting_count(fix)) {
+    (:plain, none | some(0)) => fail Rejection(:missing, "no rows of fix {fix} are waiting")
+    (:all, none) => fail Rejection(:missing, "there's no fix {fix} that can be resumed")
+    else => {}
+  }
+}
+
+pub fn reach_of(state: State, fix: FixNumber, form: Form) -> Reach {
+  match form {
+    :plain => :waiting(state.waiting_rows(fix) else panic("that fix can be resumed"))
+    :all => :all_but(state.rows_changed_in_chain(fix))
+  }
+}
 
 // Returns a skip for each row whose new key is held outside the preview, and so on. Those don't
 // count toward a fix's text, so this comes before the plan, and holds one row at a time.
 pub fn hindered_rows(
   state: State,
   statements: [Statement],
-  waiting: Set<RowId>,
+  resumed: Resumed,
   number: FixNumber,
 ) -> List<Skip> {
   claim if succeeds {
-    every skip in result { waiting.has(skip.id) }
+    every skip in result { resumed.reaches(skip.id) }
   }
 
   var matched = Set<RowId>(), needed = List<Handover>()
-  for id in waiting {
-    invariant waiting.has_all(matched)
+  ids = candidates(state, statements, resumed)
+  for id in ids {
+    invariant ids.has_all(matched)
 
     before = state.version(id)
     :live(cells) = before else continue
@@ -29,8 +49,36 @@ pub fn hindered_rows(
     needed.append(needed_for(state, [Change { id, before, after }]))
   }
 
-  matched.difference(unhindered(matched, needed)).map(id => {
+  hindered = matched.difference(unhindered(matched, needed))
+  skips.check_count(hindered.size)
+  hindered.map(id => {
     name = state.version(id).primary_key() else panic("a row that matches is live")
     Skip { id, name, reason: :key }
   })
+}
+
+// Returns some of the rows that the resume reaches, including all that match.
+fn candidates(state: State, statements: [Statement], resumed: Resumed) -> Set<RowId> {
+  claim if succeeds {
+    every id in result { resumed.reaches(id) }
+  }
+
+  if resumed.reach is :waiting(ids) { return ids }
+
+  var found = Set<RowId>()
+  for table_name in fixes.tables_of(statements) {
+    for row in state.rows.all().under(table_name) {
+      :live(cells) = row.value() else continue
+      is_match = statements.any(statement => statement.matches(table_name, cells))
+      if not is_match or not resumed.reaches(row.key()) { continue }
+      found.add(row.key())
+
+      // Any number of rows may match by now.
+      if found.size > max_rows + max_skipped {
+        fail Rejection(:limit, "a fix can have {max_rows} rows, and skip {max_skipped}")
+      }
+    }
+  }
+
+  found
 }

@@ -1,8 +1,8 @@
 import tasks
 import server/scenarios { power_loss, start }
 import ./client {
-  all_rows, commit_undo, converse, credit, fix_number_in, listed, preview, send, shift,
-  skipped_rows, with_rows, write_all,
+  all_rows, commit_fix, commit_undo, converse, credit, fix_number_in, listed, preview, send, shift,
+  skipped_rows, with_rows, with_server, write_all,
 }
 
 with scenarios
@@ -197,6 +197,208 @@ test "every kind of condition and formula is the same after a restart" {
     expect send("b", "RESUME 1") == "OK fix=2 pages=1 updated=1 deleted=1 skipped=0"
     expect send("b", "COMMIT 2") == "OK fix=2 rows=2"
     expect all_rows() == "(1, 9223372036854775807, 0) (7, 9223372036854775806, 2)"
+  })
+}
+
+// ## RESUME ALL
+
+const upgrade = `UPDATE t SET plan = "pro", n = n + 50 WHERE plan = "trial"`
+
+fn insert_trials(ids: [Int]) {
+  write_all(["INSERT INTO t VALUES {ids.map(id => "({id}, \"trial\", 0)").join(", ")}"])
+}
+
+fn with_trials(scenario: fn()) {
+  with_server(() => {
+    write_all(["CREATE TABLE t (id INT KEY, plan TEXT, n INT)"])
+    insert_trials([1, 2, 3])
+    scenario()
+  })
+}
+
+test "RESUME ALL catches up after a restart, can be resumed, and is undone by itself" {
+  with_trials(() => {
+    expect commit_fix([upgrade]) == 1
+    insert_trials([4])
+    write_all([`INSERT INTO t VALUES (5, "free", 0)`])
+    power_loss()
+    start([])
+    converse(
+      "a",
+      """
+        > RESUME 1
+        ERR missing no rows of fix 1 are waiting
+        > RESUME 1 ALL
+        OK fix=2 pages=1 updated=1 deleted=0 skipped=0
+        > PAGE 1
+        update t 4 plan "trial" -> "pro"
+        update t 4 n 0 -> 50
+        OK page=1 pages=1
+        > COMMIT 2
+        OK fix=2 rows=1
+        > RESUME 1 ALL
+        ERR missing there's no fix 1 that can be resumed
+        > INSERT INTO t VALUES (6, "trial", 0)
+        OK
+        > RESUME 2 ALL
+        OK fix=3 pages=1 updated=1 deleted=0 skipped=0
+        > COMMIT 3
+        OK fix=3 rows=1
+        > UNDO 2
+        OK fix=4 pages=1 restore=2 overwritten=0 blocked=0 gone=0 already=0
+        > COMMIT 4
+        OK fix=4 rows=1
+        """,
+    )
+    expect listed(2) == `rows=1 resumes=1 note=""`
+    expect all_rows()
+      == `(1, "pro", 50) (2, "pro", 50) (3, "pro", 50) (4, "trial", 0) (5, "free", 0) (6, "pro", 50)`
+  })
+}
+
+test "RESUME ALL reaches waiting, named and later rows, and ends the wait" {
+  with_trials(() => {
+    preview("a", upgrade)
+    converse(
+      "a",
+      """
+        > SKIP FROM t (1)
+        OK fix=1 pages=1 updated=2 deleted=0 skipped=1
+        > EDIT t 2 SET n = 7
+        OK
+        > SKIP STALE
+        OK fix=1 pages=1 updated=1 deleted=0 skipped=2
+        > COMMIT 1
+        OK fix=1 rows=1
+        > INSERT INTO t VALUES (4, "trial", 0)
+        OK
+        > RESUME 1
+        OK fix=2 pages=1 updated=1 deleted=0 skipped=0
+        > RESUME 1 ALL
+        OK fix=3 pages=1 updated=3 deleted=0 skipped=0
+        > COMMIT 3
+        OK fix=3 rows=3
+        """,
+    )
+    expect listed(1) == `rows=1 note=""`
+    expect all_rows() == `(1, "pro", 50) (2, "pro", 57) (3, "pro", 50) (4, "pro", 50)`
+  })
+}
+
+test "any row that comes to match makes RESUME ALL stale, and can be left waiting" {
+  with_trials(() => {
+    expect commit_fix([upgrade]) == 1
+    insert_trials([4, 5])
+    converse(
+      "a",
+      """
+        > RESUME 1 ALL
+        OK fix=2 pages=1 updated=2 deleted=0 skipped=0
+        > INSERT INTO t VALUES (6, "trial", 0)
+        OK
+        > COMMIT 2
+        ERR stale the rows differ from those that were previewed
+        > EDIT t 5 SET n = 7
+        OK
+        > SKIP STALE
+        OK fix=2 pages=1 updated=1 deleted=0 skipped=2
+        > SKIPPED 1
+        changed t 5
+        new t 6
+        OK page=1 pages=1
+        > COMMIT 2
+        OK fix=2 rows=1
+        """,
+    )
+    expect listed(2) == `rows=1 resumes=1 waiting=2 note=""`
+    expect send("a", "RESUME 2").starts_with("OK fix=3 ")
+    expect send("a", "COMMIT 3") == "OK fix=3 rows=2"
+  })
+}
+
+test "a RESUME ALL that's refused uses no number, and leaves the preview" {
+  with_trials(() => {
+    preview("a", upgrade)
+    converse(
+      "a",
+      """
+        > RESUME 1 ALL
+        ERR order commit or discard your statements first
+        > COMMIT 1
+        OK fix=1 rows=3
+        > resume 1 all
+        OK fix=2 pages=1 updated=0 deleted=0 skipped=0
+        > RESUME 9 ALL
+        ERR missing there's no fix 9 that can be resumed
+        > RESUME 1 ALL 2
+        ERR syntax expected the end of the line at byte 14
+        > COMMIT 2
+        ERR empty there's nothing to change
+        > UNDO 1
+        OK fix=3 pages=1 restore=6 overwritten=0 blocked=0 gone=0 already=0
+        > COMMIT 3
+        OK fix=3 rows=3
+        > RESUME 3 ALL
+        ERR missing there's no fix 3 that can be resumed
+        """,
+    )
+  })
+}
+
+test "RESUME ALL skips a row whose new key is held" {
+  with_trials(() => {
+    expect commit_fix([`UPDATE t SET plan = "pro", id = id + 10 WHERE plan = "trial"`]) == 1
+    insert_trials([1, 4])
+    expect send("a", "RESUME 1 ALL") == "OK fix=2 pages=1 updated=1 deleted=0 skipped=1"
+    expect skipped_rows("a") == "key t 1"
+    expect send("a", "COMMIT 2") == "OK fix=2 rows=1"
+    expect listed(2) == `rows=1 resumes=1 waiting=1 note=""`
+    expect all_rows()
+      == `(1, "trial", 0) (11, "pro", 0) (12, "pro", 0) (13, "pro", 0) (14, "pro", 0)`
+  })
+}
+
+test "once one session's RESUME ALL is committed, another's is stale" {
+  with_trials(() => {
+    expect commit_fix([upgrade]) == 1
+    insert_trials([4, 5])
+    expect send("a", "RESUME 1 ALL").starts_with("OK fix=2 ")
+    expect send("b", "RESUME 1 ALL").starts_with("OK fix=3 ")
+    expect send("a", "SKIP FROM t (5)").ends_with(" skipped=1")
+    expect send("a", "COMMIT 2") == "OK fix=2 rows=1"
+    for request in ["SKIP STALE", "COMMIT 3"] {
+      expect send("b", request).starts_with("ERR stale ")
+    }
+
+    expect send("b", "RESUME 2 ALL").starts_with("OK fix=4 ")
+    expect send("b", "COMMIT 4") == "OK fix=4 rows=1"
+    expect all_rows()
+      == `(1, "pro", 50) (2, "pro", 50) (3, "pro", 50) (4, "pro", 50) (5, "pro", 50)`
+  })
+}
+
+test "RESUME ALL deletes a new row that has a deleted one's key" {
+  with_trials(() => {
+    expect commit_fix([`DELETE FROM t WHERE plan = "trial"`]) == 1
+    insert_trials([1])
+    expect send("a", "RESUME 1 ALL") == "OK fix=2 pages=1 updated=0 deleted=1 skipped=0"
+    expect send("a", "COMMIT 2") == "OK fix=2 rows=1"
+    expect send("a", "SELECT * FROM t") == "OK rows=0"
+  })
+}
+
+test "RESUME ALL leaves out every row that its chain has changed, though they still match" {
+  with_rows(2, () => {
+    leave_waiting(credit, [2])
+    expect send("a", "RESUME 1").starts_with("OK fix=2 ")
+    expect send("a", "COMMIT 2") == "OK fix=2 rows=1"
+    for id in 3..=4 {
+      write_all(["INSERT INTO t VALUES ({id}, 0, 0)"])
+      expect send("a", "RESUME {id - 1} ALL") == "OK fix={id} pages=1 updated=1 deleted=0 skipped=0"
+      expect send("a", "COMMIT {id}") == "OK fix={id} rows=1"
+    }
+
+    expect all_rows() == "(1, 50, 0) (2, 50, 1) (3, 50, 0) (4, 50, 0)"
   })
 }
 

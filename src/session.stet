@@ -8,6 +8,7 @@ import ./previews { Preview }
 import ./protocol
 import ./queries
 import ./rejection { Rejection }
+import ./resumes { Form }
 import ./rows { FixNumber }
 import ./skips { Skip }
 import ./spans { Span }
@@ -34,7 +35,7 @@ pub fn Session.respond(edit self, line: [u8]) -> Text {
     :add_statement(statement) => @add_statement(statement)
     :preview => @preview_fix()
     :undo(undone) => @preview_undo(undone)
-    :resume(resumed) => @preview_resume(resumed)
+    :resume(resumed, form) => @preview_resume(resumed, form)
     :page(page) => pages.of_preview(database.state(), @preview else fail no_preview(), page)
     :skip_from(table_name, names) =>
       @skip((preview, _) => skips.by_name(preview.entries(), table_name, names))
@@ -84,19 +85,16 @@ fn Session.preview_undo(edit self, undone: Span) -> Text {
   @review(read(state => previews.of_undo(state, undone, number)))
 }
 
-fn Session.preview_resume(edit self, resumed: FixNumber) -> Text {
+fn Session.preview_resume(edit self, resumed: FixNumber, form: Form) -> Text {
   @check_no_statements()
 
   // Another resume may be committed while the number is being saved. So this one is worked out from
-  // the moment at which the rows were found waiting, and is then just stale.
+  // the moment at which its fix could be resumed, and is then just stale.
   snapshot = database.state()
-  if snapshot.waiting_count(resumed) is none | some(0) {
-    fail Rejection(:missing, "no rows of fix {resumed} are waiting")
-  }
-
+  resumes.check_exists(snapshot, resumed, form)
   @preview = none
   number = reserve_fix_number()
-  preview = store.read_state(snapshot, state => previews.of_resume(state, resumed, number))
+  preview = store.read_state(snapshot, state => previews.of_resume(state, resumed, form, number))
   reply = pages.summary_with_skips(preview)
   @preview = preview
   reply

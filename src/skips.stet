@@ -6,7 +6,7 @@ import ./rows { Change, Key, RowId }
 import ./schema { Name }
 import ./values { Value }
 
-const max_skipped = 50_000
+pub const max_skipped = 50_000
 
 pub fn check_count(count: Int) {
   if count > max_skipped {

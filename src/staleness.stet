@@ -47,7 +47,7 @@ pub fn of_fix(
     succeeds and result.is_empty()
   }
 
-  if not scope.is_current(state) {
+  if scope.is_overtaken(state) {
     fail Rejection(:stale, "another resume of that fix has been committed")
   }
 

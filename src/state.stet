@@ -360,7 +360,7 @@ pub fn State.changes_of(self, number: FixNumber, from: Size, to: Size) -> List<C
   changes
 }
 
-// ## Waiting rows
+// ## Resuming
 
 // This is none if the fix can't be resumed.
 pub spec fn State.waiting_on(self, number: FixNumber) -> Set<RowId>? {
@@ -398,6 +398,19 @@ pub fn State.statements_of(self, number: FixNumber) -> List<Statement> {
   List.filled_by(@leftovers_of(number).statement_count, position => {
     @statements.get((number, position)) else panic("leftovers are saved with their statements")
   })
+}
+
+// Returns the rows that were changed by this fix, by the one that it resumes, and so on. It holds
+// one change at a time, since a chain may have any amount of text.
+pub fn State.rows_changed_in_chain(self, last: FixNumber) -> Set<RowId> {
+  var ids = Set<RowId>(), link: FixNumber? = last
+  while link is some(number) {
+    fix = @fixes.get(number) else panic("only a committed fix is resumed")
+    for position in 0..fix.row_count { ids.add(@change_of(number, position).id) }
+    link = fix.resumes
+  }
+
+  ids
 }
 
 fn State.leftovers_of(self, number: FixNumber) -> Leftovers {
