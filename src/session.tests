@@ -10,8 +10,10 @@ import ./requests { random_fix, random_shift, random_write, request_for }
 with scenarios
 
 type Work =
-  | fix(statements: List<model.Statement>, resumes: Int?)
+  | fix(statements: List<model.Statement>, resumes: Resume?)
   | undo(of: Int, pages: (Int, Int)?)
+
+data Resume { fix: Int, is_all: Bool }
 
 // What some work would do now. `lines` has each row's part of the pages, and `rows` and `obstacles`
 // are what mustn't change between its preview and its commit. `named` has each row's position in
@@ -38,7 +40,8 @@ data Pending {
   skipped: Map<Size, Skipped> = Map(),
 }
 
-data Unfinished { statements: List<model.Statement>, rows: List<Size> }
+// `rows` are waiting, and `done` were changed by this fix or by those that led to it.
+data Unfinished { statements: List<model.Statement>, rows: List<Size>, done: List<Size> }
 
 // What the server should have. Previews are kept under their connections' names.
 data Expected {
@@ -50,13 +53,18 @@ data Expected {
   previews: Map<Text, Pending> = Map(),
 }
 
+fn Expected.covers(self, resume: Resume, at: Size) -> Bool {
+  left = @left[resume.fix]
+  if resume.is_all { not left.done.has(at) } else { left.rows.has(at) }
+}
+
 fn Expected.plan(self, now: Model, work: Work, number: Int, skipped: [Size]) -> Plan {
   var outcome = copy now
   match work {
     :fix(statements, resumes) => {
       var changes = List<Change>()
       for change in outcome.run(:fix(number), statements) {
-        if skipped.has(change.at) or (resumes is some(fix) and not @left[fix].rows.has(change.at)) {
+        if skipped.has(change.at) or (resumes is some(resume) and not @covers(resume, change.at)) {
           outcome.rows[change.at] = change.before
         } else {
           changes.push(change)
@@ -126,12 +134,14 @@ fn Expected.preview(edit self, connection: Str, work: Work) {
 
   reply = send(connection, match work {
     :fix(_, none) => "PREVIEW"
-    :fix(_, some(fix)) => "RESUME {fix}"
+    :fix(_, some(resume)) => "RESUME {resume.fix}{if resume.is_all { " ALL" } else { "" }}"
     :undo(undone, none) => "UNDO {undone}"
     :undo(undone, some((first, last))) => "UNDO {undone} PAGES {first} TO {last}"
   })
 
-  if @is_overtaken(work) { return expect_refusal(reply, ["missing"]) }
+  has_no_rows =
+    work is :fix(_, some(resume)) and not resume.is_all and @left[resume.fix].rows.is_empty()
+  if @is_overtaken(work) or has_no_rows { return expect_refusal(reply, ["missing"]) }
 
   @last_number += 1
   plan = @plan(@model, work, @last_number, [])
@@ -156,7 +166,7 @@ fn Expected.preview(edit self, connection: Str, work: Work) {
 }
 
 fn Expected.is_overtaken(self, work: Work) -> Bool {
-  work is :fix(_, some(fix)) and @resumed.has(fix)
+  work is :fix(_, some(resume)) and @resumed.has(resume.fix)
 }
 
 fn Pending.summary(self) -> Text {
@@ -266,8 +276,14 @@ fn Expected.commit(edit self, connection: Str) {
   @fixes[number] = plan.changes
   if work is :fix(statements, resumes) {
     rows = skipped.keys().filter(at => skipped[at].reason != "asked")
-    if not rows.is_empty() { @left[number] = Unfinished { statements, rows } }
-    if resumes is some(fix) { @resumed.add(fix) }
+    var done = plan.changes.map(change => change.at)
+    if resumes is some(resume) {
+      @resumed.add(resume.fix)
+      done.extend(@left[resume.fix].done)
+    }
+
+    expect Set.of(done).size == done.size
+    @left[number] = Unfinished { statements, rows, done }
   }
 }
 
@@ -292,10 +308,14 @@ fn Expected.check_rows(self) {
   }
 }
 
+fn Expected.with_rows_left(self) -> List<Int> {
+  @left.keys().filter(fix => not @left[fix].rows.is_empty())
+}
+
 fn Expected.check_records(self) {
   for number, changes in @fixes {
     expect_pages("app", "SHOW {number} PAGE", changes.map(change_lines))
-    if @left.has(number) and not @resumed.has(number) {
+    if @with_rows_left().has(number) and not @resumed.has(number) {
       expect listed(number).contains(" waiting={@left[number].rows.size} ")
     } else {
       expect not listed(number).contains("waiting")
@@ -342,7 +362,22 @@ test "every page, commit and record is as the model says" (seed: u64) {
   })
 }
 
+// Picks a recent fix. Unless `may_be_all`, it's one that left rows waiting, and the resume is
+// plain.
+fn Expected.random_resume(self, edit rng: random.Rng, may_be_all: Bool) -> Resume? {
+  fixes = if may_be_all { @left.keys() } else { @with_rows_left() }
+  Resume { fix: try rng.choice(fixes.last_items(2)), is_all: may_be_all and rng.below(4) > 0 }
+}
+
 test "every skip and resume is as the model says" (seed: u64) {
+  skip_and_resume(seed, may_be_all: false)
+}
+
+test "every RESUME ALL is as the model says, among skips, undos and plain resumes" (seed: u64) {
+  skip_and_resume(seed, may_be_all: true)
+}
+
+fn skip_and_resume(seed: u64, may_be_all: Bool) {
   with_server(() => {
     var rng = random.new(seed), expected = Expected {}
     create_tables()
@@ -357,8 +392,8 @@ test "every skip and resume is as the model says" (seed: u64) {
         if rng.below(4) > 0 { expected.skip_stale(connection) }
         if rng.below(2) == 0 { expected.commit(connection) }
         expected.check_rows()
-      } else if rng.below(2) == 0 and rng.choice(expected.left.keys().last_items(2)) is some(fix) {
-        expected.preview(connection, :fix(expected.left[fix].statements, fix))
+      } else if rng.below(2) == 0 and expected.random_resume(edit rng, may_be_all) is some(resume) {
+        expected.preview(connection, :fix(expected.left[resume.fix].statements, resume))
       } else if rng.below(2) == 0 and rng.choice(expected.fixes.keys().last_items(3)) is some(fix) {
         expected.preview(connection, :undo(fix, none))
       } else {
