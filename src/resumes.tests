@@ -402,11 +402,62 @@ test "RESUME ALL leaves out every row that its chain has changed, though they st
   })
 }
 
+test "a row that its fix changed stays out of RESUME ALL, whatever has happened to it since" {
+  with_trials(() => {
+    expect commit_fix([upgrade]) == 1
+    insert_trials([4])
+    expect send("a", "RESUME 1 ALL") == "OK fix=2 pages=1 updated=1 deleted=0 skipped=0"
+    match each(0..3) {
+      0 => write_all([`EDIT t 1 SET plan = "trial"`])
+      1 => write_all([`EDIT t 1 SET id = 9, plan = "trial", n = 9223372036854775807`])
+      else => _ = commit_undo(1)
+    }
+
+    expect send("b", "RESUME 1 ALL").ends_with(" updated=1 deleted=0 skipped=0")
+    expect send("a", "SKIP STALE") == "OK fix=2 pages=1 updated=1 deleted=0 skipped=0"
+    expect send("a", "COMMIT 2") == "OK fix=2 rows=1"
+  })
+}
+
+test "a row that's left out of RESUME ALL keeps its key" {
+  with_rows(2, () => {
+    expect commit_fix([shift]) == 1
+    write_all(["INSERT INTO t VALUES (0, 0, 0), (1, 0, 0), (7, 0, 0)"])
+    expect send("a", "RESUME 1 ALL") == "OK fix=2 pages=1 updated=1 deleted=0 skipped=2"
+    expect skipped_rows("a") == "key t 0, key t 1"
+  })
+}
+
+test "RESUME ALL covers a row that only another chain has changed" {
+  with_rows(1, () => {
+    expect commit_fix([credit]) == 1
+    write_all(["INSERT INTO t VALUES (2, 0, 0)"])
+    expect commit_fix(["UPDATE t SET seen = 1"]) == 2
+    expect send("a", "RESUME 1 ALL") == "OK fix=3 pages=1 updated=1 deleted=0 skipped=0"
+    expect send("a", "COMMIT 3") == "OK fix=3 rows=1"
+    _ = commit_undo(3)
+    expect all_rows() == "(1, 50, 1) (2, 0, 1)"
+  })
+}
+
+test "a resume of either form makes one of the other stale, even once it has been undone" {
+  (winner, loser) = each(("RESUME 1", "RESUME 1 ALL"), ("RESUME 1 ALL", "RESUME 1"))
+  with_rows(2, () => {
+    leave_waiting(credit, [2])
+    expect send("a", winner).starts_with("OK fix=2 ") and send("b", loser).starts_with("OK fix=3 ")
+    expect send("a", "COMMIT 2") == "OK fix=2 rows=1"
+    _ = commit_undo(2)
+    for request in ["SKIP STALE", "COMMIT 3"] {
+      expect send("b", request).starts_with("ERR stale ")
+    }
+  })
+}
+
 // ## Races and failures
 
 // Resumes the fix and commits what it can. Returns the new fix's number if that worked.
-fn try_to_finish(connection: Str, fix: Int) -> Int? {
-  reply = send(connection, "RESUME {fix}")
+fn try_to_finish(connection: Str, fix: Int, form: Str = "") -> Int? {
+  reply = send(connection, "RESUME {fix}{form}")
   if reply.starts_with("ERR missing ") { return none }
   number = fix_number_in(reply)
   for request in [Text("SKIP STALE"), "COMMIT {number}"] {
@@ -462,5 +513,38 @@ test "whatever fails during a resume, each row is credited once" {
     expect was_lost == (try_to_finish("b", 2) is none)
     expect not reply.starts_with(if was_lost { "OK" } else { "ERR unavailable" })
     expect all_rows() == "(1, 50, 0) (2, 50, 1) (3, 50, 2)"
+  })
+}
+
+test "of three resumes of both forms beside an insert, one succeeds, and each row is credited once" {
+  with_rows(2, () => {
+    leave_waiting(credit, [2])
+    numbers = simulate(only: [], () => tasks.map_index(4, at => if at < 3 {
+      try_to_finish("client-{at}", 1, if at == 1 { "" } else { " ALL" })
+    } else {
+      write_all(["INSERT INTO t VALUES (3, 0, 0)"])
+      none
+    }))
+
+    winners = numbers.filter_map(number => number)
+    expect winners.size == 1
+    write_all(["INSERT INTO t VALUES (4, 0, 0)"])
+    expect try_to_finish("a", winners[0], " ALL") is not none
+    expect all_rows() == "(1, 50, 0) (2, 50, 1) (3, 50, 0) (4, 50, 0)"
+  })
+}
+
+test "whatever fails during a RESUME ALL, just one fix can be resumed, and each row is credited once" {
+  with_rows(1, () => {
+    expect commit_fix([credit]) == 1
+    write_all(["INSERT INTO t VALUES (2, 0, 0)"])
+    expect send("a", "RESUME 1 ALL").starts_with("OK fix=2 ")
+    reply = simulate(() => send("a", "COMMIT 2"))
+
+    expect send("b", "INSERT INTO t VALUES (3, 0, 0)") == "OK"
+    was_lost = try_to_finish("b", 1, " ALL") is not none
+    expect was_lost == (try_to_finish("b", 2, " ALL") is none)
+    expect not reply.starts_with(if was_lost { "OK" } else { "ERR unavailable" })
+    expect all_rows() == "(1, 50, 0) (2, 50, 0) (3, 50, 0)"
   })
 }

@@ -6,6 +6,7 @@ import ./previews { Preview }
 import ./protocol
 import ./replies
 import ./requests { random_fix, random_write, request_for }
+import ./resumes
 import ./spans { Span }
 
 fn new_state() -> State {
@@ -159,6 +160,20 @@ test "a fix keeps its statements even with no rows waiting, and an undo has none
 
   undone = undo(edit state, preview.number)
   expect state.waiting_count(undone.number) is none
+}
+
+test "a fix from older data can only be resumed if it has rows waiting" {
+  var state = new_state()
+  expect write(edit state, "INSERT INTO t VALUES (1, 1, 1)")
+  preview = preview_fix(edit state, ["DELETE FROM t"]) else panic("it's valid")
+
+  // This is all that used to be saved of a fix that left none.
+  fix = Fix { committed_at: Moment.epoch(), row_count: 1, undoes: none, note: "" }
+  state.apply_fix(preview.number, fix, preview.changes())
+  expect resumes.check_exists(state, preview.number, each(:plain, :all)) fails Rejection {
+    code: :missing,
+    ..,
+  }
 }
 
 test "the number of tables and of columns is limited" {
