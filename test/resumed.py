@@ -1,0 +1,77 @@
+#!/usr/bin/env python3
+"""Runs RESUME ALL on the most rows and text that it can have, on a server with 2 GB of memory."""
+from harness import ALL_RESTORED, check, empty_server
+
+CREATE = "CREATE TABLE t (id INT KEY, plan TEXT, n INT)"
+
+
+def insert(client, ids, plan="trial"):
+    step = 900_000 // (len(plan) + 20)
+    for start in range(0, len(ids), step):
+        rows = (f'({i}, "{plan}", 0)' for i in ids[start : start + step])
+        client.expect("INSERT INTO t VALUES " + ", ".join(rows))
+
+
+def commit_first(client, statement):
+    client.expect(statement)
+    client.expect("PREVIEW")
+    client.expect("COMMIT 1")
+
+
+def reach_the_limit(client):
+    client.expect(CREATE)
+    insert(client, range(1, 4))
+    commit_first(client, 'UPDATE t SET plan = "pro", n = n + 50 WHERE plan = "trial"')
+    insert(client, range(4, 50_005))
+    client.expect("RESUME 1 ALL", "ERR limit")
+    client.expect("REMOVE t 4")
+    check(client, "RESUME 1 ALL", "OK fix=3 pages=1000 updated=50000 deleted=0 skipped=0")
+    check(client, "COMMIT 3", "OK fix=3 rows=50000")
+
+    check(client, "UNDO 3", f"OK fix=4 {ALL_RESTORED.format(1000, 100_000)}")
+    client.expect("COMMIT 4")
+    upgraded = [f'({i}, "pro", 50)' for i in range(1, 4)]
+    assert client.all_rows("t") == upgraded + [f'({i}, "trial", 0)' for i in range(5, 50_005)]
+
+
+def skip_the_most_for_keys(client):
+    client.expect(CREATE)
+    insert(client, [50_001])
+    commit_first(client, "UPDATE t SET id = id + 1")
+
+    # These all wait for the first row's new key.
+    insert(client, range(1, 50_002))
+    client.expect("RESUME 1 ALL", "ERR limit")
+    client.expect("REMOVE t 1")
+    insert(client, range(100_000, 150_001))
+    client.expect("RESUME 1 ALL", "ERR limit")
+    client.expect("REMOVE t 100000")
+    check(client, "RESUME 1 ALL", "OK fix=4 pages=1000 updated=50000 deleted=0 skipped=50000")
+    check(client, "COMMIT 4", "OK fix=4 rows=50000")
+
+
+def follow_a_long_chain(client, statement, size, plan):
+    """Each link is as large as it can be, and the earlier ones count toward none of its limits."""
+    client.expect(CREATE)
+    insert(client, range(size), plan)
+    commit_first(client, statement)
+    for fix in range(2, 6):
+        insert(client, range(fix * size, (fix + 1) * size), plan)
+        client.expect(f"RESUME {fix - 1} ALL")
+        assert client.expect("SKIP STALE").endswith(" skipped=0")
+        check(client, f"COMMIT {fix}", f"OK fix={fix} rows={size}")
+
+
+def credit_each_row_once(client):
+    follow_a_long_chain(client, "UPDATE t SET n = n + 50 WHERE n < 100", 50_000, "trial")
+    check(client, "SELECT * FROM t WHERE n != 50", "OK rows=0")
+
+
+def delete_the_most_text(client):
+    follow_a_long_chain(client, "DELETE FROM t", 16_384, "x" * 4_096)
+    check(client, "SELECT * FROM t", "OK rows=0")
+
+
+for case in [reach_the_limit, skip_the_most_for_keys, credit_each_row_once, delete_the_most_text]:
+    with empty_server() as client:
+        case(client)
