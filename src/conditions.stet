@@ -12,7 +12,8 @@ pub table Comparison | symbol: Str {
   greater            | ">"
 }
 
-pub type Test = compare(Comparison, Value) | one_of(Set<Value>) | is_null | is_not_null
+// An IN list can be huge, so a session, its preview and its commit all share one.
+pub type Test = compare(Comparison, Value) | one_of(Frozen<Set<Value>>) | is_null | is_not_null
 
 pub data Condition { column: Size, test: Test }
 

@@ -231,7 +231,7 @@ fn parse_test(edit input: Scanner, column: Column) -> Test {
     return if is_negated { :is_not_null } else { :is_null }
   }
 
-  if input.accept("IN") { return :one_of(parse_choices(edit input, column)) }
+  if input.accept("IN") { return :one_of(Frozen.of(parse_choices(edit input, column))) }
 
   for comparison in Comparison.all {
     if input.accept(comparison.symbol) {

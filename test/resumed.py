@@ -72,6 +72,26 @@ def delete_the_most_text(client):
     check(client, "SELECT * FROM t", "OK rows=0")
 
 
-for case in [reach_the_limit, skip_the_most_for_keys, credit_each_row_once, delete_the_most_text]:
+def save_long_lists(client):
+    """The test runner's build needs more memory than a release, and fits about 60 of these."""
+    client.expect(CREATE)
+    insert(client, [1])
+    statement = f"UPDATE t SET n = n + 1 WHERE id IN ({','.join(map(str, range(165_000)))})"
+    for _ in range(49):
+        client.expect(statement)
+    commit_first(client, statement)
+    insert(client, [164_999, 165_000])
+    check(client, "RESUME 1 ALL", "OK fix=2 pages=1 updated=1 deleted=0 skipped=0")
+    client.expect("COMMIT 2")
+    check(client, "SELECT * FROM t WHERE n = 50", "OK rows=2")
+
+
+for case in [
+    reach_the_limit,
+    skip_the_most_for_keys,
+    credit_each_row_once,
+    delete_the_most_text,
+    save_long_lists,
+]:
     with empty_server() as client:
         case(client)
