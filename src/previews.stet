@@ -77,6 +77,22 @@ pub fn of_fix(state: State, statements: [Statement], number: FixNumber) -> Previ
 pub fn of_resume(state: State, fix: FixNumber, form: Form, number: FixNumber) -> Preview {
   claim if succeeds { result.number == number and result.resumes() == some(fix) }
 
+  // A plain resume covers just the waiting rows, and RESUME ALL every row that its chain hasn't
+  // changed, unless it lists them as skipped.
+  claim if succeeds {
+    result.source is :fix(_, scope, _) and every id: RowId {
+      (scope.has(id) or skips.is_among(result.skipped, id)) == match form {
+        :plain => state.waiting_on(fix)?.has(id) else false
+        :all => not state.was_changed_in_chain(fix, id)
+      }
+    }
+  }
+
+  claim if succeeds {
+    result.source is :fix(_, scope, _)
+      and (scope.resumed?.reach is some(:waiting(_))) == (form is :plain)
+  }
+
   resumed = Resumed { fix, reach: resumes.reach_of(state, fix, form) }
   statements = state.statements_of(fix)
   var skipped = resumes.hindered_rows(state, statements, resumed, number)
@@ -200,8 +216,8 @@ pub fn Preview.commit(self, edit state: State, now: Moment, note: Str) -> Size {
     fixes.start_from_matches(old state, statements, scope, @changes())
   }
 
-  // It does go through if it would still make the same changes, their keys are free, and any rows
-  // that it resumes are still waiting.
+  // It does go through if it would still make the same changes, their keys are free, and any fix
+  // that it resumes still can be.
   claim if @source is :fix(statements, scope, _)
       and fixes.plan(old state, statements, scope, @number) returns changes {
     succeeds
@@ -211,12 +227,19 @@ pub fn Preview.commit(self, edit state: State, now: Moment, note: Str) -> Size {
         and (old state).has_room_for(changes))
   }
 
-  // A resume only changes rows that are waiting, and ends the wait for all of them. No other commit
-  // changes which of an earlier fix's rows are waiting.
-  claim if succeeds {
-    (old state).could_resume(@resumes(), @changes()) and state.parent_of(@number) == @resumes()
+  // A plain resume only changes rows that are waiting.
+  claim if succeeds
+      and @source is :fix(_, scope, _)
+      and scope.resumed is some(resumed)
+      and resumed.reach is :waiting(_) {
+    (old state).waiting_on(resumed.fix) is some(ids)
+      and every change in @changes() { ids.has(change.id) }
   }
 
+  // No resume changes a row that its chain has, and each ends the wait for all of its fix's rows.
+  // No other commit changes which of an earlier fix's rows are waiting.
+  claim if succeeds and (old state).is_valid() { (old state).could_resume(@resumes(), @changes()) }
+  claim if succeeds { state.parent_of(@number) == @resumes() }
   claim if succeeds {
     every other: FixNumber {
       other == @number
@@ -226,6 +249,11 @@ pub fn Preview.commit(self, edit state: State, now: Moment, note: Str) -> Size {
           identical(state.waiting_on(other), (old state).waiting_on(other))
         }
     }
+  }
+
+  // Any fix can be resumed, and no undo can.
+  claim if succeeds and (old state).is_valid() {
+    (state.waiting_count(@number) is not none) == (@source is :fix(_, _, _))
   }
 
   // A fix leaves its skipped rows waiting, unless they were asked for, and an undo leaves none.
@@ -283,7 +311,7 @@ pub fn Preview.commit(self, edit state: State, now: Moment, note: Str) -> Size {
 
   if @source is :fix(statements, _, _) {
     waiting = skips.left_waiting(@skipped)
-    prove state.could_leave(@number, waiting)
+    prove if (old state).is_valid() { state.could_leave(@number, waiting) }
     state.leave_waiting(@number, statements, waiting)
   }
 
@@ -312,7 +340,7 @@ fn Preview.is_current(self, state: State) -> Bool {
     every change in @changes() { state.could_record(@number, change) }
   }
 
-  claim if succeeds and result { state.could_resume(@resumes(), @changes()) }
+  claim if succeeds and result and state.is_valid() { state.could_resume(@resumes(), @changes()) }
   claim if succeeds and result { text_to_undo(@changes()) <= max_text_bytes }
 
   match @source {

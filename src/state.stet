@@ -332,6 +332,11 @@ pub fn State.apply_fix(edit self, number: FixNumber, fix: Fix, changes: [Change]
     @is_valid()
   }
 
+  claim if succeeds and (old self).is_valid() {
+    @waiting_count(number) is none
+      and if (old self).could_resume(fix.resumes, changes) { @extends_chain(old self, number) }
+  }
+
   @apply(changes)
   @fixes.insert(number, fix)
   for position, change in changes { @history.insert((number, position), change) }
@@ -403,11 +408,40 @@ pub fn State.statements_of(self, number: FixNumber) -> List<Statement> {
 // Returns the rows that were changed by this fix, by the one that it resumes, and so on. It holds
 // one change at a time, since a chain may have any amount of text.
 pub fn State.rows_changed_in_chain(self, last: FixNumber) -> Set<RowId> {
+  claim every id: RowId { result.has(id) == @was_changed_in_chain(last, id) }
+
   var ids = Set<RowId>(), link: FixNumber? = last
+  spec var done = 0
   while link is some(number) {
+    invariant done >= 0 and link == @ancestor_of(last, done)
+    invariant every id: RowId {
+      ids.has(id) == any links: Links {
+        0 <= links.count < done
+          and @ancestor_of(last, links.count) is some(later)
+          and @was_changed_by(later, id)
+      }
+    }
+
     fix = @fixes.get(number) else panic("only a committed fix is resumed")
-    for position in 0..fix.row_count { ids.add(@change_of(number, position).id) }
+    spec earlier = ids
+    for position in 0..fix.row_count {
+      invariant every id: RowId {
+        ids.has(id)
+          == (earlier.has(id) or any at in 0..position { @recorded(number, at)?.id == some(id) })
+      }
+
+      ids.add(@change_of(number, position).id)
+    }
+
+    prove @ancestor_of(last, Links { count: done }.count) == some(number)
     link = fix.resumes
+    spec done += 1
+  }
+
+  prove every links: Links {
+    links.count < done or @ancestor_of(last, links.count) is none
+  } by {
+    chain_ends(self, last, done, links.count)
   }
 
   ids
