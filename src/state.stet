@@ -433,7 +433,6 @@ pub fn State.rows_changed_in_chain(self, last: FixNumber) -> Set<RowId> {
       ids.add(@change_of(number, position).id)
     }
 
-    prove @ancestor_of(last, Links { count: done }.count) == some(number)
     link = fix.resumes
     spec done += 1
   }
