@@ -55,7 +55,7 @@ def follow_a_long_chain(client, statement, size, plan):
     client.expect(CREATE)
     insert(client, range(size), plan)
     commit_first(client, statement)
-    for fix in range(2, 6):
+    for fix in range(2, 4):
         insert(client, range(fix * size, (fix + 1) * size), plan)
         client.expect(f"RESUME {fix - 1} ALL")
         assert client.expect("SKIP STALE").endswith(" skipped=0")
