@@ -52,3 +52,49 @@ number 100i + j, padded with zeros to 21 digits.
    `REMOVE t 2` and `INSERT INTO t VALUES (2, "trial", 50)`. `RESUME 1 ALL` shows
    `update t 2 n 50 -> 100`. That follows NOTES.md and the ticket's case 7, but an application that
    saves a row by replacing it gets no protection from rule 10.
+
+## 2027-01-07, a second look at the same code
+I found no wrong answer, lost write or panic. There's one small bug, about speed, and three gaps for
+the owner to decide. The bug above is still open, and needs no text: in 2 GB, beside 150 MB of other
+data, a fix that added 1 to 31 `INT UNIQUE` columns of 49,999 rows ran out of memory at its commit.
+
+### What I tried
+All of it was on the built server.
+- Slow and failing syncs and writes during a commit, with a second caller asking about it, with and
+  without a kill. Nobody saw a row, or got `ERR committed`, before it was on disk.
+- 57 fixes of 50,000 rows through 24 kills and shutdowns, and then an undo of each. Every row came back
+  exactly. The journal grew to 3.9 GB for 30 MB of rows, and the next start took 33 s.
+- Four sessions racing 18,000 undos and undos of undos, with skips, beside edits. No edit was
+  overwritten, and no key was repeated.
+- The data folder removed or replaced while in use, a file of old values altered or cut short, and a
+  journal and old values from different times. The request or the start was refused each time.
+- Memory filled by 26 million rows, and then a restart, or filled by open previews. Also a chain of
+  3,000 resumes, 2 million deleted rows, and a shutdown during a long commit.
+- Every Unicode character in a key, the order of long keys with U+0000, and keys chosen to collide.
+
+### Bug
+**Looking up one row by its primary key is slow in a large table.**
+- Input: create `t (id INT KEY, plan TEXT, n INT)` with ids 1 to 1,000,000. Check 300 rows by
+  `SELECT * FROM t WHERE id = k`, for k = 1000, 2000, …, 300000.
+- Right answer: those rows, within a second or so. It's the plain way to read a row, README.md warns of
+  scans only for fixes, and `EDIT t k SET n = 1` on the same 300 rows took 0.1 s in all.
+- What it did: it gave the rows in 126 s. With 26 million rows, one lookup took 11 s.
+
+### For the owner to decide
+1. **Should `RESUME fix ALL` be able to commit while bad rows are still arriving fast?** That's the
+   ticket's own situation. On the table above, with three trial rows, commit the ticket's upgrade. Have
+   another connection insert a trial row 50 ms after each reply. Send `RESUME fix ALL`, and then
+   `SKIP STALE` and `COMMIT` together, as README.md advises. All 300 tries got `ERR stale`, over 103 s.
+   With about five inserts a second, the first try went through. Rule 2 asks for the refusal, but
+   README.md's "28 times in 30" suggests that a retry is enough. A new fix could add `AND id <= k`,
+   and a resume can't.
+2. **Should there be a way to learn that a commit wasn't saved, and won't be?** On that table with only
+   trial rows, preview 100 statements `UPDATE t SET n = n + 50 WHERE plan = "trial" AND id = k`. Send
+   `SKIP STALE` and `COMMIT 1` together, and disconnect 0.2 s later. On a new connection, `COMMIT 1`
+   gives `ERR order` and `FIXES` lists nothing, and ten seconds later fix 1 has been committed.
+   README.md only says what `ERR committed` means, but a reader would take those answers for "not
+   saved". I typed the fix again, and the rows were credited twice. Only its pages would show that.
+3. **Is the 40 s in NOTES.md meant as the longest that a commit holds up other writes?** The wait grows
+   with the table, however few rows change. On 3 million trial rows, I committed 100 statements that
+   each had 15 conditions like `plan IN ("trial", "p1")`, and then `id = k`. That changed 100 rows, and
+   an `EDIT` waited 49 s. With four conditions each, it waited 12 s.
