@@ -59,6 +59,21 @@ pub fn with_rows(count: Size, scenario: fn()) {
 pub const credit = "UPDATE t SET n = n + 50 WHERE n < 100"
 pub const shift = "UPDATE t SET id = id + 1 WHERE n = 0"
 
+pub const upgrade = `UPDATE t SET plan = "pro", n = n + 50 WHERE plan = "trial"`
+
+pub fn insert_trials(ids: [Int]) {
+  write_all(["INSERT INTO t VALUES {ids.map(id => "({id}, \"trial\", 0)").join(", ")}"])
+}
+
+// Starts a server with a table t, whose rows 1 to 3 are on trial.
+pub fn with_trials(scenario: fn()) {
+  with_server(() => {
+    write_all(["CREATE TABLE t (id INT KEY, plan TEXT, n INT)"])
+    insert_trials([1, 2, 3])
+    scenario()
+  })
+}
+
 // Returns t's rows on one line.
 pub fn all_rows() -> Text {
   send("reader", "SELECT * FROM t").cut_last('\n').0.replace("\n", " ")

@@ -30,6 +30,7 @@ pub type Request =
   | skip_stale
   | skipped(page: Int)
   | commit(number: FixNumber, note: Text)
+  | cancel(FixNumber)
   | discard
   | list_fixes(before: FixNumber?)
   | show(number: FixNumber, page: Int)
@@ -86,6 +87,7 @@ pub fn parse(line: [u8], state: State) -> Request {
       number = FixNumber(input.integer())
       :commit(number, if input.accept("NOTE") { input.quoted_text() } else { "" })
     }
+    "CANCEL" => :cancel(FixNumber(input.integer()))
     "DISCARD" => :discard
     "FIXES" => :list_fixes(if input.accept("BEFORE") { FixNumber(input.integer()) } else { none })
     "SHOW" => {

@@ -9,7 +9,7 @@ pub type Code =
   | kind       // A value is of the wrong kind for its column.
   | range      // A sum doesn't fit in 64 bits.
   | duplicate  // Two rows would have the same key.
-  | order      // The session has to do something else first.
+  | order      // The session has to do something else first, such as preview again.
   | stale      // The rows have changed since the preview.
   | empty      // The preview has no changes to commit.
   | committed  // The preview has been committed already.

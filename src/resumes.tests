@@ -1,8 +1,8 @@
 import tasks
 import server/scenarios { power_loss, start }
 import ./client {
-  all_rows, commit_fix, commit_undo, converse, credit, fix_number_in, listed, preview, send, shift,
-  skipped_rows, with_rows, with_server, write_all,
+  all_rows, commit_fix, commit_undo, converse, credit, fix_number_in, insert_trials, listed,
+  preview, send, shift, skipped_rows, upgrade, with_rows, with_server, with_trials, write_all,
 }
 
 with scenarios
@@ -201,20 +201,6 @@ test "every kind of condition and formula is the same after a restart" {
 }
 
 // ## RESUME ALL
-
-const upgrade = `UPDATE t SET plan = "pro", n = n + 50 WHERE plan = "trial"`
-
-fn insert_trials(ids: [Int]) {
-  write_all(["INSERT INTO t VALUES {ids.map(id => "({id}, \"trial\", 0)").join(", ")}"])
-}
-
-fn with_trials(scenario: fn()) {
-  with_server(() => {
-    write_all(["CREATE TABLE t (id INT KEY, plan TEXT, n INT)"])
-    insert_trials([1, 2, 3])
-    scenario()
-  })
-}
 
 test "RESUME ALL catches up after a restart, can be resumed, and is undone by itself" {
   with_trials(() => {

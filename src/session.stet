@@ -42,6 +42,7 @@ pub fn Session.respond(edit self, line: [u8]) -> Text {
     :skip_stale => @skip((preview, state) => preview.stale_rows(state))
     :skipped(page) => pages.of_skipped(@preview else fail no_preview(), page)
     :commit(number, note) => @commit(number, note)
+    :cancel(number) => cancel(number)
     :discard => {
       self = Session()
       "OK"
@@ -123,11 +124,7 @@ fn Session.skip(
 fn Session.commit(edit self, number: FixNumber, note: Str) -> Text {
   // The checks and the writes are one change, so no other client's write can come between them.
   row_count = database.change(rules.no_caller(), (state, tx) => {
-    // This tells a client that lost its reply what happened.
-    if state.fixes.has(number) {
-      fail Rejection(:committed, "fix {number} was committed earlier")
-    }
-
+    state.check_undecided(number)
     preview =
       @preview_numbered(number) else fail Rejection(:order, "this session has no preview {number}")
     preview.commit(edit state, tx.now, note)
@@ -139,6 +136,16 @@ fn Session.commit(edit self, number: FixNumber, note: Str) -> Text {
 
 fn Session.preview_numbered(self, number: FixNumber) -> read Preview? {
   if @preview is some(preview) and preview.number == number { preview } else { none }
+}
+
+// This is a change even if it's repeated, so it waits for any commit or cancel that's being saved.
+fn cancel(number: FixNumber) -> Text {
+  database.change(rules.no_caller(), (state, tx) => {
+    tx.allow_when_full()  // A commit that ran out of room is a likely reason to ask.
+    state.cancel(number)
+  })
+
+  "OK"
 }
 
 // The number is saved before a client sees it, so it never names two previews, even after a crash.

@@ -47,6 +47,7 @@ pub type State {
   pub readonly schemas: store.Table<Name, Schema> = store.Table(),
   pub readonly rows: store.Table<RowId, Version, store.InMemory, RowIndexes> = store.Table(),
   pub readonly fixes: store.Table<FixNumber, Fix> = store.Table(),
+  canceled: store.Table<FixNumber, ()> = store.Table(),
   history: store.Table<(FixNumber, Int), Change, store.OnDisk> = store.Table(),
 
   // A fix is here for as long as it can be resumed, even with no rows waiting. Older data only has
@@ -77,6 +78,12 @@ pub State is saved_state.Stored {
     kept_history =
       tx.keeps_rule("the record of a fix is never changed or removed", history_is_fixed)
     proved require kept_history
+
+    cancels_are_final = after.canceled.all_old_rows(before.canceled, _ => false)
+      and after.canceled.all_changes(before.canceled, (number, _, _) => not after.fixes.has(number))
+      and after.fixes.all_changes(before.fixes, (number, _, _) => not after.canceled.has(number))
+    kept_cancels = tx.keeps_rule("a canceled fix is never committed", cancels_are_final)
+    proved require kept_cancels
 
     // The index goes by a cell's `is_key`, and can't tell an integer 0 from an empty text.
     rows_fit = after.rows.all_changes(before.rows, (id, _, row) => {
@@ -262,6 +269,33 @@ pub fn State.apply(edit self, changes: [Change]) {
 pub fn State.next_fix_number(edit self) -> FixNumber {
   @last_fix_number += 1
   FixNumber(@last_fix_number)
+}
+
+fn State.check_not_committed(self, number: FixNumber) {
+  if @fixes.has(number) {
+    fail Rejection(:committed, "fix {number} was committed earlier")
+  }
+}
+
+// Fails if the number has been committed or canceled, either of which is final.
+pub fn State.check_undecided(self, number: FixNumber) {
+  claim succeeds == (@fixes.row(number) is none and @canceled.row(number) is none)
+
+  @check_not_committed(number)
+  if @canceled.has(number) { fail Rejection(:order, "fix {number} was canceled") }
+}
+
+pub fn State.cancel(edit self, number: FixNumber) {
+  claim succeeds == (1 <= Int(number) <= @last_fix_number and @fixes.row(number) is none)
+  claim if succeeds { @canceled.row(number) is not none }
+  claim identical(self, State { ..old self, canceled: @canceled })
+
+  @check_not_committed(number)
+  if not 1 <= Int(number) <= @last_fix_number {
+    fail Rejection(:missing, "no preview has had the number {number}")
+  }
+
+  if not @canceled.has(number) { @canceled.insert(number, ()) }
 }
 
 // The change that an undo or SHOW finds at this position in a fix's record.

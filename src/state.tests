@@ -208,6 +208,25 @@ test "the store's rules refuse to lose a table or the record of a fix" {
   expect tx.broken_rule is not none
 }
 
+test "the store's rules refuse to commit a canceled fix, or to take back either decision" {
+  var before = new_state()
+  expect write(edit before, "INSERT INTO t VALUES (1, 1, 1)")
+  saved = preview_fix(edit before, ["UPDATE t SET amount = 2"]) else panic("it's valid")
+  expect commit(edit before, saved) == "OK"
+  canceled = preview_fix(edit before, ["DELETE FROM t"]) else panic("it's valid")
+  before.cancel(canceled.number)
+
+  var after = copy before, tx = saved_state.fake_tx("", Moment.epoch())
+  match each(0..3) {
+    0 => expect commit(edit after, canceled) == "OK"
+    1 => after.canceled.remove(canceled.number)
+    else => after.canceled.insert(saved.number, ())
+  }
+
+  saved_state.run_rules(before, after, edit tx)
+  expect tx.broken_rule is not none
+}
+
 test "the store's rules refuse a row that doesn't fit its table's columns" {
   before = new_state()
   var table_name: Name = "t"
