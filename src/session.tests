@@ -49,6 +49,7 @@ data Expected {
   fixes: Map<Int, List<Change>> = Map(),
   left: Map<Int, Unfinished> = Map(),
   resumed: Set<Int> = Set(),
+  canceled: Set<Int> = Set(),
   last_number: Int = 0,
   previews: Map<Text, Pending> = Map(),
 }
@@ -269,6 +270,7 @@ fn Expected.commit(edit self, connection: Str) {
   // Whatever has been written since, the pages are still those of the preview.
   expect_pages(connection, "PAGE", plan.lines)
   reply = send(connection, "COMMIT {number}")
+  if @canceled.has(number) { return expect_refusal(reply, ["order"]) }
   codes = @refusals(pending)
   if not codes.is_empty() { return expect_refusal(reply, codes) }
   expect reply == "OK fix={number} rows={plan.changes.size}"
@@ -285,6 +287,14 @@ fn Expected.commit(edit self, connection: Str) {
     expect Set.of(done).size == done.size
     @left[number] = Unfinished { statements, rows, done }
   }
+}
+
+fn Expected.cancel(edit self, number: Int) {
+  reply = send("app", "CANCEL {number}")
+  if @fixes.has(number) { return expect_refusal(reply, ["committed"]) }
+  if not 1 <= number <= @last_number { return expect_refusal(reply, ["missing"]) }
+  expect reply == "OK"
+  @canceled.add(number)
 }
 
 fn Expected.write(edit self, edit rng: random.Rng, step: Int) {
@@ -385,6 +395,8 @@ fn skip_and_resume(seed: u64, may_be_all: Bool) {
       connection = "engineer-{rng.below(2)}"
       if rng.below(100) == 0 {
         expected.restart()
+      } else if rng.below(40) == 0 {
+        expected.cancel(expected.last_number + 1 - rng.below(4))
       } else if step <= 30 or rng.below(2) == 0 {
         expected.write(edit rng, step)
       } else if expected.previews.has(connection) {
