@@ -187,6 +187,43 @@ pub fn Preview.skip(edit self, take more: List<Skip>) {
   skips.put_in_order(edit @skipped, @table_order)
 }
 
+// Returns what SKIP STALE would make of this preview, for a request that has to leave it as it is
+// if its commit is refused.
+pub fn Preview.without_stale_rows(self, state: State) -> Preview {
+  claim if succeeds { result.number == @number }
+
+  // It has the rows that were shown, just as they were, less those that it lists as skipped.
+  claim if succeeds and @source is :fix(statements, scope, shown) {
+    result.source is :fix(kept, narrowed, remaining)
+      and identical(kept, statements)
+      and identical(narrowed.resumed, scope.resumed)
+      and every change in remaining { shown.has(change) }
+      and every change in shown {
+        remaining.has(change) or skips.is_among(result.skipped, change.id)
+      }
+  }
+
+  claim if succeeds and @source is :undo(undone, shown) {
+    result.source is :undo(narrowed, remaining)
+      and identical(narrowed, Span { ..undone, skipped: narrowed.skipped })
+      and every reversal in remaining { shown.has(reversal) }
+      and every reversal in shown {
+        remaining.has(reversal) or skips.is_among(result.skipped, reversal.change.id)
+      }
+  }
+
+  claim if succeeds {
+    every skip in @skipped { result.skipped.has(skip) }
+  }
+
+  stale = @stale_rows(state)
+  var rest = copy self
+
+  // allow(slow-guard): it's one lookup for each stale row, which is less than finding it took.
+  rest.skip(stale)
+  rest
+}
+
 // ## Committing
 
 pub fn Preview.resumes(self) -> FixNumber? {

@@ -156,6 +156,8 @@ test "any session can cancel a number, and the statements can be previewed again
       """
         > COMMIT 1
         ERR order fix 1 was canceled
+        > COMMIT 1 SKIP STALE
+        ERR order fix 1 was canceled
         > PREVIEW
         OK fix=2 pages=1 updated=3 deleted=0
         > COMMIT 2

@@ -29,7 +29,7 @@ pub type Request =
   | skip_from(table_name: Name, names: Set<Value>)
   | skip_stale
   | skipped(page: Int)
-  | commit(number: FixNumber, note: Text)
+  | commit(number: FixNumber, skips_stale: Bool, note: Text)
   | cancel(FixNumber)
   | discard
   | list_fixes(before: FixNumber?)
@@ -85,7 +85,9 @@ pub fn parse(line: [u8], state: State) -> Request {
     "SKIPPED" => :skipped(input.integer())
     "COMMIT" => {
       number = FixNumber(input.integer())
-      :commit(number, if input.accept("NOTE") { input.quoted_text() } else { "" })
+      skips_stale = input.accept("SKIP")
+      if skips_stale { input.demand("STALE") }
+      :commit(number, skips_stale, if input.accept("NOTE") { input.quoted_text() } else { "" })
     }
     "CANCEL" => :cancel(FixNumber(input.integer()))
     "DISCARD" => :discard

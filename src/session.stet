@@ -41,7 +41,7 @@ pub fn Session.respond(edit self, line: [u8]) -> Text {
       @skip((preview, _) => skips.by_name(preview.entries(), table_name, names))
     :skip_stale => @skip((preview, state) => preview.stale_rows(state))
     :skipped(page) => pages.of_skipped(@preview else fail no_preview(), page)
-    :commit(number, note) => @commit(number, note)
+    :commit(number, skips_stale, note) => @commit(number, skips_stale, note)
     :cancel(number) => cancel(number)
     :discard => {
       self = Session()
@@ -121,17 +121,21 @@ fn Session.skip(
   pages.summary_with_skips(preview)
 }
 
-fn Session.commit(edit self, number: FixNumber, note: Str) -> Text {
+fn Session.commit(edit self, number: FixNumber, skips_stale: Bool, note: Str) -> Text {
   // The checks and the writes are one change, so no other client's write can come between them.
-  row_count = database.change(rules.no_caller(), (state, tx) => {
+  counts = database.change(rules.no_caller(), (state, tx) => {
     state.check_undecided(number)
     preview =
       @preview_numbered(number) else fail Rejection(:order, "this session has no preview {number}")
-    preview.commit(edit state, tx.now, note)
+    if not skips_stale { return "rows={preview.commit(edit state, tx.now, note)}" }
+
+    rest = preview.without_stale_rows(state)
+    row_count = rest.commit(edit state, tx.now, note)
+    "rows={row_count} skipped={rest.skipped.size}"
   })
 
   self = Session()
-  "OK fix={number} rows={row_count}"
+  "OK fix={number} {counts}"
 }
 
 fn Session.preview_numbered(self, number: FixNumber) -> read Preview? {

@@ -1,6 +1,7 @@
-import server/scenarios { write_bytes }
+import server/scenarios { set_disk_fault, write_bytes }
 import ./client {
-  all_rows, commit_fix, converse, credit, preview, send, shift, skipped_rows, with_rows, write_all,
+  all_rows, commit_fix, converse, credit, insert_trials, listed, preview, send, shift, skipped_rows,
+  upgrade, with_rows, with_trials, write_all,
 }
 
 with scenarios
@@ -100,5 +101,78 @@ test "an undo's row that's no longer blocked is skipped, and isn't restored unse
     expect skipped_rows("a") == "key t 1, key t 2"
     expect send("a", "COMMIT 2") == "OK fix=2 rows=1"
     expect all_rows() == "(2, 9, 0) (3, 0, 0)"
+  })
+}
+
+// ## COMMIT fix SKIP STALE
+
+test "one request skips and commits, for a fix, a resume and an undo" {
+  with_trials(() => {
+    preview("a", upgrade)
+    expect send("a", "SKIP FROM t (1)").ends_with(" skipped=1")
+    write_all(["EDIT t 2 SET n = 7"])
+    insert_trials([4])
+    converse(
+      "a",
+      """
+        > COMMIT 1
+        ERR stale the rows differ from those that were previewed
+        > COMMIT 1 SKIP
+        ERR syntax expected STALE at byte 14
+        > COMMIT 1 NOTE "x" SKIP STALE
+        ERR syntax expected the end of the line at byte 19
+        > COMMIT 1 SKIP STALE NOTE "x"
+        OK fix=1 rows=1 skipped=3
+        > COMMIT 1 SKIP STALE NOTE "x"
+        ERR committed fix 1 was committed earlier
+        """,
+    )
+    expect listed(1) == `rows=1 waiting=2 note="x"`
+
+    expect send("a", "RESUME 1").starts_with("OK fix=2 ")
+    expect send("a", "commit 2 skip stale") == "OK fix=2 rows=2 skipped=0"
+    expect send("a", "UNDO 2").starts_with("OK fix=3 ")
+    write_all(["EDIT t 4 SET n = 9"])
+    expect send("a", "COMMIT 3 SKIP STALE") == "OK fix=3 rows=1 skipped=1"
+    expect all_rows() == `(1, "trial", 0) (2, "trial", 7) (3, "pro", 50) (4, "pro", 9)`
+  })
+}
+
+test "if the commit is refused, nothing has been skipped" {
+  with_trials(() => {
+    preview("a", upgrade)
+    page = send("a", "PAGE 1")
+    for id in 1..=3 { write_all(["EDIT t {id} SET n = 7"]) }
+    expect send("a", "COMMIT 9 SKIP STALE") == "ERR order this session has no preview 9"
+    expect send("a", "COMMIT 1 SKIP STALE") == "ERR empty there's nothing to change"
+    expect send("a", "PAGE 1") == page and page.lines().size == 7
+    expect send("a", "SKIPPED 1") == "OK page=1 pages=1"
+  })
+}
+
+test "if the commit can't be saved, nothing has been skipped" {
+  with_trials(() => {
+    preview("a", upgrade)
+    write_all(["EDIT t 1 SET n = 7"])
+    set_disk_fault(:full)
+    expect send("a", "COMMIT 1 SKIP STALE") == "ERR unavailable nothing was saved"
+    expect send("a", "SKIPPED 1") == "OK page=1 pages=1"
+    set_disk_fault(:ok)
+    expect send("a", "COMMIT 1 SKIP STALE") == "OK fix=1 rows=2 skipped=1"
+  })
+}
+
+test "it's stale once a rival resume is committed, unless its number is refused first" {
+  with_trials(() => {
+    _ = commit_fix([upgrade])
+    insert_trials([4])
+    expect send("a", "RESUME 1 ALL").starts_with("OK fix=2 ")
+    expect send("b", "RESUME 1 ALL").starts_with("OK fix=3 ")
+    expect send("b", "COMMIT 3") == "OK fix=3 rows=1"
+    expect send("a", "COMMIT 2 SKIP STALE")
+      == "ERR stale another resume of that fix has been committed"
+    expect send("b", "CANCEL 2") == "OK"
+    expect send("a", "COMMIT 2 SKIP STALE") == "ERR order fix 2 was canceled"
+    expect all_rows().ends_with(`(4, "pro", 50)`)
   })
 }
