@@ -226,11 +226,8 @@ fn Expected.skip_one(edit self, edit rng: random.Rng, connection: Str) {
   @previews[connection] = pending
 }
 
-fn Expected.skip_stale(edit self, connection: Str) {
-  var pending = copy @previews[connection]
-  reply = send(connection, "SKIP STALE")
-  if @is_overtaken(pending.work) { return expect_refusal(reply, ["stale"]) }
-
+fn Expected.without_stale_rows(self, previewed: Pending) -> Pending {
+  var pending = copy previewed
   for at, named in @plan(@model, pending.work, pending.number, pending.skipped.keys()).named {
     if not pending.plan.named.has(at) { pending.skipped[at] = Skipped { reason: "new", named } }
   }
@@ -243,6 +240,14 @@ fn Expected.skip_stale(edit self, connection: Str) {
 
   pending.basis = @model
   @skip_for_keys(edit pending)
+  pending
+}
+
+fn Expected.skip_stale(edit self, connection: Str) {
+  reply = send(connection, "SKIP STALE")
+  if @is_overtaken(@previews[connection].work) { return expect_refusal(reply, ["stale"]) }
+
+  pending = @without_stale_rows(@previews[connection])
   pending.expect_skips(connection, reply)
 
   // It skips enough for a commit, and nothing if there was no need to.
@@ -265,7 +270,7 @@ fn Expected.refusals(self, pending: Pending) -> List<Text> {
 
 fn Expected.commit(edit self, connection: Str) {
   pending = @previews.swap_remove(connection) else return
-  Pending { number, work, plan, skipped, .. } = pending
+  Pending { number, plan, .. } = pending
 
   // Whatever has been written since, the pages are still those of the preview.
   expect_pages(connection, "PAGE", plan.lines)
@@ -274,6 +279,30 @@ fn Expected.commit(edit self, connection: Str) {
   codes = @refusals(pending)
   if not codes.is_empty() { return expect_refusal(reply, codes) }
   expect reply == "OK fix={number} rows={plan.changes.size}"
+  @save(pending)
+}
+
+// A refusal leaves the preview as it was, so the session goes on with it.
+fn Expected.commit_skipping_stale(edit self, connection: Str) {
+  shown = @previews[connection]
+  reply = send(connection, "COMMIT {shown.number} SKIP STALE")
+  if @canceled.has(shown.number) { return expect_refusal(reply, ["order"]) }
+  if @is_overtaken(shown.work) { return expect_refusal(reply, ["stale"]) }
+
+  rest = @without_stale_rows(shown)
+  if rest.plan.changes.is_empty() {
+    expect_refusal(reply, ["empty"])
+    return expect_pages(connection, "PAGE", shown.plan.lines)
+  }
+
+  expect rest.plan.changes.all(change => shown.plan.changes.has(change))
+  expect reply == "OK fix={rest.number} rows={rest.plan.changes.size} skipped={rest.skipped.size}"
+  _ = @previews.swap_remove(connection)
+  @save(rest)
+}
+
+fn Expected.save(edit self, pending: Pending) {
+  Pending { number, work, plan, skipped, .. } = pending
   for change in plan.changes { @model.rows[change.at] = change.after }
   @fixes[number] = plan.changes
   if work is :fix(statements, resumes) {
@@ -401,8 +430,13 @@ fn skip_and_resume(seed: u64, may_be_all: Bool) {
         expected.write(edit rng, step)
       } else if expected.previews.has(connection) {
         if rng.below(4) == 0 { expected.skip_one(edit rng, connection) }
-        if rng.below(4) > 0 { expected.skip_stale(connection) }
-        if rng.below(2) == 0 { expected.commit(connection) }
+        if rng.below(4) == 0 {
+          expected.commit_skipping_stale(connection)
+        } else {
+          if rng.below(4) > 0 { expected.skip_stale(connection) }
+          if rng.below(2) == 0 { expected.commit(connection) }
+        }
+
         expected.check_rows()
       } else if rng.below(2) == 0 and expected.random_resume(edit rng, may_be_all) is some(resume) {
         expected.preview(connection, :fix(expected.left[resume.fix].statements, resume))

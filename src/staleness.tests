@@ -1,3 +1,4 @@
+import tasks
 import server/scenarios { set_disk_fault, write_bytes }
 import ./client {
   all_rows, commit_fix, converse, credit, insert_trials, listed, preview, send, shift, skipped_rows,
@@ -174,5 +175,36 @@ test "it's stale once a rival resume is committed, unless its number is refused 
     expect send("b", "CANCEL 2") == "OK"
     expect send("a", "COMMIT 2 SKIP STALE") == "ERR order fix 2 was canceled"
     expect all_rows().ends_with(`(4, "pro", 50)`)
+  })
+}
+
+test "it goes through beside an edit and an insert, and keeps both" {
+  with_trials(() => {
+    preview("client-0", upgrade)
+    requests: List<Text> = [
+      "COMMIT 1 SKIP STALE",
+      "EDIT t 1 SET n = n + 7",
+      `INSERT INTO t VALUES (4, "trial", 0)`,
+    ]
+    replies = simulate(only: [], () => tasks.map_index(3, i => send("client-{i}", requests[i])))
+    expect replies[0].starts_with("OK fix=1 ") and replies[1..] == ["OK", "OK"]
+
+    first = if replies[0].contains(" rows=3 ") { `(1, "pro", 57)` } else { `(1, "trial", 7)` }
+    expect all_rows() == first + ` (2, "pro", 50) (3, "pro", 50) (4, "trial", 0)`
+  })
+}
+
+test "whatever fails, it saves its changes and its waiting rows, or neither" {
+  with_trials(() => {
+    preview("a", upgrade)
+    write_all(["EDIT t 1 SET n = 7"])
+    reply = simulate(() => send("a", "COMMIT 1 SKIP STALE"))
+    if send("b", "CANCEL 1") == "OK" {
+      expect not reply.starts_with("OK") and send("b", "FIXES") == "OK fixes=0"
+      expect all_rows() == `(1, "trial", 7) (2, "trial", 0) (3, "trial", 0)`
+    } else {
+      expect listed(1) == `rows=2 waiting=1 note=""`
+      expect all_rows() == `(1, "trial", 7) (2, "pro", 50) (3, "pro", 50)`
+    }
   })
 }

@@ -61,9 +61,9 @@ class Client:
 
 
 @contextlib.contextmanager
-def empty_server():
+def empty_server(memory="2G"):
     with tempfile.TemporaryDirectory(dir=".") as data:
-        server = start_server(data, STET_MEMORY="2G")
+        server = start_server(data, STET_MEMORY=memory)
         try:
             yield Client()
         finally:
@@ -74,6 +74,18 @@ def empty_server():
 def check(client, request, reply):
     status = client.send(request)[1]
     assert status == reply, f"{request} gave {status}"
+
+
+def insert_all(client, table, rows):
+    """Sends the rows in as few lines as will hold them."""
+    batch, size = [], 0
+    for row in rows:
+        if size + len(row) > 1_000_000:
+            client.expect(f"INSERT INTO {table} VALUES " + ",".join(batch))
+            batch, size = [], 0
+        batch.append(row)
+        size += len(row) + 1
+    client.expect(f"INSERT INTO {table} VALUES " + ",".join(batch))
 
 
 def send_all(requests):

@@ -50,6 +50,7 @@ def skip_grown_rows(client):
     check(client, "SKIP STALE", "OK fix=1 pages=1 updated=1 deleted=0 skipped=49999")
     client.expect('INSERT INTO t VALUES (50001, 0, ""), (50002, 0, "")')
     client.expect("SKIP STALE", "ERR limit")
+    client.expect("COMMIT 1 SKIP STALE", "ERR limit")
     client.expect("REMOVE t 50002")
     check(client, "SKIP STALE", "OK fix=1 pages=1 updated=1 deleted=0 skipped=50000")
     assert client.send("SKIPPED 1000")[0][-1] == "new t 50001"
