@@ -1,6 +1,9 @@
+import random
+import runtime
 import server/scenarios { power_loss, start }
 import ./client {
-  commit_fix, converse, credit, listed, preview, send, with_rows, with_users, write_all,
+  commit_fix, converse, credit, listed, preview, send, with_rows, with_server, with_users,
+  write_all,
 }
 
 with scenarios
@@ -126,5 +129,116 @@ test "a text can't move the cursor, break a line or turn it around in what a rev
     expect send("a", "PAGE 1") == "update users 1 plan {text} -> \"café\"\nOK page=1 pages=1"
     expect send("a", "COMMIT 1 NOTE {text}") == "OK fix=1 rows=1"
     expect send("a", "FIXES").ends_with(" note={text}\nOK fixes=1")
+  })
+}
+
+// ## Looking rows up by their keys
+
+// The primary key is an integer in one table and a text in the other. The last column isn't a key.
+const lookup_tables: [Str] = [
+  "(c0 INT KEY, c1 TEXT UNIQUE, c2 INT UNIQUE, c3 INT)",
+  "(c0 TEXT KEY, c1 INT UNIQUE, c2 TEXT UNIQUE, c3 INT)",
+]
+
+// A row is drawn as a number or none for each column, and texts sort as their numbers do.
+fn literal(home: Size, column: Size, number: Int?) -> Text {
+  n = number else return "NULL"
+  if column < 3 and (home + column) % 2 == 1 { "\"{(n + 5_000).zero_pad(4)}\"" } else { "{n}" }
+}
+
+fn row_text(home: Size, row: [Int?]) -> Text {
+  "({List.filled_by(4, column => literal(home, column, row[column])).join(", ")})"
+}
+
+fn add_rows(home: Size, drawn: [List<Int?>]) {
+  write_all(["INSERT INTO t{home} VALUES {drawn.map(row => row_text(home, row)).join(", ")}"])
+}
+
+// Returns 150 rows in no order, whose keys are from -100 to 99.
+fn random_rows(edit rng: random.Rng) -> List<List<Int?>> {
+  var keys = List.filled(3, List.filled_by(200, n => n - 100))
+  for edit column in keys { rng.shuffle(edit column) }
+  List.filled_by(150, at => List.filled_by(4, column => {
+    if column > 0 and rng.below(10) == 0 { return none }
+    some(if column == 3 { rng.below(3) } else { keys[column][at] })
+  }))
+}
+
+// `symbol` is IN or a comparison.
+data Clause { column: Size, symbol: Text, numbers: List<Int> }
+
+fn Clause.admits(self, row: [Int?]) -> Bool {
+  n = row[@column] else return false
+  match @symbol {
+    "!=" => n != @numbers[0]
+    "<=" => n <= @numbers[0]
+    ">=" => n >= @numbers[0]
+    else => @numbers.has(n)
+  }
+}
+
+fn Clause.text(self, home: Size) -> Text {
+  choices = @numbers.map(n => literal(home, @column, n)).join(", ")
+  if @symbol == "IN" { "c{@column} IN ({choices})" } else { "c{@column} {@symbol} {choices}" }
+}
+
+fn random_clause(edit rng: random.Rng, column: Size, symbols: [Str]) -> Clause {
+  symbol = symbols[rng.below(symbols.size)]
+  count = if symbol == "IN" { [1, 3, 20, 400][rng.below(4)] } else { 1 }
+  numbers =
+    List.filled_by(count, _ => if column == 3 { rng.below(3) } else { rng.below(200) - 100 })
+  Clause { column, symbol, numbers }
+}
+
+// Returns a SELECT that names some keys, and its reply.
+fn random_lookup(edit rng: random.Rng, home: Size, stored: [List<Int?>]) -> (Text, Text) {
+  var clauses: List<Clause> = [random_clause(edit rng, rng.below(3), ["=", "IN", "IN"])]
+  for _ in 0..rng.below(3) {
+    clauses.push(random_clause(edit rng, rng.below(4), ["=", "IN", "!=", "<=", ">="]))
+  }
+
+  rng.shuffle(edit clauses)
+  var request = "SELECT * FROM t{home} WHERE {clauses.map(it => it.text(home)).join(" AND ")}"
+  if rng.below(2) == 0 {
+    after = rng.below(200) - 100
+    request.add(" AFTER {literal(home, 0, after)}")
+    clauses.push(Clause { column: 0, symbol: ">=", numbers: [after + 1] })
+  }
+
+  matches = stored
+    .filter(row => clauses.all(clause => clause.admits(row)))
+    .sorted_by(row => row[0] else panic("a primary key isn't NULL"))
+  lines = matches.first_items(100).map(row => "{row_text(home, row)}\n")
+  more = if matches.size > 100 { " more" } else { "" }
+  (request, "{lines.join("")}OK rows={lines.size}{more}")
+}
+
+fn steps_so_far() -> Int { runtime.read(:test_steps) else panic("this is a test") }
+
+fn steps_to_answer(request: Str, reply: Str) -> Int {
+  before = steps_so_far()
+  expect (request, send("app", request)) == (request, reply)
+  steps_so_far() - before
+}
+
+test "a SELECT that names keys lists the right rows, and other rows don't slow it" (seed: u64) {
+  with_server(() => {
+    var rng = random.new(seed)
+    drawn = [random_rows(edit rng), random_rows(edit rng)]
+    for at, definition in lookup_tables {
+      write_all(["CREATE TABLE t{at} {definition}"])
+      add_rows(at, drawn[at])
+    }
+
+    home = rng.below(2)
+    lookups = List.filled_by(20, _ => random_lookup(edit rng, home, drawn[home]))
+    steps = lookups.map(((request, reply)) => steps_to_answer(request, reply))
+
+    // These come before and after the others, and no request names their keys.
+    for sign in [-1, 1] {
+      add_rows(home, List.filled_by(500, n => List.filled(4, some(sign * (n + 1_000)))))
+    }
+
+    for at, (request, reply) in lookups { expect steps_to_answer(request, reply) <= 2 * steps[at] }
   })
 }
