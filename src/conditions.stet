@@ -46,6 +46,15 @@ pub fn all_hold(conditions: [Condition], cells: [Cell]) -> Bool {
   conditions.all(condition => condition.test.passes(cells[condition.column].value))
 }
 
+// Returns the only values that can pass, if the test names them and there aren't over `max_count`.
+pub fn Test.choices(self, max_count: Size) -> List<Value>? {
+  match self {
+    :compare(:equal, value) => [value]
+    :one_of(choices) if choices.size <= max_count => choices.keys()
+    else => none
+  }
+}
+
 // As in SQL, a NULL passes no test but IS NULL.
 fn Test.passes(self, value: Value) -> Bool {
   if value is :null { return self is :is_null }

@@ -52,6 +52,7 @@ test "a key can be the longest text of any character but two, and keys are in or
     for at in 0..2 {
       expect send("a", "INSERT INTO {name} VALUES ({keys[at]}, {at})")
         == "ERR limit a key is too long, since each U+0000 and U+0001 in it counts twice"
+      expect send("a", "SELECT * FROM {name} WHERE id = {keys[at]}") == "OK rows=0"
       keys[at] = values.quote("{chars[at]}".repeat(3900) + "a".repeat(196))
     }
 
@@ -62,6 +63,8 @@ test "a key can be the longest text of any character but two, and keys are in or
     for at in 1..keys.size {
       expect send("a", "SELECT * FROM {name} WHERE at <= {at} AFTER {keys[at - 1]}")
         == "({keys[at]}, {at})\nOK rows=1"
+      expect send("a", "SELECT * FROM {name} WHERE id IN ({keys[at]}, {keys[at - 1]})")
+        == "({keys[at - 1]}, {at - 1})\n({keys[at]}, {at})\nOK rows=2"
     }
   })
 }
@@ -215,10 +218,17 @@ fn random_lookup(edit rng: random.Rng, home: Size, stored: [List<Int?>]) -> (Tex
 
 fn steps_so_far() -> Int { runtime.read(:test_steps) else panic("this is a test") }
 
+// The count includes the server's background work, which falls on about one request in five. So
+// this takes the least of three.
 fn steps_to_answer(request: Str, reply: Str) -> Int {
-  before = steps_so_far()
-  expect (request, send("app", request)) == (request, reply)
-  steps_so_far() - before
+  var least = Int.max_value()
+  for _ in 0..3 {
+    before = steps_so_far()
+    expect (request, send("app", request)) == (request, reply)
+    least = min(least, steps_so_far() - before)
+  }
+
+  least
 }
 
 test "a SELECT that names keys lists the right rows, and other rows don't slow it" (seed: u64) {
@@ -240,5 +250,14 @@ test "a SELECT that names keys lists the right rows, and other rows don't slow i
     }
 
     for at, (request, reply) in lookups { expect steps_to_answer(request, reply) <= 2 * steps[at] }
+  })
+}
+
+test "an IN list that's too long to look up gives the same rows" {
+  size = each(1_000, 1_001)
+  with_rows(150, () => {
+    request = "SELECT * FROM t WHERE id IN ({List.filled_by(size, n => "{140 - n}").join(", ")})"
+    expect send("a", request) == send("a", "SELECT * FROM t")
+    expect send("a", "{request} AFTER 40") == send("a", "SELECT * FROM t WHERE id <= 140 AFTER 40")
   })
 }
