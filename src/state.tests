@@ -1,5 +1,6 @@
 // Runs random histories on the real State, without a disk.
 import random
+import sim
 import ./edits
 import ./model { Model, Table }
 import ./previews { Preview }
@@ -146,6 +147,46 @@ test "among undos of undos, each commit can be taken back exactly" (seed: u64) {
       expect taken_back.rows.all().to_list() == before
     }
   }
+}
+
+// Returns a State whose table w has 50 rows of up to 32 columns, and the number of its columns.
+fn random_wide_state(edit rng: random.Rng) -> (State, Size) {
+  var state = State {}
+  kinds = List.filled_by(1 + rng.below(31), _ => ["INT", "TEXT", "TEXT UNIQUE"][rng.below(3)])
+  columns = List.filled_by(kinds.size, at => "c{at} {kinds[at]}")
+  expect write(edit state, "CREATE TABLE w (id INT KEY, {columns.join(", ")})")
+  width = [2, 21, 300][rng.below(3)]
+  for id in 0..50 {
+    fields = kinds.map(kind => if kind == "INT" { "{id}" } else { "\"{id.zero_pad(width)}\"" })
+    expect write(edit state, "INSERT INTO w VALUES ({id}, {fields.join(", ")})")
+  }
+
+  (state, kinds.size)
+}
+
+fn bytes_in<T: Copy + Owned>(value: T) -> Int {
+  var copies = List<T>()
+  sim.bytes_allocated(() => copies.push(value))
+}
+
+test "with no edits in between, an undo holds no more of its rows than its fix did" (seed: u64) {
+  var rng = random.new(seed)
+  (loaded, column_count) = random_wide_state(edit rng)
+  var state = loaded
+  settings = List.filled_by(
+    1 + rng.below(column_count),
+    at => "c{at} = {if rng.below(2) == 0 { "NULL" } else { "c{at}" }}",
+  )
+  statement = if rng.below(5) == 0 { "DELETE FROM w" } else { "UPDATE w SET {settings.join(", ")}" }
+  fix = preview_fix(edit state, [statement]) else panic("it's valid")
+  expect commit(edit state, fix) == "OK"
+
+  // Each row may have 100 bytes more, for its obstacles, however wide it is.
+  room = bytes_in(fix) + 50 * 100
+  undone = undo(edit state, fix.number)
+  expect bytes_in(undone) <= room
+  expect sim.bytes_allocated(() => { _ = undone.changes() }) <= room
+  expect bytes_in(undo(edit state, undone.number)) <= room
 }
 
 test "a fix keeps its statements even with no rows waiting, and an undo has none" {
