@@ -135,7 +135,7 @@ fn part_of(version: Version, column: Size?) -> Text {
 }
 
 fn reason(schema: Schema, reversal: Reversal, finding: Finding) -> Text {
-  current = reversal.current
+  current = reversal.current()
   match finding.verdict {
     :restore | :already => ""
     :overwritten => {

@@ -2,8 +2,17 @@
 import ./rows { Cell, Change, Version, Writer }
 import ./values { Value }
 
-// An old change to a row, and what that row is now.
-pub data Reversal { change: Change, current: Version, obstacles: List<Obstacle> = [] }
+// An old change to a row, and what that row is now. `rewritten` is none if it's as the change left
+// it, so that an undo holds no more than its fix did.
+pub data Reversal { change: Change, rewritten: Version?, obstacles: List<Obstacle> = [] }
+
+pub fn Reversal.new(take change: Change, take current: Version) -> Reversal {
+  Reversal { rewritten: if current == change.after { none } else { current }, change }
+}
+
+pub fn Reversal.current(self) -> read Version {
+  if @rewritten is some(version) { version } else { @change.after }
+}
 
 // Another row has the key that this one had in `column`, and is going to keep it. `holder` is that
 // row's primary key, and `writer` gave it the key.
@@ -11,7 +20,7 @@ pub data Obstacle { column: Size, holder: Frozen<Value>, writer: Writer }
 
 // The primary key by which a page names the row.
 pub fn Reversal.name(self) -> Value {
-  @current.primary_key() else @change.after.primary_key() else @change.name()
+  @current().primary_key() else @change.after.primary_key() else @change.name()
 }
 
 pub fn Reversal.is_blocked_at(self, column: Size) -> Bool {
@@ -48,19 +57,19 @@ pub spec fn only_takes_back(change: Change, current: Version, next: Version) -> 
 
 // Whether `next` has all that's untouched and isn't blocked put back, and nothing else.
 pub spec fn Reversal.leaves(self, next: Version) -> Bool {
-  only_takes_back(@change, @current, next)
+  only_takes_back(@change, @current(), next)
     // What's blocked stays as it is.
     and every obstacle in @obstacles {
-      next.cells().get(obstacle.column) == @current.cells().get(obstacle.column)
+      next.cells().get(obstacle.column) == @current().cells().get(obstacle.column)
     }
-    and (@obstacles.is_empty() or next.is_live() == @current.is_live())
+    and (@obstacles.is_empty() or next.is_live() == @current().is_live())
     // A row that nobody has touched is restored exactly, unless one of its keys is taken.
-    and if @current == @change.after and @obstacles.is_empty() { next == @change.before }
+    and if @current() == @change.after and @obstacles.is_empty() { next == @change.before }
     // In a row that has been edited, each field that's untouched and isn't blocked is still
     // restored.
     and if @change.before is :live(before)
         and @change.after is :live(after)
-        and @current is :live(now) {
+        and @current() is :live(now) {
           next is :live(cells) and every at in 0..now.size {
             if after.get(at) == some(now[at])
                 and every obstacle in @obstacles { obstacle.column != at } {
@@ -75,7 +84,9 @@ pub spec fn Reversal.leaves(self, next: Version) -> Bool {
 pub fn Reversal.restored(self) -> Version {
   claim @leaves(result)
 
-  if @change.before is :live(before) and @change.after is :live(after) and @current is :live(now) {
+  if @change.before is :live(before)
+      and @change.after is :live(after)
+      and @current() is :live(now) {
     return :live(List.filled_by(now.size, at => if now[at] == after[at] and not @is_blocked_at(at) {
       before[at]
     } else {
@@ -84,7 +95,7 @@ pub fn Reversal.restored(self) -> Version {
   }
 
   // A row is brought back, or deleted again, only as a whole.
-  if @current == @change.after and @obstacles.is_empty() { @change.before } else { @current }
+  if @current() == @change.after and @obstacles.is_empty() { @change.before } else { @current() }
 }
 
 pub type Verdict =
@@ -99,18 +110,18 @@ pub data Finding { column: Size?, verdict: Verdict }
 
 // Whether the row bears out what a verdict tells the reviewer about a field, or about all of it.
 spec fn Reversal.bears_out(self, finding: Finding) -> Bool {
-  is_as_left = agree(@current, @change.after, finding.column)
+  is_as_left = agree(@current(), @change.after, finding.column)
 
   // Nothing but an undo can bring a deleted row back, so that one counts even if it's been edited.
-  is_back = agree(@current, @change.before, finding.column)
-    or (@change.before.is_live() and not @change.after.is_live() and @current.is_live())
+  is_back = agree(@current(), @change.before, finding.column)
+    or (@change.before.is_live() and not @change.after.is_live() and @current().is_live())
   match finding.verdict {
     :restore => is_as_left
-    :overwritten => @current.is_live() and not is_as_left and not is_back
+    :overwritten => @current().is_live() and not is_as_left and not is_back
     :blocked => any obstacle in @obstacles {
       finding.column is none or finding.column == obstacle.column
     }
-    :gone => not @current.is_live() and not is_as_left and not is_back
+    :gone => not @current().is_live() and not is_as_left and not is_back
     :already => is_back
   }
 }
@@ -124,14 +135,14 @@ spec fn agree(a: Version, b: Version, column: Size?) -> Bool {
 // the row or brought it back, there's just one.
 pub fn Reversal.findings(self) -> List<Finding> {
   // What's reported as restored is just what the undo writes.
-  claim if @change.before is :live(_) and @change.after is :live(_) and @current is :live(now) {
+  claim if @change.before is :live(_) and @change.after is :live(_) and @current() is :live(now) {
     every at in 0..now.size {
       result.has(Finding { column: at, verdict: :restore })
         == (@restored().cells().get(at) != some(now[at]))
     }
   } else {
     result.filter(finding => finding.verdict is :restore)
-      == if @restored() == @current { [] } else { [Finding { column: none, verdict: :restore }] }
+      == if @restored() == @current() { [] } else { [Finding { column: none, verdict: :restore }] }
   }
 
   // Every verdict is true of the row.
@@ -144,7 +155,7 @@ pub fn Reversal.findings(self) -> List<Finding> {
       invariant every finding in findings { finding.column is some(column) and column < at }
       invariant every column in 0..at {
         findings.has(Finding { column, verdict: :restore })
-          == (@current is :live(now) and restored.cells().get(column) != now.get(column))
+          == (@current() is :live(now) and restored.cells().get(column) != now.get(column))
       }
 
       if before[at] == after[at] { continue }
@@ -158,16 +169,16 @@ pub fn Reversal.findings(self) -> List<Finding> {
 }
 
 fn Reversal.field_verdict(self, column: Size, before: Cell, restored: Version) -> Verdict {
-  :live(now) = @current else return :gone
+  :live(now) = @current() else return :gone
   if restored.cells()[column] != now[column] { return :restore }
   if @is_blocked_at(column) { return :blocked }
   if now[column] == before { :already } else { :overwritten }
 }
 
 fn Reversal.row_verdict(self, restored: Version) -> Verdict {
-  if restored != @current { return :restore }
+  if restored != @current() { return :restore }
   if not @obstacles.is_empty() { return :blocked }
-  if @current == @change.before { return :already }
-  if not @current.is_live() { return :gone }
+  if @current() == @change.before { return :already }
+  if not @current().is_live() { return :gone }
   if @change.before.is_live() { :already } else { :overwritten }
 }

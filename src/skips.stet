@@ -69,8 +69,8 @@ pub fn Entry.of_reversal(reversal: Reversal) -> Entry {
   Entry {
     id,
     name: reversal.name(),
-    gives_up: reversal.current.keys_not_in(unblocked, id.0),
-    needs: unblocked.keys_not_in(reversal.current, id.0)
+    gives_up: reversal.current().keys_not_in(unblocked, id.0),
+    needs: unblocked.keys_not_in(reversal.current(), id.0)
       .filter(key => not reversal.is_blocked_at(key.1)),
   }
 }

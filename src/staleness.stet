@@ -149,7 +149,7 @@ pub fn of_undo(state: State, undone: Span, reversals: [Reversal]) -> List<Skip> 
   var stale = List<Skip>(), unchanged = List<read Reversal>(), rest = copy undone
   for reversal in reversals {
     id = reversal.change.id
-    if state.version(id) == reversal.current {
+    if state.version(id) == reversal.current() {
       unchanged.push(reversal)
     } else {
       stale.push(Skip { id, name: reversal.name(), reason: :changed })

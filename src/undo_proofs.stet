@@ -65,16 +65,16 @@ spec fn are_moves(
   released: Set<Key>,
 ) -> Bool {
   every key, at in wanted_by {
-    at < reversals.size and wants(reversals[at].change, reversals[at].current, key)
+    at < reversals.size and wants(reversals[at].change, reversals[at].current(), key)
   }
     and every key in released {
-      any reversal in reversals { releases(reversal.change, reversal.current, key) }
+      any reversal in reversals { releases(reversal.change, reversal.current(), key) }
     }
     and every at, reversal in reversals {
       every key: Key {
         if at < position or (at == position and key.1 < column) {
-          (wanted_by.has(key) or not wants(reversal.change, reversal.current, key))
-            and (released.has(key) or not releases(reversal.change, reversal.current, key))
+          (wanted_by.has(key) or not wants(reversal.change, reversal.current(), key))
+            and (released.has(key) or not releases(reversal.change, reversal.current(), key))
         }
       }
     }
@@ -85,7 +85,7 @@ spec fn will_be_free(state: State, reversals: [Reversal], key: Key) -> Bool {
     if state.holds(id, key) {
       any reversal in reversals {
         reversal.change.id == id
-          and releases(reversal.change, reversal.current, key)
+          and releases(reversal.change, reversal.current(), key)
           and not is_blocked(reversal, key.1)
       }
     }
@@ -95,7 +95,7 @@ spec fn will_be_free(state: State, reversals: [Reversal], key: Key) -> Bool {
 pub spec fn blocks_enough(state: State, reversals: [Reversal]) -> Bool {
   every reversal in reversals {
     every key: Key {
-      if wants(reversal.change, reversal.current, key) {
+      if wants(reversal.change, reversal.current(), key) {
         is_blocked(reversal, key.1) or will_be_free(state, reversals, key)
       }
     }
@@ -106,7 +106,7 @@ pub spec fn blocks_enough(state: State, reversals: [Reversal]) -> Bool {
 
 proof fn unreleased_key_stays(state: State, span: Span, reversals: [Reversal], key: Key) {
   require cover_record(state, span, reversals)
-  require every reversal in reversals { not releases(reversal.change, reversal.current, key) }
+  require every reversal in reversals { not releases(reversal.change, reversal.current(), key) }
   claim must_stay(state, span, key)
 }
 
@@ -131,15 +131,15 @@ proof fn row_is_restored_as_far(
 ) {
   require state.is_valid(),
     span.includes(state, reversal.change),
-    reversal.current == state.stored(reversal.change.id)
+    reversal.current() == state.stored(reversal.change.id)
   require every obstacle in reversal.obstacles {
     must_block(state, span, reversal.change, obstacle.column)
   }
 
   require reversal.leaves(next), is_allowed(state, span, other)
-  claim goes_as_far(reversal.current, next, other.stored(reversal.change.id))
+  claim goes_as_far(reversal.current(), next, other.stored(reversal.change.id))
 
-  prove only_takes_back(reversal.change, reversal.current, other.stored(reversal.change.id))
+  prove only_takes_back(reversal.change, reversal.current(), other.stored(reversal.change.id))
 }
 
 pub proof fn all_is_restored_as_far(
@@ -159,7 +159,7 @@ pub proof fn all_is_restored_as_far(
     if is_allowed(now, span, other) {
       every reversal in reversals {
         goes_as_far(
-          reversal.current,
+          reversal.current(),
           next.stored(reversal.change.id),
           other.stored(reversal.change.id),
         )
@@ -168,7 +168,7 @@ pub proof fn all_is_restored_as_far(
   } by {
     prove every reversal in reversals {
       goes_as_far(
-        reversal.current,
+        reversal.current(),
         next.stored(reversal.change.id),
         other.stored(reversal.change.id),
       )
@@ -190,7 +190,7 @@ proof fn other_keys_stay_free(
 ) {
   require before.size == after.size, at < before.size
   require every other in 0..before.size { other == at or identical(after[other], before[other]) }
-  require after[at].change == before[at].change, after[at].current == before[at].current
+  require after[at].change == before[at].change, after[at].current() == before[at].current()
   require every other: Int {
     other == column or is_blocked(after[at], other) == is_blocked(before[at], other)
   }
@@ -198,23 +198,23 @@ proof fn other_keys_stay_free(
   claim every key: Key {
     if will_be_free(state, before, key) {
       will_be_free(state, after, key)
-        or before[at].current.key(before[at].change.id.0, column) == some(key)
+        or before[at].current().key(before[at].change.id.0, column) == some(key)
     }
   }
 }
 
 proof fn keys_follow_cells(state: State, span: Span, reversal: Reversal, next: Version) {
-  require reversal.leaves(next), reversal.current == state.stored(reversal.change.id)
+  require reversal.leaves(next), reversal.current() == state.stored(reversal.change.id)
   require every obstacle in reversal.obstacles {
     must_block(state, span, reversal.change, obstacle.column)
   }
 
   claim every key: Key {
     if next.holds(reversal.change.id.0, key) {
-      if reversal.current.holds(reversal.change.id.0, key) {
-        is_blocked(reversal, key.1) or not releases(reversal.change, reversal.current, key)
+      if reversal.current().holds(reversal.change.id.0, key) {
+        is_blocked(reversal, key.1) or not releases(reversal.change, reversal.current(), key)
       } else {
-        wants(reversal.change, reversal.current, key) and not is_blocked(reversal, key.1)
+        wants(reversal.change, reversal.current(), key) and not is_blocked(reversal, key.1)
       }
     }
   }

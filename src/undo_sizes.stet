@@ -4,13 +4,13 @@ part of undos
 
 // The text that these rows count against the limit.
 pub spec fn text_in(reversals: [Reversal]) -> Int {
-  reversals.sum(reversal => longer_text(reversal.change.before, reversal.current))
+  reversals.sum(reversal => longer_text(reversal.change.before, reversal.current()))
 }
 
 proof fn span_counts_its_rows(state: State, changes: [Change], reversals: [Reversal]) {
   require changes.size == reversals.size
   require every at, reversal in reversals {
-    reversal.change == changes[at] and reversal.current == state.stored(reversal.change.id)
+    reversal.change == changes[at] and reversal.current() == state.stored(reversal.change.id)
   }
 
   claim text_in(reversals) == text_now(state, changes)
@@ -22,27 +22,27 @@ proof fn span_counts_its_rows(state: State, changes: [Change], reversals: [Rever
 }
 
 proof fn all_text_is_counted(reversals: [Reversal]) {
-  claim reversals.sum(reversal => reversal.current.all_text()) <= text_in(reversals)
+  claim reversals.sum(reversal => reversal.current().all_text()) <= text_in(reversals)
   claim reversals.sum(reversal => reversal.change.before.all_text()) <= text_in(reversals)
 
   last = reversals.last() else return
-  longer_text_bounds(last.change.before, last.current)
+  longer_text_bounds(last.change.before, last.current())
   all_text_is_counted(reversals[..reversals.size - 1])
 }
 
 proof fn undo_adds_no_text(reversals: [Reversal], changes: [Change]) {
   require changes.size == reversals.size
   require every at, reversal in reversals {
-    changes[at].before == reversal.current
-      and only_takes_back(reversal.change, reversal.current, changes[at].after)
+    changes[at].before == reversal.current()
+      and only_takes_back(reversal.change, reversal.current(), changes[at].after)
   }
 
   claim text_to_undo(changes.filter(change => change.after != change.before)) <= text_in(reversals)
 
   last = reversals.last() else return
   end = reversals.size - 1
-  longer_text_bounds(last.change.before, last.current)
-  mix_has_no_more_text(last.change.before, last.current, changes[end].after)
+  longer_text_bounds(last.change.before, last.current())
+  mix_has_no_more_text(last.change.before, last.current(), changes[end].after)
   undo_adds_no_text(reversals[..end], changes[..end])
 }
 

@@ -14,7 +14,7 @@ import ./values { Value }
 // as it is.
 pub spec fn cover_record(state: State, span: Span, reversals: [Reversal]) -> Bool {
   every reversal in reversals {
-    span.includes(state, reversal.change) and reversal.current == state.stored(reversal.change.id)
+    span.includes(state, reversal.change) and reversal.current() == state.stored(reversal.change.id)
   }
     and if state.is_valid() {
       every a, first in reversals {
@@ -44,7 +44,7 @@ pub fn plan(state: State, span: Span) -> List<Reversal> {
 
   // A preview and a commit both hold these, so they stay small however much the rows have grown.
   claim if succeeds {
-    result.sum(reversal => reversal.current.all_text()) <= max_text_bytes
+    result.sum(reversal => reversal.current().all_text()) <= max_text_bytes
       and result.sum(reversal => reversal.change.before.all_text()) <= max_text_bytes
   }
 
@@ -52,8 +52,7 @@ pub fn plan(state: State, span: Span) -> List<Reversal> {
   claim succeeds == (span.exists_in(state) and span.fits(state))
 
   span.check_size(state)
-  var reversals =
-    span.changes(state).map(change => Reversal { change, current: state.version(change.id) })
+  var reversals = span.changes(state).map(change => Reversal(change, state.version(change.id)))
   add_obstacles(state, proof_only(span), edit reversals)
   proof span_counts_its_rows(state, span.changes_before(state, span.end(state)), reversals)
   proof all_text_is_counted(reversals)
@@ -73,7 +72,7 @@ fn add_obstacles(state: State, span: ProofOnly<Span>, edit reversals: List<Rever
   claim reversals.size == old reversals.size
   claim every at, reversal in reversals {
     reversal.change == (old reversals)[at].change
-      and reversal.current == (old reversals)[at].current
+      and reversal.current() == (old reversals)[at].current()
   }
 
   (wanted, released) = key_moves(reversals)
@@ -92,11 +91,11 @@ fn add_obstacles(state: State, span: ProofOnly<Span>, edit reversals: List<Rever
   while kept.pop() is some(key) {
     invariant reversals.size == old reversals.size and every at, reversal in reversals {
       reversal.change == (old reversals)[at].change
-        and reversal.current == (old reversals)[at].current
+        and reversal.current() == (old reversals)[at].current()
     }
 
     invariant every other, at in wanted_by {
-      at < reversals.size and wants(reversals[at].change, reversals[at].current, other)
+      at < reversals.size and wants(reversals[at].change, reversals[at].current(), other)
     }
 
     invariant if state.is_valid() {
@@ -108,7 +107,7 @@ fn add_obstacles(state: State, span: ProofOnly<Span>, edit reversals: List<Rever
     invariant if state.is_valid() {
       every at, reversal in reversals {
         every other: Key {
-          if wants(reversal.change, reversal.current, other) {
+          if wants(reversal.change, reversal.current(), other) {
             wanted_by.get(other) == some(at) or is_blocked(reversal, other.1)
           }
         }
@@ -137,7 +136,7 @@ fn add_obstacles(state: State, span: ProofOnly<Span>, edit reversals: List<Rever
       writer: holder[column].writer,
     })
 
-    if reversal.current.key(table_name, column) is some(own_key) { kept.push(own_key) }
+    if reversal.current().key(table_name, column) is some(own_key) { kept.push(own_key) }
     proof other_keys_stay_free(state, earlier, reversals, position, column)
     prove every at in 0..reversals.size {
       every other: Key {
@@ -160,10 +159,10 @@ fn key_moves(reversals: [Reversal]) -> (Map<Key, Size>, Set<Key>) {
 
     table_name = reversal.change.id.0
     restored = reversal.restored()
-    for column in 0..max(restored.cells().size, reversal.current.cells().size) {
+    for column in 0..max(restored.cells().size, reversal.current().cells().size) {
       invariant are_moves(reversals, position, column, wanted_by, released)
 
-      current_key = reversal.current.key(table_name, column)
+      current_key = reversal.current().key(table_name, column)
       restored_key = restored.key(table_name, column)
       if restored_key == current_key { continue }
       if restored_key is some(key) { wanted_by[key] = position }
@@ -180,13 +179,14 @@ pub spec fn come_from(changes: [Change], reversals: [Reversal]) -> Bool {
     any reversal in reversals { is_change_for(reversal, change) }
   }
     and every reversal in reversals {
-      reversal.leaves(reversal.current) or any change in changes { is_change_for(reversal, change) }
+      reversal.leaves(reversal.current())
+        or any change in changes { is_change_for(reversal, change) }
     }
 }
 
 spec fn is_change_for(reversal: Reversal, change: Change) -> Bool {
   change.id == reversal.change.id
-    and change.after != reversal.current
+    and change.after != reversal.current()
     and reversal.leaves(change.after)
 }
 
@@ -198,9 +198,9 @@ pub fn changes_for(reversals: [Reversal]) -> List<Change> {
     has_each_row_once(result)
   }
 
-  changes = reversals.map(reversal => Change {
+  var changes = reversals.map(reversal => Change {
     id: reversal.change.id,
-    before: reversal.current,
+    before: reversal.current(),
     after: reversal.restored(),
   })
 
@@ -209,5 +209,6 @@ pub fn changes_for(reversals: [Reversal]) -> List<Change> {
   }
 
   proof undo_adds_no_text(reversals, changes)
-  changes.filter(change => change.after != change.before)
+  changes.retain(change => change.after != change.before)  // A filter would copy every row.
+  changes
 }
