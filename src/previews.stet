@@ -322,6 +322,11 @@ pub fn Preview.commit(self, edit state: State, now: Moment, note: Str) -> Size {
     Span { fix: @number }.exists_in(state) and Span { fix: @number }.fits(state)
   }
 
+  claim identical(state.canceled, (old state).canceled)
+  claim every other: FixNumber {
+    other == @number or state.fixes.row(other) == (old state).fixes.row(other)
+  }
+
   claim keeps_records(old state, state)
   claim if (old state).is_valid() { state.is_valid() }
 

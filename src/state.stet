@@ -3,6 +3,7 @@ part chains, validity
 
 import server/saved_state
 import server/store
+import ./packing { pack, Packed }
 import ./rejection { Rejection }
 import ./rows { Change, FixNumber, is_marked, Key, key_of, RowId, Version, Writer }
 import ./schema { Name, Schema }
@@ -47,8 +48,8 @@ pub type State {
   pub readonly schemas: store.Table<Name, Schema> = store.Table(),
   pub readonly rows: store.Table<RowId, Version, store.InMemory, RowIndexes> = store.Table(),
   pub readonly fixes: store.Table<FixNumber, Fix> = store.Table(),
-  canceled: store.Table<FixNumber, ()> = store.Table(),
-  history: store.Table<(FixNumber, Int), Change, store.OnDisk> = store.Table(),
+  pub readonly canceled: store.Table<FixNumber, ()> = store.Table(),
+  history: store.Table<(FixNumber, Int), Packed, store.OnDisk> = store.Table(),
 
   // A fix is here for as long as it can be resumed, even with no rows waiting. Older data only has
   // the fixes with some.
@@ -301,7 +302,7 @@ pub fn State.cancel(edit self, number: FixNumber) {
 // The change that an undo or SHOW finds at this position in a fix's record.
 pub spec fn State.recorded(self, number: FixNumber, position: Int) -> Change? {
   fix = try @fixes.row(number)
-  if 0 <= position < fix.row_count { @history.row((number, position)) } else { none }
+  if 0 <= position < fix.row_count { @history.row((number, position))?.unpack() } else { none }
 }
 
 // Whether a fix's record has these changes and no others.
@@ -348,6 +349,10 @@ pub fn State.apply_fix(edit self, number: FixNumber, fix: Fix, changes: [Change]
     (old self).fixes.row(number) is none and share_other_records(old self, self, number)
   }
 
+  claim every other: FixNumber {
+    other == number or @fixes.row(other) == (old self).fixes.row(other)
+  }
+
   claim if fails { identical(self, old self) }
   claim if succeeds { @parent_of(number) == fix.resumes }
   claim if succeeds {
@@ -373,7 +378,7 @@ pub fn State.apply_fix(edit self, number: FixNumber, fix: Fix, changes: [Change]
 
   @apply(changes)
   @fixes.insert(number, fix)
-  for position, change in changes { @history.insert((number, position), change) }
+  for position, change in changes { @history.insert((number, position), pack(change)) }
   if fix.resumes is some(resumed) { @waiting_counts.remove(resumed) }
   proof fix_keeps_valid(old self, self, number, changes)
   proof fix_keeps_chains(old self, self, number, changes)
@@ -384,15 +389,15 @@ pub fn State.fix(self, number: FixNumber) -> Fix {
 }
 
 pub fn State.change_of(self, number: FixNumber, position: Size) -> Change {
-  claim @history.row((number, position)) == some(result)
+  claim @history.row((number, position))?.unpack() == some(result)
 
-  @history.get((number, position)) else panic("a fix is saved with all of its changes")
+  @history.get((number, position))?.unpack() else panic("a fix is saved with all of its changes")
 }
 
 // Returns a fix's changes from position `from` up to, but not including, `to`.
 pub fn State.changes_of(self, number: FixNumber, from: Size, to: Size) -> List<Change> {
   claim result.size == max(to - from, 0)
-  claim every at, change in result { @history.row((number, from + at)) == some(change) }
+  claim every at, change in result { @history.row((number, from + at))?.unpack() == some(change) }
 
   var changes = List<Change>()
   for position in from..to { changes.push(@change_of(number, position)) }
