@@ -1,0 +1,80 @@
+"""Commits a fix and its undo in just the memory that README.md says is enough."""
+import dataclasses
+import json
+import tempfile
+
+from harness import ALL_RESTORED, Client, check, insert_all, start_server
+
+
+@dataclasses.dataclass
+class Case:
+    """A table of `rows + other_rows` rows, and a fix of the first `rows` of them.
+
+    The defaults are the wide table, whose row i has 100i + j in column cj, and the rotation.
+    """
+
+    rows: int
+    other_rows: int = 0
+    name: str = "t"
+    columns: int = 31
+    kind: str = "TEXT UNIQUE"
+    width: int = 21
+    padding: str = "0"
+    action: str = "rotate"
+
+    def row(self, i):
+        numbers = [100 * i + j for j in range(self.columns)]
+        if self.kind.startswith("INT"):
+            return [i] + numbers
+        return [i] + [str(number).rjust(self.width, self.padding) for number in numbers]
+
+    def statements(self):
+        each = range(self.columns)
+        update = f"UPDATE {self.name} SET "
+        start = {
+            "rotate": update + ", ".join(f"c{j} = c{(j + 1) % self.columns}" for j in each),
+            "add": update + ", ".join(f"c{j} = c{j} + 1" for j in each),
+        }[self.action]
+        return [f"{start} WHERE id < {self.rows}"]
+
+
+def enough_megabytes(case):
+    return 2_048
+
+
+def connect():
+    client = Client()
+    client.socket.settimeout(600)
+    return client
+
+
+def fix_and_undo(case, skips_stale=False):
+    memory = f"{enough_megabytes(case)}M"
+    print(memory, case, flush=True)
+    suffix, skipped = (" SKIP STALE", " skipped=0") if skips_stale else ("", "")
+    with tempfile.TemporaryDirectory(dir=".") as data:
+        server = start_server(data, STET_MEMORY=memory)
+        try:
+            client = connect()
+            columns = "".join(f", c{j} {case.kind}" for j in range(case.columns))
+            client.expect(f"CREATE TABLE {case.name} (id INT KEY{columns})")
+            rows = map(case.row, range(case.rows + case.other_rows))
+            insert_all(client, case.name, (f"({json.dumps(row)[1:-1]})" for row in rows))
+            original = client.all_rows(case.name)
+            for statement in case.statements():
+                client.expect(statement)
+            client.expect("PREVIEW")
+            check(client, f"COMMIT 1{suffix}", f"OK fix=1 rows={case.rows}{skipped}")
+
+            # The server has to start in that memory too, and then has none of the record cached.
+            server.kill()
+            server.wait()
+            server = start_server(data, STET_MEMORY=memory)
+            client = connect()
+            restored = case.rows * case.columns
+            check(client, "UNDO 1", "OK fix=2 " + ALL_RESTORED.format(-(-case.rows // 50), restored))
+            check(client, f"COMMIT 2{suffix}", f"OK fix=2 rows={case.rows}{skipped}")
+            assert client.all_rows(case.name) == original
+        finally:
+            server.kill()
+            server.wait()
