@@ -7,8 +7,10 @@ import pathlib
 import sys
 
 sys.path.insert(0, str(pathlib.Path(__file__).parent.parent / "test"))
-from sizing import Case, fix_and_undo
+from sizing import Case, draw_case, fix_and_undo
 
 fix_and_undo(Case(50_000))
 fix_and_undo(Case(50_000, name="t" * 64))
 fix_and_undo(Case(49_999, other_rows=100_000, kind="INT UNIQUE", action="add"))
+for seed in range(12):
+    fix_and_undo(draw_case(seed, scale=1), skips_stale=True)

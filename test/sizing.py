@@ -1,6 +1,7 @@
 """Commits a fix and its undo in just the memory that README.md says is enough."""
 import dataclasses
 import json
+import random
 import tempfile
 
 from harness import ALL_RESTORED, Client, check, insert_all, start_server
@@ -21,6 +22,7 @@ class Case:
     width: int = 21
     padding: str = "0"
     action: str = "rotate"
+    long_lists: int = 0  # statements of nearly 1 MiB, which match no row
 
     def row(self, i):
         numbers = [100 * i + j for j in range(self.columns)]
@@ -34,8 +36,38 @@ class Case:
         start = {
             "rotate": update + ", ".join(f"c{j} = c{(j + 1) % self.columns}" for j in each),
             "add": update + ", ".join(f"c{j} = c{j} + 1" for j in each),
+            "clear": update + ", ".join(f"c{j} = NULL" for j in each),
+            "delete": f"DELETE FROM {self.name}",
         }[self.action]
-        return [f"{start} WHERE id < {self.rows}"]
+
+        # Short texts in long lists take the most memory for their length.
+        letters = [chr(code) for code in range(35, 127) if chr(code) != "\\"]
+        texts = [f'"{a}{b}"' for a in letters for b in letters]
+        choices = ",".join(map(str, range(11_000)) if self.kind.startswith("INT") else texts)
+        idle = f"DELETE FROM {self.name} WHERE id < 0" + f" AND c0 IN ({choices})" * 15
+        return [f"{start} WHERE id < {self.rows}"] + [idle] * self.long_lists
+
+
+def draw_case(seed, scale):
+    """Returns a fix of any shape, at this fraction of the limits."""
+    rng = random.Random(seed)
+    kind = rng.choice(["INT", "INT UNIQUE", "TEXT", "TEXT UNIQUE", "TEXT UNIQUE"])
+    columns = rng.choice([2, 5, 31])
+    width = 0 if kind.startswith("INT") else rng.choice([8, 21, 200, 3_900])
+    action = rng.choice(["rotate", "rotate", "clear", "delete"])
+    text_per_row = columns * width * (2 if action == "rotate" else 1)
+    rows = int(scale * min(50_000, (64 << 20) // max(text_per_row, 1)))
+    return Case(
+        rows,
+        other_rows=rng.choice([0, 0, 2 * rows]),
+        name="t" * rng.choice([1, 64, 64]),
+        columns=columns,
+        kind=kind,
+        width=width,
+        padding=rng.choice(["0", "\0"]),  # The index takes two bytes for each U+0000.
+        action=action,
+        long_lists=int(scale * rng.choice([0, 0, 0, 99])),
+    )
 
 
 def enough_megabytes(case):
@@ -71,7 +103,7 @@ def fix_and_undo(case, skips_stale=False):
             server.wait()
             server = start_server(data, STET_MEMORY=memory)
             client = connect()
-            restored = case.rows * case.columns
+            restored = case.rows * (1 if case.action == "delete" else case.columns)
             check(client, "UNDO 1", "OK fix=2 " + ALL_RESTORED.format(-(-case.rows // 50), restored))
             check(client, f"COMMIT 2{suffix}", f"OK fix=2 rows={case.rows}{skipped}")
             assert client.all_rows(case.name) == original
