@@ -17,6 +17,7 @@ None.
 11. With no edits in between, undoing a `RESUME fix ALL` restores its rows exactly, and leaves the earlier fix's work in place.
 12. Once `CANCEL` has said `OK`, that fix is never committed, whatever the races or crashes.
 13. `COMMIT fix SKIP STALE` writes just what the pages showed, less the skipped rows, and gets `ERR stale` only if a rival resume was committed.
+14. The memory that README.md's rule gives is enough for a fix and its undo.
 
 ## Other rules
 - There's no sign-in, so the server listens on 127.0.0.1 only, and a fix doesn't record who made it.

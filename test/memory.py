@@ -1,5 +1,5 @@
 #!/usr/bin/env python3
-"""Tries README.md's rule for memory on fixes of a tenth of the largest size, or less."""
+"""Tries README.md's rule for memory on small fixes. slow/memory.py has the largest."""
 from sizing import Case, draw_case, fix_and_undo
 
 fix_and_undo(Case(5_000))

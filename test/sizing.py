@@ -1,6 +1,7 @@
 """Commits a fix and its undo in just the memory that README.md says is enough."""
 import dataclasses
 import json
+import math
 import random
 import tempfile
 
@@ -71,7 +72,12 @@ def draw_case(seed, scale):
 
 
 def enough_megabytes(case):
-    return 2_048
+    """This is README.md's rule. No case makes a row larger, and the last row is the longest."""
+    row = case.row(case.rows + case.other_rows - 1)
+    row_size = sum(64 + (len(value) if isinstance(value, str) else 0) for value in row)
+    fix_size = case.rows * row_size + sum(map(len, case.statements()))
+    all_size = (case.rows + case.other_rows) * row_size
+    return math.ceil(250 + (50 * fix_size + 8 * all_size) / 2**20)
 
 
 def connect():
