@@ -57,6 +57,7 @@ pub fn with_rows(count: Size, scenario: fn()) {
 }
 
 pub const credit = "UPDATE t SET n = n + 50 WHERE n < 100"
+pub const credit_all = "UPDATE t SET n = n + 50"
 pub const shift = "UPDATE t SET id = id + 1 WHERE n = 0"
 
 pub const upgrade = `UPDATE t SET plan = "pro", n = n + 50 WHERE plan = "trial"`
@@ -70,6 +71,17 @@ pub fn with_trials(scenario: fn()) {
   with_server(() => {
     write_all(["CREATE TABLE t (id INT KEY, plan TEXT, n INT)"])
     insert_trials([1, 2, 3])
+    scenario()
+  })
+}
+
+// Starts a server with a table t, whose rows 1 to 3 have the unique codes 10, 20 and 30.
+pub fn with_codes(scenario: fn()) {
+  with_server(() => {
+    write_all([
+      "CREATE TABLE t (id INT KEY, code INT UNIQUE, n INT)",
+      "INSERT INTO t VALUES (1, 10, 0), (2, 20, 0), (3, 30, 0)",
+    ])
     scenario()
   })
 }

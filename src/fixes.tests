@@ -1,5 +1,5 @@
 import server/scenarios
-import ./client { converse, send, with_users }
+import ./client { converse, credit_all, preview, send, with_codes, with_users }
 
 with scenarios
 
@@ -84,6 +84,23 @@ test "a preview ends with the next statement or a DISCARD" {
     }
 
     expect send("a", "DELETE FROM users") == "ERR limit a fix can have 100 statements"
+  })
+}
+
+test "a rejected statement leaves the preview" {
+  with_codes(() => {
+    preview("a", credit_all)
+    converse(
+      "a",
+      """
+        > UPDATE t SET age = 1
+        ERR missing t has no column age
+        > DELETE FROM t WHERE n = "x"
+        ERR kind n is INT
+        > COMMIT 1
+        OK fix=1 rows=3
+        """,
+    )
   })
 }
 

@@ -1,7 +1,7 @@
 import server/scenarios { kill, start }
 import ./client {
-  all_rows, commit_fix, commit_undo, converse, insert_trials, preview, send, upgrade, with_trials,
-  with_users,
+  all_rows, commit_fix, commit_undo, converse, credit_all, insert_trials, preview, send, upgrade,
+  with_codes, with_trials, with_users,
 }
 
 with scenarios
@@ -185,5 +185,46 @@ test "canceling an undo or a resume leaves its pages, and its fix as it was" {
     expect send("a", "PAGE 1") == page and all_rows() == rows
     expect send("a", request).starts_with("OK fix=3 ")
     expect send("a", "COMMIT 3").starts_with("OK fix=3 ")
+  })
+}
+
+test "rows can be skipped in a canceled preview, and only its commit is refused" {
+  with_codes(() => {
+    preview("a", credit_all)
+    converse(
+      "a",
+      """
+        > CANCEL 1
+        OK
+        > SKIP FROM t (1)
+        OK fix=1 pages=1 updated=2 deleted=0 skipped=1
+        > SKIP STALE
+        OK fix=1 pages=1 updated=2 deleted=0 skipped=1
+        > COMMIT 1
+        ERR order fix 1 was canceled
+        > PREVIEW
+        OK fix=2 pages=1 updated=3 deleted=0
+        """,
+    )
+  })
+}
+
+test "a refused preview's number can be canceled" {
+  with_codes(() => {
+    converse(
+      "a",
+      """
+        > UPDATE t SET code = 10
+        OK statements=1
+        > PREVIEW
+        ERR duplicate two rows of t would have code 10
+        > CANCEL 1
+        OK
+        > CANCEL 2
+        ERR missing no preview has had the number 2
+        > CANCEL -1
+        ERR missing no preview has had the number -1
+        """,
+    )
   })
 }

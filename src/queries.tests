@@ -2,8 +2,8 @@ import random
 import runtime
 import server/scenarios { power_loss, start }
 import ./client {
-  commit_fix, converse, credit, listed, preview, send, with_rows, with_server, with_users,
-  write_all,
+  commit_fix, commit_undo, converse, credit, listed, preview, send, with_codes, with_rows,
+  with_server, with_users, write_all,
 }
 
 with scenarios
@@ -136,6 +136,17 @@ test "a text can't move the cursor, break a line or turn it around in what a rev
 }
 
 // ## Looking rows up by their keys
+
+test "lookups follow a fix and its undo" {
+  by_code = "SELECT * FROM t WHERE code IN (10, 30)"
+  with_codes(() => {
+    fix = commit_fix(["DELETE FROM t WHERE id = 1", "UPDATE t SET code = code - 10"])
+    expect send("a", "SELECT * FROM t WHERE id = 1") == "OK rows=0"
+    expect send("a", by_code) == "(2, 10, 0)\nOK rows=1"
+    _ = commit_undo(fix)
+    expect send("a", by_code) == "(1, 10, 0)\n(3, 30, 0)\nOK rows=2"
+  })
+}
 
 // The primary key is an integer in one table and a text in the other. The last column isn't a key.
 const lookup_tables: [Str] = [

@@ -1,8 +1,9 @@
 import tasks
-import server/scenarios { power_loss, start }
+import server/scenarios { kill, power_loss, start }
 import ./client {
-  all_rows, commit_fix, commit_undo, converse, credit, fix_number_in, insert_trials, listed,
-  preview, send, shift, skipped_rows, upgrade, with_rows, with_server, with_trials, write_all,
+  all_rows, commit_fix, commit_undo, converse, credit, credit_all, fix_number_in, insert_trials,
+  listed, preview, send, shift, skipped_rows, upgrade, with_codes, with_rows, with_trials,
+  write_all,
 }
 
 with scenarios
@@ -131,7 +132,7 @@ test "the other resume is stale even if its rows are just as it previewed them" 
 
 test "a resume that overflows is refused, uses a number and ends the session's preview" {
   with_rows(2, () => {
-    preview("a", "UPDATE t SET n = n + 50")
+    preview("a", credit_all)
     converse(
       "a",
       """
@@ -197,6 +198,45 @@ test "every kind of condition and formula is the same after a restart" {
     expect send("b", "RESUME 1") == "OK fix=2 pages=1 updated=1 deleted=1 skipped=0"
     expect send("b", "COMMIT 2") == "OK fix=2 rows=2"
     expect all_rows() == "(1, 9223372036854775807, 0) (7, 9223372036854775806, 2)"
+  })
+}
+
+test "a fix that has been undone can be resumed, and then only its resume can" {
+  with_codes(() => {
+    preview("a", credit_all)
+    write_all(["EDIT t 2 SET n = 7"])
+    expect send("a", "COMMIT 1 SKIP STALE") == "OK fix=1 rows=2 skipped=1"
+    _ = commit_undo(1)
+    expect send("a", "RESUME 1") == "OK fix=3 pages=1 updated=1 deleted=0 skipped=0"
+    expect send("a", "COMMIT 3") == "OK fix=3 rows=1"
+    expect all_rows() == "(1, 10, 0) (2, 20, 57) (3, 30, 0)"
+
+    _ = commit_undo(3)
+    expect send("a", "RESUME 1 ALL") == "ERR missing there's no fix 1 that can be resumed"
+    expect send("a", "RESUME 3 ALL") == "OK fix=5 pages=1 updated=0 deleted=0 skipped=0"
+  })
+}
+
+test "a resume of two tables lists them in its fix's order, after a restart" {
+  with_codes(() => {
+    write_all(["CREATE TABLE u (tag TEXT KEY)", `INSERT INTO u VALUES ("a")`])
+    expect send("a", "DELETE FROM u") == "OK statements=1"
+    preview("a", credit_all)
+    write_all(["EDIT t 3 SET n = 7", `INSERT INTO u VALUES ("b")`])
+    expect send("a", "COMMIT 1 SKIP STALE") == "OK fix=1 rows=3 skipped=2"
+    kill()
+    start([])
+    converse(
+      "b",
+      """
+        > RESUME 1
+        OK fix=2 pages=1 updated=1 deleted=1 skipped=0
+        > PAGE 1
+        delete u "b" ("b")
+        update t 3 n 7 -> 57
+        OK page=1 pages=1
+        """,
+    )
   })
 }
 

@@ -1,7 +1,7 @@
 import server/scenarios
 import ./client {
-  all_rows, commit_fix, converse, credit, preview, send, shift, skipped_rows, with_rows, with_users,
-  write_all,
+  all_rows, commit_fix, converse, credit, credit_all, preview, send, shift, skipped_rows, with_rows,
+  with_users, write_all,
 }
 
 with scenarios
@@ -14,7 +14,7 @@ test "a skipped row isn't written, and nothing that happens to it makes the comm
     "REMOVE t 2",
   )
   with_rows(3, () => {
-    preview("a", "UPDATE t SET n = n + 50")
+    preview("a", credit_all)
     expect send("a", "SKIP FROM t (2)") == "OK fix=1 pages=1 updated=2 deleted=0 skipped=1"
     write_all([interference])
     converse(

@@ -1,8 +1,8 @@
 import tasks
 import server/scenarios { set_disk_fault, write_bytes }
 import ./client {
-  all_rows, commit_fix, converse, credit, insert_trials, listed, preview, send, shift, skipped_rows,
-  upgrade, with_rows, with_trials, write_all,
+  all_rows, commit_fix, converse, credit, credit_all, insert_trials, listed, preview, send, shift,
+  skipped_rows, upgrade, with_codes, with_rows, with_trials, write_all,
 }
 
 with scenarios
@@ -50,7 +50,7 @@ test "a changed row is only in the way if it still has the key" {
 
 test "rows that the fix would fail on are skipped like any others" {
   with_rows(2, () => {
-    preview("a", "UPDATE t SET n = n + 50")
+    preview("a", credit_all)
     write_all([
       "EDIT t 2 SET n = 9223372036854775807",
       "INSERT INTO t VALUES (3, 9223372036854775807, 0)",
@@ -136,6 +136,27 @@ test "one request skips and commits, for a fix, a resume and an undo" {
     write_all(["EDIT t 4 SET n = 9"])
     expect send("a", "COMMIT 3 SKIP STALE") == "OK fix=3 rows=1 skipped=1"
     expect all_rows() == `(1, "trial", 0) (2, "trial", 7) (3, "pro", 50) (4, "pro", 9)`
+  })
+}
+
+test "it skips the rows that a key is handed on to, and a resume finishes them" {
+  with_codes(() => {
+    preview("a", "UPDATE t SET code = code + 10 WHERE n = 0")
+    write_all(["INSERT INTO t VALUES (4, 40, 9)"])
+    expect send("a", "COMMIT 1 SKIP STALE") == "ERR empty there's nothing to change"
+    write_all(["REMOVE t 4", "EDIT t 2 SET n = 0"])
+    converse(
+      "a",
+      """
+        > COMMIT 1 SKIP STALE
+        OK fix=1 rows=1 skipped=2
+        > RESUME 1
+        OK fix=2 pages=1 updated=2 deleted=0 skipped=0
+        > COMMIT 2
+        OK fix=2 rows=2
+        """,
+    )
+    expect all_rows() == "(1, 20, 0) (2, 30, 0) (3, 40, 0)"
   })
 }
 
