@@ -44,8 +44,7 @@ pub spec fn State.was_changed_in_chain(self, last: FixNumber, id: RowId) -> Bool
 
 spec fn State.has_sound_chains(self) -> Bool {
   every number: FixNumber {
-    (@leftovers.row(number) is none and @waiting_counts.row(number) is none)
-      or @fixes.row(number) is not none
+    (@leftovers.row(number) is none and not @can_resume(number)) or @fixes.row(number) is not none
   }
     and every number: FixNumber {
       every id: RowId {
@@ -55,7 +54,7 @@ spec fn State.has_sound_chains(self) -> Bool {
     and every number: FixNumber {
       if @parent_of(number) is some(parent) {
         @fixes.row(parent) is not none
-          and @waiting_counts.row(parent) is none
+          and not @can_resume(parent)
           and every other: FixNumber { other == number or @parent_of(other) != some(parent) }
           and every id: RowId {
             not (@was_changed_by(number, id) and @was_changed_in_chain(parent, id))
@@ -64,14 +63,15 @@ spec fn State.has_sound_chains(self) -> Bool {
     }
 }
 
-pub spec fn State.could_resume(self, resumes: FixNumber?, changes: [Change]) -> Bool {
+// Whether a fix with these changes could be the next link after the one that it resumes, if any.
+pub spec fn State.could_extend_chain(self, resumes: FixNumber?, changes: [Change]) -> Bool {
   if resumes is some(parent) {
-    @waiting_counts.row(parent) is not none
-      and every change in changes { not @was_changed_in_chain(parent, change.id) }
+    @can_resume(parent) and every change in changes { not @was_changed_in_chain(parent, change.id) }
   }
 }
 
-pub spec fn State.could_leave(self, number: FixNumber, ids: Set<RowId>) -> Bool {
+// Whether this fix ends its chain, and the chain has changed none of these rows.
+pub spec fn State.could_leave_waiting(self, number: FixNumber, ids: Set<RowId>) -> Bool {
   @fixes.row(number) is not none
     and every other: FixNumber { @parent_of(other) != some(number) }
     and every id in ids { not @was_changed_in_chain(number, id) }
@@ -133,19 +133,17 @@ proof fn fix_keeps_chains(before: State, after: State, number: FixNumber, change
   require after.has_record(number, changes), share_other_records(before, after, number)
   require every other: FixNumber {
     (other == number or after.fixes.row(other) == before.fixes.row(other))
-      and after.waiting_counts.row(other)
-        == if after.parent_of(number) == some(other) {
-          none
-        } else {
-          before.waiting_counts.row(other)
-        }
+      and after.can_resume(other)
+        == (before.can_resume(other) and after.parent_of(number) != some(other))
   }
 
-  claim if before.has_sound_chains() and before.could_resume(after.parent_of(number), changes) {
+  claim if before.has_sound_chains()
+      and before.could_extend_chain(after.parent_of(number), changes) {
     after.has_sound_chains() and after.extends_chain(before, number)
   }
 
-  if not (before.has_sound_chains() and before.could_resume(after.parent_of(number), changes)) {
+  if not (before.has_sound_chains()
+      and before.could_extend_chain(after.parent_of(number), changes)) {
     return
   }
 

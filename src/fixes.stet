@@ -36,7 +36,7 @@ fn Scope.has_every_row(self) -> Bool { @resumed is none and @skipped.is_empty() 
 
 // Whether another resume of the same fix has been committed.
 pub fn Scope.is_overtaken(self, state: State) -> Bool {
-  @resumed is some(resumed) and state.waiting_count(resumed.fix) is none
+  @resumed is some(resumed) and not state.can_resume(resumed.fix)
 }
 
 // Whether a resume's fix can still be resumed, on just these rows.

@@ -275,7 +275,10 @@ pub fn Preview.commit(self, edit state: State, now: Moment, note: Str) -> Size {
 
   // No resume changes a row that its chain has, and each ends the wait for all of its fix's rows.
   // No other commit changes which of an earlier fix's rows are waiting.
-  claim if succeeds and (old state).is_valid() { (old state).could_resume(@resumes(), @changes()) }
+  claim if succeeds and (old state).is_valid() {
+    (old state).could_extend_chain(@resumes(), @changes())
+  }
+
   claim if succeeds { state.parent_of(@number) == @resumes() }
   claim if succeeds {
     every other: FixNumber {
@@ -290,7 +293,7 @@ pub fn Preview.commit(self, edit state: State, now: Moment, note: Str) -> Size {
 
   // Any fix can be resumed, and no undo can.
   claim if succeeds and (old state).is_valid() {
-    (state.waiting_count(@number) is not none) == (@source is :fix(_, _, _))
+    state.can_resume(@number) == (@source is :fix(_, _, _))
   }
 
   // A fix leaves its skipped rows waiting, unless they were asked for, and an undo leaves none.
@@ -353,8 +356,8 @@ pub fn Preview.commit(self, edit state: State, now: Moment, note: Str) -> Size {
 
   if @source is :fix(statements, _, _) {
     waiting = skips.left_waiting(@skipped)
-    prove if (old state).is_valid() { state.could_leave(@number, waiting) }
-    state.leave_waiting(@number, statements, waiting)
+    prove if (old state).is_valid() { state.could_leave_waiting(@number, waiting) }
+    state.make_resumable(@number, statements, waiting)
   }
 
   proof undos.record_counts_its_changes(state, @number, changes, changes.size)
@@ -382,7 +385,10 @@ fn Preview.is_current(self, state: State) -> Bool {
     every change in @changes() { state.could_record(@number, change) }
   }
 
-  claim if succeeds and result and state.is_valid() { state.could_resume(@resumes(), @changes()) }
+  claim if succeeds and result and state.is_valid() {
+    state.could_extend_chain(@resumes(), @changes())
+  }
+
   claim if succeeds and result { text_to_undo(@changes()) <= max_text_bytes }
 
   match @source {

@@ -77,12 +77,8 @@ pub fn list_fixes(state: State, before: FixNumber?) -> Text {
     fix = row.value()
     undoes = if fix.undoes is some(number) { " undoes={number}" } else { "" }
     resumes = if fix.resumes is some(number) { " resumes={number}" } else { "" }
-    waiting = if state.waiting_count(row.key()) is some(count) and count > 0 {
-      " waiting={count}"
-    } else {
-      ""
-    }
-
+    waiting_count = state.waiting_count(row.key())
+    waiting = if waiting_count > 0 { " waiting={waiting_count}" } else { "" }
     lines.push(
       "fix={row.key()} at={fix.committed_at} rows={fix.row_count}{undoes}{resumes}{waiting} note={values.quote(fix.note)}"
     )

@@ -11,10 +11,13 @@ import ./statements { Statement }
 pub type Form = plain | all
 
 pub fn check_exists(state: State, fix: FixNumber, form: Form) {
-  match (form, state.waiting_count(fix)) {
-    (:plain, none | some(0)) => fail Rejection(:missing, "no rows of fix {fix} are waiting")
-    (:all, none) => fail Rejection(:missing, "there's no fix {fix} that can be resumed")
-    else => {}
+  match form {
+    :plain => if state.waiting_count(fix) == 0 {
+      fail Rejection(:missing, "no rows of fix {fix} are waiting")
+    }
+    :all => if not state.can_resume(fix) {
+      fail Rejection(:missing, "there's no fix {fix} that can be resumed")
+    }
   }
 }
 

@@ -1,5 +1,5 @@
 // The stored data, and the only ways to change it.
-part chains, validity
+part chains, resumable, validity
 
 import server/saved_state
 import server/store
@@ -40,10 +40,6 @@ pub data Fix {
   note: Text,
 }
 
-// What's needed to resume a fix. Its statements are in `State.statements`, numbered from 0, since
-// together they may be too large for one row of the store.
-data Leftovers { rows: Set<RowId>, statement_count: Size }
-
 pub type State {
   pub readonly schemas: store.Table<Name, Schema> = store.Table(),
   pub readonly rows: store.Table<RowId, Version, store.InMemory, RowIndexes> = store.Table(),
@@ -51,16 +47,15 @@ pub type State {
   pub readonly canceled: store.Table<FixNumber, ()> = store.Table(),
   history: store.Table<(FixNumber, Int), Packed, store.OnDisk> = store.Table(),
 
-  // A fix is here for as long as it can be resumed, even with no rows waiting. Older data only has
-  // the fixes with some.
-  waiting_counts: store.Table<FixNumber, Size> = store.Table(),
+  // The fixes that can be resumed, each with how many of its rows are waiting, which may be 0.
+  resumable: store.Table<FixNumber, Size> = store.Table(),
   leftovers: store.Table<FixNumber, Leftovers, store.OnDisk> = store.Table(),
   statements: store.Table<(FixNumber, Int), Statement, store.OnDisk> = store.Table(),
   last_write_number: Int = 0,
   last_fix_number: Int = 0,
 }
 
-pub State is store.Tables
+pub State is store.Tables { resumable as "waiting_counts" }
 
 pub const database = saved_state.Database<State>.new()
 
@@ -366,20 +361,22 @@ pub fn State.apply_fix(edit self, number: FixNumber, fix: Fix, changes: [Change]
   }
 
   claim if (old self).is_valid()
-      and (old self).could_resume(fix.resumes, changes)
+      and (old self).could_extend_chain(fix.resumes, changes)
       and every change in changes { (old self).could_record(number, change) } {
     @is_valid()
   }
 
   claim if succeeds and (old self).is_valid() {
-    @waiting_count(number) is none
-      and if (old self).could_resume(fix.resumes, changes) { @extends_chain(old self, number) }
+    not @can_resume(number)
+      and if (old self).could_extend_chain(fix.resumes, changes) {
+        @extends_chain(old self, number)
+      }
   }
 
   @apply(changes)
   @fixes.insert(number, fix)
   for position, change in changes { @history.insert((number, position), pack(change)) }
-  if fix.resumes is some(resumed) { @waiting_counts.remove(resumed) }
+  if fix.resumes is some(resumed) { @resumable.remove(resumed) }
   proof fix_keeps_valid(old self, self, number, changes)
   proof fix_keeps_chains(old self, self, number, changes)
 }
@@ -402,89 +399,4 @@ pub fn State.changes_of(self, number: FixNumber, from: Size, to: Size) -> List<C
   var changes = List<Change>()
   for position in from..to { changes.push(@change_of(number, position)) }
   changes
-}
-
-// ## Resuming
-
-// This is none if the fix can't be resumed.
-pub spec fn State.waiting_on(self, number: FixNumber) -> Set<RowId>? {
-  if @waiting_counts.row(number) is none { none } else { @leftovers.row(number)?.rows }
-}
-
-// Records a fix's statements and the rows that it has just left for later, so it can be resumed.
-pub fn State.leave_waiting(edit self, number: FixNumber, statements: [Statement], ids: Set<RowId>) {
-  claim keeps_records(old self, self)
-  claim every other: FixNumber {
-    identical(
-      @waiting_on(other),
-      if other == number { some(ids) } else { (old self).waiting_on(other) },
-    )
-  }
-
-  claim if (old self).is_valid() and (old self).could_leave(number, ids) { @is_valid() }
-
-  @waiting_counts.insert(number, ids.size)
-  @leftovers.insert(number, Leftovers { rows: ids, statement_count: statements.size })
-  for position, statement in statements { @statements.insert((number, position), statement) }
-}
-
-// Returns none if the fix can't be resumed.
-pub fn State.waiting_count(self, number: FixNumber) -> Size? { @waiting_counts.get(number) }
-
-pub fn State.waiting_rows(self, number: FixNumber) -> Set<RowId>? {
-  claim result == @waiting_on(number)
-
-  if @waiting_counts.has(number) { @leftovers_of(number).rows } else { none }
-}
-
-// These aren't saved for an undo, or for a fix in older data that left no rows waiting.
-pub fn State.statements_of(self, number: FixNumber) -> List<Statement> {
-  List.filled_by(@leftovers_of(number).statement_count, position => {
-    @statements.get((number, position)) else panic("leftovers are saved with their statements")
-  })
-}
-
-// Returns the rows that were changed by this fix, by the one that it resumes, and so on. It holds
-// one change at a time, since a chain may have any amount of text.
-pub fn State.rows_changed_in_chain(self, last: FixNumber) -> Set<RowId> {
-  claim every id: RowId { result.has(id) == @was_changed_in_chain(last, id) }
-
-  var ids = Set<RowId>(), link: FixNumber? = last
-  spec var done = 0
-  while link is some(number) {
-    invariant done >= 0 and link == @ancestor_of(last, done)
-    invariant every id: RowId {
-      ids.has(id) == any links: Links {
-        0 <= links.count < done
-          and @ancestor_of(last, links.count) is some(later)
-          and @was_changed_by(later, id)
-      }
-    }
-
-    fix = @fixes.get(number) else panic("only a committed fix is resumed")
-    spec earlier = ids
-    for position in 0..fix.row_count {
-      invariant every id: RowId {
-        ids.has(id)
-          == (earlier.has(id) or any at in 0..position { @recorded(number, at)?.id == some(id) })
-      }
-
-      ids.add(@change_of(number, position).id)
-    }
-
-    link = fix.resumes
-    spec done += 1
-  }
-
-  prove every links: Links {
-    links.count < done or @ancestor_of(last, links.count) is none
-  } by {
-    chain_ends(self, last, done, links.count)
-  }
-
-  ids
-}
-
-fn State.leftovers_of(self, number: FixNumber) -> Leftovers {
-  @leftovers.get(number) else panic("a fix is saved with its leftovers")
 }

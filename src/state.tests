@@ -196,11 +196,11 @@ test "a fix keeps its statements even with no rows waiting, and an undo has none
     preview_fix(edit state, ["UPDATE t SET amount = 2", "DELETE FROM u"]) else panic("it's valid")
   :fix(statements, _, _) = preview.source else panic("it's a fix")
   expect commit(edit state, preview) == "OK"
-  expect state.waiting_count(preview.number) == 0
-    and state.statements_of(preview.number) == statements
+  expect state.can_resume(preview.number) and state.waiting_count(preview.number) == 0
+  expect state.statements_of(preview.number) == statements
 
   undone = undo(edit state, preview.number)
-  expect state.waiting_count(undone.number) is none
+  expect not state.can_resume(undone.number)
 }
 
 test "a fix from older data can only be resumed if it has rows waiting" {
