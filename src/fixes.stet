@@ -1,6 +1,7 @@
 // Works out what a fix's statements would do to the rows.
 import ./assignments { assign }
 import ./rejection { Rejection }
+import ./resumes { Resume }
 import ./rows {
   Cell, Change, FixNumber, is_marked, longer_text_bounds, RowId, text_to_undo, Version,
 }
@@ -12,51 +13,14 @@ import ./statements { Statement }
 pub const max_rows = 50_000
 const max_text_bytes = 64 << 20  // of its rows, before and after
 
-// The rows that a resume may change. A plain one has those that its fix left waiting. RESUME ALL
-// has all but those that the chain has changed, which may well still match.
-pub type Reach = waiting(Set<RowId>) | all_but(Set<RowId>)
-
-pub data Resumed { fix: FixNumber, reach: Reach }
-
-pub fn Resumed.reaches(self, id: RowId) -> Bool {
-  match @reach {
-    :waiting(ids) => ids.has(id)
-    :all_but(ids) => not ids.has(id)
-  }
-}
-
 // The rows that a fix's statements apply to. Any other counts as outside their conditions.
-pub data Scope { resumed: Resumed? = none, skipped: Set<RowId> = Set() }
+pub data Scope { resume: Resume? = none, skipped: Set<RowId> = Set() }
 
 pub fn Scope.has(self, id: RowId) -> Bool {
-  not @skipped.has(id) and (@resumed?.reaches(id) else true)
+  not @skipped.has(id) and (@resume?.reaches(id) else true)
 }
 
-fn Scope.has_every_row(self) -> Bool { @resumed is none and @skipped.is_empty() }
-
-// Whether another resume of the same fix has been committed.
-pub fn Scope.is_overtaken(self, state: State) -> Bool {
-  @resumed is some(resumed) and not state.can_resume(resumed.fix)
-}
-
-// Whether a resume's fix can still be resumed, on just these rows.
-pub spec fn Scope.is_open_in(self, state: State) -> Bool {
-  resumed = @resumed else return true
-  not @is_overtaken(state) and match resumed.reach {
-    :waiting(ids) => state.waiting_on(resumed.fix) == some(ids)
-    :all_but(ids) => every id: RowId { ids.has(id) == state.was_changed_in_chain(resumed.fix, id) }
-  }
-}
-
-pub fn Scope.is_current(self, state: State) -> Bool {
-  claim result == @is_open_in(state)
-
-  resumed = @resumed else return true
-  not @is_overtaken(state) and match resumed.reach {
-    :waiting(ids) => state.waiting_rows(resumed.fix) == some(ids)
-    :all_but(ids) => state.rows_changed_in_chain(resumed.fix) == ids
-  }
-}
+fn Scope.has_every_row(self) -> Bool { @resume is none and @skipped.is_empty() }
 
 // Returns the statements' tables, in the order that a preview lists them.
 pub fn tables_of(statements: [Statement]) -> Set<Name> {

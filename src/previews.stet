@@ -1,7 +1,7 @@
 // A preview holds the changes that a session reviews. Only this module can make or alter one.
-import ./fixes { Resumed, Scope }
+import ./fixes { Scope }
 import ./rejection { Rejection }
-import ./resumes { Form }
+import ./resumes { Form, Resume }
 import ./reversals { Reversal }
 import ./rows { Change, FixNumber, is_marked, RowId, text_to_undo }
 import ./schema { Name }
@@ -28,7 +28,7 @@ pub type Preview {
 // Whether the row would be covered, but for a skip.
 spec fn Source.has_skipped(self, id: RowId) -> Bool {
   match self {
-    :fix(_, scope, _) => scope.skipped.has(id) and (scope.resumed?.reaches(id) else true)
+    :fix(_, scope, _) => scope.skipped.has(id) and (scope.resume?.reaches(id) else true)
     :undo(undone, _) => undone.skipped.has(id)
   }
 }
@@ -90,13 +90,13 @@ pub fn of_resume(state: State, fix: FixNumber, form: Form, number: FixNumber) ->
 
   claim if succeeds {
     result.source is :fix(_, scope, _)
-      and (scope.resumed?.reach is some(:waiting(_))) == (form is :plain)
+      and (scope.resume?.reach is some(:waiting(_))) == (form is :plain)
   }
 
-  resumed = Resumed { fix, reach: resumes.reach_of(state, fix, form) }
+  resume = Resume(state, fix, form)
   statements = state.statements_of(fix)
-  var skipped = resumes.hindered_rows(state, statements, resumed, number)
-  scope = Scope { resumed, skipped: Set.of(skipped.map(skip => skip.id)) }
+  var skipped = staleness.of_resume(state, statements, resume, number)
+  scope = Scope { resume, skipped: Set.of(skipped.map(skip => skip.id)) }
   changes = fixes.plan(state, statements, scope, number)
   state.check_keys(changes)
   table_order = fixes.tables_of(statements)
@@ -158,7 +158,7 @@ pub fn Preview.skip(edit self, take more: List<Skip>) {
   claim if succeeds and (old self).source is :fix(statements, scope, shown) {
     @source is :fix(kept, narrowed, remaining)
       and identical(kept, statements)
-      and identical(narrowed.resumed, scope.resumed)
+      and identical(narrowed.resume, scope.resume)
       and narrowed.skipped == scope.skipped.union(chosen)
       and remaining == shown.filter(change => not chosen.has(change.id))
   }
@@ -196,7 +196,7 @@ pub fn Preview.without_stale_rows(self, state: State) -> Preview {
   claim if succeeds and @source is :fix(statements, scope, shown) {
     result.source is :fix(kept, narrowed, remaining)
       and identical(kept, statements)
-      and identical(narrowed.resumed, scope.resumed)
+      and identical(narrowed.resume, scope.resume)
       and every change in remaining { shown.has(change) }
       and every change in shown {
         remaining.has(change) or skips.is_among(result.skipped, change.id)
@@ -227,7 +227,7 @@ pub fn Preview.without_stale_rows(self, state: State) -> Preview {
 // ## Committing
 
 pub fn Preview.resumes(self) -> FixNumber? {
-  if @source is :fix(_, scope, _) { scope.resumed?.fix } else { none }
+  if @source is :fix(_, scope, _) { scope.resume?.fix } else { none }
 }
 
 // Writes the preview's changes, if working them out again would give the same ones. Returns how
@@ -258,7 +258,7 @@ pub fn Preview.commit(self, edit state: State, now: Moment, note: Str) -> Size {
   claim if @source is :fix(statements, scope, _)
       and fixes.plan(old state, statements, scope, @number) returns changes {
     succeeds
-      == (scope.is_open_in(old state)
+      == ((scope.resume?.is_current_in(old state) else true)
         and changes == @changes()
         and not changes.is_empty()
         and (old state).has_room_for(changes))
@@ -267,9 +267,9 @@ pub fn Preview.commit(self, edit state: State, now: Moment, note: Str) -> Size {
   // A plain resume only changes rows that are waiting.
   claim if succeeds
       and @source is :fix(_, scope, _)
-      and scope.resumed is some(resumed)
-      and resumed.reach is :waiting(_) {
-    (old state).waiting_on(resumed.fix) is some(ids)
+      and scope.resume is some(resume)
+      and resume.reach is :waiting(_) {
+    (old state).waiting_on(resume.fix) is some(ids)
       and every change in @changes() { ids.has(change.id) }
   }
 
@@ -367,11 +367,12 @@ pub fn Preview.commit(self, edit state: State, now: Moment, note: Str) -> Size {
 fn Preview.is_current(self, state: State) -> Bool {
   claim if @source is :fix(statements, scope, _)
       and fixes.plan(state, statements, scope, @number) returns changes {
-    succeeds and result == (scope.is_open_in(state) and changes == @changes())
+    succeeds
+      and result == ((scope.resume?.is_current_in(state) else true) and changes == @changes())
   }
 
   claim if succeeds and result and @source is :fix(statements, scope, _) {
-    scope.is_open_in(state)
+    (scope.resume?.is_current_in(state) else true)
       and fixes.start_from_matches(state, statements, scope, @changes())
       and every change in @changes() { is_marked(change.before.cells(), change.after, @number) }
   }
@@ -393,7 +394,7 @@ fn Preview.is_current(self, state: State) -> Bool {
 
   match @source {
     :fix(statements, scope, previewed) => {
-      if not scope.is_current(state) { return false }
+      if scope.resume is some(resume) and not resume.is_current(state) { return false }
 
       // The statements worked on the previewed rows, so they can only fail on different ones.
       changes = fixes.plan(state, statements, scope, @number) catch Rejection(_) { return false }

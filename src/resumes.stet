@@ -1,16 +1,19 @@
-// Finds the rows that a resume covers, and those that it has to skip from the start.
-import ./fixes { max_rows, Reach, Resumed }
-import ./handovers { Handover, needed_for, unhindered }
+// A resume runs a committed fix's statements again, on rows that the fix didn't get to. This says
+// which rows it may change, and for how long. src/resumable.stet has what's saved for it.
 import ./rejection { Rejection }
-import ./rows { Change, FixNumber, RowId }
-import ./skips { max_skipped, Skip }
+import ./rows { FixNumber, RowId }
 import ./state { State }
-import ./statements { Statement }
 
 // `RESUME fix`, or `RESUME fix ALL`.
 pub type Form = plain | all
 
-pub fn check_exists(state: State, fix: FixNumber, form: Form) {
+// The rows that a resume may change. A plain one has those that its fix left waiting. RESUME ALL
+// has all but those that the chain has changed, which may well still match.
+pub type Reach = waiting(Set<RowId>) | all_but(Set<RowId>)
+
+pub data Resume { fix: FixNumber, reach: Reach }
+
+pub fn check_possible(state: State, fix: FixNumber, form: Form) {
   match form {
     :plain => if state.waiting_count(fix) == 0 {
       fail Rejection(:missing, "no rows of fix {fix} are waiting")
@@ -21,67 +24,38 @@ pub fn check_exists(state: State, fix: FixNumber, form: Form) {
   }
 }
 
-pub fn reach_of(state: State, fix: FixNumber, form: Form) -> Reach {
-  match form {
+// The fix has to have passed `check_possible` in this State.
+pub fn Resume.new(state: State, fix: FixNumber, form: Form) -> Resume {
+  reach: Reach = match form {
     :plain => :waiting(state.waiting_rows(fix) else panic("that fix can be resumed"))
     :all => :all_but(state.rows_changed_in_chain(fix))
   }
+
+  Resume { fix, reach }
 }
 
-// Returns a skip for each row whose new key is held outside the preview, and so on. Those don't
-// count toward a fix's text, so this comes before the plan, and holds one row at a time.
-pub fn hindered_rows(
-  state: State,
-  statements: [Statement],
-  resumed: Resumed,
-  number: FixNumber,
-) -> List<Skip> {
-  claim if succeeds {
-    every skip in result { resumed.reaches(skip.id) }
+pub fn Resume.reaches(self, id: RowId) -> Bool {
+  match @reach {
+    :waiting(ids) => ids.has(id)
+    :all_but(ids) => not ids.has(id)
   }
-
-  var matched = Set<RowId>(), needed = List<Handover>()
-  ids = candidates(state, statements, resumed)
-  for id in ids {
-    invariant ids.has_all(matched)
-
-    before = state.version(id)
-    :live(cells) = before else continue
-    after = fixes.outcome(statements, id.0, cells, number) else continue
-    matched.add(id)
-    needed.append(needed_for(state, [Change { id, before, after }]))
-  }
-
-  hindered = matched.difference(unhindered(matched, needed))
-  skips.check_count(hindered.size)
-  hindered.map(id => {
-    name = state.version(id).primary_key() else panic("a row that matches is live")
-    Skip { id, name, reason: :key }
-  })
 }
 
-// Returns some of the rows that the resume reaches, including all that match.
-fn candidates(state: State, statements: [Statement], resumed: Resumed) -> Set<RowId> {
-  claim if succeeds {
-    every id in result { resumed.reaches(id) }
+// Whether the fix can still be resumed, on just these rows.
+pub spec fn Resume.is_current_in(self, state: State) -> Bool {
+  state.can_resume(@fix) and match @reach {
+    :waiting(ids) => state.waiting_on(@fix) == some(ids)
+    :all_but(ids) => every id: RowId { ids.has(id) == state.was_changed_in_chain(@fix, id) }
   }
+}
 
-  if resumed.reach is :waiting(ids) { return ids }
+// Only a rival resume's commit makes this false, since records never change. But a proof can't tell
+// which State a preview came from, so a commit reads the reach again.
+pub fn Resume.is_current(self, state: State) -> Bool {
+  claim result == @is_current_in(state)
 
-  var found = Set<RowId>()
-  for table_name in fixes.tables_of(statements) {
-    for row in state.rows.all().under(table_name) {
-      :live(cells) = row.value() else continue
-      is_match = statements.any(statement => statement.matches(table_name, cells))
-      if not is_match or not resumed.reaches(row.key()) { continue }
-      found.add(row.key())
-
-      // Any number of rows may match by now.
-      if found.size > max_rows + max_skipped {
-        fail Rejection(:limit, "a fix can have {max_rows} rows, and skip {max_skipped}")
-      }
-    }
+  state.can_resume(@fix) and match @reach {
+    :waiting(ids) => state.waiting_rows(@fix) == some(ids)
+    :all_but(ids) => state.rows_changed_in_chain(@fix) == ids
   }
-
-  found
 }

@@ -92,7 +92,7 @@ fn Session.preview_resume(edit self, resumed: FixNumber, form: Form) -> Text {
   // Another resume may be committed while the number is being saved. So this one is worked out from
   // the moment at which its fix could be resumed, and is then just stale.
   snapshot = database.state()
-  resumes.check_exists(snapshot, resumed, form)
+  resumes.check_possible(snapshot, resumed, form)
   @preview = none
   number = reserve_fix_number()
   preview = store.read_state(snapshot, state => previews.of_resume(state, resumed, form, number))

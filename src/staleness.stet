@@ -1,11 +1,12 @@
-// Finds the rows that stand in the way of a preview's commit, for SKIP STALE. Those that have been
-// written since may have grown to any size, so they're read one at a time.
-import ./fixes { includes, is_matched, Scope }
+// Finds the rows that stand in the way of a commit, for SKIP STALE and for a resume to skip from
+// the start. They may have grown to any size, so they're read one at a time.
+import ./fixes { includes, is_matched, max_rows, Scope }
 import ./handovers { Handover, needed_for, needs_key_from, unhindered }
 import ./rejection { Rejection }
+import ./resumes { Resume }
 import ./reversals { Reversal }
-import ./rows { Change, RowId }
-import ./skips { Entry, is_among, Reason, Skip }
+import ./rows { Change, FixNumber, RowId }
+import ./skips { Entry, is_among, max_skipped, Reason, Skip }
 import ./spans { Span }
 import ./state { State }
 import ./undos
@@ -41,13 +42,13 @@ pub fn of_fix(
   }
 
   // It finds none if the commit would go through.
-  claim if scope.is_open_in(state)
+  claim if (scope.resume?.is_current_in(state) else true)
       and fixes.start_from_matches(state, statements, scope, changes)
       and state.has_room_for(changes) {
     succeeds and result.is_empty()
   }
 
-  if scope.is_overtaken(state) {
+  if scope.resume is some(resume) and not state.can_resume(resume.fix) {
     fail Rejection(:stale, "another resume of that fix has been committed")
   }
 
@@ -139,6 +140,64 @@ fn new_rows(state: State, statements: [Statement], scope: Scope, changes: [Chang
       if not is_match or previewed.has(row.key()) { continue }
       found.push(Skip { id: row.key(), name: cells[0].value, reason: :new })
       skips.check_count(found.size)  // Any number of rows may match by now.
+    }
+  }
+
+  found
+}
+
+// Returns a skip for each row whose new key is held outside the preview, and so on. Those don't
+// count toward a fix's text, so this comes before the plan, and holds one row at a time.
+pub fn of_resume(
+  state: State,
+  statements: [Statement],
+  resume: Resume,
+  number: FixNumber,
+) -> List<Skip> {
+  claim if succeeds {
+    every skip in result { resume.reaches(skip.id) }
+  }
+
+  var matched = Set<RowId>(), needed = List<Handover>()
+  ids = candidates(state, statements, resume)
+  for id in ids {
+    invariant ids.has_all(matched)
+
+    before = state.version(id)
+    :live(cells) = before else continue
+    after = fixes.outcome(statements, id.0, cells, number) else continue
+    matched.add(id)
+    needed.append(needed_for(state, [Change { id, before, after }]))
+  }
+
+  hindered = matched.difference(unhindered(matched, needed))
+  skips.check_count(hindered.size)
+  hindered.map(id => {
+    name = state.version(id).primary_key() else panic("a row that matches is live")
+    Skip { id, name, reason: :key }
+  })
+}
+
+// Returns some of the rows that the resume reaches, including all that match.
+fn candidates(state: State, statements: [Statement], resume: Resume) -> Set<RowId> {
+  claim if succeeds {
+    every id in result { resume.reaches(id) }
+  }
+
+  if resume.reach is :waiting(ids) { return ids }
+
+  var found = Set<RowId>()
+  for table_name in fixes.tables_of(statements) {
+    for row in state.rows.all().under(table_name) {
+      :live(cells) = row.value() else continue
+      is_match = statements.any(statement => statement.matches(table_name, cells))
+      if not is_match or not resume.reaches(row.key()) { continue }
+      found.add(row.key())
+
+      // Any number of rows may match by now.
+      if found.size > max_rows + max_skipped {
+        fail Rejection(:limit, "a fix can have {max_rows} rows, and skip {max_skipped}")
+      }
     }
   }
 

@@ -211,7 +211,7 @@ test "a fix from older data can only be resumed if it has rows waiting" {
   // This is all that used to be saved of a fix that left none.
   fix = Fix { committed_at: Moment.epoch(), row_count: 1, undoes: none, note: "" }
   state.apply_fix(preview.number, fix, preview.changes())
-  expect resumes.check_exists(state, preview.number, each(:plain, :all)) fails Rejection {
+  expect resumes.check_possible(state, preview.number, each(:plain, :all)) fails Rejection {
     code: :missing,
     ..,
   }
