@@ -35,7 +35,7 @@ pub fn Session.respond(edit self, line: [u8]) -> Text {
     :add_statement(statement) => @add_statement(statement)
     :preview => @preview_fix()
     :undo(undone) => @preview_undo(undone)
-    :resume(resumed, form) => @preview_resume(resumed, form)
+    :resume(fix, form) => @preview_resume(fix, form)
     :page(page) => pages.of_preview(database.state(), @preview else fail no_preview(), page)
     :skip_from(table_name, names) =>
       @skip((preview, _) => skips.by_name(preview.entries(), table_name, names))
@@ -62,14 +62,32 @@ fn Session.add_statement(edit self, take statement: Statement) -> Text {
   "OK statements={@statements.size}"
 }
 
+// ## Previewing
+
 fn Session.preview_fix(edit self) -> Text {
   if @statements.is_empty() {
     fail Rejection(:order, "there's no UPDATE or DELETE to preview")
   }
 
-  @preview = none
-  number = reserve_fix_number()
-  @review(read(state => previews.of_fix(state, @statements, number)))
+  renew(edit @preview, number => read(state => previews.of_fix(state, @statements, number)))
+}
+
+fn Session.preview_undo(edit self, undone: Span) -> Text {
+  @check_no_statements()
+  _ = undone.positions(database.state())  // A mistyped request shouldn't use up a number.
+  renew(edit @preview, number => read(state => previews.of_undo(state, undone, number)))
+}
+
+fn Session.preview_resume(edit self, fix: FixNumber, form: Form) -> Text {
+  @check_no_statements()
+
+  // Another resume may be committed while the number is being saved. So this one is worked out from
+  // the moment at which its fix could be resumed, and is then just stale.
+  snapshot = database.state()
+  resumes.check_possible(snapshot, fix, form)
+  renew(edit @preview, number => {
+    store.read_state(snapshot, state => previews.of_resume(state, fix, form, number))
+  })
 }
 
 fn Session.check_no_statements(self) {
@@ -78,33 +96,20 @@ fn Session.check_no_statements(self) {
   }
 }
 
-fn Session.preview_undo(edit self, undone: Span) -> Text {
-  @check_no_statements()
-  _ = undone.positions(database.state())  // A mistyped request shouldn't use up a number.
-  @preview = none
-  number = reserve_fix_number()
-  @review(read(state => previews.of_undo(state, undone, number)))
-}
-
-fn Session.preview_resume(edit self, resumed: FixNumber, form: Form) -> Text {
-  @check_no_statements()
-
-  // Another resume may be committed while the number is being saved. So this one is worked out from
-  // the moment at which its fix could be resumed, and is then just stale.
-  snapshot = database.state()
-  resumes.check_possible(snapshot, resumed, form)
-  @preview = none
-  number = reserve_fix_number()
-  preview = store.read_state(snapshot, state => previews.of_resume(state, resumed, form, number))
-  reply = pages.summary_with_skips(preview)
-  @preview = preview
+// Replaces a session's preview with one that has a new number, and returns its summary. The old one
+// ends even if the new one is refused.
+fn renew<E>(edit current: Preview?, work_out: fn(FixNumber) -> Preview fails E) -> Text {
+  current = none
+  preview = work_out(reserve_fix_number())
+  is_resume = preview.resumes() is not none
+  reply = if is_resume { pages.summary_with_skips(preview) } else { pages.summary(preview) }
+  current = preview
   reply
 }
 
-fn Session.review(edit self, take preview: Preview) -> Text {
-  reply = pages.summary(preview)
-  @preview = preview
-  reply
+// The number is saved before a client sees it, so it never names two previews, even after a crash.
+fn reserve_fix_number() -> FixNumber {
+  database.change(rules.no_caller(), (state, _) => state.next_fix_number())
 }
 
 fn no_preview() -> Rejection { Rejection(:order, "there's no preview") }
@@ -120,6 +125,8 @@ fn Session.skip(
   preview.skip(chosen)
   pages.summary_with_skips(preview)
 }
+
+// ## Committing and canceling
 
 fn Session.commit(edit self, number: FixNumber, skips_stale: Bool, note: Str) -> Text {
   // The checks and the writes are one change, so no other client's write can come between them.
@@ -152,10 +159,7 @@ fn cancel(number: FixNumber) -> Text {
   "OK"
 }
 
-// The number is saved before a client sees it, so it never names two previews, even after a crash.
-fn reserve_fix_number() -> FixNumber {
-  database.change(rules.no_caller(), (state, _) => state.next_fix_number())
-}
+// ## Reaching the store
 
 // Runs `query` on the State at one moment, while other clients carry on.
 fn read<T: Copy + Owned>(query: pure fn(State) -> T fails Rejection allowing marks.Rows) -> T {
