@@ -230,12 +230,17 @@ pub fn Preview.resumes(self) -> FixNumber? {
   if @source is :fix(_, scope, _) { scope.resume?.fix } else { none }
 }
 
-// Writes the preview's changes, if working them out again would give the same ones. Returns how
-// many there were.
-pub fn Preview.commit(self, edit state: State, now: Moment, note: Str) -> Size {
+// How many rows a commit wrote, and how many its preview had skipped.
+pub data Receipt { row_count: Size, skipped_count: Size }
+
+// Writes the preview's changes, if working them out again would give the same ones.
+pub fn Preview.commit(self, edit state: State, now: Moment, note: Str) -> Receipt {
+  // The session has already refused a number that was committed or canceled.
+  proved require state.is_undecided(@number)
+
   // A commit writes the previewed changes and no others. If it's refused, it writes nothing.
   claim if succeeds {
-    differ_by(old state, state, @changes()) and result == @changes().size
+    differ_by(old state, state, @changes()) and result.row_count == @changes().size
   }
 
   claim if fails { identical(state, old state) }
@@ -361,7 +366,7 @@ pub fn Preview.commit(self, edit state: State, now: Moment, note: Str) -> Size {
   }
 
   proof undos.record_counts_its_changes(state, @number, changes, changes.size)
-  changes.size
+  Receipt { row_count: changes.size, skipped_count: @skipped.size }
 }
 
 fn Preview.is_current(self, state: State) -> Bool {

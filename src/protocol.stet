@@ -29,11 +29,14 @@ pub type Request =
   | skip_from(table_name: Name, names: Set<Value>)
   | skip_stale
   | skipped(page: Int)
-  | commit(number: FixNumber, skips_stale: Bool, note: Text)
+  | commit(number: FixNumber, if_stale: IfStale, note: Text)
   | cancel(FixNumber)
   | discard
   | list_fixes(before: FixNumber?)
   | show(number: FixNumber, page: Int)
+
+// What a commit does about stale rows: `COMMIT fix`, or `COMMIT fix SKIP STALE`.
+pub type IfStale = refuse | skip
 
 pub data RowName { table_name: Name, primary_key: Value }
 
@@ -83,12 +86,7 @@ pub fn parse(line: [u8], state: State) -> Request {
     "PAGE" => :page(input.integer())
     "SKIP" => parse_skip(edit input, state)
     "SKIPPED" => :skipped(input.integer())
-    "COMMIT" => {
-      number = FixNumber(input.integer())
-      skips_stale = input.accept("SKIP")
-      if skips_stale { input.demand("STALE") }
-      :commit(number, skips_stale, if input.accept("NOTE") { input.quoted_text() } else { "" })
-    }
+    "COMMIT" => parse_commit(edit input)
     "CANCEL" => :cancel(FixNumber(input.integer()))
     "DISCARD" => :discard
     "FIXES" => :list_fixes(if input.accept("BEFORE") { FixNumber(input.integer()) } else { none })
@@ -211,6 +209,13 @@ fn parse_skip(edit input: Scanner, state: State) -> Request {
   if not input.accept("FROM") { fail input.expected("FROM or STALE") }
   schema = state.schema(input.name())
   :skip_from(schema.name, parse_choices(edit input, schema.columns[0]))
+}
+
+fn parse_commit(edit input: Scanner) -> Request {
+  number = FixNumber(input.integer())
+  if_stale: IfStale = if input.accept("SKIP") { :skip } else { :refuse }
+  if if_stale is :skip { input.demand("STALE") }
+  :commit(number, if_stale, if input.accept("NOTE") { input.quoted_text() } else { "" })
 }
 
 // Without a WHERE there are no conditions, so every row matches.

@@ -5,7 +5,7 @@ import server/store
 import ./edits
 import ./pages
 import ./previews { Preview }
-import ./protocol
+import ./protocol { IfStale }
 import ./queries
 import ./rejection { Rejection }
 import ./resumes { Form }
@@ -41,7 +41,7 @@ pub fn Session.respond(edit self, line: [u8]) -> Text {
       @skip((preview, _) => skips.by_name(preview.entries(), table_name, names))
     :skip_stale => @skip((preview, state) => preview.stale_rows(state))
     :skipped(page) => pages.of_skipped(@preview else fail no_preview(), page)
-    :commit(number, skips_stale, note) => @commit(number, skips_stale, note)
+    :commit(number, if_stale, note) => @commit(number, if_stale, note)
     :cancel(number) => cancel(number)
     :discard => {
       self = Session()
@@ -128,25 +128,26 @@ fn Session.skip(
 
 // ## Committing and canceling
 
-fn Session.commit(edit self, number: FixNumber, skips_stale: Bool, note: Str) -> Text {
+fn Session.commit(edit self, number: FixNumber, if_stale: IfStale, note: Str) -> Text {
   // The checks and the writes are one change, so no other client's write can come between them.
-  counts = database.change(rules.no_caller(), (state, tx) => {
+  receipt = database.change(rules.no_caller(), (state, tx) => {
+    // This comes first, so that a client that has lost its session still learns the outcome.
     state.check_undecided(number)
-    preview =
-      @preview_numbered(number) else fail Rejection(:order, "this session has no preview {number}")
-    if not skips_stale { return "rows={preview.commit(edit state, tx.now, note)}" }
-
-    rest = preview.without_stale_rows(state)
-    row_count = rest.commit(edit state, tx.now, note)
-    "rows={row_count} skipped={rest.skipped.size}"
+    preview = @preview_numbered(number)
+    match if_stale {
+      :refuse => preview.commit(edit state, tx.now, note)
+      :skip => preview.without_stale_rows(state).commit(edit state, tx.now, note)
+    }
   })
 
   self = Session()
-  "OK fix={number} {counts}"
+  reply = "OK fix={number} rows={receipt.row_count}"
+  if if_stale is :skip { "{reply} skipped={receipt.skipped_count}" } else { reply }
 }
 
-fn Session.preview_numbered(self, number: FixNumber) -> read Preview? {
-  if @preview is some(preview) and preview.number == number { preview } else { none }
+fn Session.preview_numbered(self, number: FixNumber) -> read Preview {
+  if @preview is some(preview) and preview.number == number { return preview }
+  fail Rejection(:order, "this session has no preview {number}")
 }
 
 // This is a change even if it's repeated, so it waits for any commit or cancel that's being saved.

@@ -273,9 +273,13 @@ fn State.check_not_committed(self, number: FixNumber) {
   }
 }
 
-// Fails if the number has been committed or canceled, either of which is final.
+// Whether the number has been neither committed nor canceled, either of which is final.
+pub spec fn State.is_undecided(self, number: FixNumber) -> Bool {
+  @fixes.row(number) is none and @canceled.row(number) is none
+}
+
 pub fn State.check_undecided(self, number: FixNumber) {
-  claim succeeds == (@fixes.row(number) is none and @canceled.row(number) is none)
+  claim succeeds == @is_undecided(number)
 
   @check_not_committed(number)
   if @canceled.has(number) { fail Rejection(:order, "fix {number} was canceled") }
