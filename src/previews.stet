@@ -1,4 +1,6 @@
 // A preview holds the changes that a session reviews. Only this module can make or alter one.
+part commit_rules, commits
+
 import ./fixes { Scope }
 import ./rejection { Rejection }
 import ./resumes { Form, Resume }
@@ -49,6 +51,10 @@ pub fn Preview.changes(self) -> List<Change> {
     :fix(_, _, changes) => changes
     :undo(_, reversals) => undos.changes_for(reversals)
   }
+}
+
+pub fn Preview.resumes(self) -> FixNumber? {
+  if @source is :fix(_, scope, _) { scope.resume?.fix } else { none }
 }
 
 pub fn of_fix(state: State, statements: [Statement], number: FixNumber) -> Preview {
@@ -222,193 +228,4 @@ pub fn Preview.without_stale_rows(self, state: State) -> Preview {
   // allow(slow-guard): it's one lookup for each stale row, which is less than finding it took.
   rest.skip(stale)
   rest
-}
-
-// ## Committing
-
-pub fn Preview.resumes(self) -> FixNumber? {
-  if @source is :fix(_, scope, _) { scope.resume?.fix } else { none }
-}
-
-// How many rows a commit wrote, and how many its preview had skipped.
-pub data Receipt { row_count: Size, skipped_count: Size }
-
-// Writes the preview's changes, if working them out again would give the same ones.
-pub fn Preview.commit(self, edit state: State, now: Moment, note: Str) -> Receipt {
-  // The session has already refused a number that was committed or canceled.
-  proved require state.is_undecided(@number)
-
-  // A commit writes the previewed changes and no others. If it's refused, it writes nothing.
-  claim if succeeds {
-    differ_by(old state, state, @changes()) and result.row_count == @changes().size
-  }
-
-  claim if fails { identical(state, old state) }
-
-  // It writes no row that SKIPPED lists.
-  claim every skip in @skipped { state.stored(skip.id) == (old state).stored(skip.id) }
-
-  // Those same changes are what's recorded, for an undo and for SHOW.
-  claim if succeeds {
-    state.has_record(@number, @changes()) and share_other_records(old state, state, @number)
-  }
-
-  // A fix only goes through if the rows that match it now are the ones that were previewed.
-  claim if succeeds and @source is :fix(statements, scope, _) {
-    fixes.start_from_matches(old state, statements, scope, @changes())
-  }
-
-  // It does go through if it would still make the same changes, their keys are free, and any fix
-  // that it resumes still can be.
-  claim if @source is :fix(statements, scope, _)
-      and fixes.plan(old state, statements, scope, @number) returns changes {
-    succeeds
-      == ((scope.resume?.is_current_in(old state) else true)
-        and changes == @changes()
-        and not changes.is_empty()
-        and (old state).has_room_for(changes))
-  }
-
-  // A plain resume only changes rows that are waiting.
-  claim if succeeds
-      and @source is :fix(_, scope, _)
-      and scope.resume is some(resume)
-      and resume.reach is :waiting(_) {
-    (old state).waiting_on(resume.fix) is some(ids)
-      and every change in @changes() { ids.has(change.id) }
-  }
-
-  // No resume changes a row that its chain has, and each ends the wait for all of its fix's rows.
-  // No other commit changes which of an earlier fix's rows are waiting.
-  claim if succeeds and (old state).is_valid() {
-    (old state).could_extend_chain(@resumes(), @changes())
-  }
-
-  claim if succeeds { state.parent_of(@number) == @resumes() }
-  claim if succeeds {
-    every other: FixNumber {
-      other == @number
-        or if @resumes() == some(other) {
-          state.waiting_on(other) is none
-        } else {
-          identical(state.waiting_on(other), (old state).waiting_on(other))
-        }
-    }
-  }
-
-  // Any fix can be resumed, and no undo can.
-  claim if succeeds and (old state).is_valid() {
-    state.can_resume(@number) == (@source is :fix(_, _, _))
-  }
-
-  // A fix leaves its skipped rows waiting, unless they were asked for, and an undo leaves none.
-  claim if succeeds and (old state).is_valid() {
-    every id: RowId {
-      (state.waiting_on(@number)?.has(id) else false)
-        == (@source is :fix(_, _, _)
-          and any skip in @skipped { skip.id == id and skip.reason is not :asked })
-    }
-  }
-
-  // No earlier fix left the mark that this one leaves on what it writes.
-  claim if succeeds and (old state).is_valid() and @source is :fix(_, _, _) {
-    (old state).is_new_mark(:fix(@number))
-      and every change in @changes() { is_marked(change.before.cells(), change.after, @number) }
-  }
-
-  // An undo only puts back what its fix replaced on its pages, and keeps what has been written
-  // since.
-  claim if succeeds and @source is :undo(undone, _) { undos.only_undoes(old state, undone, state) }
-
-  // And it puts back all on them that can be, without doing that or repeating a key.
-  claim if succeeds and (old state).is_valid() and @source is :undo(undone, _) {
-    undos.restores_most(old state, undone, state)
-  }
-
-  // With no edits in between, any commit can be undone whole, even an undo's.
-  claim if succeeds {
-    Span { fix: @number }.exists_in(state) and Span { fix: @number }.fits(state)
-  }
-
-  claim identical(state.canceled, (old state).canceled)
-  claim every other: FixNumber {
-    other == @number or state.fixes.row(other) == (old state).fixes.row(other)
-  }
-
-  claim keeps_records(old state, state)
-  claim if (old state).is_valid() { state.is_valid() }
-
-  if not @is_current(state) {
-    fail Rejection(:stale, "the rows differ from those that were previewed")
-  }
-
-  changes = @changes()
-  if changes.is_empty() { fail Rejection(:empty, "there's nothing to change") }
-  prove every skip in @skipped {
-    every change in changes { change.id != skip.id }
-  }
-
-  undoes = if @source is :undo(undone, _) { some(undone.fix) } else { none }
-  state.apply_fix(
-    @number,
-    Fix { committed_at: now, row_count: changes.size, undoes, resumes: @resumes(), note },
-    changes,
-  )
-
-  proof if (old state).is_valid() and @source is :undo(undone, planned) {
-    undos.all_is_restored_as_far(old state, undone, planned, changes, state)
-  }
-
-  if @source is :fix(statements, _, _) {
-    waiting = skips.left_waiting(@skipped)
-    prove if (old state).is_valid() { state.could_leave_waiting(@number, waiting) }
-    state.make_resumable(@number, statements, waiting)
-  }
-
-  proof undos.record_counts_its_changes(state, @number, changes, changes.size)
-  Receipt { row_count: changes.size, skipped_count: @skipped.size }
-}
-
-fn Preview.is_current(self, state: State) -> Bool {
-  claim if @source is :fix(statements, scope, _)
-      and fixes.plan(state, statements, scope, @number) returns changes {
-    succeeds
-      and result == ((scope.resume?.is_current_in(state) else true) and changes == @changes())
-  }
-
-  claim if succeeds and result and @source is :fix(statements, scope, _) {
-    (scope.resume?.is_current_in(state) else true)
-      and fixes.start_from_matches(state, statements, scope, @changes())
-      and every change in @changes() { is_marked(change.before.cells(), change.after, @number) }
-  }
-
-  claim if succeeds and result and @source is :undo(undone, reversals) {
-    undos.cover_record(state, undone, reversals)
-      and if state.is_valid() { undos.blocks_only_what_it_must(state, undone, reversals) }
-  }
-
-  claim if succeeds and result and state.is_valid() {
-    every change in @changes() { state.could_record(@number, change) }
-  }
-
-  claim if succeeds and result and state.is_valid() {
-    state.could_extend_chain(@resumes(), @changes())
-  }
-
-  claim if succeeds and result { text_to_undo(@changes()) <= max_text_bytes }
-
-  match @source {
-    :fix(statements, scope, previewed) => {
-      if scope.resume is some(resume) and not resume.is_current(state) { return false }
-
-      // The statements worked on the previewed rows, so they can only fail on different ones.
-      changes = fixes.plan(state, statements, scope, @number) catch Rejection(_) { return false }
-      changes == previewed
-    }
-    :undo(undone, reversals) => {
-      // The previewed rows were within the limit on text, so only different ones can be over it.
-      planned = undos.plan(state, undone) catch Rejection(_) { return false }
-      planned == reversals
-    }
-  }
 }
