@@ -63,7 +63,7 @@ spec fn Preview.leaves_its_skips_waiting(self, after: State) -> Bool {
 pub spec fn Preview.keeps_undo_rules(self, changes: [Change], before: State, after: State) -> Bool {
   // With no edits in between, any commit can be undone whole, even an undo's.
   whole = Span { fix: @number }
-  whole.exists_in(after) and whole.fits(after) and match @source {
+  whole.exists_in(after) and undo_fits(after, whole) and match @source {
     // No earlier fix left the mark that this one leaves on what it writes.
     :fix(_, _, _) => if before.is_valid() {
       before.is_new_mark(:fix(@number))

@@ -67,7 +67,7 @@ pub fn Preview.commit(self, edit state: State, now: Moment, note: Str) -> Receip
     state.make_resumable(@number, statements, waiting)
   }
 
-  proof undos.record_counts_its_changes(state, @number, changes, changes.size)
+  proof text_limits.record_counts_its_changes(state, @number, changes, changes.size)
   Receipt { row_count: changes.size, skipped_count: @skipped.size }
 }
 
@@ -97,7 +97,7 @@ fn Preview.is_current(self, state: State) -> Bool {
     state.could_extend_chain(@resumes(), @changes())
   }
 
-  claim if succeeds and result { text_to_undo(@changes()) <= max_text_bytes }
+  claim if succeeds and result { undo_text_of_changes(@changes()) <= max_bytes_per_undo }
 
   match @source {
     :fix(statements, scope, previewed) => {

@@ -2,16 +2,14 @@
 import ./assignments { assign }
 import ./rejection { Rejection }
 import ./resumes { Resume }
-import ./rows {
-  Cell, Change, FixNumber, is_marked, longer_text_bounds, RowId, text_to_undo, Version,
-}
+import ./rows { Cell, Change, FixNumber, is_marked, RowId, Version }
 import ./schema { Name }
 import ./state { State }
 import ./statements { Statement }
+import ./text_limits { count_row_text, max_bytes_per_fix, undo_text_of_changes }
 
 // A fix is saved in one step, and other writers wait for it.
 pub const max_rows = 50_000
-const max_text_bytes = 64 << 20  // of its rows, before and after
 
 // The rows that a fix's statements apply to. Any other counts as outside their conditions.
 pub data Scope { resume: Resume? = none, skipped: Set<RowId> = Set() }
@@ -76,7 +74,7 @@ pub fn plan(
     every change in result { is_marked(change.before.cells(), change.after, number) }
   }
 
-  claim if succeeds { text_to_undo(result) <= max_text_bytes }
+  claim if succeeds { undo_text_of_changes(result) <= max_bytes_per_fix }
 
   var changes = List<Change>(), text_bytes = 0
   table_names = tables_of(statements).keys()
@@ -88,7 +86,7 @@ pub fn plan(
     }
 
     for row in state.rows.all().under(table_name) {
-      invariant text_to_undo(changes) <= text_bytes <= max_text_bytes
+      invariant undo_text_of_changes(changes) <= text_bytes <= max_bytes_per_fix
       invariant every change in changes { starts_from_match(state, statements, scope, change) }
       invariant every id: RowId {
         if is_matched(state, statements, scope, id) {
@@ -101,10 +99,13 @@ pub fn plan(
       before = row.value()
       :live(cells) = before else continue
       after = outcome(statements, table_name, cells, number) else continue
-      proof longer_text_bounds(before, after)
-      text_bytes += before.text_size() + after.text_size()
-      if changes.size == max_rows or text_bytes > max_text_bytes {
-        fail Rejection(:limit, "a fix can have {max_rows} rows and {max_text_bytes} bytes of text")
+      proof text_limits.undo_text_bounds(before, after)
+      text_bytes += count_row_text(before) + count_row_text(after)
+      if changes.size == max_rows or text_bytes > max_bytes_per_fix {
+        fail Rejection(
+          :limit,
+          "a fix can have {max_rows} rows and {max_bytes_per_fix} bytes of text",
+        )
       }
 
       changes.push(Change { id: row.key(), before, after })

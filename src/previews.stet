@@ -5,14 +5,15 @@ import ./fixes { Scope }
 import ./rejection { Rejection }
 import ./resumes { Form, Resume }
 import ./reversals { Reversal }
-import ./rows { Change, FixNumber, is_marked, RowId, text_to_undo }
+import ./rows { Change, FixNumber, is_marked, RowId }
 import ./schema { Name }
 import ./skips { Entry, Skip }
-import ./spans { max_text_bytes, Span }
+import ./spans { Span }
 import ./staleness
 import ./state { differ_by, Fix, keeps_records, share_other_records, State }
-import ./undos
 import ./statements { Statement }
+import ./text_limits { max_bytes_per_undo, undo_fits, undo_text_of_changes }
+import ./undos
 
 // What was asked for, and what was worked out from it.
 pub type Source =
@@ -112,7 +113,9 @@ pub fn of_resume(state: State, fix: FixNumber, form: Form, number: FixNumber) ->
 
 pub fn of_undo(state: State, undone: Span, number: FixNumber) -> Preview {
   // Every obstacle is found, so an undo is never refused for a key.
-  claim if state.is_valid() { succeeds == (undone.exists_in(state) and undone.fits(state)) }
+  claim if state.is_valid() {
+    succeeds == (undone.exists_in(state) and undo_fits(state, undone))
+  }
 
   // It's an undo of the pages that were asked for, and shows each of their rows as it is.
   claim if succeeds {

@@ -122,76 +122,6 @@ pub fn Version.fits(self, schema: Schema) -> Bool {
   }
 }
 
-pub fn Version.text_size(self) -> Int { @cells().sum(cell => cell.value.text_size()) }
-
-fn Version.text_size_at(self, column: Int) -> Size {
-  @cells().get(column)?.value.text_size() else 0
-}
-
-// Adds up the longer of each field's two texts.
-pub fn longer_text_size(a: Version, b: Version) -> Int {
-  claim result == longer_text(a, b)
-
-  var total = 0
-  for column in 0..max(a.cells().size, b.cells().size) {
-    total += max(a.text_size_at(column), b.text_size_at(column))
-  }
-
-  total
-}
-
-// A claim can only add up sizes that can't overflow, so it uses these.
-pub spec fn Version.all_text(self) -> Int { @cells().sum(cell => cell.value.text_size()) }
-
-pub spec fn longer_text(a: Version, b: Version) -> Int {
-  longer_text_before(a, b, max(a.cells().size, b.cells().size))
-}
-
-spec fn longer_text_before(a: Version, b: Version, end: Size) -> Int {
-  range_list(0, end).sum(column => max(a.text_size_at(column), b.text_size_at(column)))
-}
-
-pub proof fn longer_text_bounds(a: Version, b: Version) {
-  claim 0 <= max(a.all_text(), b.all_text()) <= longer_text(a, b) <= a.all_text() + b.all_text()
-
-  bounds_before(a, b, max(a.cells().size, b.cells().size))
-}
-
-proof fn bounds_before(a: Version, b: Version, end: Size) {
-  spec in_a = a.cells()[..min(end, a.cells().size)].sum(cell => cell.value.text_size())
-  spec in_b = b.cells()[..min(end, b.cells().size)].sum(cell => cell.value.text_size())
-  claim 0 <= max(in_a, in_b) <= longer_text_before(a, b, end) <= in_a + in_b
-
-  if end > 0 { bounds_before(a, b, end - 1) }
-}
-
-// A version that has each of its fields from `a` or `b` adds no text to theirs.
-pub proof fn mix_has_no_more_text(a: Version, b: Version, mix: Version) {
-  require every at, cell in mix.cells() {
-    a.cells().get(at) == some(cell) or b.cells().get(at) == some(cell)
-  }
-
-  claim longer_text(b, mix) <= longer_text(a, b)
-
-  mix_before(a, b, mix, max(a.cells().size, b.cells().size))
-}
-
-proof fn mix_before(a: Version, b: Version, mix: Version, end: Size) {
-  require every at, cell in mix.cells() {
-    a.cells().get(at) == some(cell) or b.cells().get(at) == some(cell)
-  }
-
-  claim longer_text_before(b, mix, min(end, max(b.cells().size, mix.cells().size)))
-    <= longer_text_before(a, b, end)
-
-  if end > 0 { mix_before(a, b, mix, end - 1) }
-}
-
-// The text that an undo of these changes counts, while the rows are as they left them.
-pub spec fn text_to_undo(changes: [Change]) -> Int {
-  changes.sum(change => longer_text(change.before, change.after))
-}
-
 // Whether all that differs in `after` has this fix's mark.
 pub spec fn is_marked(before: [Cell], after: Version, number: FixNumber) -> Bool {
   :live(cells) = after else return after == :deleted(number)

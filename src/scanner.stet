@@ -2,7 +2,7 @@
 import json
 import ./rejection { Rejection }
 import ./schema { max_name_size, Name }
-import ./values { max_text_size, Value }
+import ./values { max_bytes_per_text, Value }
 
 const word_bytes = ascii_set_where(c => c is 'a'..='z' | 'A'..='Z' | '0'..='9' | '_')
 
@@ -87,8 +87,8 @@ pub fn Scanner.quoted_text(edit self) -> Text {
 
   // The decoder reads half of a pair as U+FFFD, which is some other text.
   if json.has_lone_surrogate(literal) { fail @expected("a text with whole surrogate pairs") }
-  if text.size > max_text_size {
-    fail Rejection(:limit, "a text can have {max_text_size} bytes")
+  if text.size > max_bytes_per_text {
+    fail Rejection(:limit, "a text can have {max_bytes_per_text} bytes")
   }
 
   @advance(end + 1)

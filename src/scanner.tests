@@ -3,7 +3,7 @@ test "a value is written on one line, and reads back the same" (value: Value) {
   expect not literal.has('\n')
 
   var input = Scanner(literal)
-  if value is :text(text) and text.size > max_text_size {
+  if value is :text(text) and text.size > max_bytes_per_text {
     expect input.value() fails Rejection { code: :limit, .. }
     return
   }

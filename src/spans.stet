@@ -1,11 +1,8 @@
-// Which of a fix's rows an undo covers, and how much text they may have.
+// Which of a fix's rows an undo covers.
 import ./paging { page_count, page_of, rows_on, rows_per_page }
 import ./rejection { Rejection }
-import ./rows { Change, FixNumber, longer_text, longer_text_size, RowId }
+import ./rows { Change, FixNumber, RowId }
 import ./state { has_each_row_once, State }
-
-// An undo is saved in one step, with whole rows, which may have grown since its fix.
-pub const max_text_bytes = 64 << 20
 
 // Some pages of a fix's record, with both ends included. With no last page, it runs to the end.
 // A row that's skipped is outside it, whatever its page.
@@ -85,9 +82,6 @@ pub fn Span.changes(self, state: State) -> List<Change> {
   }
 
   claim if succeeds and state.is_valid() { has_each_row_once(result) }
-  claim if succeeds {
-    text_now(state, result) == @text_between(state, @start(), @end(state))
-  }
 
   (from, to) = @positions(state)
   var changes = List<Change>()
@@ -102,53 +96,9 @@ pub fn Span.changes(self, state: State) -> List<Change> {
         and (@skipped.has(change.id) or changes.has(change))
     }
 
-    invariant text_now(state, changes) == @text_between(state, from, position)
-
     change = state.change_of(@fix, position)
     if not @skipped.has(change.id) { changes.push(change) }
   }
 
   changes
-}
-
-// The text that an undo of these changes counts, with the rows as they are now.
-pub spec fn text_now(state: State, changes: [Change]) -> Int {
-  changes.sum(change => longer_text(change.before, state.stored(change.id)))
-}
-
-// The text that counts against the limit, in the rows between these positions in the record.
-pub spec fn Span.text_between(self, state: State, from: Int, to: Int) -> Int {
-  range_list(from, to)
-    .sum(
-      position => if state.recorded(@fix, position) is some(change)
-          and not @skipped.has(change.id) {
-        longer_text(change.before, state.stored(change.id))
-      } else {
-        0
-      }
-    )
-}
-
-pub spec fn Span.fits(self, state: State) -> Bool {
-  @text_between(state, @start(), @end(state)) <= max_text_bytes
-}
-
-// Fails if the rows have too much text for one undo. It holds one row at a time, so that it can
-// refuse any amount.
-pub fn Span.check_size(self, state: State) {
-  claim succeeds == (@exists_in(state) and @fits(state))
-
-  (from, to) = @positions(state)
-  var text_bytes = 0
-  for position in from..to {
-    invariant text_bytes == @text_between(state, from, position) <= max_text_bytes
-
-    change = state.change_of(@fix, position)
-    if @skipped.has(change.id) { continue }
-    text_bytes += longer_text_size(change.before, state.version(change.id))
-    if text_bytes > max_text_bytes {
-      fitting = "pages {@first_page} to {page_of(position) - 1}"
-      fail Rejection(:limit, "an undo can have {max_text_bytes} bytes of text; {fitting} fit")
-    }
-  }
 }

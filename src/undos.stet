@@ -1,13 +1,13 @@
 // Works out what undoing a fix would do to the rows as they are now.
-part undo_proofs, undo_rules, undo_sizes
+part undo_proofs, undo_rules
 
 import ./reversals { is_blocked, Obstacle, only_takes_back, Reversal }
-import ./rows {
-  Change, FixNumber, Key, longer_text, longer_text_bounds, mix_has_no_more_text, RowId,
-  text_to_undo, Version,
-}
-import ./spans { max_text_bytes, Span, text_now }
+import ./rows { Change, FixNumber, Key, RowId, Version }
+import ./spans { Span }
 import ./state { differ_by, has_each_row_once, State }
+import ./text_limits {
+  max_bytes_per_undo, row_text, undo_fits, undo_text_of_changes, undo_text_of_reversals,
+}
 import ./values { Value }
 
 // Whether there's just one reversal for each of the span's changes, which starts from its row
@@ -44,18 +44,18 @@ pub fn plan(state: State, span: Span) -> List<Reversal> {
 
   // A preview and a commit both hold these, so they stay small however much the rows have grown.
   claim if succeeds {
-    result.sum(reversal => reversal.current().all_text()) <= max_text_bytes
-      and result.sum(reversal => reversal.change.before.all_text()) <= max_text_bytes
+    result.sum(reversal => row_text(reversal.current())) <= max_bytes_per_undo
+      and result.sum(reversal => row_text(reversal.change.before)) <= max_bytes_per_undo
   }
 
-  claim if succeeds { text_in(result) <= max_text_bytes }
-  claim succeeds == (span.exists_in(state) and span.fits(state))
+  claim if succeeds { undo_text_of_reversals(result) <= max_bytes_per_undo }
+  claim succeeds == (span.exists_in(state) and undo_fits(state, span))
 
-  span.check_size(state)
+  text_limits.check_undo_fits(state, span)
   var reversals = span.changes(state).map(change => Reversal(change, state.version(change.id)))
   add_obstacles(state, proof_only(span), edit reversals)
-  proof span_counts_its_rows(state, span.changes_before(state, span.end(state)), reversals)
-  proof all_text_is_counted(reversals)
+  proof text_limits.span_counts_its_rows(state, span, span.end(state), reversals)
+  proof text_limits.all_text_is_counted(reversals)
   reversals
 }
 
@@ -193,7 +193,7 @@ spec fn is_change_for(reversal: Reversal, change: Change) -> Bool {
 // Leaves out the rows in which nothing can be restored.
 pub fn changes_for(reversals: [Reversal]) -> List<Change> {
   claim come_from(result, reversals)
-  claim text_to_undo(result) <= text_in(reversals)
+  claim undo_text_of_changes(result) <= undo_text_of_reversals(reversals)
   claim if has_each_row_once(reversals.map(reversal => reversal.change)) {
     has_each_row_once(result)
   }
@@ -208,7 +208,7 @@ pub fn changes_for(reversals: [Reversal]) -> List<Change> {
     has_each_row_once(changes)
   }
 
-  proof undo_adds_no_text(reversals, changes)
+  proof text_limits.undo_adds_no_text(reversals, changes)
   changes.retain(change => change.after != change.before)  // A filter would copy every row.
   changes
 }

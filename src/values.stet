@@ -1,7 +1,8 @@
 // What a field can hold.
 import json
 
-pub const max_text_size = 4_096
+// This limits one field's value, or one note. src/text_limits.stet limits a whole fix or undo.
+pub const max_bytes_per_text = 4_096
 
 pub type Kind = int | text
 pub type Value = null | int(Int) | text(Text)
