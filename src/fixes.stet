@@ -18,6 +18,7 @@ pub fn Scope.has(self, id: RowId) -> Bool {
   not @skipped.has(id) and (@resume?.reaches(id) else true)
 }
 
+// A scan asks this first. Getting a row's id copies its table's name, which is much of its cost.
 fn Scope.has_every_row(self) -> Bool { @resume is none and @skipped.is_empty() }
 
 // Returns the statements' tables, in the order that a preview lists them.
@@ -62,7 +63,63 @@ pub spec fn start_from_matches(
     }
 }
 
+// Returns the rows that match the statements, apart from those in `known`, or none if there are
+// over `max_count`. It only tests the conditions, since running a statement could fail. The rows
+// may be of any size, so `keep` takes just what the caller needs of each.
+pub fn find_matches<T: Owned>(
+  state: State,
+  statements: [Statement],
+  scope: Scope,
+  known: Set<RowId>,
+  max_count: Size,
+  keep: fn([Cell]) -> T,
+) -> Map<RowId, T>? {
+  claim if result is some(found) {
+    every id: RowId {
+      found.has(id) == (is_matched(state, statements, scope, id) and not known.has(id))
+    }
+  }
+
+  claim result is not none or any id: RowId {
+    is_matched(state, statements, scope, id) and not known.has(id)
+  }
+
+  table_names = tables_of(statements).keys()
+  var found = Map<RowId, T>()
+  for done, table_name in table_names {
+    invariant every id: RowId {
+      if is_matched(state, statements, scope, id) and not known.has(id) {
+        found.has(id) or table_names[done..].has(id.0)
+      }
+    }
+
+    for row in state.rows.all().under(table_name) {
+      invariant every id, _ in found {
+        is_matched(state, statements, scope, id) and not known.has(id)
+      }
+
+      invariant every id: RowId {
+        if is_matched(state, statements, scope, id) and not known.has(id) {
+          found.has(id) or _rest.rows_left().has(id) or table_names[done + 1..].has(id.0)
+        }
+      }
+
+      if not scope.has_every_row() and not scope.has(row.key()) { continue }
+      :live(cells) = row.value() else continue
+      is_match = statements.any(statement => statement.matches(table_name, cells))
+      if not is_match or known.has(row.key()) { continue }
+      if found.size == max_count { return none }
+      found[row.key()] = keep(cells)
+    }
+  }
+
+  found
+}
+
 // Returns a change for each row that a statement matches, even if its values stay the same.
+//
+// This walks the tables itself, since it finds its matches by running the statements. After
+// `find_matches` it would read and test each of them twice, while other writers wait for a commit.
 pub fn plan(
   state: State,
   statements: [Statement],
@@ -94,7 +151,6 @@ pub fn plan(
         }
       }
 
-      // Getting a row's id copies its table's name, which is much of the cost of a simple scan.
       if not scope.has_every_row() and not scope.has(row.key()) { continue }
       before = row.value()
       :live(cells) = before else continue

@@ -8,10 +8,10 @@ import ./values { Value }
 
 pub const max_skipped = 50_000
 
+pub fn too_many() -> Rejection { Rejection(:limit, "a preview can skip {max_skipped} rows") }
+
 pub fn check_count(count: Int) {
-  if count > max_skipped {
-    fail Rejection(:limit, "a preview can skip {max_skipped} rows")
-  }
+  if count > max_skipped { fail too_many() }
 }
 
 pub type Reason =

@@ -1,6 +1,6 @@
 // Finds the rows that stand in the way of a commit, for SKIP STALE and for a resume to skip from
 // the start. They may have grown to any size, so they're read one at a time.
-import ./fixes { includes, is_matched, max_rows, Scope }
+import ./fixes { find_matches, includes, is_matched, max_rows, Scope }
 import ./handovers { Handover, needed_for, needs_key_from, unhindered }
 import ./rejection { Rejection }
 import ./resumes { Resume }
@@ -102,7 +102,6 @@ fn unchanged_rows(state: State, changes: [Change]) -> Set<RowId> {
   unchanged
 }
 
-// This only tests the statements' conditions, since running them on a new row could fail.
 fn new_rows(state: State, statements: [Statement], scope: Scope, changes: [Change]) -> List<Skip> {
   claim if succeeds {
     every id: RowId {
@@ -114,36 +113,12 @@ fn new_rows(state: State, statements: [Statement], scope: Scope, changes: [Chang
   claim if fixes.start_from_matches(state, statements, scope, changes) { succeeds }
 
   previewed = Set.of(changes.map(change => change.id))
-  table_names = fixes.tables_of(statements).keys()
-  var found = List<Skip>()
-  for done, table_name in table_names {
-    invariant every id: RowId {
-      if is_matched(state, statements, scope, id) and not previewed.has(id) {
-        is_among(found, id) or table_names[done..].has(id.0)
-      }
-    }
+  names = find_matches(state, statements, scope, previewed, max_skipped, cells => cells[0].value)
+    else fail skips.too_many()
 
-    for row in state.rows.all().under(table_name) {
-      invariant every skip in found {
-        is_matched(state, statements, scope, skip.id) and not previewed.has(skip.id)
-      }
-
-      invariant every id: RowId {
-        if is_matched(state, statements, scope, id) and not previewed.has(id) {
-          is_among(found, id) or _rest.rows_left().has(id) or table_names[done + 1..].has(id.0)
-        }
-      }
-
-      if not scope.has(row.key()) { continue }
-      :live(cells) = row.value() else continue
-      is_match = statements.any(statement => statement.matches(table_name, cells))
-      if not is_match or previewed.has(row.key()) { continue }
-      found.push(Skip { id: row.key(), name: cells[0].value, reason: :new })
-      skips.check_count(found.size)  // Any number of rows may match by now.
-    }
-  }
-
-  found
+  var new = List<Skip>()
+  for id, name in take names { new.push(Skip { id, name, reason: :new }) }
+  new
 }
 
 // Returns a skip for each row whose new key is held outside the preview, and so on. Those don't
@@ -159,9 +134,8 @@ pub fn of_resume(
   }
 
   var matched = Set<RowId>(), needed = List<Handover>()
-  ids = candidates(state, statements, resume)
-  for id in ids {
-    invariant ids.has_all(matched)
+  for id in candidates(state, statements, resume) {
+    invariant every other in matched { resume.reaches(other) }
 
     before = state.version(id)
     :live(cells) = before else continue
@@ -179,29 +153,19 @@ pub fn of_resume(
 }
 
 // Returns some of the rows that the resume reaches, including all that match.
-fn candidates(state: State, statements: [Statement], resume: Resume) -> Set<RowId> {
+fn candidates(state: State, statements: [Statement], resume: Resume) -> List<RowId> {
   claim if succeeds {
     every id in result { resume.reaches(id) }
   }
 
-  if resume.reach is :waiting(ids) { return ids }
-
-  var found = Set<RowId>()
-  for table_name in fixes.tables_of(statements) {
-    for row in state.rows.all().under(table_name) {
-      :live(cells) = row.value() else continue
-      is_match = statements.any(statement => statement.matches(table_name, cells))
-      if not is_match or not resume.reaches(row.key()) { continue }
-      found.add(row.key())
-
-      // Any number of rows may match by now.
-      if found.size > max_rows + max_skipped {
-        fail Rejection(:limit, "a fix can have {max_rows} rows, and skip {max_skipped}")
-      }
+  match resume.reach {
+    :waiting(ids) => ids.keys()
+    :all_but(changed) => {
+      found = find_matches(state, statements, Scope {}, changed, max_rows + max_skipped, _ => ())
+        else fail Rejection(:limit, "a fix can have {max_rows} rows, and skip {max_skipped}")
+      found.keys()
     }
   }
-
-  found
 }
 
 pub fn of_undo(state: State, undone: Span, reversals: [Reversal]) -> List<Skip> {
