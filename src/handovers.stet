@@ -1,5 +1,11 @@
 // A row that a preview leaves out keeps its keys, so the rows that need those have to be left out
-// too.
+// too. `unhindered` works that out from a list of handovers, which can be found in two ways:
+// - `as_stored` asks who has each key now. A fix's SKIP STALE and a new resume need that, since any
+//   row may have taken a key, and a changed row may have given one up.
+// - `as_previewed` only looks at the preview. SKIP FROM needs that, since what it skips has to
+//   follow from the pages, whatever has been written since. An undo's SKIP STALE uses it too, on
+//   rows that haven't changed, once `undos.plan` has found the obstacles outside them.
+import ./entries { Entry }
 import ./rows { Change, Key, RowId }
 import ./state { State }
 
@@ -15,7 +21,7 @@ pub spec fn needs_key_from(state: State, change: Change, holder: RowId) -> Bool 
   }
 }
 
-pub fn needed_for(state: State, changes: [Change]) -> List<Handover> {
+pub fn as_stored(state: State, changes: [Change]) -> List<Handover> {
   claim every handover: Handover {
     result.has(handover) == any change in changes {
       change.id == handover.to and needs_key_from(state, change, handover.from)
@@ -45,6 +51,23 @@ fn handovers_to(state: State, change: Change) -> List<Handover> {
   }
 
   handovers
+}
+
+// No two rows of a preview need the same key.
+pub fn as_previewed(entries: [Entry]) -> List<Handover> {
+  var needed_by = Map<Key, Size>(), handovers = Set<Handover>()
+  for at, entry in entries {
+    for key in entry.needs { needed_by[key] = at }
+  }
+
+  for entry in entries {
+    for key in entry.gives_up {
+      at = needed_by.get(key) else continue
+      handovers.add(Handover { from: entry.id, to: entries[at].id })
+    }
+  }
+
+  handovers.into_list()
 }
 
 // Whether these rows need no key from any other.

@@ -1,13 +1,14 @@
 // A preview holds the changes that a session reviews. Only this module can make or alter one.
 part commit_rules, commits
 
+import ./entries { Entry }
 import ./fixes { Scope }
 import ./rejection { Rejection }
 import ./resumes { Form, Resume }
 import ./reversals { Reversal }
 import ./rows { Change, FixNumber, is_marked, RowId }
 import ./schema { Name }
-import ./skips { Entry, Skip }
+import ./skips { Skip }
 import ./spans { Span }
 import ./staleness
 import ./state { differ_by, Fix, keeps_records, share_other_records, State }

@@ -1,8 +1,8 @@
 // The rows that are left out of a preview, and why.
-import ./handovers { Handover, unhindered }
+import ./entries { Entry }
+import ./handovers { unhindered }
 import ./rejection { Rejection }
-import ./reversals { Reversal }
-import ./rows { Change, Key, RowId }
+import ./rows { RowId }
 import ./schema { Name }
 import ./values { Value }
 
@@ -49,40 +49,14 @@ pub fn put_in_order(edit skipped: List<Skip>, table_order: Set<Name>) {
   })
 }
 
-// What skipping has to know about a row of either kind of preview, as it was previewed. Another row
-// may be counting on the keys that it gives up.
-pub data Entry { id: RowId, name: Value, gives_up: List<Key>, needs: List<Key> }
-
-pub fn Entry.of_change(change: Change) -> Entry {
-  Entry {
-    id: change.id,
-    name: change.name(),
-    gives_up: change.before.keys_not_in(change.after, change.id.0),
-    needs: change.after.keys_not_in(change.before, change.id.0),
-  }
-}
-
-// A row that's blocked still needs its other keys, since its page lists all of its obstacles.
-pub fn Entry.of_reversal(reversal: Reversal) -> Entry {
-  id = reversal.change.id
-  unblocked = Reversal { ..reversal, obstacles: [] }.restored()
-  Entry {
-    id,
-    name: reversal.name(),
-    gives_up: reversal.current().keys_not_in(unblocked, id.0),
-    needs: unblocked.keys_not_in(reversal.current(), id.0)
-      .filter(key => not reversal.is_blocked_at(key.1)),
-  }
-}
-
-pub fn Entry.skip(self, reason: Reason) -> Skip { Skip { id: @id, name: @name, reason } }
+fn skip_of(entry: Entry, reason: Reason) -> Skip { Skip { id: entry.id, name: entry.name, reason } }
 
 // Returns a skip for each row that has one of these names, and for those that need their keys. An
 // undo may have several rows by one name.
 pub fn by_name(entries: [Entry], table_name: Name, names: Set<Value>) -> List<Skip> {
   asked = entries
     .filter(entry => entry.id.0 == table_name and names.has(entry.name))
-    .map(entry => entry.skip(:asked))
+    .map(entry => skip_of(entry, :asked))
   found = Set.of(asked.map(skip => skip.name))
   for name in names {
     if not found.has(name) {
@@ -98,25 +72,8 @@ pub fn by_name(entries: [Entry], table_name: Name, names: Set<Value>) -> List<Sk
 pub fn knock_on(entries: [Entry], chosen: [Skip]) -> List<Skip> {
   var others = Set.of(entries.map(entry => entry.id))
   for skip in chosen { others.swap_remove(skip.id) }
-  remaining = unhindered(others, handovers_among(entries))
+  remaining = unhindered(others, handovers.as_previewed(entries))
   entries
     .filter(entry => others.has(entry.id) and not remaining.has(entry.id))
-    .map(entry => entry.skip(:key))
-}
-
-// No two rows of a preview need the same key.
-fn handovers_among(entries: [Entry]) -> List<Handover> {
-  var needed_by = Map<Key, Size>(), handovers = Set<Handover>()
-  for at, entry in entries {
-    for key in entry.needs { needed_by[key] = at }
-  }
-
-  for entry in entries {
-    for key in entry.gives_up {
-      at = needed_by.get(key) else continue
-      handovers.add(Handover { from: entry.id, to: entries[at].id })
-    }
-  }
-
-  handovers.into_list()
+    .map(entry => skip_of(entry, :key))
 }

@@ -1,12 +1,13 @@
 // Finds the rows that stand in the way of a commit, for SKIP STALE and for a resume to skip from
 // the start. They may have grown to any size, so they're read one at a time.
+import ./entries { Entry }
 import ./fixes { find_matches, includes, is_matched, max_rows, Scope }
-import ./handovers { Handover, needed_for, needs_key_from, unhindered }
+import ./handovers { Handover, needs_key_from, unhindered }
 import ./rejection { Rejection }
 import ./resumes { Resume }
 import ./reversals { Reversal }
 import ./rows { Change, FixNumber, RowId }
-import ./skips { Entry, is_among, max_skipped, Reason, Skip }
+import ./skips { is_among, max_skipped, Reason, Skip }
 import ./spans { Span }
 import ./state { State }
 import ./undos
@@ -54,7 +55,7 @@ pub fn of_fix(
 
   var stale = new_rows(state, statements, scope, changes)
   unchanged = unchanged_rows(state, changes)
-  needed = needed_for(state, changes)
+  needed = handovers.as_stored(state, changes)
   remaining = unhindered(unchanged, needed)
   prove every change in changes {
     every holder: RowId {
@@ -141,7 +142,7 @@ pub fn of_resume(
     :live(cells) = before else continue
     after = fixes.outcome(statements, id.0, cells, number) else continue
     matched.add(id)
-    needed.append(needed_for(state, [Change { id, before, after }]))
+    needed.append(handovers.as_stored(state, [Change { id, before, after }]))
   }
 
   hindered = matched.difference(unhindered(matched, needed))
