@@ -31,60 +31,7 @@ pub fn converse(connection: Str, transcript: Str) {
   }
 }
 
-// Starts a server with a table of three users.
-pub fn with_users(scenario: fn()) {
-  with_server(() => {
-    converse(
-      "setup",
-      """
-        > CREATE TABLE users (id INT KEY, email TEXT UNIQUE, plan TEXT, credit INT)
-        OK
-        > INSERT INTO users VALUES (1, "ann@x", "free", 10), (2, "bo@x", "free", 20), (3, "cy@x", "pro", NULL)
-        OK
-        """,
-    )
-    scenario()
-  })
-}
-
-// Starts a server with a table t, whose rows have ids from 1 up.
-pub fn with_rows(count: Size, scenario: fn()) {
-  with_server(() => {
-    rows = List.filled_by(count, at => "({at + 1}, 0, 0)").join(", ")
-    write_all(["CREATE TABLE t (id INT KEY, n INT, seen INT)", "INSERT INTO t VALUES {rows}"])
-    scenario()
-  })
-}
-
-pub const credit = "UPDATE t SET n = n + 50 WHERE n < 100"
-pub const credit_all = "UPDATE t SET n = n + 50"
-pub const shift = "UPDATE t SET id = id + 1 WHERE n = 0"
-
-pub const upgrade = `UPDATE t SET plan = "pro", n = n + 50 WHERE plan = "trial"`
-
-pub fn insert_trials(ids: [Int]) {
-  write_all(["INSERT INTO t VALUES {ids.map(id => "({id}, \"trial\", 0)").join(", ")}"])
-}
-
-// Starts a server with a table t, whose rows 1 to 3 are on trial.
-pub fn with_trials(scenario: fn()) {
-  with_server(() => {
-    write_all(["CREATE TABLE t (id INT KEY, plan TEXT, n INT)"])
-    insert_trials([1, 2, 3])
-    scenario()
-  })
-}
-
-// Starts a server with a table t, whose rows 1 to 3 have the unique codes 10, 20 and 30.
-pub fn with_codes(scenario: fn()) {
-  with_server(() => {
-    write_all([
-      "CREATE TABLE t (id INT KEY, code INT UNIQUE, n INT)",
-      "INSERT INTO t VALUES (1, 10, 0), (2, 20, 0), (3, 30, 0)",
-    ])
-    scenario()
-  })
-}
+// ## Reading
 
 // Returns t's rows on one line.
 pub fn all_rows() -> Text {
@@ -103,20 +50,26 @@ pub fn listed(number: Int) -> Text {
   reply.cut('\n').0.cut_text("Z ").1 else panic("no time in {reply}")
 }
 
+// ## Writing
+
 pub fn write_all(requests: [Str]) {
   for request in requests { expect (request, send("app", request)) == (request, "OK") }
 }
 
-// Adds a statement to the connection's fix, and previews that.
-pub fn preview(connection: Str, statement: Str) {
-  expect send(connection, statement).starts_with("OK statements=")
-  expect send(connection, "PREVIEW").starts_with("OK fix=")
+// Submits the statements as the connection's fix, and previews it. Returns the summary.
+pub fn preview(connection: Str, statements: [Str]) -> Text {
+  for at, statement in statements {
+    expect send(connection, statement) == "OK statements={at + 1}"
+  }
+
+  summary = send(connection, "PREVIEW")
+  expect summary.starts_with("OK fix=")
+  summary
 }
 
-// Submits the statements as one fix, previews it and commits it. Returns its number.
+// Previews the statements as one fix, and commits it. Returns its number.
 pub fn commit_fix(statements: [Str]) -> Int {
-  for at, statement in statements { expect send("fixer", statement) == "OK statements={at + 1}" }
-  number = fix_number_in(send("fixer", "PREVIEW"))
+  number = fix_number_in(preview("fixer", statements))
   expect send("fixer", "COMMIT {number}").starts_with("OK fix={number} ")
   number
 }
@@ -132,3 +85,68 @@ pub fn commit_undo(undone: Int) -> Text {
   expect send("fixer", "COMMIT {number}").starts_with("OK fix={number} ")
   page.cut_last('\n').0
 }
+
+// ## Sample tables, and fixes for them
+
+// Starts a server with a table of three users.
+pub fn with_users(scenario: fn()) {
+  with_server(() => {
+    converse(
+      "setup",
+      """
+        > CREATE TABLE users (id INT KEY, email TEXT UNIQUE, plan TEXT, credit INT)
+        OK
+        > INSERT INTO users VALUES (1, "ann@x", "free", 10), (2, "bo@x", "free", 20), (3, "cy@x", "pro", NULL)
+        OK
+        """,
+    )
+    scenario()
+  })
+}
+
+// Starts a server with a table t, whose rows have ids from 1 up. The sample fixes don't read
+// `seen`, so an edit to it makes a row stale but leaves it matching.
+pub fn with_rows(count: Size, scenario: fn()) {
+  with_server(() => {
+    rows = List.filled_by(count, at => "({at + 1}, 0, 0)").join(", ")
+    write_all(["CREATE TABLE t (id INT KEY, n INT, seen INT)", "INSERT INTO t VALUES {rows}"])
+    scenario()
+  })
+}
+
+// A row still matches this after one credit, so a row that's credited twice shows as 100.
+pub const credit = "UPDATE t SET n = n + 50 WHERE n < 100"
+
+// This matches even a row on which it would overflow.
+pub const credit_all = "UPDATE t SET n = n + 50"
+
+// Each row takes the next one's key, so a row that's left out holds up all of those before it.
+pub const shift = "UPDATE t SET id = id + 1 WHERE n = 0"
+
+// Starts a server with a table t, whose rows 1 to 3 have the unique codes 10, 20 and 30.
+pub fn with_codes(scenario: fn()) {
+  with_server(() => {
+    write_all([
+      "CREATE TABLE t (id INT KEY, code INT UNIQUE, n INT)",
+      "INSERT INTO t VALUES (1, 10, 0), (2, 20, 0), (3, 30, 0)",
+    ])
+    scenario()
+  })
+}
+
+pub fn insert_trials(ids: [Int]) {
+  write_all(["INSERT INTO t VALUES {ids.map(id => "({id}, \"trial\", 0)").join(", ")}"])
+}
+
+// Starts a server with a table t, whose rows 1 to 3 are on trial.
+pub fn with_trials(scenario: fn()) {
+  with_server(() => {
+    write_all(["CREATE TABLE t (id INT KEY, plan TEXT, n INT)"])
+    insert_trials([1, 2, 3])
+    scenario()
+  })
+}
+
+// This is for `with_trials`. Unlike with `credit`, a row no longer matches once it has been
+// changed.
+pub const upgrade = `UPDATE t SET plan = "pro", n = n + 50 WHERE plan = "trial"`

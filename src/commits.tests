@@ -6,14 +6,11 @@ import ./client {
 
 with scenarios
 
-fn preview_credit_for_free_users() {
-  expect send("a", `UPDATE users SET credit = credit + 5 WHERE plan = "free"`) == "OK statements=1"
-  expect send("a", "PREVIEW") == "OK fix=1 pages=1 updated=2 deleted=0"
-}
+const credit_free_users = `UPDATE users SET credit = credit + 5 WHERE plan = "free"`
 
 test "a commit writes what was previewed, once, whatever happened to other rows" {
   with_users(() => {
-    preview_credit_for_free_users()
+    expect preview("a", [credit_free_users]) == "OK fix=1 pages=1 updated=2 deleted=0"
     converse(
       "b",
       """
@@ -61,7 +58,7 @@ test "a commit is refused if the matching rows differ in any way" {
     `REMOVE users 2; INSERT INTO users VALUES (2, "bo@x", "free", 20)`,
   )
   with_users(() => {
-    preview_credit_for_free_users()
+    expect preview("a", [credit_free_users]) == "OK fix=1 pages=1 updated=2 deleted=0"
     for request in interference.split_text("; ") { expect send("b", request) == "OK" }
 
     rows = send("b", "SELECT * FROM users")
@@ -72,7 +69,7 @@ test "a commit is refused if the matching rows differ in any way" {
 
 test "a refused fix can be previewed again, and only the new preview can be committed" {
   with_users(() => {
-    preview_credit_for_free_users()
+    expect preview("a", [credit_free_users]) == "OK fix=1 pages=1 updated=2 deleted=0"
     expect send("b", "REMOVE users 2") == "OK"
     converse(
       "a",
@@ -116,7 +113,7 @@ test "a commit is refused if another row has taken a key that it needs, or if it
 
 test "a later fix that has been undone doesn't make a preview stale" {
   with_users(() => {
-    preview_credit_for_free_users()
+    expect preview("a", [credit_free_users]) == "OK fix=1 pages=1 updated=2 deleted=0"
     _ = commit_undo(commit_fix(["UPDATE users SET credit = 0"]))
     expect send("a", "COMMIT 1") == "OK fix=1 rows=2"
   })
@@ -126,8 +123,8 @@ test "a fix that makes a key too long for the store is told so, and changes noth
   text = "\"{`\u0000`.repeat(4096)}\""
   with_users(() => {
     expect send("app", "EDIT users 1 SET plan = {text}") == "OK"
-    expect send("a", "UPDATE users SET email = plan WHERE id = 1") == "OK statements=1"
-    expect send("a", "PREVIEW") == "OK fix=1 pages=1 updated=1 deleted=0"
+    expect preview("a", ["UPDATE users SET email = plan WHERE id = 1"])
+      == "OK fix=1 pages=1 updated=1 deleted=0"
     expect send("a", "COMMIT 1").starts_with("ERR limit a key is too long, ")
     expect send("a", `SELECT * FROM users WHERE email = "ann@x"`).ends_with("OK rows=1")
   })
@@ -137,7 +134,7 @@ test "a fix that makes a key too long for the store is told so, and changes noth
 
 test "any session can cancel a number, and the statements can be previewed again" {
   with_trials(() => {
-    preview("a", upgrade)
+    _ = preview("a", [upgrade])
     converse(
       "b",
       """
@@ -190,7 +187,7 @@ test "canceling an undo or a resume leaves its pages, and its fix as it was" {
 
 test "rows can be skipped in a canceled preview, and only its commit is refused" {
   with_codes(() => {
-    preview("a", credit_all)
+    _ = preview("a", [credit_all])
     converse(
       "a",
       """

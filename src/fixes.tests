@@ -89,7 +89,7 @@ test "a preview ends with the next statement or a DISCARD" {
 
 test "a rejected statement leaves the preview" {
   with_codes(() => {
-    preview("a", credit_all)
+    _ = preview("a", [credit_all])
     converse(
       "a",
       """
@@ -108,8 +108,7 @@ test "pages show every row once, as it was when it was previewed" {
   with_users(() => {
     expect send("a", "CREATE TABLE t (id INT KEY)") == "OK"
     expect send("a", "INSERT INTO t VALUES {List.filled_by(101, i => "({i})").join(", ")}") == "OK"
-    expect send("a", "DELETE FROM t") == "OK statements=1"
-    expect send("a", "PREVIEW") == "OK fix=1 pages=3 updated=0 deleted=101"
+    expect preview("a", ["DELETE FROM t"]) == "OK fix=1 pages=3 updated=0 deleted=101"
     expect send("b", "REMOVE t 7") == "OK"
 
     var shown = List<Text>()

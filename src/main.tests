@@ -3,7 +3,9 @@ import tasks
 import server/scenarios {
   checkpoint, close, power_loss, send_sigterm, set_disk_fault, start, write_bytes,
 }
-import ./client { commit_fix, commit_undo, converse, fix_number_in, send, with_server, with_users }
+import ./client {
+  commit_fix, commit_undo, converse, fix_number_in, preview, send, with_server, with_users,
+}
 
 with scenarios
 
@@ -54,17 +56,11 @@ test "a shutdown doesn't wait for an idle client" {
   })
 }
 
-// Returns the request that commits the preview.
-fn prepare(connection: Str, statement: Str) -> Text {
-  expect send(connection, statement) == "OK statements=1"
-  "COMMIT {fix_number_in(send(connection, "PREVIEW"))}"
-}
-
 test "a preview ends with its connection" {
   with_users(() => {
-    commit = prepare("a", "DELETE FROM users")
+    _ = preview("a", ["DELETE FROM users"])
     close("a")
-    expect send("a", commit) == "ERR order this session has no preview 1"
+    expect send("a", "COMMIT 1") == "ERR order this session has no preview 1"
     expect send("a", "SELECT * FROM users").ends_with("OK rows=3")
   })
 }
@@ -73,8 +69,12 @@ test "a preview ends with its connection" {
 
 test "of three fixes to the same row that are committed at once, just one succeeds" {
   with_users(() => {
-    commits = List.filled_by(3, i => prepare("client-{i}", "UPDATE users SET credit = credit + 1"))
-    replies = simulate(only: [], () => tasks.map_index(3, i => send("client-{i}", commits[i])))
+    for i in 0..3 {
+      _ = preview("client-{i}", ["UPDATE users SET credit = credit + 1"])
+    }
+
+    replies =
+      simulate(only: [], () => tasks.map_index(3, i => send("client-{i}", "COMMIT {i + 1}")))
     expect replies.count(reply => reply.starts_with("OK")) == 1
     expect replies.count(reply => reply.starts_with("ERR stale")) == 2
     expect send("a", "SELECT * FROM users WHERE id = 1")
@@ -107,7 +107,8 @@ test "an undo that races with an edit and an insert loses no edit and repeats no
 
 test "of a commit and two cancels that are sent at once, either the commit wins or both cancels do" {
   with_users(() => {
-    requests: List<Text> = [prepare("client-0", "DELETE FROM users"), "CANCEL 1", "CANCEL 1"]
+    _ = preview("client-0", ["DELETE FROM users"])
+    requests: List<Text> = ["COMMIT 1", "CANCEL 1", "CANCEL 1"]
     replies = simulate(only: [], () => tasks.map_index(3, i => send("client-{i}", requests[i])))
     if send("a", "FIXES") == "OK fixes=0" {
       expect replies == ["ERR order fix 1 was canceled", "OK", "OK"]
@@ -123,13 +124,13 @@ test "of a commit and two cancels that are sent at once, either the commit wins 
 
 test "a commit that can't be saved changes nothing, and can be sent again" {
   with_users(() => {
-    commit = prepare("a", "DELETE FROM users")
+    _ = preview("a", ["DELETE FROM users"])
     set_disk_fault(:full)
-    expect send("a", commit) == "ERR unavailable nothing was saved"
+    expect send("a", "COMMIT 1") == "ERR unavailable nothing was saved"
     expect send("b", "SELECT * FROM users").ends_with("OK rows=3")
 
     set_disk_fault(:ok)
-    expect send("a", commit) == "OK fix=1 rows=3"
+    expect send("a", "COMMIT 1") == "OK fix=1 rows=3"
   })
 }
 
@@ -137,9 +138,8 @@ test "a commit that can't be saved changes nothing, and can be sent again" {
 test "whatever fails, a fix is saved whole or not at all, and a saved one can be undone" {
   with_users(() => {
     original = send("a", "SELECT * FROM users")
-    expect send("a", "DELETE FROM users WHERE id = 3") == "OK statements=1"
-    expect send("a", "UPDATE users SET id = id + 1") == "OK statements=2"
-    expect send("a", "PREVIEW").starts_with("OK fix=1 ")
+    statements = ["DELETE FROM users WHERE id = 3", "UPDATE users SET id = id + 1"]
+    expect preview("a", statements).starts_with("OK fix=1 ")
     reply = simulate(() => send("a", "COMMIT 1"))
 
     // A client that isn't sure asks again on a new connection.
@@ -189,10 +189,10 @@ test "whatever fails, an undo is saved whole or not at all, and keeps a confirme
 
 test "a commit that's still being saved isn't confirmed to a client that asks again" {
   with_users(() => {
-    commit = prepare("a", "DELETE FROM users")
+    _ = preview("a", ["DELETE FROM users"])
     set_disk_fault(:slow(5s))
-    expect write_bytes("a", "{commit}\n", 1s).bytes().is_empty()
-    expect write_bytes("b", "{commit}\n", 1s).bytes().is_empty()
+    expect write_bytes("a", "COMMIT 1\n", 1s).bytes().is_empty()
+    expect write_bytes("b", "COMMIT 1\n", 1s).bytes().is_empty()
     expect write_bytes("b", "", 20s).bytes() == "ERR committed fix 1 was committed earlier\n"
 
     power_loss()
@@ -206,7 +206,7 @@ test "a cancel waits for a commit or a cancel that's still being saved" {
   (first, answer) =
     each(("COMMIT 1", "ERR committed fix 1 was committed earlier"), ("CANCEL 1", "OK"))
   with_users(() => {
-    _ = prepare("a", "DELETE FROM users")
+    _ = preview("a", ["DELETE FROM users"])
     set_disk_fault(:slow(5s))
     expect write_bytes("a", "{first}\n", 1s).bytes().is_empty()
     close("a")
@@ -222,7 +222,8 @@ test "a cancel waits for a commit or a cancel that's still being saved" {
 
 test "whatever fails while a commit and a cancel race, a confirmed cancel is final" {
   with_users(() => {
-    requests: List<Text> = [prepare("client-0", "DELETE FROM users"), "CANCEL 1"]
+    _ = preview("client-0", ["DELETE FROM users"])
+    requests: List<Text> = ["COMMIT 1", "CANCEL 1"]
     replies = simulate(() => tasks.map_index(2, i => send("client-{i}", requests[i])))
     retry = send("client-0", requests[0])
     answer = send("b", "CANCEL 1")
@@ -243,12 +244,12 @@ test "whatever fails while a commit and a cancel race, a confirmed cancel is fin
 
 test "a cancel that can't be saved says so, and can be sent again" {
   with_users(() => {
-    commit = prepare("a", "DELETE FROM users")
+    _ = preview("a", ["DELETE FROM users"])
     set_disk_fault(:full)
     expect send("b", "CANCEL 1") == "ERR unavailable nothing was saved"
     set_disk_fault(:ok)
     expect send("b", "CANCEL 1") == "OK"
-    expect send("a", commit) == "ERR order fix 1 was canceled"
+    expect send("a", "COMMIT 1") == "ERR order fix 1 was canceled"
   })
 }
 
@@ -259,7 +260,7 @@ test "whatever fails, a number that a client has seen never names another previe
     power_loss()
     start([])
 
-    commit = prepare("b", "DELETE FROM users WHERE id = 1")
-    if reply.starts_with("OK") { expect commit != "COMMIT {fix_number_in(reply)}" }
+    number = fix_number_in(preview("b", ["DELETE FROM users WHERE id = 1"]))
+    if reply.starts_with("OK") { expect number != fix_number_in(reply) }
   })
 }

@@ -74,8 +74,7 @@ test "a later session finds a fix, and sees the pages that were reviewed" {
     expect send("a", "CREATE TABLE t (id INT KEY)") == "OK"
     expect send("a", "INSERT INTO t VALUES {List.filled_by(60, i => "({i})").join(", ")}") == "OK"
     _ = commit_fix(["DELETE FROM users"])
-    expect send("a", "UPDATE t SET id = id + 1") == "OK statements=1"
-    expect send("a", "PREVIEW") == "OK fix=2 pages=2 updated=60 deleted=0"
+    expect preview("a", ["UPDATE t SET id = id + 1"]) == "OK fix=2 pages=2 updated=60 deleted=0"
     reviewed = [send("a", "PAGE 1"), send("a", "PAGE 2")]
     expect send("a", `COMMIT 2 NOTE "ticket 7"`) == "OK fix=2 rows=60"
 
@@ -93,7 +92,7 @@ test "a later session finds a fix, and sees the pages that were reviewed" {
 
 test "a fix's skipped rows are waiting unless they were asked for, and no undo changes that" {
   with_rows(5, () => {
-    preview("a", credit)
+    _ = preview("a", [credit])
     write_all(["EDIT t 1 SET seen = 1", "EDIT t 2 SET seen = 1", "REMOVE t 3"])
     expect send("a", "SKIP FROM t (1)").ends_with(" skipped=1")
     expect send("a", "SKIP STALE").ends_with(" skipped=3")
@@ -127,8 +126,7 @@ test "a text can't move the cursor, break a line or turn it around in what a rev
   with_users(() => {
     expect send("app", "EDIT users 1 SET plan = {text}") == "OK"
     expect send("a", "SELECT * FROM users WHERE id = 1") == "(1, \"ann@x\", {text}, 10)\nOK rows=1"
-    expect send("a", `UPDATE users SET plan = "café" WHERE id = 1`) == "OK statements=1"
-    expect send("a", "PREVIEW").starts_with("OK fix=1 ")
+    expect preview("a", [`UPDATE users SET plan = "café" WHERE id = 1`]).starts_with("OK fix=1 ")
     expect send("a", "PAGE 1") == "update users 1 plan {text} -> \"café\"\nOK page=1 pages=1"
     expect send("a", "COMMIT 1 NOTE {text}") == "OK fix=1 rows=1"
     expect send("a", "FIXES").ends_with(" note={text}\nOK fixes=1")

@@ -8,9 +8,9 @@ import ./client {
 
 with scenarios
 
-// Commits the statement as fix 1, with these rows left waiting.
-fn leave_waiting(statement: Str, ids: [Int]) {
-  preview("a", statement)
+// Commits the statements as fix 1, with these rows left waiting.
+fn commit_all_but(ids: [Int], statements: [Str]) {
+  _ = preview("a", statements)
   for id in ids { write_all(["EDIT t {id} SET seen = 1"]) }
   expect send("a", "SKIP STALE").ends_with(" skipped={ids.size}")
   expect send("a", "COMMIT 1").starts_with("OK fix=1 ")
@@ -18,7 +18,7 @@ fn leave_waiting(statement: Str, ids: [Int]) {
 
 test "a fix is finished after a restart, on just the rows that were waiting" {
   with_rows(5, () => {
-    preview("a", credit)
+    _ = preview("a", [credit])
     expect send("a", "SKIP FROM t (1)") == "OK fix=1 pages=1 updated=4 deleted=0 skipped=1"
     write_all(["EDIT t 2 SET seen = 1", "REMOVE t 3", "INSERT INTO t VALUES (6, 7, 0)"])
     converse(
@@ -75,7 +75,7 @@ test "a fix is finished after a restart, on just the rows that were waiting" {
 
 test "a row whose new key is still held starts out skipped, and so do those that need its key" {
   with_rows(4, () => {
-    preview("a", shift)
+    _ = preview("a", [shift])
     converse(
       "a",
       """
@@ -103,7 +103,7 @@ test "a row whose new key is still held starts out skipped, and so do those that
 
 test "once one resume is committed, another of the same fix is stale" {
   with_rows(3, () => {
-    leave_waiting(credit, [2, 3])
+    commit_all_but([2, 3], [credit])
     expect send("a", "RESUME 1").starts_with("OK fix=2 ")
     expect send("b", "RESUME 1").starts_with("OK fix=3 ")
     write_all(["EDIT t 3 SET seen = 2"])
@@ -122,7 +122,7 @@ test "once one resume is committed, another of the same fix is stale" {
 
 test "the other resume is stale even if its rows are just as it previewed them" {
   with_rows(2, () => {
-    leave_waiting(credit, [2])
+    commit_all_but([2], [credit])
     for connection in ["a", "b"] { expect send(connection, "RESUME 1").starts_with("OK ") }
     expect send("a", "COMMIT 2") == "OK fix=2 rows=1"
     _ = commit_undo(2)
@@ -132,7 +132,7 @@ test "the other resume is stale even if its rows are just as it previewed them" 
 
 test "a resume that overflows is refused, uses a number and ends the session's preview" {
   with_rows(2, () => {
-    preview("a", credit_all)
+    _ = preview("a", [credit_all])
     converse(
       "a",
       """
@@ -162,7 +162,7 @@ test "a resume that overflows is refused, uses a number and ends the session's p
 test "a resume is refused if its own rows would repeat a key, unless another row has that" {
   with_rows(3, () => {
     for id in 1..=3 { write_all(["EDIT t {id} SET n = {10 * id}"]) }
-    leave_waiting("UPDATE t SET id = n", [2, 3])
+    commit_all_but([2, 3], ["UPDATE t SET id = n"])
     write_all(["EDIT t 3 SET n = 20"])
     expect send("a", "RESUME 1") == "ERR duplicate two rows of t would have id 20"
     write_all(["INSERT INTO t VALUES (20, 0, 0)"])
@@ -172,7 +172,7 @@ test "a resume is refused if its own rows would repeat a key, unless another row
 
 test "only a waiting row can newly match a resume" {
   with_rows(3, () => {
-    leave_waiting(credit, [2, 3])
+    commit_all_but([2, 3], [credit])
     write_all(["EDIT t 3 SET n = 100"])
     expect send("a", "RESUME 1") == "OK fix=2 pages=1 updated=1 deleted=0 skipped=0"
     write_all(["EDIT t 3 SET n = 1", "INSERT INTO t VALUES (4, 0, 0)"])
@@ -185,14 +185,14 @@ test "only a waiting row can newly match a resume" {
 test "every kind of condition and formula is the same after a restart" {
   with_rows(3, () => {
     write_all(["EDIT t 1 SET n = -1", "EDIT t 2 SET n = -2", "EDIT t 3 SET n = NULL"])
-    for statement in [
-      "DELETE FROM t WHERE n IS NULL",
-      "UPDATE t SET n = n - -9223372036854775808 WHERE n IS NOT NULL AND id < 3",
-    ] {
-      expect send("a", statement).starts_with("OK ")
-    }
-
-    leave_waiting("UPDATE t SET id = 7, seen = id WHERE id IN (2, 9)", [2, 3])
+    commit_all_but(
+      [2, 3],
+      [
+        "DELETE FROM t WHERE n IS NULL",
+        "UPDATE t SET n = n - -9223372036854775808 WHERE n IS NOT NULL AND id < 3",
+        "UPDATE t SET id = 7, seen = id WHERE id IN (2, 9)",
+      ],
+    )
     power_loss()
     start([])
     expect send("b", "RESUME 1") == "OK fix=2 pages=1 updated=1 deleted=1 skipped=0"
@@ -203,7 +203,7 @@ test "every kind of condition and formula is the same after a restart" {
 
 test "a fix that has been undone can be resumed, and then only its resume can" {
   with_codes(() => {
-    preview("a", credit_all)
+    _ = preview("a", [credit_all])
     write_all(["EDIT t 2 SET n = 7"])
     expect send("a", "COMMIT 1 SKIP STALE") == "OK fix=1 rows=2 skipped=1"
     _ = commit_undo(1)
@@ -220,8 +220,7 @@ test "a fix that has been undone can be resumed, and then only its resume can" {
 test "a resume of two tables lists them in its fix's order, after a restart" {
   with_codes(() => {
     write_all(["CREATE TABLE u (tag TEXT KEY)", `INSERT INTO u VALUES ("a")`])
-    expect send("a", "DELETE FROM u") == "OK statements=1"
-    preview("a", credit_all)
+    _ = preview("a", ["DELETE FROM u", credit_all])
     write_all(["EDIT t 3 SET n = 7", `INSERT INTO u VALUES ("b")`])
     expect send("a", "COMMIT 1 SKIP STALE") == "OK fix=1 rows=3 skipped=2"
     kill()
@@ -284,7 +283,7 @@ test "RESUME ALL catches up after a restart, can be resumed, and is undone by it
 
 test "RESUME ALL reaches waiting, named and later rows, and ends the wait" {
   with_trials(() => {
-    preview("a", upgrade)
+    _ = preview("a", [upgrade])
     converse(
       "a",
       """
@@ -344,7 +343,7 @@ test "any row that comes to match makes RESUME ALL stale, and can be left waitin
 
 test "a RESUME ALL that's refused uses no number, and leaves the preview" {
   with_trials(() => {
-    preview("a", upgrade)
+    _ = preview("a", [upgrade])
     converse(
       "a",
       """
@@ -415,7 +414,7 @@ test "RESUME ALL deletes a new row that has a deleted one's key" {
 
 test "RESUME ALL leaves out every row that its chain has changed, though they still match" {
   with_rows(2, () => {
-    leave_waiting(credit, [2])
+    commit_all_but([2], [credit])
     expect send("a", "RESUME 1").starts_with("OK fix=2 ")
     expect send("a", "COMMIT 2") == "OK fix=2 rows=1"
     for id in 3..=4 {
@@ -469,7 +468,7 @@ test "RESUME ALL covers a row that only another chain has changed" {
 test "a resume of either form makes one of the other stale, even once it has been undone" {
   (winner, loser) = each(("RESUME 1", "RESUME 1 ALL"), ("RESUME 1 ALL", "RESUME 1"))
   with_rows(2, () => {
-    leave_waiting(credit, [2])
+    commit_all_but([2], [credit])
     expect send("a", winner).starts_with("OK fix=2 ") and send("b", loser).starts_with("OK fix=3 ")
     expect send("a", "COMMIT 2") == "OK fix=2 rows=1"
     _ = commit_undo(2)
@@ -497,7 +496,7 @@ fn try_to_finish(connection: Str, fix: Int, form: Str = "") -> Int? {
 
 test "of three sessions that resume at once beside an edit, one succeeds, and each row is credited once" {
   with_rows(3, () => {
-    leave_waiting(credit, [2, 3])
+    commit_all_but([2, 3], [credit])
     numbers = simulate(only: [], () => tasks.map_index(4, at => if at < 3 {
       try_to_finish("client-{at}", 1)
     } else {
@@ -514,7 +513,7 @@ test "of three sessions that resume at once beside an edit, one succeeds, and ea
 
 test "whatever fails, a fix is saved together with its waiting rows" {
   with_rows(2, () => {
-    preview("a", credit)
+    _ = preview("a", [credit])
     write_all(["EDIT t 2 SET seen = 1"])
     expect send("a", "SKIP STALE").ends_with(" skipped=1")
     reply = simulate(() => send("a", "COMMIT 1"))
@@ -529,7 +528,7 @@ test "whatever fails, a fix is saved together with its waiting rows" {
 
 test "whatever fails during a resume, each row is credited once" {
   with_rows(3, () => {
-    leave_waiting(credit, [2, 3])
+    commit_all_but([2, 3], [credit])
     expect send("a", "RESUME 1").starts_with("OK fix=2 ")
     write_all(["EDIT t 3 SET seen = 2"])
     expect send("a", "SKIP STALE").ends_with(" skipped=1")
@@ -544,7 +543,7 @@ test "whatever fails during a resume, each row is credited once" {
 
 test "of three resumes of both forms beside an insert, one succeeds, and each row is credited once" {
   with_rows(2, () => {
-    leave_waiting(credit, [2])
+    commit_all_but([2], [credit])
     numbers = simulate(only: [], () => tasks.map_index(4, at => if at < 3 {
       try_to_finish("client-{at}", 1, if at == 1 { "" } else { " ALL" })
     } else {

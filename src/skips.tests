@@ -14,7 +14,7 @@ test "a skipped row isn't written, and nothing that happens to it makes the comm
     "REMOVE t 2",
   )
   with_rows(3, () => {
-    preview("a", credit_all)
+    _ = preview("a", [credit_all])
     expect send("a", "SKIP FROM t (2)") == "OK fix=1 pages=1 updated=2 deleted=0 skipped=1"
     write_all([interference])
     converse(
@@ -36,7 +36,7 @@ test "a skipped row isn't written, and nothing that happens to it makes the comm
 
 test "a new row with a skipped row's key isn't skipped" {
   with_rows(2, () => {
-    preview("a", credit)
+    _ = preview("a", [credit])
     write_all(["EDIT t 2 SET id = 20", "INSERT INTO t VALUES (2, 0, 0)"])
     expect send("a", "SKIP FROM t (20)") == "ERR missing the preview has no row t 20"
     expect send("a", "SKIP FROM t (2)").ends_with(" skipped=1")
@@ -53,7 +53,7 @@ test "a refused skip changes nothing, and skips end with their preview" {
       expect send("a", request) == "ERR order there's no preview"
     }
 
-    preview("a", credit)
+    _ = preview("a", [credit])
     converse(
       "a",
       """
@@ -97,8 +97,7 @@ test "a refused skip changes nothing, and skips end with their preview" {
 test "the pages close up, and skipped rows are paged in the preview's order" {
   with_rows(101, () => {
     write_all(["CREATE TABLE u (id INT KEY)", "INSERT INTO u VALUES (2), (1)"])
-    expect send("a", "DELETE FROM u") == "OK statements=1"
-    preview("a", credit)
+    _ = preview("a", ["DELETE FROM u", credit])
     keys = List.filled_by(51, at => "{51 - at}").join(", ")
     expect send("a", "SKIP FROM t ({keys})") == "OK fix=1 pages=2 updated=50 deleted=2 skipped=51"
     expect send("a", "SKIP FROM u (1, 2)") == "OK fix=1 pages=1 updated=50 deleted=0 skipped=53"
@@ -141,7 +140,7 @@ test "every row that an undo names by a key is skipped" {
 test "a skipped row keeps its key as previewed, whatever has been written since" {
   interference = each("EDIT t 4 SET seen = 1", "EDIT t 3 SET id = 30", "REMOVE t 2")
   with_rows(4, () => {
-    preview("a", shift)
+    _ = preview("a", [shift])
     write_all([interference])
     expect send("a", "SKIP FROM t (3)") == "OK fix=1 pages=1 updated=1 deleted=0 skipped=3"
     expect skipped_rows("a") == "key t 1, key t 2, asked t 3"
@@ -151,14 +150,14 @@ test "a skipped row keeps its key as previewed, whatever has been written since"
 test "rows that trade keys in a circle are skipped together, by a fix and by its undo" {
   rotation = [shift, "UPDATE t SET id = 1 WHERE id = 4"]
   with_rows(4, () => {
-    for statement in rotation { preview("a", statement) }
+    _ = preview("a", rotation)
     expect send("a", "SKIP FROM t (2)").ends_with(" updated=1 deleted=0 skipped=3")
     expect skipped_rows("a") == "key t 1, asked t 2, key t 3"
 
-    expect send("b", "UNDO {commit_fix(rotation)}").starts_with("OK fix=4 ")
+    expect send("b", "UNDO {commit_fix(rotation)}").starts_with("OK fix=3 ")
     expect send("b", "SKIP FROM t (2)").ends_with(" skipped=3")
     expect skipped_rows("b") == "asked t 2, key t 3, key t 1"
-    expect send("b", "COMMIT 4") == "OK fix=4 rows=1"
+    expect send("b", "COMMIT 3") == "OK fix=3 rows=1"
   })
 }
 

@@ -1,19 +1,8 @@
 import tasks
 import server/scenarios
-import ./client { commit_fix, converse, fix_number_in, send, with_server }
+import ./client { commit_fix, converse, fix_number_in, send, with_rows }
 
 with scenarios
-
-// Starts a server whose rows have ids from 1 up, and commits the statement as fix 1.
-fn with_fixed_rows(row_count: Size, statement: Str, scenario: fn()) {
-  with_server(() => {
-    expect send("setup", "CREATE TABLE t (id INT KEY, n INT, body TEXT)") == "OK"
-    rows = List.filled_by(row_count, at => "({at + 1}, 0, \"\")")
-    expect send("setup", "INSERT INTO t VALUES {rows.join(", ")}") == "OK"
-    expect commit_fix([statement]) == 1
-    scenario()
-  })
-}
 
 // Checks that just these ids meet the condition.
 fn expect_ids(condition: Str, first: Int, last: Int) {
@@ -23,7 +12,8 @@ fn expect_ids(condition: Str, first: Int, last: Int) {
 }
 
 test "some pages are undone and then the rest, and a bad range changes nothing" {
-  with_fixed_rows(120, "UPDATE t SET n = 1", () => {
+  with_rows(120, () => {
+    expect commit_fix(["UPDATE t SET n = 1"]) == 1
     expect send("app", "EDIT t 60 SET n = 7") == "OK"
     expect send("a", "UNDO 1 PAGES 2 TO 3")
       == "OK fix=2 pages=2 restore=69 overwritten=1 blocked=0 gone=0 already=0"
@@ -61,7 +51,8 @@ test "some pages are undone and then the rest, and a bad range changes nothing" 
 }
 
 test "a row on another page keeps its key, until that page is undone" {
-  with_fixed_rows(100, "UPDATE t SET id = id + 1", () => {
+  with_rows(100, () => {
+    expect commit_fix(["UPDATE t SET id = id + 1"]) == 1
     expect send("a", "UNDO 1 PAGES 2 TO 2")
       == "OK fix=2 pages=1 restore=0 overwritten=0 blocked=50 gone=0 already=0"
     expect send("a", "PAGE 1")
@@ -77,12 +68,13 @@ test "a row on another page keeps its key, until that page is undone" {
 
 test "a write outside the pages makes their undo stale only if it changes the obstacles" {
   (request, reply) = each(
-    (`INSERT INTO t VALUES (1, 5, "")`, "ERR stale "),
+    ("INSERT INTO t VALUES (1, 5, 0)", "ERR stale "),
     ("EDIT t 101 SET id = 1", "ERR stale "),
     ("EDIT t 52 SET id = 200", "OK fix=2 rows=50"),
     ("REMOVE t 52", "OK fix=2 rows=50"),
   )
-  with_fixed_rows(100, "UPDATE t SET id = id + 1", () => {
+  with_rows(100, () => {
+    expect commit_fix(["UPDATE t SET id = id + 1"]) == 1
     expect send("a", "UNDO 1 PAGES 1 TO 1").starts_with("OK fix=2 pages=1 restore=50 ")
     expect send("app", request) == "OK"
     expect send("a", "COMMIT 2").starts_with(reply)
@@ -90,7 +82,8 @@ test "a write outside the pages makes their undo stale only if it changes the ob
 }
 
 test "rows that traded keys in a circle only trade back within one undo" {
-  with_fixed_rows(51, "UPDATE t SET n = 1", () => {
+  with_rows(51, () => {
+    expect commit_fix(["UPDATE t SET n = 1"]) == 1
     fix = commit_fix(["UPDATE t SET id = id + 1", "UPDATE t SET id = 1 WHERE id = 52"])
     expect send("a", "UNDO {fix} PAGES 1 TO 1").contains(" restore=0 overwritten=0 blocked=50 ")
     expect send("a", "UNDO {fix} PAGES 2 TO 2").contains(" restore=0 overwritten=0 blocked=1 ")
@@ -99,7 +92,8 @@ test "rows that traded keys in a circle only trade back within one undo" {
 }
 
 test "undos that are committed at once all succeed, unless they share a page" {
-  with_fixed_rows(120, "UPDATE t SET n = 1", () => {
+  with_rows(120, () => {
+    expect commit_fix(["UPDATE t SET n = 1"]) == 1
     var commits = List<Text>()
     for at, pages in ["1 TO 1", "2 TO 2", "2 TO 3"] {
       commits.push("COMMIT {fix_number_in(send("client-{at}", "UNDO 1 PAGES {pages}"))}")

@@ -9,7 +9,7 @@ with scenarios
 
 test "changed and new rows are skipped, and keep the names that they had then" {
   with_rows(5, () => {
-    preview("a", credit)
+    _ = preview("a", [credit])
     expect send("a", "SKIP FROM t (1)") == "OK fix=1 pages=1 updated=4 deleted=0 skipped=1"
     write_all(["EDIT t 2 SET id = 20", "REMOVE t 3", "INSERT INTO t VALUES (6, 7, 0)"])
     expect send("a", "SKIP STALE") == "OK fix=1 pages=1 updated=2 deleted=0 skipped=4"
@@ -23,7 +23,7 @@ test "changed and new rows are skipped, and keep the names that they had then" {
 
 test "a row whose new key has been taken is skipped" {
   with_rows(3, () => {
-    preview("a", "UPDATE t SET id = id + 10 WHERE n = 0")
+    _ = preview("a", ["UPDATE t SET id = id + 10 WHERE n = 0"])
     write_all(["INSERT INTO t VALUES (12, 9, 0)"])
     expect send("a", "COMMIT 1").starts_with("ERR duplicate ")
     expect send("a", "SKIP STALE").ends_with(" skipped=1")
@@ -40,7 +40,7 @@ test "a changed row is only in the way if it still has the key" {
     ("REMOVE t 3", "changed t 3", 3),
   )
   with_rows(4, () => {
-    preview("a", shift)
+    _ = preview("a", [shift])
     write_all([interference])
     expect send("a", "SKIP STALE").starts_with("OK ")
     expect skipped_rows("a") == skipped
@@ -50,7 +50,7 @@ test "a changed row is only in the way if it still has the key" {
 
 test "rows that the fix would fail on are skipped like any others" {
   with_rows(2, () => {
-    preview("a", credit_all)
+    _ = preview("a", [credit_all])
     write_all([
       "EDIT t 2 SET n = 9223372036854775807",
       "INSERT INTO t VALUES (3, 9223372036854775807, 0)",
@@ -109,7 +109,7 @@ test "an undo's row that's no longer blocked is skipped, and isn't restored unse
 
 test "one request skips and commits, for a fix, a resume and an undo" {
   with_trials(() => {
-    preview("a", upgrade)
+    _ = preview("a", [upgrade])
     expect send("a", "SKIP FROM t (1)").ends_with(" skipped=1")
     write_all(["EDIT t 2 SET n = 7"])
     insert_trials([4])
@@ -141,7 +141,7 @@ test "one request skips and commits, for a fix, a resume and an undo" {
 
 test "it skips the rows that a key is handed on to, and a resume finishes them" {
   with_codes(() => {
-    preview("a", "UPDATE t SET code = code + 10 WHERE n = 0")
+    _ = preview("a", ["UPDATE t SET code = code + 10 WHERE n = 0"])
     write_all(["INSERT INTO t VALUES (4, 40, 9)"])
     expect send("a", "COMMIT 1 SKIP STALE") == "ERR empty there's nothing to change"
     write_all(["REMOVE t 4", "EDIT t 2 SET n = 0"])
@@ -162,7 +162,7 @@ test "it skips the rows that a key is handed on to, and a resume finishes them" 
 
 test "if the commit is refused, nothing has been skipped" {
   with_trials(() => {
-    preview("a", upgrade)
+    _ = preview("a", [upgrade])
     page = send("a", "PAGE 1")
     for id in 1..=3 { write_all(["EDIT t {id} SET n = 7"]) }
     expect send("a", "COMMIT 9 SKIP STALE") == "ERR order this session has no preview 9"
@@ -174,7 +174,7 @@ test "if the commit is refused, nothing has been skipped" {
 
 test "if the commit can't be saved, nothing has been skipped" {
   with_trials(() => {
-    preview("a", upgrade)
+    _ = preview("a", [upgrade])
     write_all(["EDIT t 1 SET n = 7"])
     set_disk_fault(:full)
     expect send("a", "COMMIT 1 SKIP STALE") == "ERR unavailable nothing was saved"
@@ -201,7 +201,7 @@ test "it's stale once a rival resume is committed, unless its number is refused 
 
 test "it goes through beside an edit and an insert, and keeps both" {
   with_trials(() => {
-    preview("client-0", upgrade)
+    _ = preview("client-0", [upgrade])
     requests: List<Text> = [
       "COMMIT 1 SKIP STALE",
       "EDIT t 1 SET n = n + 7",
@@ -217,7 +217,7 @@ test "it goes through beside an edit and an insert, and keeps both" {
 
 test "whatever fails, it saves its changes and its waiting rows, or neither" {
   with_trials(() => {
-    preview("a", upgrade)
+    _ = preview("a", [upgrade])
     write_all(["EDIT t 1 SET n = 7"])
     reply = simulate(() => send("a", "COMMIT 1 SKIP STALE"))
     if send("b", "CANCEL 1") == "OK" {
