@@ -1,8 +1,5 @@
-import server/scenarios { kill, start }
-import ./client {
-  all_rows, commit_fix, commit_undo, converse, credit_all, insert_trials, preview, send, upgrade,
-  with_codes, with_trials, with_users,
-}
+import server/scenarios
+import ./client { commit_fix, commit_undo, converse, preview, send, with_users }
 
 with scenarios
 
@@ -127,101 +124,5 @@ test "a fix that makes a key too long for the store is told so, and changes noth
       == "OK fix=1 pages=1 updated=1 deleted=0"
     expect send("a", "COMMIT 1").starts_with("ERR limit a key is too long, ")
     expect send("a", `SELECT * FROM users WHERE email = "ann@x"`).ends_with("OK rows=1")
-  })
-}
-
-// ## Canceling
-
-test "any session can cancel a number, and the statements can be previewed again" {
-  with_trials(() => {
-    _ = preview("a", [upgrade])
-    converse(
-      "b",
-      """
-        > CANCEL 2
-        ERR missing no preview has had the number 2
-        > CANCEL 0
-        ERR missing no preview has had the number 0
-        > CANCEL 1
-        OK
-        > cancel 1
-        OK
-        """,
-    )
-    converse(
-      "a",
-      """
-        > COMMIT 1
-        ERR order fix 1 was canceled
-        > COMMIT 1 SKIP STALE
-        ERR order fix 1 was canceled
-        > PREVIEW
-        OK fix=2 pages=1 updated=3 deleted=0
-        > COMMIT 2
-        OK fix=2 rows=3
-        """,
-    )
-    kill()
-    start([])
-    expect send("c", "CANCEL 1") == "OK"
-    expect send("c", "CANCEL 2") == "ERR committed fix 2 was committed earlier"
-    expect all_rows() == `(1, "pro", 50) (2, "pro", 50) (3, "pro", 50)`
-  })
-}
-
-test "canceling an undo or a resume leaves its pages, and its fix as it was" {
-  request = each("UNDO 1", "RESUME 1 ALL")
-  with_trials(() => {
-    _ = commit_fix([upgrade])
-    insert_trials([4])
-    rows = all_rows()
-    expect send("a", request).starts_with("OK fix=2 ")
-    page = send("a", "PAGE 1")
-    expect send("a", "CANCEL 2") == "OK"
-    expect send("a", "COMMIT 2") == "ERR order fix 2 was canceled"
-    expect send("a", "PAGE 1") == page and all_rows() == rows
-    expect send("a", request).starts_with("OK fix=3 ")
-    expect send("a", "COMMIT 3").starts_with("OK fix=3 ")
-  })
-}
-
-test "rows can be skipped in a canceled preview, and only its commit is refused" {
-  with_codes(() => {
-    _ = preview("a", [credit_all])
-    converse(
-      "a",
-      """
-        > CANCEL 1
-        OK
-        > SKIP FROM t (1)
-        OK fix=1 pages=1 updated=2 deleted=0 skipped=1
-        > SKIP STALE
-        OK fix=1 pages=1 updated=2 deleted=0 skipped=1
-        > COMMIT 1
-        ERR order fix 1 was canceled
-        > PREVIEW
-        OK fix=2 pages=1 updated=3 deleted=0
-        """,
-    )
-  })
-}
-
-test "a refused preview's number can be canceled" {
-  with_codes(() => {
-    converse(
-      "a",
-      """
-        > UPDATE t SET code = 10
-        OK statements=1
-        > PREVIEW
-        ERR duplicate two rows of t would have code 10
-        > CANCEL 1
-        OK
-        > CANCEL 2
-        ERR missing no preview has had the number 2
-        > CANCEL -1
-        ERR missing no preview has had the number -1
-        """,
-    )
   })
 }

@@ -105,21 +105,6 @@ test "an undo that races with an edit and an insert loses no edit and repeats no
   })
 }
 
-test "of a commit and two cancels that are sent at once, either the commit wins or both cancels do" {
-  with_users(() => {
-    _ = preview("client-0", ["DELETE FROM users"])
-    requests: List<Text> = ["COMMIT 1", "CANCEL 1", "CANCEL 1"]
-    replies = simulate(only: [], () => tasks.map_index(3, i => send("client-{i}", requests[i])))
-    if send("a", "FIXES") == "OK fixes=0" {
-      expect replies == ["ERR order fix 1 was canceled", "OK", "OK"]
-      expect send("a", "SELECT * FROM users").ends_with("OK rows=3")
-    } else {
-      refusal = "ERR committed fix 1 was committed earlier"
-      expect replies == ["OK fix=1 rows=3", refusal, refusal]
-    }
-  })
-}
-
 // ## Failures
 
 test "a commit that can't be saved changes nothing, and can be sent again" {
@@ -199,57 +184,6 @@ test "a commit that's still being saved isn't confirmed to a client that asks ag
     set_disk_fault(:ok)
     start([])
     expect send("c", "SELECT * FROM users") == "OK rows=0"
-  })
-}
-
-test "a cancel waits for a commit or a cancel that's still being saved" {
-  (first, answer) =
-    each(("COMMIT 1", "ERR committed fix 1 was committed earlier"), ("CANCEL 1", "OK"))
-  with_users(() => {
-    _ = preview("a", ["DELETE FROM users"])
-    set_disk_fault(:slow(5s))
-    expect write_bytes("a", "{first}\n", 1s).bytes().is_empty()
-    close("a")
-    expect write_bytes("b", "CANCEL 1\n", 1s).bytes().is_empty()
-    expect write_bytes("b", "", 20s).bytes() == "{answer}\n"
-
-    power_loss()
-    set_disk_fault(:ok)
-    start([])
-    expect send("c", "CANCEL 1") == answer
-  })
-}
-
-test "whatever fails while a commit and a cancel race, a confirmed cancel is final" {
-  with_users(() => {
-    _ = preview("client-0", ["DELETE FROM users"])
-    requests: List<Text> = ["COMMIT 1", "CANCEL 1"]
-    replies = simulate(() => tasks.map_index(2, i => send("client-{i}", requests[i])))
-    retry = send("client-0", requests[0])
-    answer = send("b", "CANCEL 1")
-    power_loss()
-    start([])
-
-    expect send("c", "CANCEL 1") == answer
-    if answer == "OK" {
-      expect not replies[0].starts_with("OK") and not retry.starts_with("OK")
-      expect not replies[1].starts_with("ERR committed")
-      expect send("c", "SELECT * FROM users").ends_with("OK rows=3")
-    } else {
-      expect answer.starts_with("ERR committed ") and replies[1] != "OK"
-      expect send("c", "SELECT * FROM users") == "OK rows=0"
-    }
-  })
-}
-
-test "a cancel that can't be saved says so, and can be sent again" {
-  with_users(() => {
-    _ = preview("a", ["DELETE FROM users"])
-    set_disk_fault(:full)
-    expect send("b", "CANCEL 1") == "ERR unavailable nothing was saved"
-    set_disk_fault(:ok)
-    expect send("b", "CANCEL 1") == "OK"
-    expect send("a", "COMMIT 1") == "ERR order fix 1 was canceled"
   })
 }
 

@@ -2,8 +2,8 @@ import random
 import runtime
 import server/scenarios { power_loss, start }
 import ./client {
-  commit_fix, commit_undo, converse, credit, listed, preview, send, with_codes, with_rows,
-  with_server, with_users, write_all,
+  commit_fix, commit_undo, converse, preview, send, with_codes, with_rows, with_server, with_users,
+  write_all,
 }
 
 with scenarios
@@ -87,26 +87,6 @@ test "a later session finds a fix, and sees the pages that were reviewed" {
     lines = send("b", "FIXES").lines().map(line => copy line)
     expect lines[0].starts_with("fix=2 at=20") and lines[0].ends_with(`Z rows=60 note="ticket 7"`)
     expect lines[1].starts_with("fix=1 ") and lines[2] == "OK fixes=2"
-  })
-}
-
-test "a fix's skipped rows are waiting unless they were asked for, and no undo changes that" {
-  with_rows(5, () => {
-    _ = preview("a", [credit])
-    write_all(["EDIT t 1 SET seen = 1", "EDIT t 2 SET seen = 1", "REMOVE t 3"])
-    expect send("a", "SKIP FROM t (1)").ends_with(" skipped=1")
-    expect send("a", "SKIP STALE").ends_with(" skipped=3")
-    expect send("a", "COMMIT 1") == "OK fix=1 rows=2"
-
-    expect send("a", "UNDO 1").starts_with("OK fix=2 ")
-    write_all(["EDIT t 4 SET seen = 1"])
-    expect send("a", "SKIP STALE").ends_with(" skipped=1")
-    expect send("a", "COMMIT 2") == "OK fix=2 rows=1"
-
-    power_loss()
-    start([])
-    expect listed(1) == `rows=2 waiting=2 note=""`
-    expect listed(2) == `rows=1 undoes=1 note=""`
   })
 }
 

@@ -16,6 +16,26 @@ fn commit_all_but(ids: [Int], statements: [Str]) {
   expect send("a", "COMMIT 1").starts_with("OK fix=1 ")
 }
 
+test "a fix's skipped rows are waiting unless they were asked for, and no undo changes that" {
+  with_rows(5, () => {
+    _ = preview("a", [credit])
+    write_all(["EDIT t 1 SET seen = 1", "EDIT t 2 SET seen = 1", "REMOVE t 3"])
+    expect send("a", "SKIP FROM t (1)").ends_with(" skipped=1")
+    expect send("a", "SKIP STALE").ends_with(" skipped=3")
+    expect send("a", "COMMIT 1") == "OK fix=1 rows=2"
+
+    expect send("a", "UNDO 1").starts_with("OK fix=2 ")
+    write_all(["EDIT t 4 SET seen = 1"])
+    expect send("a", "SKIP STALE").ends_with(" skipped=1")
+    expect send("a", "COMMIT 2") == "OK fix=2 rows=1"
+
+    power_loss()
+    start([])
+    expect listed(1) == `rows=2 waiting=2 note=""`
+    expect listed(2) == `rows=1 undoes=1 note=""`
+  })
+}
+
 test "a fix is finished after a restart, on just the rows that were waiting" {
   with_rows(5, () => {
     _ = preview("a", [credit])
