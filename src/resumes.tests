@@ -16,6 +16,8 @@ fn commit_all_but(ids: [Int], statements: [Str]) {
   expect send("a", "COMMIT 1").starts_with("OK fix=1 ")
 }
 
+// ## Waiting rows, and the plain RESUME
+
 test "a fix's skipped rows are waiting unless they were asked for, and no undo changes that" {
   with_rows(5, () => {
     _ = preview("a", [credit])
@@ -118,35 +120,6 @@ test "a row whose new key is still held starts out skipped, and so do those that
         """,
     )
     expect all_rows() == "(2, 0, 0) (3, 0, 0) (5, 0, 0)"
-  })
-}
-
-test "once one resume is committed, another of the same fix is stale" {
-  with_rows(3, () => {
-    commit_all_but([2, 3], [credit])
-    expect send("a", "RESUME 1").starts_with("OK fix=2 ")
-    expect send("b", "RESUME 1").starts_with("OK fix=3 ")
-    write_all(["EDIT t 3 SET seen = 2"])
-    expect send("a", "SKIP STALE").ends_with(" skipped=1")
-    expect send("a", "COMMIT 2") == "OK fix=2 rows=1"
-    for request in ["SKIP STALE", "COMMIT 3"] {
-      expect send("b", request).starts_with("ERR stale ")
-    }
-
-    expect listed(2) == `rows=1 resumes=1 waiting=1 note=""`
-    expect send("b", "RESUME 2").starts_with("OK fix=4 ")
-    expect send("b", "COMMIT 4") == "OK fix=4 rows=1"
-    expect all_rows() == "(1, 50, 0) (2, 50, 1) (3, 50, 2)"
-  })
-}
-
-test "the other resume is stale even if its rows are just as it previewed them" {
-  with_rows(2, () => {
-    commit_all_but([2], [credit])
-    for connection in ["a", "b"] { expect send(connection, "RESUME 1").starts_with("OK ") }
-    expect send("a", "COMMIT 2") == "OK fix=2 rows=1"
-    _ = commit_undo(2)
-    expect send("b", "COMMIT 3").starts_with("ERR stale ")
   })
 }
 
@@ -403,25 +376,6 @@ test "RESUME ALL skips a row whose new key is held" {
   })
 }
 
-test "once one session's RESUME ALL is committed, another's is stale" {
-  with_trials(() => {
-    expect commit_fix([upgrade]) == 1
-    insert_trials([4, 5])
-    expect send("a", "RESUME 1 ALL").starts_with("OK fix=2 ")
-    expect send("b", "RESUME 1 ALL").starts_with("OK fix=3 ")
-    expect send("a", "SKIP FROM t (5)").ends_with(" skipped=1")
-    expect send("a", "COMMIT 2") == "OK fix=2 rows=1"
-    for request in ["SKIP STALE", "COMMIT 3"] {
-      expect send("b", request).starts_with("ERR stale ")
-    }
-
-    expect send("b", "RESUME 2 ALL").starts_with("OK fix=4 ")
-    expect send("b", "COMMIT 4") == "OK fix=4 rows=1"
-    expect all_rows()
-      == `(1, "pro", 50) (2, "pro", 50) (3, "pro", 50) (4, "pro", 50) (5, "pro", 50)`
-  })
-}
-
 test "RESUME ALL deletes a new row that has a deleted one's key" {
   with_trials(() => {
     expect commit_fix([`DELETE FROM t WHERE plan = "trial"`]) == 1
@@ -485,24 +439,44 @@ test "RESUME ALL covers a row that only another chain has changed" {
   })
 }
 
-test "a resume of either form makes one of the other stale, even once it has been undone" {
-  (winner, loser) = each(("RESUME 1", "RESUME 1 ALL"), ("RESUME 1 ALL", "RESUME 1"))
-  with_rows(2, () => {
-    commit_all_but([2], [credit])
-    expect send("a", winner).starts_with("OK fix=2 ") and send("b", loser).starts_with("OK fix=3 ")
-    expect send("a", "COMMIT 2") == "OK fix=2 rows=1"
-    _ = commit_undo(2)
-    for request in ["SKIP STALE", "COMMIT 3"] {
-      expect send("b", request).starts_with("ERR stale ")
+// ## Rivals, races and failures, for both forms
+
+fn resume_request(fix: Int, form: Form) -> Text {
+  if form is :all { "RESUME {fix} ALL" } else { "RESUME {fix}" }
+}
+
+// Starts a server on which fix 1 has credited row 1, but not rows 2 and 3. For a plain resume those
+// are waiting, and for RESUME ALL they came later.
+fn with_unfinished_credit(form: Form, scenario: fn()) {
+  with_rows(if form is :plain { 3 } else { 1 }, () => {
+    match form {
+      :plain => commit_all_but([2, 3], [credit])
+      :all => {
+        expect commit_fix([credit]) == 1
+        write_all(["INSERT INTO t VALUES (2, 0, 1), (3, 0, 1)"])
+      }
     }
+
+    scenario()
   })
 }
 
-// ## Races and failures
+// Edits row 3, and skips it in a's preview. It will only be waiting if the next resume needs that.
+fn leave_row_3_for(form: Form) {
+  write_all(["EDIT t 3 SET seen = 2"])
+  request = if form is :plain { "SKIP STALE" } else { "SKIP FROM t (3)" }
+  expect send("a", request).ends_with(" skipped=1")
+}
+
+fn expect_stale(connection: Str, number: Int) {
+  for request in [Text("SKIP STALE"), "COMMIT {number}"] {
+    expect send(connection, request).starts_with("ERR stale ")
+  }
+}
 
 // Resumes the fix and commits what it can. Returns the new fix's number if that worked.
-fn try_to_finish(connection: Str, fix: Int, form: Str = "") -> Int? {
-  reply = send(connection, "RESUME {fix}{form}")
+fn try_to_finish(connection: Str, fix: Int, form: Form) -> Int? {
+  reply = send(connection, resume_request(fix, form))
   if reply.starts_with("ERR missing ") { return none }
   number = fix_number_in(reply)
   for request in [Text("SKIP STALE"), "COMMIT {number}"] {
@@ -514,20 +488,63 @@ fn try_to_finish(connection: Str, fix: Int, form: Str = "") -> Int? {
   number
 }
 
-test "of three sessions that resume at once beside an edit, one succeeds, and each row is credited once" {
-  with_rows(3, () => {
-    commit_all_but([2, 3], [credit])
-    numbers = simulate(only: [], () => tasks.map_index(4, at => if at < 3 {
-      try_to_finish("client-{at}", 1)
-    } else {
-      write_all(["EDIT t 3 SET seen = 2"])
-      none
-    }))
+test "once one resume is committed, its rival is stale, and has to resume the winner" {
+  (form, waiting) = each((Form.plain, " waiting=1"), (Form.all, ""))
+  with_unfinished_credit(form, () => {
+    expect send("a", resume_request(1, form)).starts_with("OK fix=2 ")
+    expect send("b", resume_request(1, form)).starts_with("OK fix=3 ")
+    leave_row_3_for(form)
+    expect send("a", "COMMIT 2") == "OK fix=2 rows=1"
+    expect_stale("b", 3)
 
-    winners = numbers.filter_map(number => number)
-    expect winners.size == 1
-    _ = try_to_finish("a", winners[0])
+    expect listed(2) == "rows=1 resumes=1{waiting} note=\"\""
+    expect send("b", resume_request(2, form)).starts_with("OK fix=4 ")
+    expect send("b", "COMMIT 4") == "OK fix=4 rows=1"
     expect all_rows() == "(1, 50, 0) (2, 50, 1) (3, 50, 2)"
+  })
+}
+
+test "a rival of either form is stale even if an undo has left its rows as it previewed them" {
+  (winner, loser) = (each(Form.plain, Form.all), each(Form.plain, Form.all))
+  with_rows(2, () => {
+    commit_all_but([2], [credit])
+    expect send("a", resume_request(1, winner)).starts_with("OK fix=2 ")
+    expect send("b", resume_request(1, loser)).starts_with("OK fix=3 ")
+    expect send("a", "COMMIT 2") == "OK fix=2 rows=1"
+    _ = commit_undo(2)
+    expect_stale("b", 3)
+  })
+}
+
+// Has a session resume fix 1 in each of these forms, all at once and beside the write. Returns the
+// number of the one that succeeds.
+fn race_to_resume(forms: [Form], write: Str) -> Int {
+  numbers = simulate(only: [], () => tasks.map_index(forms.size + 1, at => if at < forms.size {
+    try_to_finish("client-{at}", 1, forms[at])
+  } else {
+    write_all([write])
+    none
+  }))
+
+  winners = numbers.filter_map(number => number)
+  expect winners.size == 1
+  winners[0]
+}
+
+test "of three plain resumes beside an edit, one succeeds, and each row is credited once" {
+  with_unfinished_credit(:plain, () => {
+    winner = race_to_resume([:plain, :plain, :plain], "EDIT t 3 SET seen = 2")
+    _ = try_to_finish("a", winner, :plain)
+    expect all_rows() == "(1, 50, 0) (2, 50, 1) (3, 50, 2)"
+  })
+}
+
+test "of three resumes of both forms beside an insert, one succeeds, and each row is credited once" {
+  with_unfinished_credit(:plain, () => {
+    winner = race_to_resume([:all, :plain, :all], "INSERT INTO t VALUES (4, 0, 0)")
+    write_all(["INSERT INTO t VALUES (5, 0, 0)"])
+    expect try_to_finish("a", winner, :all) is not none
+    expect all_rows() == "(1, 50, 0) (2, 50, 1) (3, 50, 1) (4, 50, 0) (5, 50, 0)"
   })
 }
 
@@ -538,7 +555,7 @@ test "whatever fails, a fix is saved together with its waiting rows" {
     expect send("a", "SKIP STALE").ends_with(" skipped=1")
     reply = simulate(() => send("a", "COMMIT 1"))
 
-    if try_to_finish("b", 1) is none {
+    if try_to_finish("b", 1, :plain) is none {
       expect not reply.starts_with("OK") and all_rows() == "(1, 0, 0) (2, 0, 1)"
     } else {
       expect not reply.starts_with("ERR unavailable") and all_rows() == "(1, 50, 0) (2, 50, 1)"
@@ -546,50 +563,17 @@ test "whatever fails, a fix is saved together with its waiting rows" {
   })
 }
 
-test "whatever fails during a resume, each row is credited once" {
-  with_rows(3, () => {
-    commit_all_but([2, 3], [credit])
-    expect send("a", "RESUME 1").starts_with("OK fix=2 ")
-    write_all(["EDIT t 3 SET seen = 2"])
-    expect send("a", "SKIP STALE").ends_with(" skipped=1")
+test "whatever fails during a resume, just one fix can be resumed, and each row is credited once" {
+  (form, later_row) = each((Form.plain, "(4, 0, 0)"), (Form.all, "(4, 50, 0)"))
+  with_unfinished_credit(form, () => {
+    expect send("a", resume_request(1, form)).starts_with("OK fix=2 ")
+    leave_row_3_for(form)
     reply = simulate(() => send("a", "COMMIT 2"))
 
-    was_lost = try_to_finish("b", 1) is not none
-    expect was_lost == (try_to_finish("b", 2) is none)
+    expect send("b", "INSERT INTO t VALUES (4, 0, 0)") == "OK"
+    was_lost = try_to_finish("b", 1, form) is not none
+    expect was_lost == (try_to_finish("b", 2, form) is none)
     expect not reply.starts_with(if was_lost { "OK" } else { "ERR unavailable" })
-    expect all_rows() == "(1, 50, 0) (2, 50, 1) (3, 50, 2)"
-  })
-}
-
-test "of three resumes of both forms beside an insert, one succeeds, and each row is credited once" {
-  with_rows(2, () => {
-    commit_all_but([2], [credit])
-    numbers = simulate(only: [], () => tasks.map_index(4, at => if at < 3 {
-      try_to_finish("client-{at}", 1, if at == 1 { "" } else { " ALL" })
-    } else {
-      write_all(["INSERT INTO t VALUES (3, 0, 0)"])
-      none
-    }))
-
-    winners = numbers.filter_map(number => number)
-    expect winners.size == 1
-    write_all(["INSERT INTO t VALUES (4, 0, 0)"])
-    expect try_to_finish("a", winners[0], " ALL") is not none
-    expect all_rows() == "(1, 50, 0) (2, 50, 1) (3, 50, 0) (4, 50, 0)"
-  })
-}
-
-test "whatever fails during a RESUME ALL, just one fix can be resumed, and each row is credited once" {
-  with_rows(1, () => {
-    expect commit_fix([credit]) == 1
-    write_all(["INSERT INTO t VALUES (2, 0, 0)"])
-    expect send("a", "RESUME 1 ALL").starts_with("OK fix=2 ")
-    reply = simulate(() => send("a", "COMMIT 2"))
-
-    expect send("b", "INSERT INTO t VALUES (3, 0, 0)") == "OK"
-    was_lost = try_to_finish("b", 1, " ALL") is not none
-    expect was_lost == (try_to_finish("b", 2, " ALL") is none)
-    expect not reply.starts_with(if was_lost { "OK" } else { "ERR unavailable" })
-    expect all_rows() == "(1, 50, 0) (2, 50, 0) (3, 50, 0)"
+    expect all_rows() == "(1, 50, 0) (2, 50, 1) (3, 50, 2) {later_row}"
   })
 }
