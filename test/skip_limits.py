@@ -4,7 +4,7 @@ import random
 import time
 from concurrent.futures import ThreadPoolExecutor
 
-from harness import ALL_RESTORED, Client, check, empty_server, send_all
+from helpers.server import ALL_RESTORED, Client, check, empty_server, send_all
 
 CREDIT = "UPDATE t SET n = n + 50 WHERE n < 100"
 

@@ -5,7 +5,7 @@ import math
 import random
 import tempfile
 
-from harness import ALL_RESTORED, Client, check, insert_all, start_server
+from helpers.server import ALL_RESTORED, Client, check, insert_all, start_server
 
 
 @dataclasses.dataclass

@@ -1,13 +1,13 @@
 #!/usr/bin/env python3
 """Tries README.md's rule for memory on the largest fixes. It's too slow for the gate, so run:
 
-    stet build && PROGRAM=tmp/main PORT=7000 slow/memory.py
+    stet build && PROGRAM=tmp/main PORT=7000 slow/memory_rule_largest_fixes.py
 """
 import pathlib
 import sys
 
 sys.path.insert(0, str(pathlib.Path(__file__).parent.parent / "test"))
-from sizing import Case, draw_case, fix_and_undo
+from helpers.memory_rule import Case, draw_case, fix_and_undo
 
 fix_and_undo(Case(50_000))
 fix_and_undo(Case(50_000, name="t" * 64))

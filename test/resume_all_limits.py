@@ -1,6 +1,6 @@
 #!/usr/bin/env python3
 """Runs RESUME ALL on the most rows and text that it can have, on a server with 2 GB of memory."""
-from harness import ALL_RESTORED, check, empty_server
+from helpers.server import ALL_RESTORED, check, empty_server
 
 CREATE = "CREATE TABLE t (id INT KEY, plan TEXT, n INT)"
 

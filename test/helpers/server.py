@@ -1,4 +1,4 @@
-"""Starts the built server and talks to it, for the scripts beside this file.
+"""Starts the built server and talks to it, for the scripts in test/ and slow/.
 
 The test runner sets PROGRAM and PORT, and starts each script in an empty folder.
 """

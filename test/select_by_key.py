@@ -2,7 +2,7 @@
 """Looks up rows by their keys, in a table of a million."""
 import time
 
-from harness import empty_server, insert_all
+from helpers.server import empty_server, insert_all
 
 
 def row(k):

@@ -4,7 +4,7 @@ import json
 import os
 import threading
 
-from harness import Client, start_server
+from helpers.server import Client, start_server
 
 USERS = int(os.environ.get("USERS", 60_000))
 MAX_ROWS = 50_000

@@ -2,7 +2,7 @@
 """Undoes fixes whose rows have grown since, on a server that has 2 GB of memory."""
 import random
 
-from harness import ALL_RESTORED, check, empty_server, send_all
+from helpers.server import ALL_RESTORED, check, empty_server, send_all
 
 TOO_MUCH_TEXT = "ERR limit an undo can have 67108864 bytes of text; pages {} to {} fit"
 

@@ -1,6 +1,6 @@
 #!/usr/bin/env python3
 """Undoes a fix of one column in 50,000 wide rows, in the 2 GB that the fix was committed in."""
-from harness import ALL_RESTORED, check, empty_server, insert_all
+from helpers.server import ALL_RESTORED, check, empty_server, insert_all
 
 with empty_server("2G") as client:
     columns = ", ".join(f"c{j} TEXT UNIQUE" for j in range(31))

@@ -1,6 +1,6 @@
 #!/usr/bin/env python3
 """Undoes fixes whose rows' primary keys have grown since, on a server that has 2 GB of memory."""
-from harness import ALL_RESTORED, check, empty_server, send_all
+from helpers.server import ALL_RESTORED, check, empty_server, send_all
 
 
 def grow_primary_keys(row_count):

@@ -6,7 +6,7 @@ import threading
 import time
 from concurrent.futures import ThreadPoolExecutor
 
-from harness import Client, check, empty_server, insert_all
+from helpers.server import Client, check, empty_server, insert_all
 
 ROWS = 1_000_000
 
