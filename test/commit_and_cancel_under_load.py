@@ -6,7 +6,7 @@ import threading
 import time
 from concurrent.futures import ThreadPoolExecutor
 
-from helpers.server import Client, check, empty_server, insert_all
+from helpers.server import Client, number_in, run_on_empty_servers
 
 ROWS = 1_000_000
 
@@ -14,7 +14,7 @@ ROWS = 1_000_000
 def load(client, plan):
     client.expect("CREATE TABLE t (id INT KEY, plan TEXT, n INT)")
     rows = (f'({k}, "{"trial" if k <= 3 else plan}", 0)' for k in range(1, ROWS + 1))
-    insert_all(client, "t", rows)
+    client.insert("t", rows)
 
 
 def cancel_after_a_lost_reply(client):
@@ -27,20 +27,20 @@ def cancel_after_a_lost_reply(client):
     client.socket.shutdown(socket.SHUT_WR)
 
     other = Client()
-    is_canceled = other.expect("CANCEL 1", ("OK", "ERR committed")) == "OK"
+    is_canceled = other.expect("CANCEL 1", "OK", "ERR committed *") == "OK"
 
     # The connection is only half closed, so this waits until the server is done with it.
     last_reply = client.replies.readlines()[-1]
     assert last_reply.startswith("ERR order" if is_canceled else "OK fix=1 rows=100"), last_reply
-    check(other, "FIXES", f"OK fixes={0 if is_canceled else 1}")
-    check(other, "SELECT * FROM t WHERE n = 50", f"OK rows={0 if is_canceled else 100}")
+    other.expect("FIXES", f"OK fixes={0 if is_canceled else 1}")
+    other.expect("SELECT * FROM t WHERE n = 50", f"OK rows={0 if is_canceled else 100}")
 
 
 def commit_while_rows_arrive(client):
     load(client, "free")
     client.expect('UPDATE t SET plan = "pro", n = n + 50 WHERE plan = "trial"')
     client.expect("PREVIEW")
-    check(client, "COMMIT 1", "OK fix=1 rows=3")
+    client.expect("COMMIT 1", "OK fix=1 rows=3")
     stop = threading.Event()
 
     def keep_inserting():
@@ -54,9 +54,9 @@ def commit_while_rows_arrive(client):
         inserts = pool.submit(keep_inserting)
         try:
             time.sleep(2)
-            updated = client.expect("RESUME 1 ALL").split()[3].removeprefix("updated=")
+            updated = number_in(client.expect("RESUME 1 ALL"), "updated")
             time.sleep(1)
-            client.expect("COMMIT 2 SKIP STALE", f"OK fix=2 rows={updated} skipped=")
+            client.expect("COMMIT 2 SKIP STALE", f"OK fix=2 rows={updated} skipped=*")
         finally:
             stop.set()
 
@@ -64,7 +64,7 @@ def commit_while_rows_arrive(client):
     client.expect("COMMIT 3")
     assert client.send('SELECT * FROM t WHERE plan = "trial"')[0] == []
     assert client.send('SELECT * FROM t WHERE plan = "pro" AND n != 50')[0] == []
-    check(client, f"SELECT * FROM t WHERE n = 50 AND id = {inserts.result()}", "OK rows=1")
+    client.expect(f"SELECT * FROM t WHERE n = 50 AND id = {inserts.result()}", "OK rows=1")
 
 
 def cancel_when_memory_is_full(client):
@@ -73,14 +73,10 @@ def cancel_when_memory_is_full(client):
     client.expect("PREVIEW")
     for start in range(0, 100_000, 20):
         rows = ", ".join(f'({k}, "{"x" * 2_000}")' for k in range(start, start + 20))
-        if client.expect(f"INSERT INTO t VALUES {rows}", ("OK", "ERR unavailable")) != "OK":
-            return check(client, "CANCEL 1", "OK")
+        if client.expect(f"INSERT INTO t VALUES {rows}", "OK", "ERR unavailable *") != "OK":
+            return client.expect("CANCEL 1", "OK")
     raise AssertionError("the memory never filled")
 
 
-for case in [cancel_after_a_lost_reply, commit_while_rows_arrive]:
-    with empty_server() as client:
-        case(client)
-
-with empty_server("100M") as client:
-    cancel_when_memory_is_full(client)
+run_on_empty_servers(cancel_after_a_lost_reply, commit_while_rows_arrive)
+run_on_empty_servers(cancel_when_memory_is_full, memory="100M")

@@ -2,7 +2,7 @@
 """Looks up rows by their keys, in a table of a million."""
 import time
 
-from helpers.server import empty_server, insert_all
+from helpers.server import run_on_empty_servers
 
 
 def row(k):
@@ -14,9 +14,9 @@ def select(client, where, ids, more=""):
     assert reply == ([row(k) for k in ids], f"OK rows={len(ids)}{more}"), f"{where} gave {reply}"
 
 
-with empty_server() as client:
+def look_up_among_a_million(client):
     client.expect("CREATE TABLE u (id INT KEY, email TEXT UNIQUE, n INT)")
-    insert_all(client, "u", map(row, range(1, 1_000_001)))
+    client.insert("u", map(row, range(1, 1_000_001)))
 
     select(client, 'email IN ("u10@x", "u9@x", "u10@x", "no@x")', [9, 10])
     select(client, "id IN (9, 7, 8) AFTER 7", [8, 9])
@@ -29,3 +29,6 @@ with empty_server() as client:
         for k in range(3_000, 900_001, 3_000):
             select(client, where.format(k), [k])
             assert time.monotonic() - started < 3, f"lookups by {where} are slow"
+
+
+run_on_empty_servers(look_up_among_a_million)

@@ -4,16 +4,16 @@ import random
 import time
 from concurrent.futures import ThreadPoolExecutor
 
-from helpers.server import ALL_RESTORED, Client, check, empty_server, send_all
+from helpers.server import ALL_RESTORED, Client, number_in, run_on_empty_servers, send_all
 
 CREDIT = "UPDATE t SET n = n + 50 WHERE n < 100"
 
 
 def preview_on_rows(client, statement):
     client.expect("CREATE TABLE t (id INT KEY, n INT, body TEXT)")
-    client.expect("INSERT INTO t VALUES " + ", ".join(f'({i}, 0, "")' for i in range(1, 50_001)))
+    client.insert("t", (f'({i}, 0, "")' for i in range(1, 50_001)))
     client.expect(statement)
-    check(client, "PREVIEW", "OK fix=1 pages=1000 updated=50000 deleted=0")
+    client.expect("PREVIEW", "OK fix=1 pages=1000 updated=50000 deleted=0")
 
 
 def grow_bodies(ids, size):
@@ -23,40 +23,40 @@ def grow_bodies(ids, size):
 def skip_the_longest_chain(client):
     preview_on_rows(client, "UPDATE t SET id = id + 1 WHERE n = 0")
     started = time.monotonic()
-    check(client, "SKIP FROM t (50000)", "OK fix=1 pages=1 updated=0 deleted=0 skipped=50000")
+    client.expect("SKIP FROM t (50000)", "OK fix=1 pages=1 updated=0 deleted=0 skipped=50000")
     assert time.monotonic() - started < 5
 
     client.expect("PREVIEW")
-    check(client, "SKIP FROM t (49999)", "OK fix=2 pages=1 updated=1 deleted=0 skipped=49999")
-    check(client, "COMMIT 2", "OK fix=2 rows=1")
+    client.expect("SKIP FROM t (49999)", "OK fix=2 pages=1 updated=1 deleted=0 skipped=49999")
+    client.expect("COMMIT 2", "OK fix=2 rows=1")
 
     # The waiting rows' text only counts toward the limit if they aren't skipped.
     grow_bodies(range(1, 8_194), 4_096)
-    check(client, "RESUME 2", "OK fix=3 pages=1 updated=0 deleted=0 skipped=49998")
+    client.expect("RESUME 2", "OK fix=3 pages=1 updated=0 deleted=0 skipped=49998")
     client.expect("REMOVE t 49999")
-    client.expect("RESUME 2", "ERR limit")
+    client.expect("RESUME 2", "ERR limit *")
     client.expect('EDIT t 1 SET body = ""')
-    check(client, "RESUME 2", "OK fix=5 pages=1000 updated=49998 deleted=0 skipped=0")
-    check(client, "COMMIT 5", "OK fix=5 rows=49998")
+    client.expect("RESUME 2", "OK fix=5 pages=1000 updated=49998 deleted=0 skipped=0")
+    client.expect("COMMIT 5", "OK fix=5 rows=49998")
 
     client.expect("UNDO 5")
     client.expect("EDIT t 2 SET n = 1")
-    check(client, "SKIP STALE", f"OK fix=6 {ALL_RESTORED.format(1, 0)} skipped=49998")
+    client.expect("SKIP STALE", f"OK fix=6 {ALL_RESTORED.format(1, 0)} skipped=49998")
 
 
 def skip_grown_rows(client):
     preview_on_rows(client, CREDIT)
     grow_bodies(range(2, 50_001), 3_000)
-    check(client, "SKIP STALE", "OK fix=1 pages=1 updated=1 deleted=0 skipped=49999")
+    client.expect("SKIP STALE", "OK fix=1 pages=1 updated=1 deleted=0 skipped=49999")
     client.expect('INSERT INTO t VALUES (50001, 0, ""), (50002, 0, "")')
-    client.expect("SKIP STALE", "ERR limit")
-    client.expect("COMMIT 1 SKIP STALE", "ERR limit")
+    client.expect("SKIP STALE", "ERR limit *")
+    client.expect("COMMIT 1 SKIP STALE", "ERR limit *")
     client.expect("REMOVE t 50002")
-    check(client, "SKIP STALE", "OK fix=1 pages=1 updated=1 deleted=0 skipped=50000")
+    client.expect("SKIP STALE", "OK fix=1 pages=1 updated=1 deleted=0 skipped=50000")
     assert client.send("SKIPPED 1000")[0][-1] == "new t 50001"
-    client.expect("SKIP FROM t (1)", "ERR limit")
-    check(client, "COMMIT 1", "OK fix=1 rows=1")
-    client.expect("RESUME 1", "ERR limit")
+    client.expect("SKIP FROM t (1)", "ERR limit *")
+    client.expect("COMMIT 1", "OK fix=1 rows=1")
+    client.expect("RESUME 1", "ERR limit *")
 
 
 def skip_grown_rows_of_an_undo(client):
@@ -64,8 +64,8 @@ def skip_grown_rows_of_an_undo(client):
     client.expect("COMMIT 1")
     client.expect("UNDO 1")
     grow_bodies(range(1, 17_001), 4_096)
-    check(client, "SKIP STALE", f"OK fix=2 {ALL_RESTORED.format(660, 33_000)} skipped=17000")
-    check(client, "COMMIT 2", "OK fix=2 rows=33000")
+    client.expect("SKIP STALE", f"OK fix=2 {ALL_RESTORED.format(660, 33_000)} skipped=17000")
+    client.expect("COMMIT 2", "OK fix=2 rows=33000")
 
 
 def credit_a_live_table(client):
@@ -80,21 +80,19 @@ def credit_a_live_table(client):
     with ThreadPoolExecutor(1) as pool:
         logins, status = pool.submit(log_in), "OK"
         while status.startswith("OK"):
-            number = client.expect("SKIP STALE").split()[1].removeprefix("fix=")
-            reply = client.expect(f"COMMIT {number}", ("OK", "ERR stale", "ERR empty"))
+            number = number_in(client.expect("SKIP STALE"), "fix")
+            reply = client.expect(f"COMMIT {number}", "OK*", "ERR stale *", "ERR empty *")
             if reply.startswith("OK"):
                 latest = number
             if not reply.startswith("ERR stale"):
-                status = client.expect(f"RESUME {latest}", ("OK", "ERR missing"))
+                status = client.expect(f"RESUME {latest}", "OK*", "ERR missing *")
         logins.result()
     assert client.all_rows("t") == [f'({i}, 50, "")' for i in range(1, 50_001)]
 
 
-for case in [
+run_on_empty_servers(
     skip_the_longest_chain,
     skip_grown_rows,
     skip_grown_rows_of_an_undo,
     credit_a_live_table,
-]:
-    with empty_server() as client:
-        case(client)
+)

@@ -2,18 +2,17 @@
 """Undoes fixes whose rows have grown since, on a server that has 2 GB of memory."""
 import random
 
-from helpers.server import ALL_RESTORED, check, empty_server, send_all
+from helpers.server import ALL_RESTORED, run_on_empty_servers, send_all
 
 TOO_MUCH_TEXT = "ERR limit an undo can have 67108864 bytes of text; pages {} to {} fit"
 
 
 def fix_one_integer(client, row_count):
     client.expect("CREATE TABLE t (id INT KEY, n INT, body TEXT)")
-    rows = (f'({i}, 0, "")' for i in range(1, row_count + 1))
-    client.expect("INSERT INTO t VALUES " + ", ".join(rows))
+    client.insert("t", (f'({i}, 0, "")' for i in range(1, row_count + 1)))
     client.expect("UPDATE t SET n = 1")
     client.expect("PREVIEW")
-    check(client, "COMMIT 1", f"OK fix=1 rows={row_count}")
+    client.expect("COMMIT 1", f"OK fix=1 rows={row_count}")
 
 
 def grow_bodies(row_count, size):
@@ -23,54 +22,54 @@ def grow_bodies(row_count, size):
 def undo_in_parts(client):
     fix_one_integer(client, 50_000)
     grow_bodies(50_000, 3_000)
-    check(client, "UNDO 1", TOO_MUCH_TEXT.format(1, 447))
-    check(client, "UNDO 1 PAGES 448 TO 1000", TOO_MUCH_TEXT.format(448, 894))
+    client.expect("UNDO 1", TOO_MUCH_TEXT.format(1, 447))
+    client.expect("UNDO 1 PAGES 448 TO 1000", TOO_MUCH_TEXT.format(448, 894))
     for fix, first, last, rows in [(4, 1, 447, 22_350), (5, 448, 894, 22_350), (6, 895, 1000, 5_300)]:
         summary = ALL_RESTORED.format(last - first + 1, rows)
-        check(client, f"UNDO 1 PAGES {first} TO {last}", f"OK fix={fix} {summary}")
-        check(client, f"COMMIT {fix}", f"OK fix={fix} rows={rows}")
+        client.expect(f"UNDO 1 PAGES {first} TO {last}", f"OK fix={fix} {summary}")
+        client.expect(f"COMMIT {fix}", f"OK fix={fix} rows={rows}")
     assert client.all_rows("t") == [f'({i}, 0, "{"x" * 3_000}")' for i in range(1, 50_001)]
 
-    check(client, "UNDO 4", "OK fix=7 " + ALL_RESTORED.format(447, 22_350))
-    check(client, "COMMIT 7", "OK fix=7 rows=22350")
+    client.expect("UNDO 4", "OK fix=7 " + ALL_RESTORED.format(447, 22_350))
+    client.expect("COMMIT 7", "OK fix=7 rows=22350")
 
 
 def undo_at_the_limit(client):
     fix_one_integer(client, 16_385)
     grow_bodies(16_384, 4_096)
     client.expect('EDIT t 16385 SET body = "x"')
-    check(client, "UNDO 1", TOO_MUCH_TEXT.format(1, 327))
+    client.expect("UNDO 1", TOO_MUCH_TEXT.format(1, 327))
     client.expect('EDIT t 16385 SET body = ""')
-    check(client, "UNDO 1", "OK fix=3 " + ALL_RESTORED.format(328, 16_385))
+    client.expect("UNDO 1", "OK fix=3 " + ALL_RESTORED.format(328, 16_385))
 
     # An undo that's just within the limit can be undone too.
-    check(client, "COMMIT 3", "OK fix=3 rows=16385")
-    check(client, "UNDO 3", "OK fix=4 " + ALL_RESTORED.format(328, 16_385))
-    check(client, "COMMIT 4", "OK fix=4 rows=16385")
+    client.expect("COMMIT 3", "OK fix=3 rows=16385")
+    client.expect("UNDO 3", "OK fix=4 " + ALL_RESTORED.format(328, 16_385))
+    client.expect("COMMIT 4", "OK fix=4 rows=16385")
 
 
 def grow_after_the_preview(client):
     fix_one_integer(client, 50_000)
-    check(client, "UNDO 1", "OK fix=2 " + ALL_RESTORED.format(1000, 50_000))
+    client.expect("UNDO 1", "OK fix=2 " + ALL_RESTORED.format(1000, 50_000))
     grow_bodies(50_000, 3_000)
-    client.expect("COMMIT 2", "ERR stale")
+    client.expect("COMMIT 2", "ERR stale *")
 
     # A refusal ends the session's preview.
-    check(client, "UNDO 1", TOO_MUCH_TEXT.format(1, 447))
-    client.expect("PAGE 1", "ERR order")
+    client.expect("UNDO 1", TOO_MUCH_TEXT.format(1, 447))
+    client.expect("PAGE 1", "ERR order *")
 
 
 def undo_the_largest_pages(client):
     columns = [f"c{i}" for i in range(31)]
     client.expect(f"CREATE TABLE t (id TEXT KEY, {', '.join(c + ' TEXT' for c in columns)})")
-    client.expect("INSERT INTO t VALUES " + ", ".join(f'("{i}"{", NULL" * 31})' for i in range(550)))
+    client.insert("t", (f'("{i}"{", NULL" * 31})' for i in range(550)))
     client.expect("UPDATE t SET id = id")
     client.expect("PREVIEW")
     client.expect("COMMIT 1")
     settings = ", ".join(f'{c} = "{"x" * 4_096}"' for c in columns)
     send_all([f'EDIT t "{i}" SET id = "{i:x<4096}", {settings}' for i in range(550)])
-    check(client, "UNDO 1", TOO_MUCH_TEXT.format(1, 10))
-    client.expect("UNDO 1 PAGES 11 TO 11", "OK fix=3 pages=1 restore=0 overwritten=50 ")
+    client.expect("UNDO 1", TOO_MUCH_TEXT.format(1, 10))
+    client.expect("UNDO 1 PAGES 11 TO 11", "OK fix=3 pages=1 restore=0 overwritten=50 *")
 
 
 def measure_drawn_rows(client):
@@ -86,8 +85,7 @@ def measure_drawn_rows(client):
 
     client.expect(f"CREATE TABLE t (id INT KEY, {', '.join(c + ' TEXT' for c in columns)})")
     before = [draw_sizes(1_000) for _ in range(2_000)]
-    for i, sizes in enumerate(before):
-        client.expect(f"INSERT INTO t VALUES ({i}, {', '.join(map(literal, sizes))})")
+    client.insert("t", (f"({i}, {', '.join(map(literal, sizes))})" for i, sizes in enumerate(before)))
     deleted = range(0, len(before), 10)
     client.expect(f"DELETE FROM t WHERE id IN ({', '.join(map(str, deleted))})")
     client.expect(f"UPDATE t SET c0 = {literal(4_096)}, c1 = NULL")
@@ -108,16 +106,14 @@ def measure_drawn_rows(client):
 
     for first in range(1, 11):
         last = max(p for p in range(first, 41) if sum(page_sizes[first - 1 : p]) <= 64 << 20)
-        check(client, f"UNDO 1 PAGES {first} TO {last + 1}", TOO_MUCH_TEXT.format(first, last))
+        client.expect(f"UNDO 1 PAGES {first} TO {last + 1}", TOO_MUCH_TEXT.format(first, last))
     client.expect(f"UNDO 1 PAGES {first} TO {last}")
 
 
-for case in [
+run_on_empty_servers(
     undo_in_parts,
     undo_at_the_limit,
     grow_after_the_preview,
     undo_the_largest_pages,
     measure_drawn_rows,
-]:
-    with empty_server() as client:
-        case(client)
+)

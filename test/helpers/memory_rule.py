@@ -3,9 +3,8 @@ import dataclasses
 import json
 import math
 import random
-import tempfile
 
-from helpers.server import ALL_RESTORED, Client, check, insert_all, start_server
+from helpers.server import ALL_RESTORED, Client, Server
 
 
 @dataclasses.dataclass
@@ -80,39 +79,26 @@ def enough_megabytes(case):
     return math.ceil(250 + (50 * fix_size + 8 * all_size) / 2**20)
 
 
-def connect():
-    client = Client()
-    client.socket.settimeout(600)
-    return client
-
-
 def fix_and_undo(case, skips_stale=False):
     memory = f"{enough_megabytes(case)}M"
     print(memory, case, flush=True)
     suffix, skipped = (" SKIP STALE", " skipped=0") if skips_stale else ("", "")
-    with tempfile.TemporaryDirectory(dir=".") as data:
-        server = start_server(data, STET_MEMORY=memory)
-        try:
-            client = connect()
-            columns = "".join(f", c{j} {case.kind}" for j in range(case.columns))
-            client.expect(f"CREATE TABLE {case.name} (id INT KEY{columns})")
-            rows = map(case.row, range(case.rows + case.other_rows))
-            insert_all(client, case.name, (f"({json.dumps(row)[1:-1]})" for row in rows))
-            original = client.all_rows(case.name)
-            for statement in case.statements():
-                client.expect(statement)
-            client.expect("PREVIEW")
-            check(client, f"COMMIT 1{suffix}", f"OK fix=1 rows={case.rows}{skipped}")
+    with Server(memory) as server:
+        client = Client(timeout=600)
+        columns = "".join(f", c{j} {case.kind}" for j in range(case.columns))
+        client.expect(f"CREATE TABLE {case.name} (id INT KEY{columns})")
+        rows = map(case.row, range(case.rows + case.other_rows))
+        client.insert(case.name, (f"({json.dumps(row)[1:-1]})" for row in rows))
+        original = client.all_rows(case.name)
+        for statement in case.statements():
+            client.expect(statement)
+        client.expect("PREVIEW")
+        client.expect(f"COMMIT 1{suffix}", f"OK fix=1 rows={case.rows}{skipped}")
 
-            # The server has to start in that memory too, and then has none of the record cached.
-            server.kill()
-            server.wait()
-            server = start_server(data, STET_MEMORY=memory)
-            client = connect()
-            restored = case.rows * (1 if case.action == "delete" else case.columns)
-            check(client, "UNDO 1", "OK fix=2 " + ALL_RESTORED.format(-(-case.rows // 50), restored))
-            check(client, f"COMMIT 2{suffix}", f"OK fix=2 rows={case.rows}{skipped}")
-            assert client.all_rows(case.name) == original
-        finally:
-            server.kill()
-            server.wait()
+        # The server has to start in that memory too, and then has none of the record cached.
+        server.kill_and_restart()
+        client = Client(timeout=600)
+        restored = case.rows * (1 if case.action == "delete" else case.columns)
+        client.expect("UNDO 1", "OK fix=2 " + ALL_RESTORED.format(-(-case.rows // 50), restored))
+        client.expect(f"COMMIT 2{suffix}", f"OK fix=2 rows={case.rows}{skipped}")
+        assert client.all_rows(case.name) == original

@@ -2,7 +2,7 @@
 
 The test runner sets PROGRAM and PORT, and starts each script in an empty folder.
 """
-import contextlib
+import fnmatch
 import os
 import socket
 import subprocess
@@ -14,16 +14,49 @@ PORT = int(os.environ["PORT"])
 ALL_RESTORED = "pages={} restore={} overwritten=0 blocked=0 gone=0 already=0"
 
 
-def start_server(data="data", **settings):
-    command = [os.environ["PROGRAM"], "--port", str(PORT), "--data", data]
-    server = subprocess.Popen(command, stdout=subprocess.PIPE, env=os.environ | settings)
-    assert server.stdout.readline().startswith(b"listening on"), "the server didn't start"
-    return server
+class Server:
+    """Runs the server on a new data folder, for a `with` block. A memory of None sets no limit."""
+
+    def __init__(self, memory):
+        self.settings = {"STET_MEMORY": memory} if memory else {}
+
+    def __enter__(self):
+        self.data = tempfile.TemporaryDirectory(dir=".")
+        self._start()
+        return self
+
+    def __exit__(self, *_):
+        self._kill()
+        self.data.cleanup()
+
+    def kill_and_restart(self):
+        self._kill()
+        self._start()
+
+    def shut_down(self):
+        self.process.terminate()
+        assert self.process.wait(60) == 0, "the server didn't stop cleanly"
+
+    def _start(self):
+        command = [os.environ["PROGRAM"], "--port", str(PORT), "--data", self.data.name]
+        self.process = subprocess.Popen(command, stdout=subprocess.PIPE, env=os.environ | self.settings)
+        assert self.process.stdout.readline().startswith(b"listening on"), "the server didn't start"
+
+    def _kill(self):
+        self.process.kill()
+        self.process.wait()
+
+
+def run_on_empty_servers(*cases, memory="2G"):
+    """Calls each case with a client of its own server."""
+    for case in cases:
+        with Server(memory):
+            case(Client())
 
 
 class Client:
-    def __init__(self):
-        self.socket = socket.create_connection(("127.0.0.1", PORT), timeout=120)
+    def __init__(self, timeout=120):
+        self.socket = socket.create_connection(("127.0.0.1", PORT), timeout)
         self.replies = self.socket.makefile("r", encoding="utf-8", newline="\n")
 
     def send(self, request):
@@ -39,16 +72,27 @@ class Client:
             lines.append(line.rstrip("\n"))
         raise AssertionError(f"no reply to {request[:80]}")
 
-    def expect(self, request, start="OK"):
+    def expect(self, request, *patterns):
+        """Returns the reply's last line, which has to match a pattern, or be any OK if there are none.
+
+        A pattern is exact, except that * stands for any text.
+        """
         status = self.send(request)[1]
-        assert status.startswith(start), f"{request[:80]} gave {status[:200]}"
+        is_expected = any(fnmatch.fnmatchcase(status, pattern) for pattern in patterns or ["OK*"])
+        assert is_expected, f"{request[:80]} gave {status[:200]}"
         return status
 
-    def preview(self, request, summary):
-        """Returns the fix's number."""
-        _, number, rest = self.expect(request).split(" ", 2)
-        assert rest == summary, f"{request} gave {rest}"
-        return int(number.removeprefix("fix="))
+    def insert(self, table, rows):
+        """Sends the rows in as few lines as will hold them."""
+        batch, size = [], 0
+        for row in rows:
+            row_size = len(row.encode()) + 1
+            if size + row_size > 1_000_000:
+                self.expect(f"INSERT INTO {table} VALUES " + ",".join(batch))
+                batch, size = [], 0
+            batch.append(row)
+            size += row_size
+        self.expect(f"INSERT INTO {table} VALUES " + ",".join(batch))
 
     def all_rows(self, table):
         rows, after = [], ""
@@ -60,32 +104,9 @@ class Client:
             after = " AFTER " + lines[-1][1:].split(",")[0]
 
 
-@contextlib.contextmanager
-def empty_server(memory="2G"):
-    with tempfile.TemporaryDirectory(dir=".") as data:
-        server = start_server(data, STET_MEMORY=memory)
-        try:
-            yield Client()
-        finally:
-            server.kill()
-            server.wait()
-
-
-def check(client, request, reply):
-    status = client.send(request)[1]
-    assert status == reply, f"{request} gave {status}"
-
-
-def insert_all(client, table, rows):
-    """Sends the rows in as few lines as will hold them."""
-    batch, size = [], 0
-    for row in rows:
-        if size + len(row) > 1_000_000:
-            client.expect(f"INSERT INTO {table} VALUES " + ",".join(batch))
-            batch, size = [], 0
-        batch.append(row)
-        size += len(row) + 1
-    client.expect(f"INSERT INTO {table} VALUES " + ",".join(batch))
+def number_in(status, name):
+    """Returns one of the numbers in a line such as "OK fix=1 rows=3"."""
+    return int(status.split(f" {name}=")[1].split(" ")[0])
 
 
 def send_all(requests):
