@@ -8,9 +8,10 @@ import sys
 
 sys.path.insert(0, str(pathlib.Path(__file__).parent.parent / "test"))
 from helpers.memory_rule import Case, draw_case, fix_and_undo
+from helpers.tables import WideTable
 
 fix_and_undo(Case(50_000))
-fix_and_undo(Case(50_000, name="t" * 64))
-fix_and_undo(Case(49_999, other_rows=100_000, kind="INT UNIQUE", action="add"))
+fix_and_undo(Case(50_000, table=WideTable(name="t" * 64)))
+fix_and_undo(Case(49_999, other_rows=100_000, table=WideTable(kind="INT UNIQUE"), action="add"))
 for seed in range(12):
     fix_and_undo(draw_case(seed, scale=1), skips_stale=True)

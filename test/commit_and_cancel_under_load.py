@@ -7,6 +7,7 @@ import time
 from concurrent.futures import ThreadPoolExecutor
 
 from helpers.server import Client, number_in, run_on_empty_servers
+from helpers.tables import commit_first_fix, preview_first_fix
 
 ROWS = 1_000_000
 
@@ -19,9 +20,8 @@ def load(client, plan):
 
 def cancel_after_a_lost_reply(client):
     load(client, "trial")
-    for k in range(1, 101):
-        client.expect(f'UPDATE t SET n = n + 50 WHERE plan = "trial" AND id = {k}')
-    client.expect("PREVIEW")
+    credits = [f'UPDATE t SET n = n + 50 WHERE plan = "trial" AND id = {k}' for k in range(1, 101)]
+    preview_first_fix(client, credits)
     client.socket.sendall(b"SKIP STALE\nCOMMIT 1\n")
     time.sleep(0.2)
     client.socket.shutdown(socket.SHUT_WR)
@@ -38,9 +38,7 @@ def cancel_after_a_lost_reply(client):
 
 def commit_while_rows_arrive(client):
     load(client, "free")
-    client.expect('UPDATE t SET plan = "pro", n = n + 50 WHERE plan = "trial"')
-    client.expect("PREVIEW")
-    client.expect("COMMIT 1", "OK fix=1 rows=3")
+    commit_first_fix(client, ['UPDATE t SET plan = "pro", n = n + 50 WHERE plan = "trial"'], 3)
     stop = threading.Event()
 
     def keep_inserting():
@@ -69,8 +67,7 @@ def commit_while_rows_arrive(client):
 
 def cancel_when_memory_is_full(client):
     client.expect("CREATE TABLE t (id INT KEY, body TEXT)")
-    client.expect("DELETE FROM t")
-    client.expect("PREVIEW")
+    preview_first_fix(client, ["DELETE FROM t"])
     for start in range(0, 100_000, 20):
         rows = ", ".join(f'({k}, "{"x" * 2_000}")' for k in range(start, start + 20))
         if client.expect(f"INSERT INTO t VALUES {rows}", "OK", "ERR unavailable *") != "OK":

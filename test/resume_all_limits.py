@@ -1,6 +1,7 @@
 #!/usr/bin/env python3
 """Runs RESUME ALL on the most rows and text that it can have, on a server with 2 GB of memory."""
 from helpers.server import ALL_RESTORED, run_on_empty_servers
+from helpers.tables import commit_first_fix
 
 CREATE = "CREATE TABLE t (id INT KEY, plan TEXT, n INT)"
 
@@ -9,16 +10,10 @@ def rows(ids, plan="trial"):
     return (f'({i}, "{plan}", 0)' for i in ids)
 
 
-def commit_first(client, statement):
-    client.expect(statement)
-    client.expect("PREVIEW")
-    client.expect("COMMIT 1")
-
-
 def reach_the_limit(client):
     client.expect(CREATE)
     client.insert("t", rows(range(1, 4)))
-    commit_first(client, 'UPDATE t SET plan = "pro", n = n + 50 WHERE plan = "trial"')
+    commit_first_fix(client, ['UPDATE t SET plan = "pro", n = n + 50 WHERE plan = "trial"'], 3)
     client.insert("t", rows(range(4, 50_005)))
     client.expect("RESUME 1 ALL", "ERR limit *")
     client.expect("REMOVE t 4")
@@ -34,7 +29,7 @@ def reach_the_limit(client):
 def skip_the_most_for_keys(client):
     client.expect(CREATE)
     client.insert("t", rows([50_001]))
-    commit_first(client, "UPDATE t SET id = id + 1")
+    commit_first_fix(client, ["UPDATE t SET id = id + 1"], 1)
 
     # These all wait for the first row's new key.
     client.insert("t", rows(range(1, 50_002)))
@@ -51,7 +46,7 @@ def follow_a_long_chain(client, statement, size, plan):
     """Each link is as large as it can be, and the earlier ones count toward none of its limits."""
     client.expect(CREATE)
     client.insert("t", rows(range(size), plan))
-    commit_first(client, statement)
+    commit_first_fix(client, [statement], size)
     for fix in range(2, 4):
         client.insert("t", rows(range(fix * size, (fix + 1) * size), plan))
         client.expect(f"RESUME {fix - 1} ALL")
@@ -74,9 +69,7 @@ def save_long_lists(client):
     client.expect(CREATE)
     client.insert("t", rows([1]))
     statement = f"UPDATE t SET n = n + 1 WHERE id IN ({','.join(map(str, range(165_000)))})"
-    for _ in range(49):
-        client.expect(statement)
-    commit_first(client, statement)
+    commit_first_fix(client, [statement] * 50, 1)
     client.insert("t", rows([164_999, 165_000]))
     client.expect("RESUME 1 ALL", "OK fix=2 pages=1 updated=1 deleted=0 skipped=0")
     client.expect("COMMIT 2")

@@ -4,24 +4,16 @@ import random
 import time
 from concurrent.futures import ThreadPoolExecutor
 
-from helpers.server import ALL_RESTORED, Client, number_in, run_on_empty_servers, send_all
+from helpers.server import ALL_RESTORED, Client, number_in, run_on_empty_servers
+from helpers.tables import create_rows_with_bodies, grow_bodies, preview_first_fix
 
 CREDIT = "UPDATE t SET n = n + 50 WHERE n < 100"
-
-
-def preview_on_rows(client, statement):
-    client.expect("CREATE TABLE t (id INT KEY, n INT, body TEXT)")
-    client.insert("t", (f'({i}, 0, "")' for i in range(1, 50_001)))
-    client.expect(statement)
-    client.expect("PREVIEW", "OK fix=1 pages=1000 updated=50000 deleted=0")
-
-
-def grow_bodies(ids, size):
-    send_all([f'EDIT t {i} SET body = "{"x" * size}"' for i in ids])
+EVERY_ROW = "pages=1000 updated=50000 deleted=0"
 
 
 def skip_the_longest_chain(client):
-    preview_on_rows(client, "UPDATE t SET id = id + 1 WHERE n = 0")
+    create_rows_with_bodies(client, 50_000)
+    preview_first_fix(client, ["UPDATE t SET id = id + 1 WHERE n = 0"], EVERY_ROW)
     started = time.monotonic()
     client.expect("SKIP FROM t (50000)", "OK fix=1 pages=1 updated=0 deleted=0 skipped=50000")
     assert time.monotonic() - started < 5
@@ -45,7 +37,8 @@ def skip_the_longest_chain(client):
 
 
 def skip_grown_rows(client):
-    preview_on_rows(client, CREDIT)
+    create_rows_with_bodies(client, 50_000)
+    preview_first_fix(client, [CREDIT], EVERY_ROW)
     grow_bodies(range(2, 50_001), 3_000)
     client.expect("SKIP STALE", "OK fix=1 pages=1 updated=1 deleted=0 skipped=49999")
     client.expect('INSERT INTO t VALUES (50001, 0, ""), (50002, 0, "")')
@@ -60,7 +53,8 @@ def skip_grown_rows(client):
 
 
 def skip_grown_rows_of_an_undo(client):
-    preview_on_rows(client, CREDIT)
+    create_rows_with_bodies(client, 50_000)
+    preview_first_fix(client, [CREDIT], EVERY_ROW)
     client.expect("COMMIT 1")
     client.expect("UNDO 1")
     grow_bodies(range(1, 17_001), 4_096)
@@ -69,7 +63,8 @@ def skip_grown_rows_of_an_undo(client):
 
 
 def credit_a_live_table(client):
-    preview_on_rows(client, CREDIT)
+    create_rows_with_bodies(client, 50_000)
+    preview_first_fix(client, [CREDIT], EVERY_ROW)
 
     def log_in():
         own, rng = Client(), random.Random(1)

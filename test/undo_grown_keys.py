@@ -1,6 +1,7 @@
 #!/usr/bin/env python3
 """Undoes fixes whose rows' primary keys have grown since, on a server that has 2 GB of memory."""
 from helpers.server import ALL_RESTORED, run_on_empty_servers, send_all
+from helpers.tables import commit_first_fix
 
 
 def grow_primary_keys(row_count):
@@ -11,9 +12,7 @@ def undo_grown_keys(client):
     """A text takes the most memory as a key, since the index has it too."""
     client.expect("CREATE TABLE t (id TEXT KEY, n INT)")
     client.insert("t", (f'("{i}", 0)' for i in range(16_384)))
-    client.expect("UPDATE t SET n = 1")
-    client.expect("PREVIEW")
-    client.expect("COMMIT 1")
+    commit_first_fix(client, ["UPDATE t SET n = 1"], 16_384)
     grow_primary_keys(16_384)
     for fix in [2, 3]:
         client.expect(f"UNDO {fix - 1}", f"OK fix={fix} " + ALL_RESTORED.format(328, 16_384))
@@ -25,9 +24,7 @@ def grow_the_rows_in_the_way(client):
     columns = [f"c{i}" for i in range(31)]
     client.expect(f"CREATE TABLE t (id TEXT KEY, {', '.join(c + ' INT UNIQUE' for c in columns)})")
     client.insert("t", (f'("{i}"' + f", {i}" * 31 + ")" for i in range(12_000)))
-    client.expect("UPDATE t SET " + ", ".join(f"{c} = {c} + 1" for c in columns))
-    client.expect("PREVIEW")
-    client.expect("COMMIT 1")
+    commit_first_fix(client, ["UPDATE t SET " + ", ".join(f"{c} = {c} + 1" for c in columns)], 12_000)
     client.expect('INSERT INTO t VALUES ("new"' + ", 0" * 31 + ")")
 
     summary = f"pages=240 restore=0 overwritten=0 blocked={12_000 * 31} gone=0 already=0"

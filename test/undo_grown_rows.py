@@ -3,25 +3,16 @@
 import random
 
 from helpers.server import ALL_RESTORED, run_on_empty_servers, send_all
+from helpers.tables import commit_first_fix, create_rows_with_bodies, grow_bodies
 
 TOO_MUCH_TEXT = "ERR limit an undo can have 67108864 bytes of text; pages {} to {} fit"
-
-
-def fix_one_integer(client, row_count):
-    client.expect("CREATE TABLE t (id INT KEY, n INT, body TEXT)")
-    client.insert("t", (f'({i}, 0, "")' for i in range(1, row_count + 1)))
-    client.expect("UPDATE t SET n = 1")
-    client.expect("PREVIEW")
-    client.expect("COMMIT 1", f"OK fix=1 rows={row_count}")
-
-
-def grow_bodies(row_count, size):
-    send_all([f'EDIT t {i} SET body = "{"x" * size}"' for i in range(1, row_count + 1)])
+SET_N = "UPDATE t SET n = 1"
 
 
 def undo_in_parts(client):
-    fix_one_integer(client, 50_000)
-    grow_bodies(50_000, 3_000)
+    create_rows_with_bodies(client, 50_000)
+    commit_first_fix(client, [SET_N], 50_000)
+    grow_bodies(range(1, 50_001), 3_000)
     client.expect("UNDO 1", TOO_MUCH_TEXT.format(1, 447))
     client.expect("UNDO 1 PAGES 448 TO 1000", TOO_MUCH_TEXT.format(448, 894))
     for fix, first, last, rows in [(4, 1, 447, 22_350), (5, 448, 894, 22_350), (6, 895, 1000, 5_300)]:
@@ -35,8 +26,9 @@ def undo_in_parts(client):
 
 
 def undo_at_the_limit(client):
-    fix_one_integer(client, 16_385)
-    grow_bodies(16_384, 4_096)
+    create_rows_with_bodies(client, 16_385)
+    commit_first_fix(client, [SET_N], 16_385)
+    grow_bodies(range(1, 16_385), 4_096)
     client.expect('EDIT t 16385 SET body = "x"')
     client.expect("UNDO 1", TOO_MUCH_TEXT.format(1, 327))
     client.expect('EDIT t 16385 SET body = ""')
@@ -49,9 +41,10 @@ def undo_at_the_limit(client):
 
 
 def grow_after_the_preview(client):
-    fix_one_integer(client, 50_000)
+    create_rows_with_bodies(client, 50_000)
+    commit_first_fix(client, [SET_N], 50_000)
     client.expect("UNDO 1", "OK fix=2 " + ALL_RESTORED.format(1000, 50_000))
-    grow_bodies(50_000, 3_000)
+    grow_bodies(range(1, 50_001), 3_000)
     client.expect("COMMIT 2", "ERR stale *")
 
     # A refusal ends the session's preview.
@@ -63,9 +56,7 @@ def undo_the_largest_pages(client):
     columns = [f"c{i}" for i in range(31)]
     client.expect(f"CREATE TABLE t (id TEXT KEY, {', '.join(c + ' TEXT' for c in columns)})")
     client.insert("t", (f'("{i}"{", NULL" * 31})' for i in range(550)))
-    client.expect("UPDATE t SET id = id")
-    client.expect("PREVIEW")
-    client.expect("COMMIT 1")
+    commit_first_fix(client, ["UPDATE t SET id = id"], 550)
     settings = ", ".join(f'{c} = "{"x" * 4_096}"' for c in columns)
     send_all([f'EDIT t "{i}" SET id = "{i:x<4096}", {settings}' for i in range(550)])
     client.expect("UNDO 1", TOO_MUCH_TEXT.format(1, 10))
@@ -87,10 +78,8 @@ def measure_drawn_rows(client):
     before = [draw_sizes(1_000) for _ in range(2_000)]
     client.insert("t", (f"({i}, {', '.join(map(literal, sizes))})" for i, sizes in enumerate(before)))
     deleted = range(0, len(before), 10)
-    client.expect(f"DELETE FROM t WHERE id IN ({', '.join(map(str, deleted))})")
-    client.expect(f"UPDATE t SET c0 = {literal(4_096)}, c1 = NULL")
-    client.expect("PREVIEW")
-    client.expect("COMMIT 1")
+    deletion = f"DELETE FROM t WHERE id IN ({', '.join(map(str, deleted))})"
+    commit_first_fix(client, [deletion, f"UPDATE t SET c0 = {literal(4_096)}, c1 = NULL"], len(before))
 
     requests, page_sizes = [], [0] * (len(before) // 50)
     for i, sizes in enumerate(before):
