@@ -48,7 +48,6 @@
 - Once `COMMIT fix SKIP STALE` has gone through, nothing lists the rows that it skipped. `RESUME` shows those of a fix that still match.
 
 ### Resumes
-- `RESUME` gets `ERR missing` for a fix that can't be resumed, and a plain one also does if no rows are waiting.
 - A fix that has been undone can still be resumed. One whose resume has been undone can't, but that resume can.
 - A waiting row keeps its identity, and counts in `waiting=k` even if it's gone or no longer matches.
 - A waiting row that a resume omitted makes it stale if it matches again, and `SKIP STALE` skips it as `new`.

@@ -1,4 +1,5 @@
-// Why a request was rejected. The client gets "ERR", the code's name and the detail.
+// Why a request was rejected. The client gets "ERR", the code's name and the detail. README.md
+// lists the codes for users.
 pub data Rejection { code: Code, detail: Text }
 
 pub type Code =
